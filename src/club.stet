@@ -1,5 +1,7 @@
 // A club and all that it knows. Only this module can change one, so its claims cover every route.
+import error
 import server/store
+import ./profile { Profile }
 
 pub type Name = Text
   where 1 <= it.char_count() <= 80 and not it.is_blank(), "must have 1 to 80 characters"
@@ -9,14 +11,21 @@ pub type MemberId = Text
 
 pub type Role = officer | member
 
-pub data Member { name: Text, role: Role }
+pub data Member { name: Text, role: Role, profile: Profile }
 
 pub type Club { pub readonly name: Name, pub readonly members: Map<MemberId, Member> }
 pub Club is store.Row
 
 // The founder is the first officer.
-pub fn Club.new(name: Name, founder: Str, founder_name: Str) -> Club {
+pub fn Club.new(name: Name, founder: Str, founder_name: Str, profile: Profile) -> Club {
   var members = Map<MemberId, Member>()
-  members[founder] = Member { name: founder_name, role: :officer }
+  members[founder] = Member { name: founder_name, role: :officer, profile }
   Club { name, members }
 }
+
+pub fn Club.set_profile(edit self, id: Str, profile: Profile) {
+  edit member = @members.get(id) else fail no_such("member")
+  member.profile = profile
+}
+
+fn no_such(thing: Literal) -> error.Error { error.not_found("the club has no such {thing}") }

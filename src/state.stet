@@ -28,11 +28,15 @@ pub State is saved_state.Stored {
   fn rules(before: State, after: State, edit tx: Tx) {
     State { clubs } = after  // A new table won't compile until it's listed here.
 
-    only_members = clubs.all_old_rows(before.clubs, stored => {
-      stored.read(private_rows.read_as(stored.owner))?.members.has(tx.user_id) == true
-    })
+    _ = clubs.all_changes(before.clubs, (id, old_row, new_row) => {
+      reader = private_rows.read_as(id)
+      if old_row?.read(reader) is some(old_club) {
+        tx.guard_rule("only its members can change a club", old_club.members.has(tx.user_id))
+        if new_row?.read(reader) is some(new_club) { guard_edit(old_club, new_club, edit tx) }
+      }
 
-    tx.guard_rule("only its members can change a club", only_members)
+      true
+    })
 
     club_count = clubs.count_by(it => it.member, tx.user_id)
     tx.guard_rule(
@@ -41,4 +45,13 @@ pub State is saved_state.Stored {
       message: "You're in too many clubs.",
     )
   }
+}
+
+fn guard_edit(before: Club, after: Club, edit tx: Tx) {
+  only_own_profile = after.members.all((id, member) => {
+    was = before.members.get(id) else return true
+    id == tx.user_id or was.profile == member.profile
+  })
+
+  tx.guard_rule("a member can change only their own profile", only_own_profile)
 }

@@ -1,6 +1,7 @@
 // These tests break each rule in `State.rules` on purpose, since the routes never do.
+import ./helpers { leaving }
 
-fn anns_club() -> Club { Club("Hackers", "ann", "Ann") }
+fn anns_club() -> Club { Club("Hackers", "ann", "Ann", leaving("2027-06-15")) }
 
 fn State.save(edit self, id: Str, club: Club) { @clubs.put(id, Private(id, club)) }
 

@@ -24,7 +24,8 @@ fn main() {
   login = Login { name: "ann", password: "a long password" }
   token = api.post_json<Joined>("/join", json.encode(login)).token
   api.auth = web.bearer_from_secret(copy token, url)
-  club = api.post_json<Club>("/clubs", `{"name":"Hackers"}`)
+  new_club = `{"name":"Hackers","profile":{"leaves_on":"2027-06-15","duty_limit":3}}`
+  club = api.post_json<Club>("/clubs", new_club)
 
   _ = exec.stop(server, :kill, 0s)
   server = start()

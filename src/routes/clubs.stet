@@ -1,34 +1,40 @@
-// Founding a club and reading it.
+// Founding a club, reading it and keeping one's profile in it.
 import error
 import json { Json }
+import time
 import server/http { Created, Reply, Request, Response, SignedIn }
 import server/private_rows { Private }
 import server/verbs { Verbs }
 import /src/access
-import /src/club { Club, Name, Role }
+import /src/club { Club, Member, Name, Role }
+import /src/profile { Profile }
 import /src/state { database }
 
 pub fn add_routes(edit router: http.Router<Text>) {
   router.write("POST /clubs", found)
   router.read("GET /clubs/:club_id", show)
+  router.write("PUT /clubs/:club_id/profile", set_profile)
 }
 
-data MemberView { id: Text, name: Text, role: Role }
+data MemberView is Json { id: Text, name: Text, role: Role, profile: Profile }
 data ClubView is Json { id: Text, name: Text, members: List<MemberView> }
 
-fn club_view(club_id: Str, club: Club) -> ClubView {
-  members =
-    club.members.map((id, member) => MemberView { id, name: member.name, role: member.role })
-  ClubView { id: club_id, name: club.name, members }
+fn member_view(id: Str, member: Member) -> MemberView {
+  MemberView { id, name: member.name, role: member.role, profile: member.profile }
 }
 
-data NewClub is Json { name: Name }
+fn club_view(club_id: Str, club: Club) -> ClubView {
+  ClubView { id: club_id, name: club.name, members: club.members.map(member_view) }
+}
+
+data NewClub is Json { name: Name, profile: Profile }
 
 fn found(caller: SignedIn<Text>, request: Request, new: NewClub) -> Response {
   database.write(request, caller, (state, tx) => {
+    new.profile.check_stay(time.date(tx.now))
     account = error.found(tx.members.get(tx.user_id))
     club_id = tx.new_id()
-    club = Club(new.name, tx.user_id, account.name)
+    club = Club(new.name, tx.user_id, account.name, new.profile)
     state.clubs.insert(club_id, Private(club_id, club))
     Created(club_view(club_id, club)).respond()
   })
@@ -36,4 +42,17 @@ fn found(caller: SignedIn<Text>, request: Request, new: NewClub) -> Response {
 
 fn show(caller: SignedIn<Text>, request: Request, club_id: Str) -> ClubView {
   database.read(request, state => club_view(club_id, access.club_for(state, caller.id, club_id)))
+}
+
+fn set_profile(
+  caller: SignedIn<Text>,
+  request: Request,
+  club_id: Str,
+  profile: Profile,
+) -> Response {
+  access.change_club(caller, request, club_id, (club, tx) => {
+    profile.check_stay(time.date(tx.now))
+    club.set_profile(tx.user_id, profile)
+    http.json_of(200, member_view(tx.user_id, club.members[tx.user_id]))
+  })
 }
