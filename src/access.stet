@@ -1,18 +1,31 @@
-// Who may do what. Handlers reach a stored club only through these functions.
+// Who may do what. Handlers look inside stored rows only through these functions.
 import error
 import server/http { Request, Response, SignedIn }
-import server/private_rows { Private }
+import server/private_rows
 import server/saved_state { Tx }
-import ./club { Club }
-import ./state { database, State }
+import ./club { Club, MemberId }
+import ./state { Application, database, State }
+
+// Who in a club may take an action.
+pub type Allowed = members | officers
 
 // Someone outside the club gets 404, as if it didn't exist.
-pub fn club_for(state: State, user_id: Str, club_id: Str) -> Club {
+pub fn club_for(state: State, user_id: Str, club_id: Str, allowed: Allowed) -> Club {
   claim if succeeds { result.members.has(user_id) }
+  claim if succeeds and allowed is :officers { result.members[user_id].role is :officer }
 
   stored = error.found(state.clubs.get(club_id))
-  club = error.found(stored.read(private_rows.read_as(club_id)))
-  if not club.members.has(user_id) { fail error.not_found() }
+  club = stored.read(private_rows.read_as(club_id)) else panic("a club is its own owner")
+  member = club.members.get(user_id) else fail error.not_found()
+  is_allowed = match allowed {
+    :members => true
+    :officers => member.role is :officer
+  }
+
+  if not is_allowed {
+    fail error.forbidden("only an officer may do that", code: "officers_only")
+  }
+
   club
 }
 
@@ -21,12 +34,25 @@ pub fn change_club(
   caller: SignedIn<Text>,
   request: Request,
   club_id: Str,
+  allowed: Allowed,
   change: fn(edit Club, edit Tx) -> Response fails error.Error,
 ) -> Response {
   database.write(request, caller, (state, tx) => {
-    var club = club_for(state, tx.user_id, club_id)
+    var club = club_for(state, tx.user_id, club_id, allowed)
     response = change(edit club, edit tx)
-    state.clubs.put(club_id, Private(club_id, club))
+    state.save_club(club_id, club)
     response
   })
+}
+
+// Only officers see who has applied.
+pub fn applications_for(state: State, user_id: Str, club_id: Str) -> Map<MemberId, Application> {
+  _ = club_for(state, user_id, club_id, :officers)
+  reader = private_rows.read_as(club_id)
+  var found = Map<MemberId, Application>()
+  for row in state.applications.all().under(club_id) {
+    found[row.key().1] = row.value().read(reader) else panic("an application is its club's")
+  }
+
+  found
 }

@@ -23,9 +23,24 @@ pub fn Club.new(name: Name, founder: Str, founder_name: Str, profile: Profile) -
   Club { name, members }
 }
 
+const max_members = 300
+
+pub fn Club.admit(edit self, id: Str, name: Str, profile: Profile) {
+  if @members.has(id) {
+    fail error.conflict("they're already a member", code: "already_a_member")
+  }
+
+  if @members.size >= max_members { fail full(max_members, "members") }
+  @members[id] = Member { name, role: :member, profile }
+}
+
 pub fn Club.set_profile(edit self, id: Str, profile: Profile) {
   edit member = @members.get(id) else fail no_such("member")
   member.profile = profile
 }
 
 fn no_such(thing: Literal) -> error.Error { error.not_found("the club has no such {thing}") }
+
+fn full(most: Int, things: Literal) -> error.Error {
+  error.conflict("a club can't have more than {most} {things}", code: "club_is_full")
+}

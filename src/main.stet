@@ -14,14 +14,16 @@ import server/saved_state
 import ./access
 import ./routes/accounts
 import ./routes/clubs
+import ./routes/roster
 import ./state { database, State }
 
 // A saved club can only be read for one of its members, or by the rules that guard it.
-claim never uses private_rows.read_as except [access.club_for, State.rules]
+claim never uses private_rows.read_as except [access.club_for, access.applications_for, State.rules]
 
 fn add_routes(edit router: http.Router<Text>) {
   accounts.add_routes(edit router)
   clubs.add_routes(edit router)
+  roster.add_routes(edit router)
   router.health("/healthz", () => true)
 }
 
@@ -35,7 +37,11 @@ fn main() {
   host = settings.host("HOST") else "127.0.0.1"
   port = settings.port("PORT") else 8080
 
-  http_config = http.Config { max_body: 65_536, logged_params: ["club_id"], calls_per_tenant: 32 }
+  http_config = http.Config {
+    max_body: 65_536,
+    logged_params: ["club_id", "member_id"],
+    calls_per_tenant: 32,
+  }
 
   // Check the settings first, since opening the data may upgrade it, and that can't be undone.
   http_config.validate(host)

@@ -5,6 +5,7 @@ import server/access_test { Customer }
 import server/request_search
 import server/scenarios { TestClient, anonymous, as_user, kill, start }
 import ./helpers { leaving }
+import ./profile { Profile }
 
 fn with_server(scenario: fn()) { scenarios.run(main, scenario) }
 
@@ -16,6 +17,19 @@ fn sign_up(name: Str) -> TestClient {
 fn found_club(founder: TestClient) -> Text {
   body = json.object().put("name", "{founder.name} club").put("profile", leaving("2027-06-15"))
   "/clubs/{founder.post("/clubs", body.finish()).text_at("id")}"
+}
+
+// Returns the applicant's id.
+fn apply(applicant: TestClient, club: Str, profile: Profile) -> Text {
+  applicant.put("{club}/application", json.encode(profile)).text_at("id")
+}
+
+// Signs someone up and has the officer admit them. Returns their client and their id.
+fn recruit(officer: TestClient, club: Str, name: Str, profile: Profile) -> (TestClient, Text) {
+  client = sign_up(name)
+  id = apply(client, club, profile)
+  expect officer.post("{club}/applications/{id}/admit", "").status() == 204
+  (client, id)
 }
 
 test "a club survives a crash, and only its members see it" with scenarios {
@@ -46,17 +60,62 @@ test "a member states their skills, exams, limit and leaving date" with scenario
   })
 }
 
+test "an applicant is a member only once an officer admits them" with scenarios {
+  with_server(() => {
+    ann = sign_up("ann")
+    club = found_club(ann)
+    (bo, _) = recruit(ann, club, "bo", leaving("2029-06-15"))
+    cy = sign_up("cy")
+    cy_id = apply(cy, club, leaving("2030-06-15"))
+    expect cy.get(club).status() == 404
+    expect cy.post("{club}/applications/{cy_id}/admit", "").status() == 404
+    expect bo.post("{club}/applications/{cy_id}/admit", "").status() == 403
+    expect ann.get("{club}/applications").text_at("applications.0.name") == "cy"
+
+    expect ann.post("{club}/applications/{cy_id}/admit", "").status() == 204
+    expect cy.get(club).text_at("members.2.profile.leaves_on") == "2030-06-15"
+    expect cy.get("/clubs").text_at("clubs.0.name") == "ann club"
+    expect cy.put("{club}/application", json.encode(leaving("2030-06-15"))).status() == 409
+  })
+}
+
+test "an application that was withdrawn or declined can't be admitted" with scenarios {
+  with_server(() => {
+    (ann, bo) = (sign_up("ann"), sign_up("bo"))
+    club = found_club(ann)
+    id = apply(bo, club, leaving("2029-06-15"))
+    expect bo.delete("{club}/application").status() == 204
+    expect ann.post("{club}/applications/{id}/admit", "").status() == 404
+
+    _ = apply(bo, club, leaving("2029-06-15"))
+    expect ann.delete("{club}/applications/{id}").status() == 204
+    expect ann.post("{club}/applications/{id}/admit", "").status() == 404
+  })
+}
+
 // The next two tests find each route by themselves, and start from this club.
 fn set_up_customer(name: Str) -> Customer {
   officer = sign_up(name)
   club = found_club(officer)
   expect officer.put("{club}/profile", json.encode(leaving("2027-06-16"))).status() == 200
-  Customer { people: [officer] }
+  (member, _) = recruit(officer, club, "{name}-member", leaving("2029-06-15"))
+  applicant = sign_up("{name}-applicant")
+  _ = apply(applicant, club, leaving("2029-06-15"))
+  expect applicant.delete("{club}/application").status() == 204
+  _ = apply(applicant, club, leaving("2029-06-15"))
+  Customer {
+    people: [officer, member, applicant],
+    refused: [(member, "GET POST DELETE /clubs/:club_id/applications/*")],
+  }
 }
 
 test "each route keeps clubs apart" with scenarios {
   set_time_limit(5m)
-  access_test.run(with_server, set_up_customer)
+
+  // Anyone who has been given a club's id may apply to it.
+  access_test.run(with_server, set_up_customer, [
+    :shared_input("PUT /clubs/:club_id/application", "club_id"),
+  ])
 }
 
 test "no sequence of requests breaks a rule" (seed: request_search.Seed) with scenarios {

@@ -3,10 +3,18 @@ import server/private_rows { Private }
 import server/saved_state { Tx }
 import server/store
 import ./club { Club }
+import ./profile { Profile }
 
-// A club is one row, which is its own owner. It's small, and every plan needs the whole of it.
+pub data Application { name: Text, profile: Profile }
+
+// An application's key is its club and its applicant. The club owns it.
+type ApplicationKey = (Text, Text)
+
 pub type State {
+  // A club is one row, which is its own owner. It's small, and every plan needs the whole of it.
   pub clubs: store.Table<Text, Private<Club>, store.InMemory, ClubIndexes> = store.Table(),
+  pub applications: store.Table<ApplicationKey, Private<Application>, store.InMemory, ApplicationIndexes> =
+    store.Table(),
 }
 
 pub State is store.Tables
@@ -19,6 +27,20 @@ pub ClubIndexes is store.Indexes<Text, Private<Club>> {
   }
 }
 
+pub data ApplicationIndexes { applicant: store.Index<Text> }
+
+pub ApplicationIndexes is store.Indexes<ApplicationKey, Private<Application>> {
+  fn add_keys(edit self, key: ApplicationKey, _stored: Private<Application>) {
+    @applicant.add(key.1)
+  }
+}
+
+pub fn State.save_club(edit self, id: Str, take club: Club) { @clubs.put(id, Private(id, club)) }
+
+pub fn State.clubs_of(self, user_id: Str) -> List<Text> {
+  @clubs.all_with_key(it => it.member, user_id).keys()
+}
+
 pub const database = saved_state.Database<State>.new()
 
 pub State is saved_state.Stored {
@@ -26,8 +48,9 @@ pub State is saved_state.Stored {
 
   // This runs after every change. If a rule is broken, nothing is saved.
   fn rules(before: State, after: State, edit tx: Tx) {
-    State { clubs } = after  // A new table won't compile until it's listed here.
+    State { clubs, applications } = after  // A new table won't compile until it's listed here.
 
+    // This only visits each changed club. The guards inside say what was wrong.
     _ = clubs.all_changes(before.clubs, (id, old_row, new_row) => {
       reader = private_rows.read_as(id)
       if old_row?.read(reader) is some(old_club) {
@@ -38,11 +61,28 @@ pub State is saved_state.Stored {
       true
     })
 
+    only_own_application = applications.all_changes(
+      before.applications,
+      ((_, applicant), _, row) => { row is none or applicant == tx.user_id },
+    )
+    tx.guard_rule("nobody applies for someone else", only_own_application)
+
     club_count = clubs.count_by(it => it.member, tx.user_id)
+      + applications.count_by(it => it.applicant, tx.user_id)
     tx.guard_rule(
-      "an account can't found a club once it's in 20",
-      club_count <= 20 or club_count <= before.clubs.count_by(it => it.member, tx.user_id),
+      "an account is in or has applied to at most 20 clubs",
+      club_count <= 20,
       message: "You're in too many clubs.",
+    )
+
+    has_room = applications.all_changes(before.applications, ((club_id, _), _, _) => {
+      applications.count_under(club_id) <= 300
+    })
+
+    tx.guard_rule(
+      "a club has at most 300 applications",
+      has_room,
+      message: "The club has too many applications waiting.",
     )
   }
 }

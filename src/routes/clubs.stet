@@ -3,7 +3,6 @@ import error
 import json { Json }
 import time
 import server/http { Created, Reply, Request, Response, SignedIn }
-import server/private_rows { Private }
 import server/verbs { Verbs }
 import /src/access
 import /src/club { Club, Member, Name, Role }
@@ -12,6 +11,7 @@ import /src/state { database }
 
 pub fn add_routes(edit router: http.Router<Text>) {
   router.write("POST /clubs", found)
+  router.read("GET /clubs", list)
   router.read("GET /clubs/:club_id", show)
   router.write("PUT /clubs/:club_id/profile", set_profile)
 }
@@ -35,13 +35,29 @@ fn found(caller: SignedIn<Text>, request: Request, new: NewClub) -> Response {
     account = error.found(tx.members.get(tx.user_id))
     club_id = tx.new_id()
     club = Club(new.name, tx.user_id, account.name, new.profile)
-    state.clubs.insert(club_id, Private(club_id, club))
+    state.save_club(club_id, club)
     Created(club_view(club_id, club)).respond()
   })
 }
 
+data ClubSummary { id: Text, name: Text }
+data Clubs is Json { clubs: List<ClubSummary> }
+
+fn list(caller: SignedIn<Text>, request: Request) -> Clubs {
+  database.read(request, state => {
+    clubs = state.clubs_of(caller.id).map(id => {
+      ClubSummary { id, name: access.club_for(state, caller.id, id, :members).name }
+    })
+
+    Clubs { clubs }
+  })
+}
+
 fn show(caller: SignedIn<Text>, request: Request, club_id: Str) -> ClubView {
-  database.read(request, state => club_view(club_id, access.club_for(state, caller.id, club_id)))
+  database.read(
+    request,
+    state => club_view(club_id, access.club_for(state, caller.id, club_id, :members)),
+  )
 }
 
 fn set_profile(
@@ -50,7 +66,7 @@ fn set_profile(
   club_id: Str,
   profile: Profile,
 ) -> Response {
-  access.change_club(caller, request, club_id, (club, tx) => {
+  access.change_club(caller, request, club_id, :members, (club, tx) => {
     profile.check_stay(time.date(tx.now))
     club.set_profile(tx.user_id, profile)
     http.json_of(200, member_view(tx.user_id, club.members[tx.user_id]))

@@ -1,0 +1,79 @@
+// Joining a club. Someone who has been given the club's id applies, and an officer admits them.
+import error
+import json { Json }
+import time
+import server/http { Request, Response, SignedIn }
+import server/private_rows { Private }
+import server/verbs { Verbs }
+import /src/access
+import /src/profile { Profile }
+import /src/state { Application, database }
+
+pub fn add_routes(edit router: http.Router<Text>) {
+  router.write("PUT /clubs/:club_id/application", apply)
+  router.write("DELETE /clubs/:club_id/application", withdraw)
+  router.read("GET /clubs/:club_id/applications", list_applications)
+  router.write("POST /clubs/:club_id/applications/:member_id/admit", admit)
+  router.write("DELETE /clubs/:club_id/applications/:member_id", decline)
+}
+
+data ApplicationView is Json { id: Text, name: Text, profile: Profile }
+
+fn application_view(id: Str, application: Application) -> ApplicationView {
+  ApplicationView { id, name: application.name, profile: application.profile }
+}
+
+fn apply(caller: SignedIn<Text>, request: Request, club_id: Str, profile: Profile) -> Response {
+  database.write(request, caller, (state, tx) => {
+    if not state.clubs.has(club_id) { fail error.not_found() }
+    if state.clubs_of(tx.user_id).has(club_id) {
+      fail error.conflict("you're already a member", code: "already_a_member")
+    }
+
+    profile.check_stay(time.date(tx.now))
+    account = error.found(tx.members.get(tx.user_id))
+    application = Application { name: account.name, profile }
+    state.applications.put((club_id, tx.user_id), Private(club_id, application))
+    http.json_of(200, application_view(tx.user_id, application))
+  })
+}
+
+fn withdraw(caller: SignedIn<Text>, request: Request, club_id: Str) -> Response {
+  database.write(request, caller, (state, tx) => {
+    if not state.applications.has((club_id, tx.user_id)) { fail error.not_found() }
+    state.applications.remove((club_id, tx.user_id))
+    http.empty(204)
+  })
+}
+
+data Applications is Json { applications: List<ApplicationView> }
+
+fn list_applications(caller: SignedIn<Text>, request: Request, club_id: Str) -> Applications {
+  database.read(request, state => {
+    applications = access.applications_for(state, caller.id, club_id).map(application_view)
+    Applications { applications }
+  })
+}
+
+fn admit(caller: SignedIn<Text>, request: Request, club_id: Str, member_id: Str) -> Response {
+  database.write(request, caller, (state, tx) => {
+    var club = access.club_for(state, tx.user_id, club_id, :officers)
+    applications = access.applications_for(state, tx.user_id, club_id)
+    application = applications.get(member_id) else fail error.not_found()
+    club.admit(member_id, application.name, application.profile)
+    state.save_club(club_id, club)
+    state.applications.remove((club_id, member_id))
+    http.empty(204)
+  })
+}
+
+fn decline(caller: SignedIn<Text>, request: Request, club_id: Str, member_id: Str) -> Response {
+  database.write(request, caller, (state, tx) => {
+    if not access.applications_for(state, tx.user_id, club_id).has(member_id) {
+      fail error.not_found()
+    }
+
+    state.applications.remove((club_id, member_id))
+    http.empty(204)
+  })
+}
