@@ -7,7 +7,7 @@ import ./club { Club, MemberId }
 import ./state { Application, database, State }
 
 // Who in a club may take an action.
-pub type Allowed = members | officers
+pub type Allowed = members | officers | officers_or(MemberId)
 
 // Someone outside the club gets 404, as if it didn't exist.
 pub fn club_for(state: State, user_id: Str, club_id: Str, allowed: Allowed) -> Club {
@@ -20,6 +20,7 @@ pub fn club_for(state: State, user_id: Str, club_id: Str, allowed: Allowed) -> C
   is_allowed = match allowed {
     :members => true
     :officers => member.role is :officer
+    :officers_or(id) => member.role is :officer or id == user_id
   }
 
   if not is_allowed {
@@ -55,4 +56,9 @@ pub fn applications_for(state: State, user_id: Str, club_id: Str) -> Map<MemberI
   }
 
   found
+}
+
+// An applicant may withdraw, and an officer may decline.
+pub fn permit_dropping_application(state: State, user_id: Str, club_id: Str, applicant_id: Str) {
+  if user_id != applicant_id { _ = club_for(state, user_id, club_id, :officers) }
 }

@@ -14,6 +14,9 @@ pub type Role = officer | member
 pub data Member { name: Text, role: Role, profile: Profile }
 
 pub type Club { pub readonly name: Name, pub readonly members: Map<MemberId, Member> }
+  // There's always an officer to run the club.
+  claim @members.values().any(member => member.role is :officer)
+
 pub Club is store.Row
 
 // The founder is the first officer.
@@ -37,6 +40,24 @@ pub fn Club.admit(edit self, id: Str, name: Str, profile: Profile) {
 pub fn Club.set_profile(edit self, id: Str, profile: Profile) {
   edit member = @members.get(id) else fail no_such("member")
   member.profile = profile
+}
+
+pub fn Club.set_role(edit self, id: Str, role: Role) {
+  if role is not :officer { @check_other_officer(id) }
+  edit member = @members.get(id) else fail no_such("member")
+  member.role = role
+}
+
+pub fn Club.remove_member(edit self, id: Str) {
+  if not @members.has(id) { fail no_such("member") }
+  @check_other_officer(id)
+  @members.swap_remove(id)
+}
+
+fn Club.check_other_officer(self, id: Str) {
+  if not @members.any((other, member) => other != id and member.role is :officer) {
+    fail error.conflict("the club needs another officer first", code: "last_officer")
+  }
 }
 
 fn no_such(thing: Literal) -> error.Error { error.not_found("the club has no such {thing}") }

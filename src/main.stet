@@ -39,7 +39,7 @@ fn main() {
 
   http_config = http.Config {
     max_body: 65_536,
-    logged_params: ["club_id", "member_id"],
+    logged_params: ["club_id", "applicant_id", "member_id"],
     calls_per_tenant: 32,
   }
 

@@ -1,9 +1,10 @@
 // These tests run the real server on a simulated network, disk and clock. Each begins on Monday
 // 2027-03-01.
 import json
+import tasks
 import server/access_test { Customer }
 import server/request_search
-import server/scenarios { TestClient, anonymous, as_user, kill, start }
+import server/scenarios { TestClient, anonymous, as_user, day, kill, start, wait }
 import ./helpers { leaving }
 import ./profile { Profile }
 
@@ -84,7 +85,7 @@ test "an application that was withdrawn or declined can't be admitted" with scen
     (ann, bo) = (sign_up("ann"), sign_up("bo"))
     club = found_club(ann)
     id = apply(bo, club, leaving("2029-06-15"))
-    expect bo.delete("{club}/application").status() == 204
+    expect bo.delete("{club}/applications/{id}").status() == 204
     expect ann.post("{club}/applications/{id}/admit", "").status() == 404
 
     _ = apply(bo, club, leaving("2029-06-15"))
@@ -93,18 +94,69 @@ test "an application that was withdrawn or declined can't be admitted" with scen
   })
 }
 
+test "only an officer appoints or removes others, and a member may leave" with scenarios {
+  with_server(() => {
+    ann = sign_up("ann")
+    club = found_club(ann)
+    (bo, bo_id) = recruit(ann, club, "bo", leaving("2029-06-15"))
+    (cy, cy_id) = recruit(ann, club, "cy", leaving("2029-06-15"))
+    expect bo.put("{club}/members/{bo_id}/role", `{"role":"officer"}`).status() == 403
+    expect bo.delete("{club}/members/{cy_id}").status() == 403
+    expect bo.delete(club).status() == 403
+
+    expect bo.delete("{club}/members/{bo_id}").status() == 204
+    expect ann.delete("{club}/members/{cy_id}").status() == 204
+    expect bo.get(club).status() == 404 and cy.get(club).status() == 404
+  })
+}
+
+test "when both officers step down at once, one is refused" with scenarios {
+  with_server(() => {
+    ann = sign_up("ann")
+    club = found_club(ann)
+    (bo, bo_id) = recruit(ann, club, "bo", leaving("2029-06-15"))
+    expect ann.put("{club}/members/{bo_id}/role", `{"role":"officer"}`).status() == 204
+    officers = [(ann, ann.get(club).text_at("members.0.id")), (bo, bo_id)]
+    statuses = simulate(only: [], () => tasks.map(officers, ((officer, id)) => {
+      officer.put("{club}/members/{id}/role", `{"role":"member"}`).status()
+    }))
+
+    expect statuses.has(204) and statuses.has(409)
+  })
+}
+
+test "an account is deleted with its applications, once it's in no club" with scenarios {
+  with_server(() => {
+    (ann, bo) = (sign_up("ann"), sign_up("bo"))
+    club = found_club(ann)
+    _ = apply(bo, club, leaving("2029-06-15"))
+    expect bo.delete("/me").status() == 204
+    expect ann.get("{club}/applications").int_at("applications.size") == 0
+
+    expect ann.delete("/me").text_at("error") == "still_a_member"
+    expect ann.delete(club).status() == 204
+    wait(day)
+    expect ann.delete("/me").status() == 403
+    expect ann.call("DELETE", "/me", `{"password":"ann password"}`).status() == 204
+  })
+}
+
 // The next two tests find each route by themselves, and start from this club.
 fn set_up_customer(name: Str) -> Customer {
   officer = sign_up(name)
   club = found_club(officer)
   expect officer.put("{club}/profile", json.encode(leaving("2027-06-16"))).status() == 200
-  (member, _) = recruit(officer, club, "{name}-member", leaving("2029-06-15"))
-  applicant = sign_up("{name}-applicant")
-  _ = apply(applicant, club, leaving("2029-06-15"))
-  expect applicant.delete("{club}/application").status() == 204
-  _ = apply(applicant, club, leaving("2029-06-15"))
+
+  (member, member_id) = recruit(officer, club, "{name}-member", leaving("2029-06-15"))
+  expect officer.put("{club}/members/{member_id}/role", `{"role":"member"}`).status() == 204
+
+  (spare, spare_id) = recruit(officer, club, "{name}-spare", leaving("2029-06-15"))
+  expect officer.put("{club}/members/{spare_id}/role", `{"role":"officer"}`).status() == 204
+  _ = apply(sign_up("{name}-applicant"), club, leaving("2029-06-15"))
+
   Customer {
-    people: [officer, member, applicant],
+    people: [officer, member],
+    leavers: [(spare, officer.new_request("DELETE", "{club}/members/{spare_id}", ""))],
     refused: [(member, "GET POST DELETE /clubs/:club_id/applications/*")],
   }
 }
@@ -112,10 +164,8 @@ fn set_up_customer(name: Str) -> Customer {
 test "each route keeps clubs apart" with scenarios {
   set_time_limit(5m)
 
-  // Anyone who has been given a club's id may apply to it.
-  access_test.run(with_server, set_up_customer, [
-    :shared_input("PUT /clubs/:club_id/application", "club_id"),
-  ])
+  // Applying is open to any outsider and to no member, so scenes above test it instead.
+  access_test.run(with_server, set_up_customer, [:untested("PUT /clubs/:club_id/application")])
 }
 
 test "no sequence of requests breaks a rule" (seed: request_search.Seed) with scenarios {

@@ -1,4 +1,4 @@
-// Founding a club, reading it and keeping one's profile in it.
+// Founding, reading and closing a club, and keeping one's profile in it.
 import error
 import json { Json }
 import time
@@ -13,6 +13,7 @@ pub fn add_routes(edit router: http.Router<Text>) {
   router.write("POST /clubs", found)
   router.read("GET /clubs", list)
   router.read("GET /clubs/:club_id", show)
+  router.write("DELETE /clubs/:club_id", close)
   router.write("PUT /clubs/:club_id/profile", set_profile)
 }
 
@@ -58,6 +59,15 @@ fn show(caller: SignedIn<Text>, request: Request, club_id: Str) -> ClubView {
     request,
     state => club_view(club_id, access.club_for(state, caller.id, club_id, :members)),
   )
+}
+
+fn close(caller: SignedIn<Text>, request: Request, club_id: Str) -> Response {
+  database.write(request, caller, (state, tx) => {
+    _ = access.club_for(state, tx.user_id, club_id, :officers)
+    state.clubs.remove(club_id)
+    _ = state.applications.remove_range(:under(club_id))
+    http.empty(204)
+  })
 }
 
 fn set_profile(

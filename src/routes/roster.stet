@@ -1,4 +1,5 @@
-// Joining a club. Someone who has been given the club's id applies, and an officer admits them.
+// Joining and leaving a club. Someone who has been given its id applies, and an officer admits
+// them.
 import error
 import json { Json }
 import time
@@ -6,15 +7,17 @@ import server/http { Request, Response, SignedIn }
 import server/private_rows { Private }
 import server/verbs { Verbs }
 import /src/access
+import /src/club { Role }
 import /src/profile { Profile }
 import /src/state { Application, database }
 
 pub fn add_routes(edit router: http.Router<Text>) {
   router.write("PUT /clubs/:club_id/application", apply)
-  router.write("DELETE /clubs/:club_id/application", withdraw)
   router.read("GET /clubs/:club_id/applications", list_applications)
-  router.write("POST /clubs/:club_id/applications/:member_id/admit", admit)
-  router.write("DELETE /clubs/:club_id/applications/:member_id", decline)
+  router.write("POST /clubs/:club_id/applications/:applicant_id/admit", admit)
+  router.write("DELETE /clubs/:club_id/applications/:applicant_id", drop_application)
+  router.write("PUT /clubs/:club_id/members/:member_id/role", set_role)
+  router.write("DELETE /clubs/:club_id/members/:member_id", remove)
 }
 
 data ApplicationView is Json { id: Text, name: Text, profile: Profile }
@@ -38,14 +41,6 @@ fn apply(caller: SignedIn<Text>, request: Request, club_id: Str, profile: Profil
   })
 }
 
-fn withdraw(caller: SignedIn<Text>, request: Request, club_id: Str) -> Response {
-  database.write(request, caller, (state, tx) => {
-    if not state.applications.has((club_id, tx.user_id)) { fail error.not_found() }
-    state.applications.remove((club_id, tx.user_id))
-    http.empty(204)
-  })
-}
-
 data Applications is Json { applications: List<ApplicationView> }
 
 fn list_applications(caller: SignedIn<Text>, request: Request, club_id: Str) -> Applications {
@@ -55,25 +50,51 @@ fn list_applications(caller: SignedIn<Text>, request: Request, club_id: Str) -> 
   })
 }
 
-fn admit(caller: SignedIn<Text>, request: Request, club_id: Str, member_id: Str) -> Response {
+fn admit(caller: SignedIn<Text>, request: Request, club_id: Str, applicant_id: Str) -> Response {
   database.write(request, caller, (state, tx) => {
     var club = access.club_for(state, tx.user_id, club_id, :officers)
     applications = access.applications_for(state, tx.user_id, club_id)
-    application = applications.get(member_id) else fail error.not_found()
-    club.admit(member_id, application.name, application.profile)
+    application = applications.get(applicant_id) else fail error.not_found()
+    club.admit(applicant_id, application.name, application.profile)
     state.save_club(club_id, club)
-    state.applications.remove((club_id, member_id))
+    state.applications.remove((club_id, applicant_id))
     http.empty(204)
   })
 }
 
-fn decline(caller: SignedIn<Text>, request: Request, club_id: Str, member_id: Str) -> Response {
+fn drop_application(
+  caller: SignedIn<Text>,
+  request: Request,
+  club_id: Str,
+  applicant_id: Str,
+) -> Response {
   database.write(request, caller, (state, tx) => {
-    if not access.applications_for(state, tx.user_id, club_id).has(member_id) {
-      fail error.not_found()
-    }
+    access.permit_dropping_application(state, tx.user_id, club_id, applicant_id)
+    if not state.applications.has((club_id, applicant_id)) { fail error.not_found() }
+    state.applications.remove((club_id, applicant_id))
+    http.empty(204)
+  })
+}
 
-    state.applications.remove((club_id, member_id))
+data NewRole is Json { role: Role }
+
+fn set_role(
+  caller: SignedIn<Text>,
+  request: Request,
+  club_id: Str,
+  member_id: Str,
+  new: NewRole,
+) -> Response {
+  access.change_club(caller, request, club_id, :officers, (club, _) => {
+    club.set_role(member_id, new.role)
+    http.empty(204)
+  })
+}
+
+fn remove(caller: SignedIn<Text>, request: Request, club_id: Str, member_id: Str) -> Response {
+  access.change_club(caller, request, club_id, :officers_or(member_id), (club, tx) => {
+    club.remove_member(member_id)
+    if member_id != tx.user_id { tx.withhold_stored_responses(member_id) }
     http.empty(204)
   })
 }

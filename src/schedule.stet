@@ -1,0 +1,44 @@
+// When a duty happens. Each time that it does is an occurrence, which is one chance to practice it.
+import time { Date }
+
+// `shortest` is the fewest days from one occurrence to the next.
+pub table Interval | shortest: Int {
+  day              | 1
+  week             | 7
+  month            | 28
+  year             | 365
+}
+
+// The duty can be done on any of `window_days` days, from `first_on` and from the same day of each
+// later week, month or year. In a month that's too short for that day, it's from the last one.
+pub data Schedule { every: Interval, first_on: Date, window_days: Int = 1 }
+  where 1 <= window_days <= every.shortest,
+    "needs a window of at least a day, that ends before the next"
+
+// Occurrences are numbered from 0. Returns none if the duty can't be done that day.
+pub fn Schedule.occurrence_on(self, day: Date) -> Int? {
+  if day < @first_on { return none }
+  (number, start) = match @every {
+    :day | :week => @latest_by_days(day, @every.shortest)
+    :month => @latest_by_months(day, 1)
+    :year => @latest_by_months(day, 12)
+  }
+
+  if time.days_between(start, day) < @window_days { number } else { none }
+}
+
+// These two return the number and the first day of the last occurrence to have begun by `day`.
+fn Schedule.latest_by_days(self, day: Date, step: Int) -> (Int, Date) {
+  number = time.days_between(@first_on, day) / step
+  (number, @first_on.plus_days(number * step) else panic("it's between two dates"))
+}
+
+fn Schedule.latest_by_months(self, day: Date, step: Int) -> (Int, Date) {
+  number = @first_on.year_month().months_until(day.year_month()) / step
+  start = @months_on(number * step)
+  if start <= day { (number, start) } else { (number - 1, @months_on((number - 1) * step)) }
+}
+
+fn Schedule.months_on(self, months: Int) -> Date {
+  @first_on.plus_months(months) else panic("its month is between two dates")
+}
