@@ -3,7 +3,8 @@ import error
 import server/http { Request, Response, SignedIn }
 import server/private_rows
 import server/saved_state { Tx }
-import ./club { Club, MemberId }
+import ./club { Club }
+import ./member { MemberId }
 import ./state { Application, database, State }
 
 // Who in a club may take an action.

@@ -1,19 +1,18 @@
 // A club and all that it knows. Only this module can change one, so its claims cover every route.
+part club_duties
+
 import error
 import server/store
+import ./duty { Duty, DutyId, Name, System, SystemId }
+import ./member { Member, MemberId, Role }
 import ./profile { Profile }
 
-pub type Name = Text
-  where 1 <= it.char_count() <= 80 and not it.is_blank(), "must have 1 to 80 characters"
-
-// A member's id is that of their account.
-pub type MemberId = Text
-
-pub type Role = officer | member
-
-pub data Member { name: Text, role: Role, profile: Profile }
-
-pub type Club { pub readonly name: Name, pub readonly members: Map<MemberId, Member> }
+pub type Club {
+  pub readonly name: Name,
+  pub readonly members: Map<MemberId, Member>,
+  pub readonly systems: Map<SystemId, System> = Map(),
+  pub readonly duties: Map<DutyId, Duty> = Map(),
+}
   // There's always an officer to run the club.
   claim @members.values().any(member => member.role is :officer)
 
@@ -22,8 +21,17 @@ pub Club is store.Row
 // The founder is the first officer.
 pub fn Club.new(name: Name, founder: Str, founder_name: Str, profile: Profile) -> Club {
   var members = Map<MemberId, Member>()
-  members[founder] = Member { name: founder_name, role: :officer, profile }
+  members[founder] = Member(founder_name, :officer, profile)
   Club { name, members }
+}
+
+pub fn Club.members_who(self, is_wanted: fn(Member) -> Bool) -> List<MemberId> {
+  var ids = List<MemberId>()
+  for id, member in @members {
+    if is_wanted(member) { ids.push(id) }
+  }
+
+  ids
 }
 
 const max_members = 300
@@ -34,12 +42,12 @@ pub fn Club.admit(edit self, id: Str, name: Str, profile: Profile) {
   }
 
   if @members.size >= max_members { fail full(max_members, "members") }
-  @members[id] = Member { name, role: :member, profile }
+  @members[id] = Member(name, :member, profile)
 }
 
 pub fn Club.set_profile(edit self, id: Str, profile: Profile) {
   edit member = @members.get(id) else fail no_such("member")
-  member.profile = profile
+  member.set_profile(profile)
 }
 
 pub fn Club.set_role(edit self, id: Str, role: Role) {

@@ -14,6 +14,7 @@ import server/saved_state
 import ./access
 import ./routes/accounts
 import ./routes/clubs
+import ./routes/duties
 import ./routes/roster
 import ./state { database, State }
 
@@ -24,6 +25,7 @@ fn add_routes(edit router: http.Router<Text>) {
   accounts.add_routes(edit router)
   clubs.add_routes(edit router)
   roster.add_routes(edit router)
+  duties.add_routes(edit router)
   router.health("/healthz", () => true)
 }
 
@@ -39,7 +41,7 @@ fn main() {
 
   http_config = http.Config {
     max_body: 65_536,
-    logged_params: ["club_id", "applicant_id", "member_id"],
+    logged_params: ["club_id", "applicant_id", "member_id", "system_id", "duty_id"],
     calls_per_tenant: 32,
   }
 

@@ -33,6 +33,28 @@ fn recruit(officer: TestClient, club: Str, name: Str, profile: Profile) -> (Test
   (client, id)
 }
 
+const each_april = `{"every":"year","first_on":"2026-04-10","window_days":5}`
+const each_monday = `{"every":"week","first_on":"2027-01-04"}`
+
+fn add_system(officer: TestClient, club: Str) -> Text {
+  officer.post("{club}/systems", json.object().put("name", "{officer.name} mail").finish())
+    .text_at("id")
+}
+
+fn duty_body(system_id: Str, schedule: Str) -> Text {
+  "\{\"system_id\":\"{system_id}\",\"name\":\"Renew\",\"schedule\":{schedule}}"
+}
+
+// Lists a duty in a system of its own, for which only the founder is qualified. Returns its path.
+fn add_duty(founder: TestClient, club: Str, schedule: Str) -> Text {
+  details = duty_body(add_system(founder, club), schedule).trim_suffix("}")
+  reply =
+    founder.post("{club}/duties", "{details},\"qualified\":[\"{founder_id(founder, club)}\"]}")
+  "{club}/duties/{reply.text_at("id")}"
+}
+
+fn founder_id(client: TestClient, club: Str) -> Text { client.get(club).text_at("members.0.id") }
+
 test "a club survives a crash, and only its members see it" with scenarios {
   with_server(() => {
     ann = sign_up("ann")
@@ -116,7 +138,7 @@ test "when both officers step down at once, one is refused" with scenarios {
     club = found_club(ann)
     (bo, bo_id) = recruit(ann, club, "bo", leaving("2029-06-15"))
     expect ann.put("{club}/members/{bo_id}/role", `{"role":"officer"}`).status() == 204
-    officers = [(ann, ann.get(club).text_at("members.0.id")), (bo, bo_id)]
+    officers = [(ann, founder_id(ann, club)), (bo, bo_id)]
     statuses = simulate(only: [], () => tasks.map(officers, ((officer, id)) => {
       officer.put("{club}/members/{id}/role", `{"role":"member"}`).status()
     }))
@@ -141,6 +163,29 @@ test "an account is deleted with its applications, once it's in no club" with sc
   })
 }
 
+test "officers list, edit and remove systems and duties" with scenarios {
+  with_server(() => {
+    ann = sign_up("ann")
+    club = found_club(ann)
+    duty = add_duty(ann, club, each_april)
+    listed = ann.get("{club}/duties")
+    expect listed.json_at("duties.0.schedule") == each_april
+    expect listed.text_at("duties.0.qualified.0") == founder_id(ann, club)
+
+    system_id = listed.text_at("duties.0.system_id")
+    system = "{club}/systems/{system_id}"
+    expect ann.put(system, `{"name":"Wiki"}`).status() == 200
+    expect ann.get("{club}/systems").text_at("systems.0.name") == "Wiki"
+    expect ann.put(duty, duty_body(system_id, each_monday)).text_at("schedule.every") == "week"
+    expect ann.put(duty, duty_body("nothing", each_monday)).status() == 404
+    expect ann.put(duty, duty_body(system_id, each_april.replace(":5", ":366"))).status() == 400
+
+    expect ann.delete(system).text_at("error") == "has_duties"
+    expect ann.delete(duty).status() == 204 and ann.delete(system).status() == 204
+    expect ann.get("{club}/duties").int_at("duties.size") == 0
+  })
+}
+
 // The next two tests find each route by themselves, and start from this club.
 fn set_up_customer(name: Str) -> Customer {
   officer = sign_up(name)
@@ -154,10 +199,17 @@ fn set_up_customer(name: Str) -> Customer {
   expect officer.put("{club}/members/{spare_id}/role", `{"role":"officer"}`).status() == 204
   _ = apply(sign_up("{name}-applicant"), club, leaving("2029-06-15"))
 
+  _ = add_duty(officer, club, each_monday)
+  _ = add_system(officer, club)
+
   Customer {
     people: [officer, member],
     leavers: [(spare, officer.new_request("DELETE", "{club}/members/{spare_id}", ""))],
-    refused: [(member, "GET POST DELETE /clubs/:club_id/applications/*")],
+    refused: [
+      (member, "GET POST DELETE /clubs/:club_id/applications/*"),
+      (member, "POST PUT DELETE /clubs/:club_id/systems/*"),
+      (member, "POST PUT DELETE /clubs/:club_id/duties/*"),
+    ],
   }
 }
 

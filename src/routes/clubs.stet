@@ -5,7 +5,9 @@ import time
 import server/http { Created, Reply, Request, Response, SignedIn }
 import server/verbs { Verbs }
 import /src/access
-import /src/club { Club, Member, Name, Role }
+import /src/club { Club }
+import /src/duty { Name }
+import /src/member { Member, Role }
 import /src/profile { Profile }
 import /src/state { database }
 

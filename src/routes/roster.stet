@@ -7,7 +7,7 @@ import server/http { Request, Response, SignedIn }
 import server/private_rows { Private }
 import server/verbs { Verbs }
 import /src/access
-import /src/club { Role }
+import /src/member { Role }
 import /src/profile { Profile }
 import /src/state { Application, database }
 

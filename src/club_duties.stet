@@ -1,0 +1,50 @@
+// Listing systems and duties.
+part of club
+
+const max_systems = 100
+const max_duties = 500
+
+pub fn Club.add_system(edit self, id: Str, system: System) {
+  require not @systems.has(id)
+
+  if @systems.size >= max_systems { fail full(max_systems, "systems") }
+  @systems[id] = system
+}
+
+pub fn Club.edit_system(edit self, id: Str, system: System) {
+  if not @systems.has(id) { fail no_such("system") }
+  @systems[id] = system
+}
+
+pub fn Club.remove_system(edit self, id: Str) {
+  if not @systems.has(id) { fail no_such("system") }
+  if @duties.any((_, duty) => duty.system_id == id) {
+    fail error.conflict("move or remove its duties first", code: "has_duties")
+  }
+
+  @systems.swap_remove(id)
+}
+
+// This is the only time that an officer's word qualifies anyone.
+pub fn Club.add_duty(edit self, id: Str, duty: Duty, qualified: [MemberId]) {
+  require not @duties.has(id)
+
+  if not @systems.has(duty.system_id) { fail no_such("system") }
+  if not qualified.all(member_id => @members.has(member_id)) { fail no_such("member") }
+  if @duties.size >= max_duties { fail full(max_duties, "duties") }
+
+  @duties[id] = duty
+  for member_id in qualified { @members[member_id].add_known_duty(id) }
+}
+
+pub fn Club.edit_duty(edit self, id: Str, duty: Duty) {
+  if not @duties.has(id) { fail no_such("duty") }
+  if not @systems.has(duty.system_id) { fail no_such("system") }
+  @duties[id] = duty
+}
+
+pub fn Club.remove_duty(edit self, id: Str) {
+  if not @duties.has(id) { fail no_such("duty") }
+  for _, edit member in @members { member.forget_duty(id) }
+  @duties.swap_remove(id)
+}
