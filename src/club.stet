@@ -2,6 +2,7 @@
 part club_duties
 
 import error
+import time { Date }
 import server/store
 import ./duty { Duty, DutyId, Name, System, SystemId }
 import ./member { Member, MemberId, Role }

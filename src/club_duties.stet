@@ -1,4 +1,4 @@
-// Listing systems and duties.
+// Listing systems and duties, and assigning them.
 part of club
 
 const max_systems = 100
@@ -47,4 +47,21 @@ pub fn Club.remove_duty(edit self, id: Str) {
   if not @duties.has(id) { fail no_such("duty") }
   for _, edit member in @members { member.forget_duty(id) }
   @duties.swap_remove(id)
+}
+
+pub fn Club.assign(edit self, duty_id: Str, member_id: Str, today: Date) {
+  if not @duties.has(duty_id) { fail no_such("duty") }
+  edit member = @members.get(member_id) else fail no_such("member")
+  if not member.is_capable(duty_id, today) {
+    fail error.conflict("they aren't qualified for it, or have left", code: "not_capable")
+  }
+
+  member.assign(duty_id)
+}
+
+// The member stays qualified.
+pub fn Club.release(edit self, duty_id: Str, member_id: Str) {
+  edit member = @members.get(member_id) else fail no_such("member")
+  if not member.assigned.has(duty_id) { fail no_such("assignment") }
+  member.release(duty_id)
 }

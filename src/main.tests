@@ -186,6 +186,40 @@ test "officers list, edit and remove systems and duties" with scenarios {
   })
 }
 
+test "of several duties assigned at once, only as many as the limit are" with scenarios {
+  with_server(() => {
+    ann = sign_up("ann")
+    club = found_club(ann)
+    id = founder_id(ann, club)
+    expect ann.put("{club}/profile", json.encode(leaving("2027-06-15", duty_limit: 2))).status()
+      == 200
+    duties = List.filled_by(3, _ => add_duty(ann, club, each_monday))
+    statuses = simulate(
+      only: [],
+      () => tasks.map(duties, duty => ann.put("{duty}/assigned/{id}", "").status()),
+    )
+    expect statuses.sorted() == [200, 200, 409]
+  })
+}
+
+test "a limit can be lowered only once a duty is dropped" with scenarios {
+  with_server(() => {
+    ann = sign_up("ann")
+    club = found_club(ann)
+    (_, bo_id) = recruit(ann, club, "bo", leaving("2029-06-15"))
+    duty = add_duty(ann, club, each_monday)
+    expect ann.put("{duty}/assigned/{bo_id}", "").text_at("error") == "not_capable"
+
+    assignment = "{duty}/assigned/{founder_id(ann, club)}"
+    no_duties = json.encode(leaving("2027-06-15", duty_limit: 0))
+    expect ann.put(assignment, "").int_at("assigned.size") == 1
+    expect ann.put("{club}/profile", no_duties).text_at("error") == "over_limit"
+    expect ann.delete(assignment).status() == 204
+    expect ann.put("{club}/profile", no_duties).status() == 200
+    expect ann.get("{club}/duties").int_at("duties.0.qualified.size") == 1
+  })
+}
+
 // The next two tests find each route by themselves, and start from this club.
 fn set_up_customer(name: Str) -> Customer {
   officer = sign_up(name)
@@ -199,7 +233,8 @@ fn set_up_customer(name: Str) -> Customer {
   expect officer.put("{club}/members/{spare_id}/role", `{"role":"officer"}`).status() == 204
   _ = apply(sign_up("{name}-applicant"), club, leaving("2029-06-15"))
 
-  _ = add_duty(officer, club, each_monday)
+  duty = add_duty(officer, club, each_monday)
+  expect officer.put("{duty}/assigned/{founder_id(officer, club)}", "").status() == 200
   _ = add_system(officer, club)
 
   Customer {
@@ -221,5 +256,6 @@ test "each route keeps clubs apart" with scenarios {
 }
 
 test "no sequence of requests breaks a rule" (seed: request_search.Seed) with scenarios {
+  set_time_limit(5m)
   request_search.run(with_server, seed, set_up_customer)
 }

@@ -1,6 +1,7 @@
 // The club's systems and their duties, which officers keep and every member can read.
 import format { Flat }
 import json { Json }
+import time
 import server/http { Request, Response, SignedIn }
 import server/verbs { Verbs }
 import /src/access
@@ -19,6 +20,9 @@ pub fn add_routes(edit router: http.Router<Text>) {
   router.write("POST /clubs/:club_id/duties", add_duty)
   router.write("PUT /clubs/:club_id/duties/:duty_id", edit_duty)
   router.write("DELETE /clubs/:club_id/duties/:duty_id", remove_duty)
+
+  router.write("PUT /clubs/:club_id/duties/:duty_id/assigned/:member_id", assign)
+  router.write("DELETE /clubs/:club_id/duties/:duty_id/assigned/:member_id", release)
 }
 
 data SystemView is Json { id: Text, name: Text, notes: Text }
@@ -69,7 +73,13 @@ fn remove_system(
   })
 }
 
-data DutyView is Json { id: Text, duty: Flat<Duty>, qualified: List<MemberId> }
+data DutyView is Json {
+  id: Text,
+  duty: Flat<Duty>,
+  qualified: List<MemberId>,
+  assigned: List<MemberId>,
+}
+
 data Duties is Json { duties: List<DutyView> }
 
 fn duty_view(club: Club, id: Str) -> DutyView {
@@ -77,6 +87,7 @@ fn duty_view(club: Club, id: Str) -> DutyView {
     id,
     duty: Flat(club.duties[id]),
     qualified: club.members_who(member => member.is_qualified(id)),
+    assigned: club.members_who(member => member.assigned.has(id)),
   }
 }
 
@@ -114,6 +125,32 @@ fn edit_duty(
 fn remove_duty(caller: SignedIn<Text>, request: Request, club_id: Str, duty_id: Str) -> Response {
   access.change_club(caller, request, club_id, :officers, (club, _) => {
     club.remove_duty(duty_id)
+    http.empty(204)
+  })
+}
+
+fn assign(
+  caller: SignedIn<Text>,
+  request: Request,
+  club_id: Str,
+  duty_id: Str,
+  member_id: Str,
+) -> Response {
+  access.change_club(caller, request, club_id, :officers, (club, tx) => {
+    club.assign(duty_id, member_id, time.date(tx.now))
+    http.json_of(200, duty_view(club, duty_id))
+  })
+}
+
+fn release(
+  caller: SignedIn<Text>,
+  request: Request,
+  club_id: Str,
+  duty_id: Str,
+  member_id: Str,
+) -> Response {
+  access.change_club(caller, request, club_id, :officers_or(member_id), (club, _) => {
+    club.release(duty_id, member_id)
     http.empty(204)
   })
 }
