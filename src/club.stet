@@ -1,5 +1,5 @@
 // A club and all that it knows. Only this module can change one, so its claims cover every route.
-part club_duties
+part club_duties, club_handovers
 
 import error
 import time { Date }
@@ -16,6 +16,15 @@ pub type Club {
 }
   // There's always an officer to run the club.
   claim @members.values().any(member => member.role is :officer)
+  // In every open handover, the successor is staying longer than the person being replaced.
+  claim every _, successor in @members {
+    every _, handover in successor.handovers {
+      if handover.is_open() and handover.replaces is some(id) {
+        @members.get(id) is some(replaced)
+          and successor.profile.leaves_on > replaced.profile.leaves_on
+      }
+    }
+  }
 
 pub Club is store.Row
 
@@ -46,9 +55,18 @@ pub fn Club.admit(edit self, id: Str, name: Str, profile: Profile) {
   @members[id] = Member(name, :member, profile)
 }
 
+// A leaving date is a fact, so it's a handover that gives way if the two conflict.
 pub fn Club.set_profile(edit self, id: Str, profile: Profile) {
-  edit member = @members.get(id) else fail no_such("member")
-  member.set_profile(profile)
+  if not @members.has(id) { fail no_such("member") }
+
+  var last_days = Map<MemberId, Date>()
+  for member_id, member in @members { last_days[member_id] = member.profile.leaves_on }
+  last_days[id] = profile.leaves_on
+  for member_id, edit member in @members {
+    member.call_off_unless_staying_longer(last_days[member_id], last_days)
+  }
+
+  @members[id].set_profile(profile)
 }
 
 pub fn Club.set_role(edit self, id: Str, role: Role) {
@@ -60,6 +78,7 @@ pub fn Club.set_role(edit self, id: Str, role: Role) {
 pub fn Club.remove_member(edit self, id: Str) {
   if not @members.has(id) { fail no_such("member") }
   @check_other_officer(id)
+  for _, edit member in @members { member.stop_replacing(id) }
   @members.swap_remove(id)
 }
 

@@ -1,6 +1,9 @@
 // Values that several modules' tests build on.
 import time { Date }
+import ./club { Club }
+import ./duty { Duty, System }
 import ./profile { DutyLimit, Period, Profile }
+import ./schedule { Schedule }
 
 pub fn date(text: Str) -> Date { Date.parse(text) else panic("a test's date is valid") }
 
@@ -10,4 +13,19 @@ pub fn period(from: Str, through: Str) -> Period {
 
 pub fn leaving(last_day: Str, duty_limit: DutyLimit = 5) -> Profile {
   Profile { leaves_on: date(last_day), duty_limit }
+}
+
+// The first person is its officer, each person's id is their name, and its one system is "mail".
+pub fn new_club(people: [(Str, Profile)]) -> Club {
+  (founder, founders_profile) = people[0]
+  var club = Club("Hackers", founder, founder, founders_profile)
+  for (name, profile) in people[1..] { club.admit(name, name, profile) }
+  club.add_system("mail", System { name: "Mail" })
+  club
+}
+
+// It happens every Monday.
+pub fn weekly_duty() -> Duty {
+  schedule = Schedule { every: :week, first_on: date("2027-01-04") }
+  Duty { system_id: "mail", name: "Test the backups", schedule }
 }

@@ -15,6 +15,7 @@ import ./access
 import ./routes/accounts
 import ./routes/clubs
 import ./routes/duties
+import ./routes/handovers
 import ./routes/roster
 import ./state { database, State }
 
@@ -26,6 +27,7 @@ fn add_routes(edit router: http.Router<Text>) {
   clubs.add_routes(edit router)
   roster.add_routes(edit router)
   duties.add_routes(edit router)
+  handovers.add_routes(edit router)
   router.health("/healthz", () => true)
 }
 
@@ -41,7 +43,7 @@ fn main() {
 
   http_config = http.Config {
     max_body: 65_536,
-    logged_params: ["club_id", "applicant_id", "member_id", "system_id", "duty_id"],
+    logged_params: ["club_id", "applicant_id", "member_id", "system_id", "duty_id", "successor_id"],
     calls_per_tenant: 32,
   }
 

@@ -55,6 +55,14 @@ fn add_duty(founder: TestClient, club: Str, schedule: Str) -> Text {
 
 fn founder_id(client: TestClient, club: Str) -> Text { client.get(club).text_at("members.0.id") }
 
+// Has the member replace the founder. Returns the handover's path.
+fn agree(founder: TestClient, club: Str, duty: Str, successor_id: Str) -> Text {
+  path = "{duty}/handovers/{successor_id}"
+  body = json.object().put("replaces", founder_id(founder, club)).finish()
+  expect founder.put(path, body).text_at("status") == "open"
+  path
+}
+
 test "a club survives a crash, and only its members see it" with scenarios {
   with_server(() => {
     ann = sign_up("ann")
@@ -220,6 +228,19 @@ test "a limit can be lowered only once a duty is dropped" with scenarios {
   })
 }
 
+test "an officer agrees a handover, and its successor may call it off" with scenarios {
+  with_server(() => {
+    ann = sign_up("ann")
+    club = found_club(ann)
+    (bo, bo_id) = recruit(ann, club, "bo", leaving("2029-06-15"))
+    (cy, _) = recruit(ann, club, "cy", leaving("2029-06-15"))
+    handover = agree(ann, club, add_duty(ann, club, each_monday), bo_id)
+    expect cy.delete(handover).status() == 403
+    expect bo.delete(handover).status() == 204
+    expect cy.get("{club}/handovers").text_at("handovers.0.status") == "called_off"
+  })
+}
+
 // The next two tests find each route by themselves, and start from this club.
 fn set_up_customer(name: Str) -> Customer {
   officer = sign_up(name)
@@ -235,6 +256,7 @@ fn set_up_customer(name: Str) -> Customer {
 
   duty = add_duty(officer, club, each_monday)
   expect officer.put("{duty}/assigned/{founder_id(officer, club)}", "").status() == 200
+  _ = agree(officer, club, duty, member_id)
   _ = add_system(officer, club)
 
   Customer {

@@ -2,7 +2,8 @@
 import error
 import time { Date }
 import server/store
-import ./duty { DutyId }
+import ./duty { DutyId, RequiredPractice }
+import ./handover { Handover }
 import ./profile { Profile }
 
 // A member's id is that of their account.
@@ -14,11 +15,14 @@ pub type Member {
   pub readonly name: Text,
   pub role: Role,
   pub readonly profile: Profile,
-  pub readonly knew: Set<DutyId> = Set(),      // What they could already do when it was listed.
-  pub readonly assigned: Set<DutyId> = Set(),  // What they look after.
+  pub readonly knew: Set<DutyId> = Set(),  // What they could already do when it was listed.
+  pub readonly assigned: Set<DutyId> = Set(),  // What they look after or are learning.
+  pub readonly handovers: Map<DutyId, Handover> = Map(),  // Those in which they're the successor.
 }
   // Nobody is assigned more duties than their stated limit.
   claim @assigned.size <= @profile.duty_limit
+  // A duty that's being learned counts toward that limit.
+  claim every duty_id, handover in @handovers { not handover.is_open() or @assigned.has(duty_id) }
 
 pub Member is store.Row
 
@@ -57,11 +61,50 @@ pub fn Member.assign(edit self, duty_id: Str) {
   @assigned.add(duty_id)
 }
 
-pub fn Member.release(edit self, duty_id: Str) { @assigned.swap_remove(duty_id) }
+// This calls off their learning of the duty too.
+pub fn Member.release(edit self, duty_id: Str) {
+  if edit @handovers.get(duty_id) is some(handover) { handover.is_called_off = true }
+  @assigned.swap_remove(duty_id)
+}
+
+// An earlier handover of the duty to this member is taken up again.
+pub fn Member.start_learning(
+  edit self,
+  duty_id: Str,
+  required: RequiredPractice,
+  replaces: MemberId?,
+) {
+  @assign(duty_id)
+  edit handover = @handovers.get_or_insert(duty_id, Handover(required))
+  handover.replaces = replaces
+  handover.is_called_off = false
+}
+
+// Calls off each handover in which this member, leaving on `last_day`, wouldn't stay longer.
+pub fn Member.call_off_unless_staying_longer(
+  edit self,
+  last_day: Date,
+  last_days: Map<MemberId, Date>,
+) {
+  for duty_id, edit handover in @handovers {
+    if handover.is_open() and handover.replaces is some(id) and last_day <= last_days[id] {
+      handover.is_called_off = true
+      @assigned.swap_remove(duty_id)
+    }
+  }
+}
+
+// Someone who is removed leaves an empty place, which their successor goes on to fill.
+pub fn Member.stop_replacing(edit self, removed_id: Str) {
+  for _, edit handover in @handovers {
+    if handover.replaces == removed_id { handover.replaces = none }
+  }
+}
 
 pub fn Member.add_known_duty(edit self, duty_id: Str) { @knew.add(duty_id) }
 
 pub fn Member.forget_duty(edit self, duty_id: Str) {
   @knew.swap_remove(duty_id)
+  @handovers.swap_remove(duty_id)
   @assigned.swap_remove(duty_id)
 }

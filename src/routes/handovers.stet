@@ -1,0 +1,83 @@
+// The handovers that a club has agreed. Each is found by its duty and its successor.
+import json { Json }
+import time
+import server/http { Request, Response, SignedIn }
+import server/verbs { Verbs }
+import /src/access
+import /src/club { Club }
+import /src/duty { DutyId, RequiredPractice }
+import /src/handover { Status }
+import /src/member { MemberId }
+import /src/state { database }
+
+pub fn add_routes(edit router: http.Router<Text>) {
+  router.read("GET /clubs/:club_id/handovers", list)
+  router.write("PUT /clubs/:club_id/duties/:duty_id/handovers/:successor_id", agree)
+  router.write("DELETE /clubs/:club_id/duties/:duty_id/handovers/:successor_id", call_off)
+}
+
+data HandoverView {
+  duty_id: DutyId,
+  successor_id: MemberId,
+  replaces: MemberId?,
+  status: Status,
+  required: RequiredPractice,
+}
+
+HandoverView is Json { writes_null = true }
+
+fn handover_view(club: Club, duty_id: Str, successor_id: Str) -> HandoverView {
+  handover = club.members[successor_id].handovers[duty_id]
+  HandoverView {
+    duty_id,
+    successor_id,
+    replaces: handover.replaces,
+    status: handover.status(),
+    required: handover.required,
+  }
+}
+
+data Handovers is Json { handovers: List<HandoverView> }
+
+fn list(caller: SignedIn<Text>, request: Request, club_id: Str) -> Handovers {
+  database.read(request, state => {
+    club = access.club_for(state, caller.id, club_id, :members)
+    var handovers = List<HandoverView>()
+    for successor_id, member in club.members {
+      for duty_id, _ in member.handovers {
+        handovers.push(handover_view(club, duty_id, successor_id))
+      }
+    }
+
+    Handovers { handovers }
+  })
+}
+
+data Agreement is Json { replaces: MemberId? }
+
+fn agree(
+  caller: SignedIn<Text>,
+  request: Request,
+  club_id: Str,
+  duty_id: Str,
+  successor_id: Str,
+  agreement: Agreement,
+) -> Response {
+  access.change_club(caller, request, club_id, :officers, (club, tx) => {
+    club.agree_handover(duty_id, successor_id, agreement.replaces, time.date(tx.now))
+    http.json_of(200, handover_view(club, duty_id, successor_id))
+  })
+}
+
+fn call_off(
+  caller: SignedIn<Text>,
+  request: Request,
+  club_id: Str,
+  duty_id: Str,
+  successor_id: Str,
+) -> Response {
+  access.change_club(caller, request, club_id, :officers_or(successor_id), (club, _) => {
+    club.call_off_handover(duty_id, successor_id)
+    http.empty(204)
+  })
+}
