@@ -5,7 +5,8 @@ import error
 import time { Date }
 import server/store
 import ./duty { Duty, DutyId, Name, System, SystemId }
-import ./member { Member, MemberId, Role }
+import ./handover { Practice }
+import ./member { Member, MemberId, not_open, Role }
 import ./profile { Profile }
 
 pub type Club {
@@ -17,16 +18,20 @@ pub type Club {
   // There's always an officer to run the club.
   claim @members.values().any(member => member.role is :officer)
   // In every open handover, the successor is staying longer than the person being replaced.
-  claim every _, successor in @members {
-    every _, handover in successor.handovers {
-      if handover.is_open() and handover.replaces is some(id) {
-        @members.get(id) is some(replaced)
-          and successor.profile.leaves_on > replaced.profile.leaves_on
-      }
-    }
+  claim every _, successor in @members { outstays_those_replaced(successor, @members) }
+  claim every method {
+    only_teachers_add_practice(old self, self) and only_new_duties_are_known(old self, self)
   }
 
 pub Club is store.Row
+
+spec fn outstays_those_replaced(successor: Member, members: Map<MemberId, Member>) -> Bool {
+  every _, handover in successor.handovers {
+    if handover.is_open() and handover.replaces is some(id) {
+      members.get(id) is some(replaced) and successor.profile.leaves_on > replaced.profile.leaves_on
+    }
+  }
+}
 
 // The founder is the first officer.
 pub fn Club.new(name: Name, founder: Str, founder_name: Str, profile: Profile) -> Club {
@@ -59,14 +64,30 @@ pub fn Club.admit(edit self, id: Str, name: Str, profile: Profile) {
 pub fn Club.set_profile(edit self, id: Str, profile: Profile) {
   if not @members.has(id) { fail no_such("member") }
 
-  var last_days = Map<MemberId, Date>()
-  for member_id, member in @members { last_days[member_id] = member.profile.leaves_on }
+  var last_days = @last_days()
   last_days[id] = profile.leaves_on
   for member_id, edit member in @members {
     member.call_off_unless_staying_longer(last_days[member_id], last_days)
   }
 
+  prove every _, member in @members { outstays_those_replaced(member, @members) }
+  prove every member_id, member in @members {
+    last_days.get(member_id) is some(last_day) and member.would_stay_longer(last_day, last_days)
+  }
+
   @members[id].set_profile(profile)
+  prove every member_id, member in @members { last_days.get(member_id) == member.profile.leaves_on }
+  prove every _, member in @members {
+    member.would_stay_longer(member.profile.leaves_on, last_days)
+  }
+}
+
+fn Club.last_days(self) -> Map<MemberId, Date> {
+  claim every id, member in @members { result.get(id) == member.profile.leaves_on }
+
+  var last_days = Map<MemberId, Date>()
+  for id, member in @members { last_days[id] = member.profile.leaves_on }
+  last_days
 }
 
 pub fn Club.set_role(edit self, id: Str, role: Role) {
@@ -79,6 +100,11 @@ pub fn Club.remove_member(edit self, id: Str) {
   if not @members.has(id) { fail no_such("member") }
   @check_other_officer(id)
   for _, edit member in @members { member.stop_replacing(id) }
+  prove every _, member in @members { outstays_those_replaced(member, @members) }
+  prove every _, member in @members {
+    every _, handover in member.handovers { not handover.is_open() or handover.replaces != id }
+  }
+
   @members.swap_remove(id)
 }
 

@@ -1,5 +1,7 @@
-import ./handover { Handover }
+import ./handover { Handover, Step }
+import ./duty { RequiredPractice }
 import ./helpers { date, leaving, new_club, weekly_duty }
+import ./schedule { Schedule }
 
 const today = date("2027-03-01")
 
@@ -88,4 +90,58 @@ test "a duty is removed with its handovers" {
   var club = with_handover()
   club.remove_duty("backup")
   expect club.members["bo"].handovers.is_empty() and club.members["bo"].room() == 1
+}
+
+// Confirms Bo's practice on 2027-07-01, and returns the code that it's refused with, or "".
+fn Club.confirm(edit self, by: Str, step: Step, on: Str) -> Text {
+  practice = Practice { step, on: date(on), confirmed_by: by }
+  refusal(() => @confirm_practice("backup", "bo", practice, date("2027-07-01")))
+}
+
+test "a handover counts only once all of its practice is confirmed" {
+  var club = ann_and_bo()
+  club.edit_duty("backup", Duty { ..weekly_duty(), practice: RequiredPractice { watches: 2 } })
+  club.assign("backup", "ann", today)
+  club.agree_handover("backup", "bo", "ann", today)
+  club.edit_duty("backup", weekly_duty())
+
+  expect club.confirm("ann", :watch, "2027-03-01") == ""
+  expect club.confirm("ann", :perform, "2027-03-08") == "wrong_step"
+  expect club.confirm("ann", :watch, "2027-03-08") == ""
+  expect not club.members["bo"].is_qualified("backup")
+    and club.members["ann"].assigned.has("backup")
+
+  expect club.confirm("ann", :perform, "2027-03-15") == ""
+  expect club.members_who(member => member.is_qualified("backup")) == ["ann", "bo"]
+  expect club.members_who(member => member.assigned.has("backup")) == ["bo"]
+  expect club.confirm("ann", :perform, "2027-03-22") == "not_open"
+}
+
+test "only someone who is qualified, and was here that day, confirms practice" {
+  var club = with_handover()
+  club.admit("cy", "cy", leaving("2030-06-15"))
+  club.set_role("cy", :officer)
+  expect club.confirm(each("bo", "cy"), :watch, "2027-03-01") == "not_capable"
+  expect club.confirm("ann", :watch, "2027-06-21") == "not_capable"
+  expect club.confirm("ann", :watch, "2027-06-14") == ""
+}
+
+test "each practice takes its own occurrence, which has already come" {
+  var club = with_handover()
+  club.set_profile("ann", leaving("2028-06-15"))
+  schedule = Schedule { every: :year, first_on: date("2026-04-10"), window_days: 5 }
+  club.edit_duty("backup", Duty { ..weekly_duty(), schedule })
+  expect club.confirm("ann", :watch, "2026-04-15") == "not_a_duty_day"
+  expect club.confirm("ann", :watch, "2028-04-10") == "in_the_future"
+  expect club.confirm("ann", :watch, "2027-04-11") == ""
+  expect club.confirm("ann", :perform, each("2026-04-10", "2027-04-11", "2027-04-12")) == "too_soon"
+}
+
+test "practice is kept when a handover is called off and agreed again" {
+  var club = with_handover()
+  expect club.confirm("ann", :watch, "2027-03-01") == ""
+  club.call_off_handover("backup", "bo")
+  expect club.confirm("ann", :perform, "2027-03-08") == "not_open"
+  club.agree_handover("backup", "bo", "ann", today)
+  expect club.confirm("ann", :perform, "2027-03-08") == "" and club.bos_handover().is_done()
 }

@@ -1,4 +1,4 @@
-// Agreeing handovers and calling them off.
+// Agreeing handovers, confirming their practice and calling them off.
 part of club
 
 const max_handovers = 2_000
@@ -57,4 +57,70 @@ pub fn Club.call_off_handover(edit self, duty_id: Str, successor_id: Str) {
   successor.release(duty_id)
 }
 
-fn not_open() -> error.Error { error.conflict("the handover isn't open", code: "not_open") }
+// The last practice makes the successor qualified, and releases the person they replace.
+pub fn Club.confirm_practice(
+  edit self,
+  duty_id: Str,
+  successor_id: Str,
+  practice: Practice,
+  today: Date,
+) {
+  duty = @duties.get(duty_id) else fail no_such("duty")
+  successor = @members.get(successor_id) else fail no_such("member")
+  handover = successor.handovers.get(duty_id) else fail no_such("handover")
+  teacher = @members.get(practice.confirmed_by) else fail no_such("member")
+  if not teacher.is_capable(duty_id, practice.on) {
+    fail error.forbidden(
+      "only someone who is qualified, and was here that day, may confirm it",
+      code: "not_capable",
+    )
+  }
+
+  if not handover.is_open() { fail not_open() }
+  if practice.on > today {
+    fail error.conflict("that day hasn't come yet", code: "in_the_future")
+  }
+
+  if not successor.profile.is_here(practice.on) {
+    fail error.conflict("the successor had left by then", code: "has_left")
+  }
+
+  occurrence = duty.schedule.occurrence_on(practice.on)
+    else fail error.conflict("the duty doesn't happen on that day", code: "not_a_duty_day")
+  if occurrence < handover.next_occurrence(duty.schedule) {
+    fail error.conflict("it has to be a later occurrence than the last practice", code: "too_soon")
+  }
+
+  @members[successor_id].add_practice(duty_id, practice)
+  updated = @members[successor_id].handovers[duty_id]
+  if updated.is_done() and updated.replaces is some(replaced_id) {
+    @members[replaced_id].release(duty_id)
+  }
+}
+
+// A change adds at most one practice to a handover, confirmed by someone who was qualified before
+// that change. It never alters earlier practice, or how much is required.
+spec fn only_teachers_add_practice(before: Club, after: Club) -> Bool {
+  every id, member in after.members {
+    every duty_id, handover in member.handovers {
+      if before.members.get(id)?.handovers.get(duty_id) is some(was) {
+        handover.required == was.required
+          and (handover.practice == was.practice
+            or (handover.practice.last() is some(added)
+              and handover.practice == was.practice + [added]
+              and before.members.get(added.confirmed_by)?.is_qualified(duty_id) == true))
+      } else {
+        handover.practice.is_empty()
+      }
+    }
+  }
+}
+
+// Once a duty has been listed, nobody else is qualified for it without a handover.
+spec fn only_new_duties_are_known(before: Club, after: Club) -> Bool {
+  every id, member in after.members {
+    every duty_id in member.knew {
+      not before.duties.has(duty_id) or before.members.get(id)?.knew.has(duty_id) == true
+    }
+  }
+}

@@ -4,7 +4,7 @@ import json
 import tasks
 import server/access_test { Customer }
 import server/request_search
-import server/scenarios { TestClient, anonymous, as_user, day, kill, start, wait }
+import server/scenarios { Reply, TestClient, anonymous, as_user, day, kill, start, wait }
 import ./helpers { leaving }
 import ./profile { Profile }
 
@@ -241,6 +241,49 @@ test "an officer agrees a handover, and its successor may call it off" with scen
   })
 }
 
+fn confirm(teacher: TestClient, handover: Str, step: Str, on: Str) -> Reply {
+  teacher.post("{handover}/practice", json.object().put("step", step).put("on", on).finish())
+}
+
+test "one practice that's confirmed twice at once counts once" with scenarios {
+  with_server(() => {
+    ann = sign_up("ann")
+    club = found_club(ann)
+    (bo, bo_id) = recruit(ann, club, "bo", leaving("2029-06-15"))
+    handover = agree(ann, club, add_duty(ann, club, each_monday), bo_id)
+    statuses = simulate(
+      only: [],
+      () => tasks.map(
+        [ann, ann, bo],
+        client => confirm(client, handover, "watch", "2027-03-01").status(),
+      ),
+    )
+    expect statuses.sorted() == [201, 403, 409]
+    expect bo.get("{club}/handovers").int_at("handovers.0.practice.size") == 1
+  })
+}
+
+test "whatever fails, a confirmation is kept whole or not at all, and can be retried"
+    with scenarios {
+  with_server(() => {
+    ann = sign_up("ann")
+    club = found_club(ann)
+    (_, bo_id) = recruit(ann, club, "bo", leaving("2029-06-15"))
+    duty = add_duty(ann, club, each_monday)
+    expect ann.put("{duty}/assigned/{founder_id(ann, club)}", "").status() == 200
+    handover = agree(ann, club, duty, bo_id)
+    expect confirm(ann, handover, "watch", "2027-02-22").status() == 201
+
+    retrying = ann.with_header("idempotency-key", "perform")
+    reply = simulate(() => confirm(retrying, handover, "perform", "2027-03-01"))
+    saved = ann.get("{club}/duties")
+    sizes = (saved.int_at("duties.0.qualified.size"), saved.int_at("duties.0.assigned.size"))
+    expect sizes == (2, 1) or (sizes == (1, 2) and reply.end is not :status(201))
+
+    expect confirm(retrying, handover, "perform", "2027-03-01").text_at("status") == "done"
+  })
+}
+
 // The next two tests find each route by themselves, and start from this club.
 fn set_up_customer(name: Str) -> Customer {
   officer = sign_up(name)
@@ -252,11 +295,13 @@ fn set_up_customer(name: Str) -> Customer {
 
   (spare, spare_id) = recruit(officer, club, "{name}-spare", leaving("2029-06-15"))
   expect officer.put("{club}/members/{spare_id}/role", `{"role":"officer"}`).status() == 204
+  expect sign_up("{name}-visitor").delete("/me").status() == 204
   _ = apply(sign_up("{name}-applicant"), club, leaving("2029-06-15"))
 
   duty = add_duty(officer, club, each_monday)
   expect officer.put("{duty}/assigned/{founder_id(officer, club)}", "").status() == 200
-  _ = agree(officer, club, duty, member_id)
+  handover = agree(officer, club, duty, member_id)
+  expect confirm(officer, handover, "watch", "2027-02-22").status() == 201
   _ = add_system(officer, club)
 
   Customer {

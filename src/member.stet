@@ -3,7 +3,7 @@ import error
 import time { Date }
 import server/store
 import ./duty { DutyId, RequiredPractice }
-import ./handover { Handover }
+import ./handover { Handover, Practice }
 import ./profile { Profile }
 
 // A member's id is that of their account.
@@ -30,7 +30,9 @@ pub fn Member.new(name: Str, role: Role, profile: Profile) -> Member {
   Member { name, role, profile }
 }
 
-pub fn Member.is_qualified(self, duty_id: Str) -> Bool { @knew.has(duty_id) }
+pub fn Member.is_qualified(self, duty_id: Str) -> Bool {
+  @knew.has(duty_id) or (@handovers.get(duty_id) is some(handover) and handover.is_done())
+}
 
 pub fn Member.is_capable(self, duty_id: Str, day: Date) -> Bool {
   @is_qualified(duty_id) and @profile.is_here(day)
@@ -80,12 +82,38 @@ pub fn Member.start_learning(
   handover.is_called_off = false
 }
 
+pub fn Member.add_practice(edit self, duty_id: Str, practice: Practice) {
+  edit handover = @handovers[duty_id]
+  if not handover.is_open() { fail not_open() }
+  next = handover.step_at(handover.practice.size)
+  if practice.step != next {
+    fail error.conflict("the next step is to {next}", code: "wrong_step")
+  }
+
+  handover.add_practice(practice)
+}
+
+pub fn not_open() -> error.Error { error.conflict("the handover isn't open", code: "not_open") }
+
 // Calls off each handover in which this member, leaving on `last_day`, wouldn't stay longer.
 pub fn Member.call_off_unless_staying_longer(
   edit self,
   last_day: Date,
   last_days: Map<MemberId, Date>,
 ) {
+  claim @has_same_facts_as(old self)
+  claim every duty_id, handover in @handovers {
+    if handover.is_open() and handover.replaces is some(id) {
+      (old @handovers).get(duty_id) is some(was)
+        and was.is_open()
+        and was.replaces == id
+        and last_days.get(id) is some(theirs)
+        and last_day > theirs
+    }
+  }
+
+  claim @would_stay_longer(last_day, last_days)
+
   for duty_id, edit handover in @handovers {
     if handover.is_open() and handover.replaces is some(id) and last_day <= last_days[id] {
       handover.is_called_off = true
@@ -94,11 +122,40 @@ pub fn Member.call_off_unless_staying_longer(
   }
 }
 
+pub spec fn Member.would_stay_longer(self, last_day: Date, last_days: Map<MemberId, Date>) -> Bool {
+  every _, handover in @handovers {
+    if handover.is_open() and handover.replaces is some(id) {
+      last_days.get(id) is some(theirs) and last_day > theirs
+    }
+  }
+}
+
 // Someone who is removed leaves an empty place, which their successor goes on to fill.
 pub fn Member.stop_replacing(edit self, removed_id: Str) {
+  claim @has_same_facts_as(old self)
+  claim every duty_id, handover in @handovers {
+    if handover.is_open() and handover.replaces is some(id) {
+      (old @handovers).get(duty_id) is some(was)
+        and was.is_open()
+        and was.replaces == id
+        and id != removed_id
+    }
+  }
+
   for _, edit handover in @handovers {
     if handover.replaces == removed_id { handover.replaces = none }
   }
+}
+
+pub spec fn Member.has_same_facts_as(self, before: Member) -> Bool {
+  @role == before.role
+    and @profile == before.profile
+    and identical(@knew, before.knew)
+    and every duty_id, handover in @handovers {
+      before.handovers.get(duty_id) is some(was)
+        and handover.required == was.required
+        and handover.practice == was.practice
+    }
 }
 
 pub fn Member.add_known_duty(edit self, duty_id: Str) { @knew.add(duty_id) }

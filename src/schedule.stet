@@ -18,16 +18,24 @@ pub data Schedule { every: Interval, first_on: Date, window_days: Int = 1 }
 // Occurrences are numbered from 0. Returns none if the duty can't be done that day.
 pub fn Schedule.occurrence_on(self, day: Date) -> Int? {
   if day < @first_on { return none }
-  (number, start) = match @every {
+  (number, start) = @latest_begun(day)
+  if time.days_between(start, day) < @window_days { number } else { none }
+}
+
+// Returns the number of the first occurrence that begins after `day`.
+pub fn Schedule.first_after(self, day: Date) -> Int {
+  if day < @first_on { 0 } else { @latest_begun(day).0 + 1 }
+}
+
+// These return the number and the first day of the last occurrence to have begun by `day`.
+fn Schedule.latest_begun(self, day: Date) -> (Int, Date) {
+  match @every {
     :day | :week => @latest_by_days(day, @every.shortest)
     :month => @latest_by_months(day, 1)
     :year => @latest_by_months(day, 12)
   }
-
-  if time.days_between(start, day) < @window_days { number } else { none }
 }
 
-// These two return the number and the first day of the last occurrence to have begun by `day`.
 fn Schedule.latest_by_days(self, day: Date, step: Int) -> (Int, Date) {
   number = time.days_between(@first_on, day) / step
   (number, @first_on.plus_days(number * step) else panic("it's between two dates"))

@@ -94,4 +94,11 @@ fn guard_edit(before: Club, after: Club, edit tx: Tx) {
   })
 
   tx.guard_rule("a member can change only their own profile", only_own_profile)
+
+  only_own_word = after.members.all((id, member) => member.handovers.all((duty_id, handover) => {
+    earlier = before.members.get(id)?.handovers.get(duty_id)?.practice.size else 0
+    handover.practice[earlier..].all(practice => practice.confirmed_by == tx.user_id)
+  }))
+
+  tx.guard_rule("nobody confirms practice in another's name", only_own_word)
 }

@@ -1,5 +1,7 @@
 // These tests break each rule in `State.rules` on purpose, since the routes never do.
-import ./helpers { leaving }
+import ./duty { System }
+import ./handover { Practice }
+import ./helpers { date, leaving, weekly_duty }
 
 fn anns_club() -> Club {
   var club = Club("Hackers", "ann", "Ann", leaving("2027-06-15"))
@@ -53,4 +55,20 @@ test "a club has at most 300 applications" {
   after.apply("club", "cy")
   saved_state.run_rules(before, after, edit tx)
   expect (tx.broken_rule is none) == (waiting == 299)
+}
+
+test "nobody confirms practice in another's name" {
+  var club = anns_club()
+  monday = date("2027-03-01")
+  club.add_system("mail", System { name: "Mail" })
+  club.add_duty("backup", weekly_duty(), ["ann"])
+  club.agree_handover("backup", "bo", "ann", monday)
+  club.confirm_practice(
+    "backup",
+    "bo",
+    Practice { step: :watch, on: monday, confirmed_by: "ann" },
+    monday,
+  )
+  expect is_allowed("ann", state => state.save_club("club", club))
+  expect not is_allowed("bo", state => state.save_club("club", club))
 }

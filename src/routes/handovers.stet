@@ -1,12 +1,12 @@
 // The handovers that a club has agreed. Each is found by its duty and its successor.
 import json { Json }
-import time
+import time { Date }
 import server/http { Request, Response, SignedIn }
 import server/verbs { Verbs }
 import /src/access
 import /src/club { Club }
 import /src/duty { DutyId, RequiredPractice }
-import /src/handover { Status }
+import /src/handover { Practice, Status, Step }
 import /src/member { MemberId }
 import /src/state { database }
 
@@ -14,6 +14,7 @@ pub fn add_routes(edit router: http.Router<Text>) {
   router.read("GET /clubs/:club_id/handovers", list)
   router.write("PUT /clubs/:club_id/duties/:duty_id/handovers/:successor_id", agree)
   router.write("DELETE /clubs/:club_id/duties/:duty_id/handovers/:successor_id", call_off)
+  router.write("POST /clubs/:club_id/duties/:duty_id/handovers/:successor_id/practice", confirm)
 }
 
 data HandoverView {
@@ -22,6 +23,7 @@ data HandoverView {
   replaces: MemberId?,
   status: Status,
   required: RequiredPractice,
+  practice: List<Practice>,
 }
 
 HandoverView is Json { writes_null = true }
@@ -34,6 +36,7 @@ fn handover_view(club: Club, duty_id: Str, successor_id: Str) -> HandoverView {
     replaces: handover.replaces,
     status: handover.status(),
     required: handover.required,
+    practice: handover.practice,
   }
 }
 
@@ -79,5 +82,22 @@ fn call_off(
   access.change_club(caller, request, club_id, :officers_or(successor_id), (club, _) => {
     club.call_off_handover(duty_id, successor_id)
     http.empty(204)
+  })
+}
+
+data Confirmation is Json { step: Step, on: Date }
+
+fn confirm(
+  caller: SignedIn<Text>,
+  request: Request,
+  club_id: Str,
+  duty_id: Str,
+  successor_id: Str,
+  confirmation: Confirmation,
+) -> Response {
+  access.change_club(caller, request, club_id, :members, (club, tx) => {
+    practice = Practice { step: confirmation.step, on: confirmation.on, confirmed_by: tx.user_id }
+    club.confirm_practice(duty_id, successor_id, practice, time.date(tx.now))
+    http.json_of(201, handover_view(club, duty_id, successor_id))
   })
 }
