@@ -16,6 +16,7 @@ import ./routes/accounts
 import ./routes/clubs
 import ./routes/duties
 import ./routes/handovers
+import ./routes/plans
 import ./routes/roster
 import ./state { database, State }
 
@@ -28,6 +29,7 @@ fn add_routes(edit router: http.Router<Text>) {
   roster.add_routes(edit router)
   duties.add_routes(edit router)
   handovers.add_routes(edit router)
+  plans.add_routes(edit router)
   router.health("/healthz", () => true)
 }
 

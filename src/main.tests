@@ -284,6 +284,28 @@ test "whatever fails, a confirmation is kept whole or not at all, and can be ret
   })
 }
 
+test "the forecast moves only when a handover is done" with scenarios {
+  with_server(() => {
+    ann = sign_up("ann")
+    club = found_club(ann)
+    (bo, bo_id) = recruit(ann, club, "bo", leaving("2029-06-15"))
+    handover = agree(ann, club, add_duty(ann, club, each_monday), bo_id)
+    expect confirm(ann, handover, "watch", "2027-02-22").status() == 201
+    expect bo.get("{club}/forecast").text_at("systems.0.known_through") == "2027-06-15"
+
+    expect confirm(ann, handover, "perform", "2027-03-01").status() == 201
+    done = bo.get("{club}/forecast")
+    expect done.text_at("systems.0.known_through") == "2029-06-15"
+    expect done.text_at("systems.0.duties.0.capable.1.name") == "bo"
+
+    // One duty that nobody can do is enough to lose the system.
+    unknown =
+      duty_body(done.text_at("systems.0.id"), each_april).trim_suffix("}") + `,"qualified":[]}`
+    expect ann.post("{club}/duties", unknown).status() == 201
+    expect bo.get("{club}/forecast").json_at("systems.0.known_through") == "null"
+  })
+}
+
 // The next two tests find each route by themselves, and start from this club.
 fn set_up_customer(name: Str) -> Customer {
   officer = sign_up(name)

@@ -1,0 +1,72 @@
+// The forecast of a club's duties. It's worked out on each request, so it's never out of date.
+import json { Json }
+import time { Date }
+import server/http { Request, SignedIn }
+import server/verbs { Verbs }
+import /src/access
+import /src/club { Club }
+import /src/member { MemberId }
+import /src/planning/forecast
+import /src/state { database }
+
+pub fn add_routes(edit router: http.Router<Text>) {
+  router.read("GET /clubs/:club_id/forecast", show_forecast)
+}
+
+data Named { id: Text, name: Text }
+
+fn person(club: Club, id: MemberId) -> Named { Named { id, name: club.members[id].name } }
+
+data DutyForecast {
+  id: Text,
+  name: Text,
+  people_needed: Int,
+  capable: List<Named>,
+  covered_through: Date?,
+  known_through: Date?,
+}
+
+DutyForecast is Json { writes_null = true }
+
+// A system can be maintained until the first of its duties is lost.
+data SystemForecast { id: Text, name: Text, known_through: Date?, duties: List<DutyForecast> }
+SystemForecast is Json { writes_null = true }
+
+data Forecast is Json { today: Date, systems: List<SystemForecast> }
+
+fn show_forecast(caller: SignedIn<Text>, request: Request, club_id: Str) -> Forecast {
+  today = time.date(Clock.now())
+  database.read(request, state => {
+    club = access.club_for(state, caller.id, club_id, :members)
+    var systems = club.systems.filter_map((id, _) => system_forecast(club, id, today))
+    systems.sort_by(system => urgency(system.known_through))
+    Forecast { today, systems }
+  })
+}
+
+// Returns none for a system with no duties, which has nothing to lose.
+fn system_forecast(club: Club, system_id: Str, today: Date) -> SystemForecast? {
+  var duties = club.duties.filter_map((id, duty) => {
+    if duty.system_id == system_id { duty_forecast(club, id, today) } else { none }
+  })
+
+  duties.sort_by(duty => urgency(duty.known_through))
+  known_through = (try duties.first()).known_through
+  SystemForecast { id: system_id, name: club.systems[system_id].name, known_through, duties }
+}
+
+fn duty_forecast(club: Club, id: Str, today: Date) -> DutyForecast {
+  duty = club.duties[id]
+  cover = forecast.cover(club, id, today)
+  DutyForecast {
+    id,
+    name: duty.name,
+    people_needed: duty.people_needed,
+    capable: club.members_who(member => member.is_capable(id, today)).map(who => person(club, who)),
+    covered_through: cover.covered_through,
+    known_through: cover.known_through,
+  }
+}
+
+// A key that sorts what has already ended first, and then what ends soonest.
+fn urgency(through: Date?) -> Int { through?.day_number() else Int.min_value() }
