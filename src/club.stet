@@ -49,6 +49,8 @@ pub fn Club.members_who(self, is_wanted: fn(Member) -> Bool) -> List<MemberId> {
   ids
 }
 
+pub fn Club.last_day(self, id: Str) -> Date { @members[id].profile.leaves_on }
+
 const max_members = 300
 
 pub fn Club.admit(edit self, id: Str, name: Str, profile: Profile) {

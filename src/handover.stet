@@ -47,6 +47,10 @@ pub fn Handover.next_occurrence(self, schedule: Schedule) -> Int {
   if @practice.last() is some(last) { schedule.first_after(last.on) } else { 0 }
 }
 
+pub fn Handover.steps_left(self) -> List<Step> {
+  List.filled_by(@required.total() - @practice.size, i => @step_at(@practice.size + i))
+}
+
 pub fn Handover.step_at(self, i: Int) -> Step {
   if i < @required.watches { :watch } else { :perform }
 }

@@ -38,6 +38,10 @@ pub fn Member.is_capable(self, duty_id: Str, day: Date) -> Bool {
   @is_qualified(duty_id) and @profile.is_here(day)
 }
 
+pub fn Member.can_teach(self, duty_id: Str, day: Date) -> Bool {
+  @is_qualified(duty_id) and @profile.is_free(day)
+}
+
 // How many more duties they can be assigned.
 pub fn Member.room(self) -> Int { @profile.duty_limit - @assigned.size }
 

@@ -1,16 +1,19 @@
-// The forecast of a club's duties. It's worked out on each request, so it's never out of date.
+// A club's forecast and its plan. They're worked out on each request, so they're never out of date.
 import json { Json }
 import time { Date }
 import server/http { Request, SignedIn }
 import server/verbs { Verbs }
 import /src/access
 import /src/club { Club }
+import /src/handover { Step }
 import /src/member { MemberId }
 import /src/planning/forecast
+import /src/planning/plan { DatedHandover, Timing }
 import /src/state { database }
 
 pub fn add_routes(edit router: http.Router<Text>) {
   router.read("GET /clubs/:club_id/forecast", show_forecast)
+  router.read("GET /clubs/:club_id/plan", show_plan)
 }
 
 data Named { id: Text, name: Text }
@@ -70,3 +73,46 @@ fn duty_forecast(club: Club, id: Str, today: Date) -> DutyForecast {
 
 // A key that sorts what has already ended first, and then what ends soonest.
 fn urgency(through: Date?) -> Int { through?.day_number() else Int.min_value() }
+
+data DutyName { id: Text, name: Text, system: Text }
+
+fn duty_name(club: Club, id: Str) -> DutyName {
+  duty = club.duties[id]
+  DutyName { id, name: duty.name, system: club.systems[duty.system_id].name }
+}
+
+data SessionView { step: Step, on: Date, teacher: Named }
+
+data HandoverView {
+  duty: DutyName,
+  successor: Named,
+  replaces: Named?,
+  timing: Timing,
+  sessions: List<SessionView>,
+}
+
+HandoverView is Json { writes_null = true }
+
+fn handover_view(club: Club, handover: DatedHandover) -> HandoverView {
+  HandoverView {
+    duty: duty_name(club, handover.duty_id),
+    successor: person(club, handover.successor_id),
+    replaces: handover.replaces.map(id => person(club, id)),
+    timing: handover.timing,
+    sessions: handover.sessions.map(session => {
+      SessionView { step: session.step, on: session.on, teacher: person(club, session.teacher) }
+    }),
+  }
+}
+
+data PlanView is Json { today: Date, handovers: List<HandoverView> }
+
+fn show_plan(caller: SignedIn<Text>, request: Request, club_id: Str) -> PlanView {
+  today = time.date(Clock.now())
+  database.read(request, state => {
+    club = access.club_for(state, caller.id, club_id, :members)
+    var handovers = plan.make(club, today).handovers.map(handover => handover_view(club, handover))
+    handovers.sort_by(handover => urgency(handover.sessions.first()?.on))
+    PlanView { today, handovers }
+  })
+}
