@@ -1,82 +1,96 @@
-// Puts dates on a club's handovers.
+// Plans a club's handovers. Those that it has agreed get their dates, and each other place that's
+// due gets a proposed successor if there is one. A proposal binds nobody until an officer agrees
+// it.
 import time { Date }
 import /src/club { Club }
 import /src/duty { DutyId }
-import /src/handover { Step }
 import /src/member { MemberId }
-import ./calendar { Calendar, Chance, Learner }
+import /src/profile
+import ./calendar { Calendar }
+import ./dating { DatedHandover, DutyPlanner }
+import ./matching { Matching }
+import ./places { Place }
 import ./soundness
-
-pub data Session { step: Step, on: Date, teacher: MemberId }
-
-pub type Timing =
-  | on_time  // It takes the last chances before the person being replaced leaves.
-  | late     // That can't be done, or the place is already empty, so it takes the first chances.
-  | stalled  // The practice that's left doesn't fit at all, so it has no sessions.
-
-pub data DatedHandover {
-  duty_id: DutyId,
-  successor_id: MemberId,
-  replaces: MemberId?,
-  timing: Timing,
-  sessions: List<Session>,
-}
 
 pub data Plan { handovers: List<DatedHandover> }
 
-pub fn make(club: Club, today: Date) -> Plan {
+data DutyPlan { id: DutyId, handovers: List<DatedHandover>, due: List<Place> }
+
+// It proposes the handovers that have to begin by `until`.
+pub fn make(club: Club, today: Date, until: Date) -> Plan {
   claim soundness.is_sound(club, today, result.handovers)
 
   calendar = Calendar(club, today)
-  handovers = club.duties.keys().flat_map(id => DutyPlanner(club, calendar, id).agreed_handovers())
+  skills = club.members.map((_, member) => profile.skill_keys(member.profile.skills))
+  var duties = club.duties.map((id, _) => {
+    planner = DutyPlanner(club, calendar, id)
+    agreed = planner.agreed_handovers()
+    DutyPlan {
+      id,
+      handovers: agreed,
+      due: places.due_places(planner, agreed, skills, today, until),
+    }
+  })
+
+  for i, successors in choose_successors(club, duties) {
+    duties[i].propose(club, calendar, successors)
+  }
+
+  handovers = duties.flat_map(duty => duty.handovers)
   if not soundness.is_sound(club, today, handovers) { panic("a plan broke a rule") }
   Plan { handovers }
 }
 
-type DutyPlanner {
-  club: read Club,
-  calendar: read Calendar,
-  duty_id: DutyId,
-  chances: List<Chance>,
-}
-
-fn DutyPlanner.new(club: Club, calendar: Calendar, duty_id: Str) -> DutyPlanner {
-  DutyPlanner { club, calendar, duty_id, chances: calendar.chances(club, duty_id) }
-}
-
-fn DutyPlanner.agreed_handovers(self) -> List<DatedHandover> {
-  @club.members.filter_map((id, member) => {
-    handover = try member.handovers.get(@duty_id)
-    if handover.is_open() { @put_dates(id, handover.replaces) } else { none }
-  })
-}
-
-fn DutyPlanner.put_dates(self, successor_id: Str, replaces: MemberId?) -> DatedHandover {
-  learner = Learner(@club, @duty_id, successor_id)
-  (timing, days) = @choose_days(learner, replaces)
-  var sessions = List<Session>()
-  for i, on in days {
-    sessions.push(Session { step: learner.steps[i], on, teacher: @teacher(on, replaces) })
+// Shares out the members' room. Returns each duty's new successors, in the order of its places.
+fn choose_successors(club: Club, duties: [DutyPlan]) -> List<List<MemberId>> {
+  var wanted = List<(Int, Int)>()
+  for i, duty in duties {
+    for at, place in duty.due {
+      if place.handover is none { wanted.push((i, at)) }
+    }
   }
 
-  DatedHandover { duty_id: @duty_id, successor_id, replaces, timing, sessions }
-}
-
-fn DutyPlanner.choose_days(self, learner: Learner, replaces: MemberId?) -> (Timing, List<Date>) {
-  if replaces is some(id)
-      and @calendar.last_days(@chances, learner, @club.last_day(id)) is some(days) {
-    return (:on_time, days)
+  var matching = Matching(club.members.map((_, member) => member.room()))
+  var slots = List<(Int, Int, Int)>()
+  for (i, at) in wanted.sorted_by(((i, at)) => duties[i].priority(club, at)) {
+    place = duties[i].due[at]
+    slot = matching.fill(i, place.on_time) else matching.fill(i, place.on_time + place.late)
+    if slot is some(filled) { slots.push((i, at, filled)) }
   }
 
-  if @calendar.first_days(@chances, learner) is some(days) { (:late, days) } else { (:stalled, []) }
-}
-
-// The person being replaced teaches if they're free.
-fn DutyPlanner.teacher(self, on: Date, replaces: MemberId?) -> MemberId {
-  if replaces is some(id) and @club.members[id].can_teach(@duty_id, on) { return id }
-  for id, member in @club.members {
-    if member.can_teach(@duty_id, on) { return id }
+  var successors = List.filled(duties.size, List<MemberId>())
+  for (i, _, slot) in slots.sorted() {
+    successors[i].push(club.members.key_at(matching.holder(slot)))
   }
 
-  panic("every chance has a teacher")
+  successors
+}
+
+// Sorts first the places with which a duty would be lost altogether, and then those that empty
+// soonest.
+fn DutyPlan.priority(self, club: Club, at: Int) -> (Bool, Int) {
+  holder = @due[at].holder else return (true, Int.min_value())
+  last_day = club.last_day(holder)
+  is_kept = at + 1 < @due.size
+    or club.members.any(
+      (_, member) => member.is_qualified(@id) and member.profile.leaves_on > last_day
+    )
+    or @handovers.any(
+      agreed => agreed.timing is not :stalled and club.last_day(agreed.successor_id) > last_day
+    )
+  (is_kept, last_day.day_number())
+}
+
+// The successors take the places that empty first, even if they were chosen for later ones. They
+// outstay those holders too, and the duty then stays covered for longer.
+fn DutyPlan.propose(edit self, club: Club, calendar: Calendar, successors: [MemberId]) {
+  if successors.is_empty() { return }
+  planner = DutyPlanner(club, calendar, @id)
+  for id in successors {
+    edit place =
+      @due.first_where(place => place.handover is none) else panic("each was chosen for a place")
+    handover = planner.put_dates(id, place.holder, :proposed)
+    place.handover = handover
+    @handovers.push(handover)
+  }
 }

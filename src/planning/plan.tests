@@ -1,10 +1,12 @@
-import /src/duty { Duty, RequiredPractice }
+import /src/duty { Duty }
 import /src/handover { Practice }
 import /src/helpers { date, leaving, new_club, period, weekly_duty }
-import /src/profile { Period, Profile }
+import /src/profile { Profile, Skills }
 import /src/schedule { Schedule }
+import ./dating { Session }
 
 const today = date("2027-03-01")
+const in_a_year = date("2028-03-01")
 
 fn in_exams(last_day: Str, from: Str, through: Str) -> Profile {
   Profile { ..leaving(last_day), exams: [period(from, through)] }
@@ -29,7 +31,7 @@ fn DatedHandover.summary(self) -> Text {
   "{@timing.name}:{sessions.join(",")}"
 }
 
-fn first_handover(club: Club) -> Text { make(club, today).handovers[0].summary() }
+fn first_handover(club: Club) -> Text { make(club, today, in_a_year).handovers[0].summary() }
 
 test "a handover takes the last chances, around both people's exams" {
   ann = in_exams("2027-06-15", "2027-06-07", "2027-06-13")
@@ -56,7 +58,7 @@ test "confirmed practice isn't planned again, and nor is the rest of its occurre
     Practice { step: :watch, on: date(watched), confirmed_by: "ann" },
     now,
   )
-  expect make(club, now).handovers[0].summary() == expected
+  expect make(club, now, in_a_year).handovers[0].summary() == expected
 }
 
 test "someone else who is qualified finishes a handover that's too late for the leaver" {
@@ -73,7 +75,7 @@ test "someone else who is qualified finishes a handover that's too late for the 
 test "the check refuses a session in an exam, off schedule, repeated or without a teacher" {
   bo = in_exams("2029-06-15", "2027-05-24", "2027-05-31")
   club = ann_to_bo(weekly_duty(), leaving("2027-06-15"), bo)
-  var handover = make(club, today).handovers[0]
+  var handover = make(club, today, in_a_year).handovers[0]
   (on, teacher) = each(
     ("2027-05-24", "ann"),
     ("2027-06-08", "ann"),
@@ -83,4 +85,94 @@ test "the check refuses a session in an exam, off schedule, repeated or without 
   )
   handover.sessions[0] = Session { step: :watch, on: date(on), teacher }
   expect not soundness.is_sound(club, today, [handover])
+}
+
+// Each is like "backup: ann to bo".
+fn proposals(club: Club) -> List<Text> {
+  proposed =
+    make(club, today, in_a_year).handovers.filter(handover => handover.standing is :proposed)
+  proposed.map(it => "{it.duty_id}: {it.replaces else "nobody"} to {it.successor_id}")
+}
+
+fn skilled(last_day: Str, skills: Skills) -> Profile {
+  Profile { ..leaving(last_day, duty_limit: 1), skills }
+}
+
+test "the successor is whoever stays longest, of those with the skills and the room" {
+  var club = new_club([
+    ("ann", leaving("2027-06-15")),
+    ("bo", skilled("2028-06-15", ["ZFS"])),
+    ("cy", skilled("2029-06-15", ["zfs"])),
+    ("di", skilled("2030-06-15", [])),
+    ("ed", Profile { ..skilled("2030-06-15", ["zfs"]), duty_limit: 0 }),
+  ])
+  club.add_duty("backup", Duty { ..weekly_duty(), skills: ["zfs"] }, ["ann"])
+  expect proposals(club) == ["backup: ann to cy"]
+
+  club.agree_handover("backup", "cy", "ann", today)
+  expect proposals(club).is_empty()
+  club.call_off_handover("backup", "cy")
+  expect proposals(club) == ["backup: ann to bo"]
+}
+
+test "the only person who could take one duty isn't used up on another" {
+  var club = new_club([
+    ("ann", leaving("2027-06-15")),
+    ("bo", skilled("2030-06-15", ["dns"])),
+    ("cy", skilled("2029-06-15", [])),
+  ])
+  club.add_duty("backup", weekly_duty(), ["ann"])
+  club.add_duty("zones", Duty { ..weekly_duty(), skills: ["dns"] }, ["ann"])
+  expect proposals(club) == ["backup: ann to cy", "zones: ann to bo"]
+}
+
+test "a duty that would be lost comes before one that would go short sooner" {
+  var club = new_club([
+    ("ann", leaving("2027-06-15")),
+    ("bo", leaving("2027-12-15")),
+    ("cy", leaving("2030-06-15", duty_limit: 0)),
+    ("di", skilled("2030-06-15", [])),
+  ])
+  club.add_duty("short", Duty { ..weekly_duty(), people_needed: 2 }, ["ann", "cy"])
+  club.add_duty("lost", weekly_duty(), ["bo"])
+  club.set_profile("bo", leaving("2027-12-15", duty_limit: 0))
+  expect proposals(club) == ["lost: bo to di"]
+}
+
+test "one successor for two places takes the one that empties first" {
+  var club = new_club([
+    ("ann", leaving("2027-06-15")),
+    ("bo", leaving("2027-12-15")),
+    ("cy", leaving("2030-06-15")),
+  ])
+  (people_needed, expected) = each((2, "backup: ann to cy"), (3, "backup: nobody to cy"))
+  club.add_duty("backup", Duty { ..weekly_duty(), people_needed }, ["ann", "bo"])
+  expect proposals(club) == [expected]
+}
+
+test "a yearly duty is proposed as soon as its first session can't wait" {
+  var club = new_club([("ann", leaving("2029-06-15")), ("bo", leaving("2031-06-15"))])
+  club.add_duty("renewal", yearly_duty(), ["ann"])
+  expect proposals(club).is_empty()
+
+  club.set_profile("bo", in_exams("2031-06-15", "2029-04-01", "2029-04-30"))
+  expect first_handover(club) == "on_time: watch 2027-04-14 ann, perform 2028-04-14 ann"
+}
+
+test "a stalled handover doesn't keep another successor from being proposed" {
+  var club = ann_to_bo(
+    weekly_duty(),
+    leaving("2027-06-15"),
+    in_exams("2030-06-15", "2027-01-01", "2027-12-31"),
+  )
+  club.admit("cy", "cy", leaving("2029-06-15"))
+  expect proposals(club) == ["backup: ann to cy"]
+}
+
+test "the check refuses a successor who is over their limit, or doesn't stay longer" {
+  var club = new_club([("ann", leaving("2027-06-15")), ("bo", leaving("2029-06-15"))])
+  club.add_duty("backup", weekly_duty(), ["ann"])
+  handovers = make(club, today, in_a_year).handovers
+  club.set_profile("bo", each(leaving("2029-06-15", duty_limit: 0), leaving("2027-06-15")))
+  expect not soundness.is_sound(club, today, handovers)
 }

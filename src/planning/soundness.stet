@@ -2,12 +2,26 @@
 // planner's tables.
 import time { Date }
 import /src/club { Club }
-import ./plan { DatedHandover }
+import ./dating { DatedHandover }
 
 pub fn is_sound(club: Club, today: Date, handovers: [DatedHandover]) -> Bool {
-  handovers.all(
-    handover => stays_longer(club, handover) and sessions_are_possible(club, today, handover)
-  )
+  within_limits(club, handovers)
+    and handovers.all(
+      handover => stays_longer(club, handover) and sessions_are_possible(club, today, handover)
+    )
+}
+
+// Whether everyone would be within their limit if all of these handovers were agreed.
+fn within_limits(club: Club, handovers: [DatedHandover]) -> Bool {
+  club.members.all((id, member) => {
+    var duties = Set<Text>()
+    duties.add_all(member.assigned)
+    for handover in handovers {
+      if handover.successor_id == id { duties.add(handover.duty_id) }
+    }
+
+    duties.size <= member.profile.duty_limit
+  })
 }
 
 fn stays_longer(club: Club, handover: DatedHandover) -> Bool {

@@ -7,8 +7,9 @@ import /src/access
 import /src/club { Club }
 import /src/handover { Step }
 import /src/member { MemberId }
+import /src/planning/dating { DatedHandover, Standing, Timing }
 import /src/planning/forecast
-import /src/planning/plan { DatedHandover, Timing }
+import /src/planning/plan
 import /src/state { database }
 
 pub fn add_routes(edit router: http.Router<Text>) {
@@ -87,6 +88,7 @@ data HandoverView {
   duty: DutyName,
   successor: Named,
   replaces: Named?,
+  standing: Standing,
   timing: Timing,
   sessions: List<SessionView>,
 }
@@ -98,6 +100,7 @@ fn handover_view(club: Club, handover: DatedHandover) -> HandoverView {
     duty: duty_name(club, handover.duty_id),
     successor: person(club, handover.successor_id),
     replaces: handover.replaces.map(id => person(club, id)),
+    standing: handover.standing,
     timing: handover.timing,
     sessions: handover.sessions.map(session => {
       SessionView { step: session.step, on: session.on, teacher: person(club, session.teacher) }
@@ -105,14 +108,19 @@ fn handover_view(club: Club, handover: DatedHandover) -> HandoverView {
   }
 }
 
-data PlanView is Json { today: Date, handovers: List<HandoverView> }
+type Days = Int where 0 <= it <= 3_653
+data Horizon is http.Query { days: Days = 365 }
 
-fn show_plan(caller: SignedIn<Text>, request: Request, club_id: Str) -> PlanView {
+data PlanView is Json { today: Date, until: Date, handovers: List<HandoverView> }
+
+fn show_plan(caller: SignedIn<Text>, request: Request, club_id: Str, horizon: Horizon) -> PlanView {
   today = time.date(Clock.now())
+  until = today.plus_days(horizon.days) else panic("the clock is before the year 9989")
   database.read(request, state => {
     club = access.club_for(state, caller.id, club_id, :members)
-    var handovers = plan.make(club, today).handovers.map(handover => handover_view(club, handover))
+    var handovers =
+      plan.make(club, today, until).handovers.map(handover => handover_view(club, handover))
     handovers.sort_by(handover => urgency(handover.sessions.first()?.on))
-    PlanView { today, handovers }
+    PlanView { today, until, handovers }
   })
 }

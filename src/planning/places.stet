@@ -1,0 +1,120 @@
+// A duty has a place for each person that it needs. The places are held by the capable members who
+// stay longest, since it's only when one of those leaves that the duty goes short.
+import time { Date }
+import /src/member { MemberId }
+import /src/profile
+import ./calendar { Learner }
+import ./dating { DatedHandover, DutyPlanner }
+import ./matching { Person }
+
+pub data Place {
+  holder: MemberId?,  // This is none if the place is already empty.
+  handover: DatedHandover? = none,
+
+  // Who could take it, best first, by their positions in the club. Limits aren't considered yet.
+  on_time: List<Person> = [],
+  late: List<Person> = [],
+}
+
+// Each member's skills, in the form that they're compared in.
+pub type SkillSets = List<Set<Text>>
+
+// Someone who has the duty's skills, and isn't qualified for it or learning it. `ready_on` is the
+// soonest that they could finish, or none if their practice doesn't fit.
+data Candidate { person: Person, learner: Learner, last_day: Date, ready_on: Date? }
+
+// Returns the places whose handovers can't wait until after `until`, in the order that they empty.
+pub fn due_places(
+  planner: DutyPlanner,
+  agreed: [DatedHandover],
+  skills: SkillSets,
+  today: Date,
+  until: Date,
+) -> List<Place> {
+  var places = all_places(planner, today)
+  place_agreed(planner, edit places, agreed)
+  everyone = candidates(planner, skills)
+  places.filter_map(place => {
+    var on_time = List<Candidate>(), late = List<Person>()
+    deadline = place.holder.map(id => planner.club.last_day(id))
+    for candidate in everyone {
+      ready_on = candidate.ready_on else continue
+      if deadline is some(day) and candidate.last_day <= day { continue }
+      if deadline is some(day) and ready_on <= day {
+        on_time.push(candidate)
+      } else {
+        late.push(candidate.person)
+      }
+    }
+
+    if deadline is some(day) and can_wait(planner, on_time, day, until) { return none }
+    Place { ..place, on_time: on_time.map(candidate => candidate.person), late }
+  })
+}
+
+fn all_places(planner: DutyPlanner, today: Date) -> List<Place> {
+  DutyPlanner { club, duty_id, .. } = planner
+  var capable = club.members_who(member => member.is_capable(duty_id, today))
+
+  // Of those who leave together, it's whoever looks after the duty that is replaced.
+  capable.sort_by(id => (club.last_day(id), club.members[id].assigned.has(duty_id)))
+  needed = club.duties[duty_id].people_needed
+  held = capable.last_items(needed).map(id => Place { holder: id })
+  List.filled(needed - held.size, Place { holder: none }) + held
+}
+
+// An agreed handover takes the place of the person that it replaces. Failing that, its successor
+// still helps, in the first place whose holder they outstay.
+fn place_agreed(planner: DutyPlanner, edit places: List<Place>, agreed: [DatedHandover]) {
+  var others = List<DatedHandover>()
+  for handover in agreed {
+    if handover.timing is :stalled { continue }
+    own = places.find_where(place => place.handover is none and place.holder == handover.replaces)
+    if own is some(at) { places[at].handover = handover } else { others.push(handover) }
+  }
+
+  for handover in others.sorted_by(other => planner.club.last_day(other.successor_id)) {
+    last_day = planner.club.last_day(handover.successor_id)
+    free = places.find_where(place => {
+      place.handover is none
+        and place.holder.map(id => planner.club.last_day(id) < last_day) != false
+    })
+
+    if free is some(at) { places[at].handover = handover }
+  }
+}
+
+// Whoever stays longest comes first, except that someone whose handover was called off is a last
+// resort.
+fn candidates(planner: DutyPlanner, skills: SkillSets) -> List<Candidate> {
+  DutyPlanner { club, duty_id, .. } = planner
+  needed = profile.skill_keys(club.duties[duty_id].skills)
+  var found = List<Candidate>()
+  for person in 0..club.members.size {
+    member = club.members.value_at(person)
+    if member.is_qualified(duty_id) or member.assigned.has(duty_id) { continue }
+    if not skills[person].has_all(needed) { continue }
+    learner = Learner(club, duty_id, club.members.key_at(person))
+    ready_on = planner.first_days(learner)?.last()
+    found.push(Candidate { person, learner, last_day: member.profile.leaves_on, ready_on })
+  }
+
+  found.sorted_by(candidate => {
+    (
+      club.members.value_at(candidate.person).handovers.has(duty_id),
+      -candidate.last_day.day_number(),
+    )
+  })
+}
+
+// Whether the whole of a handover would still fit between `until` and the deadline.
+fn can_wait(planner: DutyPlanner, on_time: [Candidate], deadline: Date, until: Date) -> Bool {
+  if deadline <= until { return false }
+  if on_time.is_empty() {
+    return planner.has_enough_chances(day => until < day <= deadline)
+  }
+
+  on_time.any(
+    candidate => planner.last_days(candidate.learner, deadline) is some(days) and days[0] > until
+  )
+}
