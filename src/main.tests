@@ -5,7 +5,7 @@ import tasks
 import server/access_test { Customer }
 import server/request_search
 import server/scenarios { Reply, TestClient, anonymous, as_user, day, kill, start, wait }
-import ./helpers { leaving }
+import ./helpers { leaving, period }
 import ./profile { Profile }
 
 fn with_server(scenario: fn()) { scenarios.run(main, scenario) }
@@ -303,6 +303,38 @@ test "the forecast moves only when a handover is done" with scenarios {
       duty_body(done.text_at("systems.0.id"), each_april).trim_suffix("}") + `,"qualified":[]}`
     expect ann.post("{club}/duties", unknown).status() == 201
     expect bo.get("{club}/forecast").json_at("systems.0.known_through") == "null"
+  })
+}
+
+test "a club follows its plan, and the flag goes once the practice is confirmed" with scenarios {
+  with_server(() => {
+    ann = sign_up("ann")
+    club = found_club(ann)
+    bo = Profile { ..leaving("2029-06-15"), exams: [period("2027-03-16", "2027-06-30")] }
+    (_, bo_id) = recruit(ann, club, "bo", bo)
+    duty = add_duty(ann, club, each_monday)
+    _ = add_duty(ann, club, each_april)
+
+    proposed = ann.get("{club}/plan")
+    expect proposed.text_at("handovers.0.standing") == "proposed"
+    expect proposed.text_at("handovers.0.successor.id") == bo_id
+    expect proposed.text_at("flags.0.risk") == "about_to_be_lost"
+    expect proposed.text_at("flags.0.unfilled.0.reason") == "too_few_chances"
+    expect proposed.text_at("flags.1.risk") == "awaiting_practice"
+    expect ann.get("{club}/plan?days=1").int_at("flags.size") == 1
+    expect ann.get("{club}/plan?days=-1").status() == 400
+
+    handover = agree(ann, club, duty, bo_id)
+    for (step, on) in [("watch", "2027-03-08"), ("perform", "2027-03-15")] {
+      next = ann.get("{club}/plan")
+      expect next.text_at("handovers.0.standing") == "agreed"
+      expect next.text_at("handovers.0.sessions.0.on") == on
+      wait(7 * day)
+      expect confirm(ann, handover, step, on).status() == 201
+    }
+
+    done = ann.get("{club}/plan")
+    expect done.int_at("handovers.size") == 0 and done.int_at("flags.size") == 1
   })
 }
 

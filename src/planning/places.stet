@@ -5,7 +5,16 @@ import /src/member { MemberId }
 import /src/profile
 import ./calendar { Learner }
 import ./dating { DatedHandover, DutyPlanner }
+import ./forecast
 import ./matching { Person }
+
+// Why a place has no successor.
+pub type Obstacle =
+  | nobody_to_teach   // Everyone who was qualified has left.
+  | too_few_chances   // The duty doesn't happen often enough while a teacher is free.
+  | no_successor      // Nobody who has the skills stays longer.
+  | no_common_days    // Someone does, but isn't free for enough of the chances.
+  | successors_taken  // Someone could, but is at their limit or takes another of the duty's places.
 
 pub data Place {
   holder: MemberId?,  // This is none if the place is already empty.
@@ -14,14 +23,15 @@ pub data Place {
   // Who could take it, best first, by their positions in the club. Limits aren't considered yet.
   on_time: List<Person> = [],
   late: List<Person> = [],
+  obstacle: Obstacle = :successors_taken,  // This only applies if it ends up with no handover.
 }
 
 // Each member's skills, in the form that they're compared in.
 pub type SkillSets = List<Set<Text>>
 
-// Someone who has the duty's skills, and isn't qualified for it or learning it. `ready_on` is the
-// soonest that they could finish, or none if their practice doesn't fit.
-data Candidate { person: Person, learner: Learner, last_day: Date, ready_on: Date? }
+// Someone who has the duty's skills, and isn't qualified for it or on course to be. `ready_on` is
+// the soonest that they could finish, or none if their practice doesn't fit.
+data Candidate { person: Person, learner: Learner, last_day: Date, has_room: Bool, ready_on: Date? }
 
 // Returns the places whose handovers can't wait until after `until`, in the order that they empty.
 pub fn due_places(
@@ -33,14 +43,14 @@ pub fn due_places(
 ) -> List<Place> {
   var places = all_places(planner, today)
   place_agreed(planner, edit places, agreed)
-  everyone = candidates(planner, skills)
+  everyone = candidates(planner, skills, today)
   places.filter_map(place => {
-    var on_time = List<Candidate>(), late = List<Person>()
     deadline = place.holder.map(id => planner.club.last_day(id))
-    for candidate in everyone {
+    eligible = everyone.filter(candidate => deadline.map(day => candidate.last_day > day) != false)
+    var on_time = List<Candidate>(), late = List<Person>()
+    for candidate in eligible {
       ready_on = candidate.ready_on else continue
-      if deadline is some(day) and candidate.last_day <= day { continue }
-      if deadline is some(day) and ready_on <= day {
+      if forecast.reaches(deadline, ready_on) {
         on_time.push(candidate)
       } else {
         late.push(candidate.person)
@@ -48,7 +58,19 @@ pub fn due_places(
     }
 
     if deadline is some(day) and can_wait(planner, on_time, day, until) { return none }
-    Place { ..place, on_time: on_time.map(candidate => candidate.person), late }
+    obstacle: Obstacle = if places.all(each_place => each_place.holder is none) {
+      :nobody_to_teach
+    } else if not on_time.is_empty() or not late.is_empty() {
+      :successors_taken
+    } else if not planner.has_enough_chances(_ => true) {
+      :too_few_chances
+    } else if eligible.is_empty() {
+      :no_successor
+    } else {
+      :no_common_days
+    }
+
+    Place { ..place, on_time: on_time.map(candidate => candidate.person), late, obstacle }
   })
 }
 
@@ -86,17 +108,24 @@ fn place_agreed(planner: DutyPlanner, edit places: List<Place>, agreed: [DatedHa
 
 // Whoever stays longest comes first, except that someone whose handover was called off is a last
 // resort.
-fn candidates(planner: DutyPlanner, skills: SkillSets) -> List<Candidate> {
+fn candidates(planner: DutyPlanner, skills: SkillSets, today: Date) -> List<Candidate> {
   DutyPlanner { club, duty_id, .. } = planner
   needed = profile.skill_keys(club.duties[duty_id].skills)
   var found = List<Candidate>()
   for person in 0..club.members.size {
     member = club.members.value_at(person)
-    if member.is_qualified(duty_id) or member.assigned.has(duty_id) { continue }
+    if member.is_qualified(duty_id) or not member.profile.is_here(today) { continue }
     if not skills[person].has_all(needed) { continue }
     learner = Learner(club, duty_id, club.members.key_at(person))
     ready_on = planner.first_days(learner)?.last()
-    found.push(Candidate { person, learner, last_day: member.profile.leaves_on, ready_on })
+    if ready_on is not none and member.assigned.has(duty_id) { continue }
+    found.push(Candidate {
+      person,
+      learner,
+      last_day: member.profile.leaves_on,
+      has_room: member.room() > 0,
+      ready_on,
+    })
   }
 
   found.sorted_by(candidate => {
@@ -110,11 +139,12 @@ fn candidates(planner: DutyPlanner, skills: SkillSets) -> List<Candidate> {
 // Whether the whole of a handover would still fit between `until` and the deadline.
 fn can_wait(planner: DutyPlanner, on_time: [Candidate], deadline: Date, until: Date) -> Bool {
   if deadline <= until { return false }
-  if on_time.is_empty() {
+  with_room = on_time.filter(candidate => candidate.has_room)
+  if with_room.is_empty() {
     return planner.has_enough_chances(day => until < day <= deadline)
   }
 
-  on_time.any(
-    candidate => planner.last_days(candidate.learner, deadline) is some(days) and days[0] > until
-  )
+  with_room.any(candidate => {
+    planner.last_days(candidate.learner, deadline) is some(days) and days[0] > until
+  })
 }

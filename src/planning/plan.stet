@@ -8,11 +8,12 @@ import /src/member { MemberId }
 import /src/profile
 import ./calendar { Calendar }
 import ./dating { DatedHandover, DutyPlanner }
+import ./flags { Flag }
 import ./matching { Matching }
 import ./places { Place }
 import ./soundness
 
-pub data Plan { handovers: List<DatedHandover> }
+pub data Plan { handovers: List<DatedHandover>, flags: List<Flag> }
 
 data DutyPlan { id: DutyId, handovers: List<DatedHandover>, due: List<Place> }
 
@@ -38,7 +39,9 @@ pub fn make(club: Club, today: Date, until: Date) -> Plan {
 
   handovers = duties.flat_map(duty => duty.handovers)
   if not soundness.is_sound(club, today, handovers) { panic("a plan broke a rule") }
-  Plan { handovers }
+  raised =
+    duties.filter_map(duty => flags.flag(club, duty.id, duty.due, duty.handovers, today, until))
+  Plan { handovers, flags: raised }
 }
 
 // Shares out the members' room. Returns each duty's new successors, in the order of its places.

@@ -176,3 +176,39 @@ test "the check refuses a successor who is over their limit, or doesn't stay lon
   club.set_profile("bo", each(leaving("2029-06-15", duty_limit: 0), leaving("2027-06-15")))
   expect not soundness.is_sound(club, today, handovers)
 }
+
+// Only Ann can do the duty. Returns its risk and its obstacles, or "" if it has no flag.
+fn flag_for(duty: Duty, ann: Profile, bo: Profile) -> Text {
+  var club = new_club([("ann", ann), ("bo", bo)])
+  club.add_duty("backup", duty, ["ann"])
+  flag = make(club, today, in_a_year).flags.first() else return ""
+  flag.risk.name + flag.unfilled.map(place => " {place.obstacle.name}").join("")
+}
+
+test "knowledge that's about to be lost is flagged, with the reason" {
+  (weekly, ann, bo) = (weekly_duty(), leaving("2027-06-15"), leaving("2030-06-15"))
+  busy = in_exams("2030-06-15", "2027-03-02", "2027-06-30")
+  expect flag_for(weekly, leaving("2027-02-28"), bo) == "lost nobody_to_teach"
+  expect flag_for(yearly_duty(), ann, bo) == "about_to_be_lost too_few_chances"
+  expect flag_for(weekly, ann, ann) == "about_to_be_lost no_successor"
+  expect flag_for(weekly, ann, busy) == "about_to_be_lost no_common_days"
+  expect flag_for(weekly, ann, Profile { ..bo, duty_limit: 0 })
+    == "about_to_be_lost successors_taken"
+}
+
+test "a duty stays flagged while its handover is only planned" {
+  (weekly, ann, bo) = (weekly_duty(), leaving("2027-06-15"), leaving("2030-06-15"))
+  expect flag_for(weekly, ann, bo) == "awaiting_practice"
+  expect flag_for(Duty { ..weekly, people_needed: 2 }, ann, bo) == "short successors_taken"
+  expect flag_for(weekly, leaving("2029-06-15"), bo) == ""
+}
+
+test "a successor who leaves a week later doesn't make a duty safe" {
+  expect flag_for(weekly_duty(), leaving("2027-06-15"), leaving("2027-06-22")) == "about_to_be_lost"
+}
+
+test "a yearly duty is flagged over a year before its keeper leaves" {
+  ann = leaving("2028-06-15")
+  expect flag_for(yearly_duty(), ann, ann) == "about_to_be_lost no_successor"
+  expect flag_for(weekly_duty(), ann, ann) == ""
+}

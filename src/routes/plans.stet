@@ -8,7 +8,9 @@ import /src/club { Club }
 import /src/handover { Step }
 import /src/member { MemberId }
 import /src/planning/dating { DatedHandover, Standing, Timing }
+import /src/planning/flags { Flag, Risk }
 import /src/planning/forecast
+import /src/planning/places { Obstacle }
 import /src/planning/plan
 import /src/state { database }
 
@@ -108,19 +110,53 @@ fn handover_view(club: Club, handover: DatedHandover) -> HandoverView {
   }
 }
 
+data UnfilledView { leaver: Named?, reason: Obstacle }
+UnfilledView is Json { writes_null = true }
+
+data FlagView {
+  duty: DutyName,
+  risk: Risk,
+  covered_through: Date?,
+  known_through: Date?,
+  known_through_if_planned: Date?,
+  unfilled: List<UnfilledView>,
+}
+
+FlagView is Json { writes_null = true }
+
+fn flag_view(club: Club, flag: Flag) -> FlagView {
+  FlagView {
+    duty: duty_name(club, flag.duty_id),
+    risk: flag.risk,
+    covered_through: flag.cover.covered_through,
+    known_through: flag.cover.known_through,
+    known_through_if_planned: flag.known_through_if_planned,
+    unfilled: flag.unfilled.map(place => {
+      UnfilledView { leaver: place.holder.map(id => person(club, id)), reason: place.obstacle }
+    }),
+  }
+}
+
 type Days = Int where 0 <= it <= 3_653
 data Horizon is http.Query { days: Days = 365 }
 
-data PlanView is Json { today: Date, until: Date, handovers: List<HandoverView> }
+data PlanView is Json {
+  today: Date,
+  until: Date,
+  handovers: List<HandoverView>,
+  flags: List<FlagView>,
+}
 
 fn show_plan(caller: SignedIn<Text>, request: Request, club_id: Str, horizon: Horizon) -> PlanView {
   today = time.date(Clock.now())
   until = today.plus_days(horizon.days) else panic("the clock is before the year 9989")
   database.read(request, state => {
     club = access.club_for(state, caller.id, club_id, :members)
-    var handovers =
-      plan.make(club, today, until).handovers.map(handover => handover_view(club, handover))
+    planned = plan.make(club, today, until)
+    var handovers = planned.handovers.map(handover => handover_view(club, handover))
     handovers.sort_by(handover => urgency(handover.sessions.first()?.on))
-    PlanView { today, until, handovers }
+    var raised = planned.flags.map(flag => flag_view(club, flag))
+    raised.sort_by(flag => (Int(flag.risk), urgency(flag.known_through)))
+    PlanView { today, until, handovers, flags: raised }
   })
 }
