@@ -1,0 +1,207 @@
+// Plans random clubs, and compares each plan with a day-by-day reading of the spec.
+import random { Rng }
+import time { Date }
+import /src/club { Club }
+import /src/duty { Duty, Headcount, RequiredPractice, Times }
+import /src/handover { Practice }
+import /src/helpers { date, new_club, weekly_duty }
+import /src/profile { DutyLimit, Period, Profile, Skills }
+import /src/schedule { Interval, Schedule }
+import ./dating { DatedHandover }
+import ./forecast
+import ./plan { Plan }
+
+const today = date("2027-03-01")
+const until = date("2027-09-01")
+const names: [Str; 6] = ["ann", "bo", "cy", "di", "ed", "flo"]
+
+fn in_days(days: Int) -> Date { today.plus_days(days) else panic("it's in range") }
+
+fn random_skills(edit rng: Rng, one_in: Int) -> Skills {
+  if rng.below(one_in) == 0 { ["dns"] } else { [] }
+}
+
+// Leaving dates are 45 days apart, so that many are the same, and some are past.
+fn random_profile(edit rng: Rng) -> Profile {
+  var profile = Profile {
+    leaves_on: in_days(45 * (rng.below(18) - 1)),
+    duty_limit: DutyLimit(rng.below(4)),
+    skills: random_skills(edit rng, 2),
+  }
+
+  for _ in 0..rng.below(4) {
+    first = rng.below(500) - 30
+    profile.exams.push(Period { from: in_days(first), through: in_days(first + rng.below(90)) })
+  }
+
+  profile
+}
+
+fn random_duty(edit rng: Rng) -> Duty {
+  interval = Interval.all[rng.below(4)]
+  window_days = 1 + rng.below(min(interval.shortest, 20))
+  Duty {
+    ..weekly_duty(),
+    schedule: Schedule { every: interval, first_on: in_days(rng.below(500) - 400), window_days },
+    skills: random_skills(edit rng, 4),
+    people_needed: Headcount(1 + rng.below(3)),
+    practice: RequiredPractice {
+      watches: Times(1 + rng.below(2)),
+      performs: Times(1 + rng.below(2)),
+    },
+  }
+}
+
+// It also has handovers that are agreed, begun or called off. Many tries at those are refused.
+fn random_club(seed: u64) -> Club {
+  var rng = random.new(seed)
+  var club = new_club(List.filled_by(names.size, i => (names[i], random_profile(edit rng))))
+  for i in 0..4 {
+    club.add_duty(
+      "{i}",
+      random_duty(edit rng),
+      List.filled_by(1 + rng.below(3), _ => "{names[rng.below(6)]}"),
+    )
+  }
+
+  for _ in 0..rng.below(10) {
+    (duty_id, successor, other) = ("{rng.below(4)}", names[rng.below(6)], names[rng.below(6)])
+    watch = Practice { step: :watch, on: in_days(-rng.below(7)), confirmed_by: other }
+    {
+      club.agree_handover(duty_id, successor, if rng.below(4) == 0 { none } else { other }, today)
+      if rng.below(4) == 0 { club.set_profile(successor, random_profile(edit rng)) }
+      club.confirm_practice(duty_id, successor, watch, today)
+    } catch _ {}
+  }
+
+  club
+}
+
+fn is_free(profile: Profile, day: Date) -> Bool {
+  day <= profile.leaves_on and profile.exams.all(exam => day < exam.from or day > exam.through)
+}
+
+// For each occurrence that the member could still use by the deadline, the days that would do.
+fn usable_days(club: Club, duty_id: Str, id: Str, deadline: Date) -> List<List<Date>> {
+  schedule = club.duties[duty_id].schedule
+  practiced = club.members[id].handovers.get(duty_id)?.practice.last()?.on
+  used = if practiced is some(day) { schedule.occurrence_on(day) } else { none }
+  var days = Map<Int, List<Date>>()
+  for day in today.through(deadline) {
+    occurrence = schedule.occurrence_on(day) else continue
+    has_teacher = club.members.any((_, it) => it.is_qualified(duty_id) and is_free(it.profile, day))
+    if has_teacher and is_free(club.members[id].profile, day) and occurrence != used {
+      days.get_or_insert(occurrence, []).push(day)
+    }
+  }
+
+  days.values()
+}
+
+fn sessions_needed(club: Club, duty_id: Str, id: Str) -> Int {
+  required = club.duties[duty_id].practice
+  required.watches
+    + required.performs
+    - (club.members[id].handovers.get(duty_id)?.practice.size else 0)
+}
+
+fn expect_best_days(club: Club, handover: DatedHandover) {
+  DatedHandover { duty_id, successor_id, .. } = handover
+  needed = sessions_needed(club, duty_id, successor_id)
+  deadline = handover.replaces.map(id => club.last_day(id)) else in_days(-1)
+  in_time = usable_days(club, duty_id, successor_id, deadline)
+  ever = usable_days(club, duty_id, successor_id, club.last_day(successor_id))
+  planned = handover.sessions.map(session => session.on)
+  if in_time.size >= needed {
+    expect handover.timing is :on_time
+    expect planned == in_time.last_items(needed).map(days => days[days.size - 1])
+  } else if ever.size >= needed {
+    expect handover.timing is :late
+    expect planned == ever.first_items(needed).map(days => days[0])
+  } else {
+    expect handover.timing is :stalled and planned.is_empty()
+  }
+}
+
+test "each handover takes its last chances, or its first if it's too late" (seed: u64) {
+  club = random_club(seed)
+  for handover in plan.make(club, today, until).handovers { expect_best_days(club, handover) }
+}
+
+fn agree_proposals(edit club: Club, planned: Plan) {
+  for handover in planned.handovers {
+    if handover.standing is :proposed {
+      club.agree_handover(handover.duty_id, handover.successor_id, handover.replaces, today)
+    }
+  }
+}
+
+test "no place is left unfilled while someone with room could take it" (seed: u64) {
+  var club = random_club(seed)
+  planned = plan.make(club, today, until)
+  agree_proposals(edit club, planned)
+  for flag in planned.flags {
+    for place in flag.unfilled {
+      for id, member in club.members {
+        is_spare = member.assigned.size < member.profile.duty_limit
+          and not member.is_qualified(flag.duty_id)
+          and not member.assigned.has(flag.duty_id)
+          and club.duties[flag.duty_id].skills.all(skill => member.profile.skills.has(skill))
+          and place.holder.map(holder => club.last_day(id) > club.last_day(holder)) != false
+        if is_spare {
+          expect usable_days(club, flag.duty_id, id, club.last_day(id)).size
+            < sessions_needed(club, flag.duty_id, id)
+        }
+      }
+    }
+  }
+}
+
+fn confirm_sessions(edit club: Club, planned: Plan, day: Date) {
+  for handover in planned.handovers {
+    for session in handover.sessions {
+      if session.on != day { continue }
+      practice = Practice { step: session.step, on: day, confirmed_by: session.teacher }
+      club.confirm_practice(handover.duty_id, handover.successor_id, practice, day)
+    }
+  }
+}
+
+test "a plan can be carried out, and then nothing is worse than its flag said" (seed: u64) {
+  var club = random_club(seed)
+  planned = plan.make(club, today, until)
+  agree_proposals(edit club, planned)
+  for day in today.through(in_days(16 * 45)) {
+    for duty_id, duty in club.duties {
+      if day > until { break }
+      capable =
+        club.members.count((_, it) => it.is_qualified(duty_id) and day <= it.profile.leaves_on)
+      match planned.flags.first_where(flag => flag.duty_id == duty_id)?.risk {
+        none | some(:awaiting_practice) => expect capable >= duty.people_needed
+        some(:short) => expect capable >= 1
+        some(:about_to_be_lost) | some(:lost) => {}
+      }
+    }
+
+    confirm_sessions(edit club, planned, day)
+  }
+
+  for flag in planned.flags {
+    expect forecast.cover(club, flag.duty_id, today).known_through == flag.known_through_if_planned
+  }
+}
+
+test "the random clubs reach every timing, risk and obstacle" {
+  var seen = Set<Text>()
+  for seed in 0..300 {
+    planned = plan.make(random_club(u64(seed)), today, until)
+    for handover in planned.handovers { seen.add("{handover.standing} {handover.timing}") }
+    for flag in planned.flags {
+      seen.add(flag.risk.name)
+      for place in flag.unfilled { seen.add(place.obstacle.name) }
+    }
+  }
+
+  // A proposal is never stalled, so there are five kinds of handover.
+  expect seen.size == 5 + 4 + 5
+}
