@@ -16,7 +16,9 @@ import /src/state { database }
 
 pub fn add_routes(edit router: http.Router<Text>) {
   router.read("GET /clubs/:club_id/forecast", show_forecast)
-  router.read("GET /clubs/:club_id/plan", show_plan)
+
+  // The largest club's plan takes about a second.
+  router.with(http.Options { cpu: 10s }, group => group.read("GET /clubs/:club_id/plan", show_plan))
 }
 
 data Named { id: Text, name: Text }

@@ -1,0 +1,139 @@
+// Fills a club to its limits through the built server, and times the reads. Then it checks that the
+// club outlasts a kill, and that the server stops cleanly. It takes over a minute. Run it in an
+// empty folder, with the server's path in PROGRAM, a free port in PORT and that port's address in
+// URL.
+import exec
+import json { Json }
+import settings
+import time { Date }
+import unix
+import web
+import /src/duty { Duty, RequiredPractice }
+import /src/profile { Period, Profile, Skill, Skills }
+import /src/schedule { Schedule }
+
+const member_count = 300
+const system_count = 100
+const duty_count = 500
+const handover_count = 2_000
+
+// The first members are qualified, and leave in nine years. The others stay for ten.
+const senior_count = 100
+
+data Joined is Json { token: Text }
+data Made is Json { id: Text }
+
+// Starts the server, and waits until it says that it's ready.
+fn start() -> exec.Child {
+  program = settings.program("PROGRAM") else panic("PROGRAM isn't set")
+  options = exec.Start { output: :pipe, error: :discard, overrides: exec.any_environment() }
+  :started(server) = exec.start(program, options) else panic("the server didn't start")
+  if Exec.stream(server, :output)?.next() is none { panic("the server didn't start") }
+  server
+}
+
+fn sign_up(url: Url, name: Str) -> web.Client {
+  var api = web.Client { site: web.site(url) }
+  login = json.object().put("name", name).put("password", "a long password").finish()
+  api.auth = web.bearer_from_secret(api.post_json<Joined>("/join", login).token, url)
+  api
+}
+
+fn put(api: web.Client, path: Url, body: Str) -> web.Response {
+  api.request(path, web.Request { method: "PUT", body: :bytes("application/json", body.bytes) })
+}
+
+fn in_days(days: Int) -> Date {
+  time.date(Clock.now()).plus_days(days) else panic("it's in range")
+}
+
+// allow(slow-guard): these are only thirty short texts.
+fn longest_skills() -> Skills { List.filled_by(30, i => Skill(i.zero_pad(40))) }
+
+// Most juniors are in exams for their whole stay, so each search for their days runs to the end.
+fn profile(i: Int) -> Profile {
+  exam_days = if i >= senior_count and i % 10 != 0 { 73 } else { 5 }
+  Profile {
+    leaves_on: in_days(if i < senior_count { 3_200 + i } else { 3_350 + i }),
+    duty_limit: if i % 10 == 0 { 100 } else { 15 },
+    skills: longest_skills(),
+    exams: List.filled_by(50, n => Period {
+      from: in_days(73 * n),
+      through: in_days(73 * n + exam_days),
+    }),
+  }
+}
+
+fn duty_body(system_id: Str, qualified: [Text]) -> Text {
+  duty = Duty {
+    system_id,
+    name: "n".repeat(80),
+    notes: "n".repeat(1_000),
+    schedule: Schedule { every: :day, first_on: in_days(-100) },
+    skills: longest_skills(),
+    people_needed: 5,
+    practice: RequiredPractice { watches: 5, performs: 5 },
+  }
+
+  json.encode(duty).trim_suffix("}") + ",\"qualified\":{json.encode(qualified)}}"
+}
+
+// Returns the club's id.
+fn fill_club(url: Url, officer: web.Client) -> Text {
+  new_club = json.object().put("name", "Hackers").put("profile", profile(0)).finish()
+  club = officer.post_json<Made>("/clubs", new_club).id
+  var ids: List<Text> = [
+    json.parse(officer.get("/clubs/{club}").body).at("members").item(0).at("id").text(),
+  ]
+  for i in 1..member_count {
+    reply = put(sign_up(url, "member{i}"), "/clubs/{club}/application", json.encode(profile(i)))
+    id = json.decode<Made>(reply.body).id
+    _ = officer.request("/clubs/{club}/applications/{id}/admit", web.Request { method: "POST" })
+    ids.push(id)
+  }
+
+  systems = List.filled_by(
+    system_count,
+    _ => officer.post_json<Made>("/clubs/{club}/systems", `{"name":"Mail"}`).id,
+  )
+  duties = List.filled_by(duty_count, i => {
+    body = duty_body(systems[i % system_count], ids[i % 5 * 20..][..20])
+    officer.post_json<Made>("/clubs/{club}/duties", body).id
+  })
+
+  for i in 0..handover_count {
+    (duty, junior) = (i / 4, ids[senior_count + i % (member_count - senior_count)])
+    body = json.object().put("replaces", ids[duty % 5 * 20 + 19]).finish()
+    _ = put(officer, "/clubs/{club}/duties/{duties[duty]}/handovers/{junior}", body)
+  }
+
+  club
+}
+
+fn timed_get(api: web.Client, path: Url) -> json.Doc {
+  began = Clock.monotonic()
+  body = api.get(path).body
+  Console.print("{Str(path)}: {body.size} bytes in {Clock.monotonic() - began}")
+  json.parse(body)
+}
+
+fn main() {
+  url = settings.url("URL") else panic("URL isn't set")
+  var server = start()
+  officer = sign_up(url, "officer")
+  club = fill_club(url, officer)
+
+  _ = exec.stop(server, :kill, 0s)
+  server = start()
+  for list in ["systems", "duties", "forecast"] { _ = timed_get(officer, "/clubs/{club}/{list}") }
+  handovers = timed_get(officer, "/clubs/{club}/handovers")
+  if handovers.at("handovers").items().count() != handover_count { panic("a handover is lost") }
+  plan = timed_get(officer, "/clubs/{club}/plan?days=3653")
+  if plan.at("flags").items().count() != duty_count { panic("a duty isn't flagged") }
+
+  // On Windows, :term is a kill.
+  stopped = exec.stop(server, :term, 10s)
+  if stopped is not :exited(0) and Process.system() is not :windows {
+    panic("the server didn't stop cleanly")
+  }
+}
