@@ -14,6 +14,9 @@ pub type Allowed = members | officers | officers_or(MemberId)
 pub fn club_for(state: State, user_id: Str, club_id: Str, allowed: Allowed) -> Club {
   claim if succeeds { result.members.has(user_id) }
   claim if succeeds and allowed is :officers { result.members[user_id].role is :officer }
+  claim if succeeds and allowed is :officers_or(id) {
+    id == user_id or result.members[user_id].role is :officer
+  }
 
   stored = error.found(state.clubs.get(club_id))
   club = stored.read(private_rows.read_as(club_id)) else panic("a club is its own owner")

@@ -11,6 +11,12 @@ pub fn Club.agree_handover(
   replaces: MemberId?,
   today: Date,
 ) {
+  claim if succeeds {
+    @members.get(successor_id)?.handovers.get(duty_id) is some(agreed)
+      and agreed.is_open()
+      and agreed.replaces == replaces
+  }
+
   duty = @duties.get(duty_id) else fail no_such("duty")
   successor = @members.get(successor_id) else fail no_such("member")
   if successor.is_qualified(duty_id) {

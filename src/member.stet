@@ -31,6 +31,12 @@ pub fn Member.new(name: Str, role: Role, profile: Profile) -> Member {
 }
 
 pub fn Member.is_qualified(self, duty_id: Str) -> Bool {
+  // Unless they already knew the duty, it takes every watch and every performance.
+  claim result
+    == (@knew.has(duty_id)
+      or (@handovers.get(duty_id) is some(learned)
+        and learned.practice.size == learned.required.watches + learned.required.performs))
+
   @knew.has(duty_id) or (@handovers.get(duty_id) is some(handover) and handover.is_done())
 }
 
