@@ -72,6 +72,7 @@ pub fn Club.set_profile(edit self, id: Str, profile: Profile) {
     member.call_off_unless_staying_longer(last_days[member_id], last_days)
   }
 
+  // The rule holds for the old dates, in case the profile is refused, and for the new ones.
   prove every _, member in @members { outstays_those_replaced(member, @members) }
   prove every member_id, member in @members {
     last_days.get(member_id) is some(last_day) and member.would_stay_longer(last_day, last_days)

@@ -82,8 +82,10 @@ proof fn count_from(in_order: [Date], at: Int, day: Date) {
   claim (day <= in_order[at]) == (in_order.count(last => day <= last) >= in_order.size - at)
 
   if day <= in_order[at] {
+    // Everyone from `at` on is still here.
     prove in_order[at..].count(last => day <= last) == in_order.size - at
   } else {
+    // Everyone up to `at` has left.
     prove in_order[..at + 1].count(last => day <= last) == 0
   }
 }
