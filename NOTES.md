@@ -10,7 +10,12 @@ SPEC.md is a brief, and leaves these open. Each has the answer that the program 
   accepted, since they're facts, and the handover is called off. Its confirmed practice is kept.
 - **What if a member lowers their limit below what they have?** It's refused until they drop a duty.
 - **Does a skill make someone capable?** No. Members state their own skills, so a skill only makes
-  them a possible successor.
+  them a possible successor. Officers say who is qualified when they list a duty, and after that only
+  a handover qualifies anyone. To correct that list, or restart a lost duty, remove it and list it again.
+- **Should the last chances leave any slack?** They don't, and one person may have sessions of several
+  duties on one day. Practice can be done and confirmed at any earlier occurrence.
+- **Does access end on the leaving date?** No. After it, a member isn't capable and can't be given a
+  duty, but keeps their role and can confirm earlier practice until they leave the club or are removed.
 
 ## Rules that must always hold
 
@@ -22,3 +27,32 @@ SPEC.md is a brief, and leaves these open. Each has the answer that the program 
    happen.
 5. We're never told that a duty is covered on a day when too few qualified people will be here.
 6. Only our members see or change our club, and only I state my dates, skills and limit.
+
+## Other rules
+
+- Today is the date in UTC. It still counts as a chance, and as a day that someone leaving today is here.
+- Exams keep someone from being scheduled, but not from counting as capable or confirming practice.
+- Skills match whatever their case, and a successor needs all of a duty's when the handover is agreed.
+- A monthly or yearly duty falls on the last day of a month that's too short for it.
+- Each practice takes a later occurrence than the one before, so a yearly duty takes two years or more.
+- Practice may be dated before the handover was agreed, but not in the future, or after either person left.
+- A confirmation can't be taken back.
+- A handover keeps the amount of practice that its duty required when it was first agreed.
+- A handover that's done assigns the duty to the successor and releases the leaver, who stays qualified.
+- A handover may replace nobody only while its duty is short, or once the leaver has been removed.
+- Dropping a duty that one is learning calls its handover off. Agreeing it again keeps its practice.
+- Removing a member removes their qualifications and their own handovers, but not their confirmations.
+- The plan replaces only those whose leaving makes a duty short, whoever is assigned to it.
+- When room is scarce, duties that would be lost come first, and then the places that empty soonest.
+- It prefers a successor who can finish on time, then one who hasn't had that handover called off, and
+  then whoever stays longest. It takes a second choice if that lets another place be filled.
+- A plan doesn't count on a successor to teach, or to be replaced, until their own handover is done.
+- The forecast leaves out a system that has no duties, and a system that has some can't be removed.
+- The last officer can't step down or leave, and an account that's in a club can't be deleted.
+- Every member of a club sees every other's profile.
+- A club has at most 300 members, 300 applications, 100 systems, 500 duties and 2,000 handovers. An
+  account is in or has applied to at most 20 clubs.
+- A profile has at most 30 skills, 50 exam periods, a limit of 1,000 and a leaving date within ten
+  years. A plan looks at most ten years ahead.
+- A duty is listed with at most 20 qualified members, and needs 1 to 5 each of people, watches and
+  performances. A name has at most 80 characters, a skill 40 and notes 1,000.
