@@ -33,21 +33,17 @@ pub fn flag(
   if due.is_empty() { return none }
 
   cover = forecast.cover(club, duty_id, today)
-  successors = handovers.filter(it => it.timing is not :stalled).map(it => it.successor_id)
-  everyone = club.members_who(member => member.is_qualified(duty_id)) + successors
-  last_days = everyone.map(id => club.last_day(id))
-  known_through_if_planned = forecast.last_day_with(1, last_days, today)
-  covered_through_if_planned =
-    forecast.last_day_with(club.duties[duty_id].people_needed, last_days, today)
+  stays = planned_stays(club, duty_id, handovers)
+  known_through_if_planned = forecast.last_day_with(1, stays.map(stay => stay.last_day), today)
 
   // Either all who'd know it leave by `until`, or the last of them is due and has no successor.
   goes_with_a_holder =
     due.any(place => place.holder.map(id => club.last_day(id)) == known_through_if_planned)
   risk: Risk = if cover.known_through is none {
     :lost
-  } else if goes_with_a_holder or not outlasts(known_through_if_planned, until) {
+  } else if goes_with_a_holder or not keeps_enough(1, stays, today, until) {
     :about_to_be_lost
-  } else if not outlasts(covered_through_if_planned, until)
+  } else if not keeps_enough(club.duties[duty_id].people_needed, stays, today, until)
       or due.any(place => has_gap(club, place)) {
     :short
   } else {
@@ -61,6 +57,37 @@ pub fn flag(
     known_through_if_planned,
     unfilled: due.filter(place => place.handover is none),
   }
+}
+
+// When one person can do the duty. A successor can from the day after their last session.
+data Stay { last_session: Date?, last_day: Date }
+
+fn Stay.includes(self, day: Date) -> Bool {
+  not forecast.reaches(@last_session, day) and day <= @last_day
+}
+
+fn Stay.includes_day_after(self, day: Date) -> Bool {
+  not outlasts(@last_session, day) and day < @last_day
+}
+
+// Everyone who is qualified, or will be if these handovers are done.
+fn planned_stays(club: Club, duty_id: Str, handovers: [DatedHandover]) -> List<Stay> {
+  var stays = forecast.last_days_of_qualified(club, duty_id)
+    .map(last_day => Stay { last_session: none, last_day })
+  for handover in handovers {
+    last = handover.sessions.last() else continue
+    stays.push(Stay { last_session: last.on, last_day: club.last_day(handover.successor_id) })
+  }
+
+  stays
+}
+
+// Whether there are enough people today, and still enough after each one who leaves by `until`.
+fn keeps_enough(needed: Int, stays: [Stay], today: Date, until: Date) -> Bool {
+  stays.count(stay => stay.includes(today)) >= needed and stays.all(leaver => {
+    not (today <= leaver.last_day <= until)
+      or stays.count(stay => stay.includes_day_after(leaver.last_day)) >= needed
+  })
 }
 
 fn outlasts(through: Date?, day: Date) -> Bool { through is some(last) and last > day }

@@ -34,7 +34,7 @@ spec fn capable_on(club: Club, duty_id: Str, day: Date) -> Int {
     .count(member => member.is_qualified(duty_id) and day <= member.profile.leaves_on)
 }
 
-fn last_days_of_qualified(club: Club, duty_id: Str) -> List<Date> {
+pub fn last_days_of_qualified(club: Club, duty_id: Str) -> List<Date> {
   claim every day: Date {
     result.count(last => day <= last) == capable_on(club, duty_id, day)
   }

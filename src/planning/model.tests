@@ -167,7 +167,7 @@ fn confirm_sessions(edit club: Club, planned: Plan, day: Date) {
   }
 }
 
-test "a plan can be carried out, and then nothing is worse than its flag said" (seed: u64) {
+fn expect_no_worse_than_flagged(seed: u64) {
   var club = random_club(seed)
   planned = plan.make(club, today, until)
   agree_proposals(edit club, planned)
@@ -189,6 +189,14 @@ test "a plan can be carried out, and then nothing is worse than its flag said" (
   for flag in planned.flags {
     expect forecast.cover(club, flag.duty_id, today).known_through == flag.known_through_if_planned
   }
+}
+
+test "a plan can be carried out, and then nothing is worse than its flag said" (seed: u64) {
+  expect_no_worse_than_flagged(seed)
+}
+
+test "the club whose gap a later successor once hid is flagged" {
+  expect_no_worse_than_flagged(6_488_069)
 }
 
 test "the random clubs reach every timing, risk and obstacle" {

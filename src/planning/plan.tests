@@ -212,3 +212,16 @@ test "a yearly duty is flagged over a year before its keeper leaves" {
   expect flag_for(yearly_duty(), ann, ann) == "about_to_be_lost no_successor"
   expect flag_for(weekly_duty(), ann, ann) == ""
 }
+
+test "a duty is short between one successor's leaving and the next one's finishing" {
+  var club = new_club([
+    ("ann", leaving("2027-06-15")),
+    ("bo", leaving("2029-06-15")),
+    ("cy", leaving("2027-09-15")),
+    ("di", leaving("2030-06-15")),
+  ])
+  club.add_duty("backup", Duty { ..weekly_duty(), people_needed: 2 }, ["ann", "bo"])
+  club.agree_handover("backup", "cy", "ann", today)
+  club.agree_handover("backup", "di", "bo", today)
+  expect make(club, today, in_a_year).flags[0].risk == :short
+}
