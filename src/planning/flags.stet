@@ -21,7 +21,42 @@ pub data Flag {
   unfilled: List<Place>,
 }
 
-// Returns none if the duty needs nothing by `until`. `due` is its places that can't wait.
+// How many people can do the duty on `day`, if every session before that day is done and confirmed.
+spec fn capable_if_planned(club: Club, duty_id: Str, handovers: [DatedHandover], day: Date) -> Int {
+  forecast.capable_on(club, duty_id, day)
+    + handovers.count(handover => has_taken_over(club, duty_id, handover, day))
+}
+
+spec fn has_taken_over(club: Club, duty_id: Str, handover: DatedHandover, day: Date) -> Bool {
+  handover.duty_id == duty_id
+    and handover.sessions.last() is some(last)
+    and club.members.get(handover.successor_id) is some(successor)
+    and last.on < day <= successor.profile.leaves_on
+}
+
+// Through `until`, the duty is never in more danger than its flag says.
+pub spec fn Flag.warns_enough(
+  self,
+  club: Club,
+  handovers: [DatedHandover],
+  today: Date,
+  until: Date,
+) -> Bool {
+  club.duties.get(@duty_id) is some(duty)
+    and (@risk is :lost) == (forecast.capable_on(club, @duty_id, today) == 0)
+    and every day: Date {
+      if today <= day <= until {
+        capable_if_planned(club, @duty_id, handovers, day) >= match @risk {
+          :lost | :about_to_be_lost => 0
+          :short => 1
+          :awaiting_practice => duty.people_needed
+        }
+      }
+    }
+}
+
+// Returns none if the duty needs nothing by `until`. `due` is its places that can't wait, and
+// `handovers` is the whole plan's.
 pub fn flag(
   club: Club,
   duty_id: Str,
@@ -30,9 +65,18 @@ pub fn flag(
   today: Date,
   until: Date,
 ) -> Flag? {
-  if due.is_empty() { return none }
+  require club.duties.has(duty_id)
+  claim if result is some(raised) {
+    raised.duty_id == duty_id
+      and raised.cover.is_exact(club, duty_id, today)
+      and raised.warns_enough(club, handovers, today, until)
+  } else {
+    forecast.stays_covered(club, duty_id, today, until)
+  }
 
   cover = forecast.cover(club, duty_id, today)
+  if due.is_empty() and outlasts(cover.covered_through, until) { return none }
+
   stays = planned_stays(club, duty_id, handovers)
   known_through_if_planned = forecast.last_day_with(1, stays.map(stay => stay.last_day), today)
 
@@ -72,9 +116,19 @@ fn Stay.includes_day_after(self, day: Date) -> Bool {
 
 // Everyone who is qualified, or will be if these handovers are done.
 fn planned_stays(club: Club, duty_id: Str, handovers: [DatedHandover]) -> List<Stay> {
+  claim every day: Date {
+    result.count(stay => stay.includes(day)) == capable_if_planned(club, duty_id, handovers, day)
+  }
+
   var stays = forecast.last_days_of_qualified(club, duty_id)
     .map(last_day => Stay { last_session: none, last_day })
-  for handover in handovers {
+  for i, handover in handovers {
+    invariant every day: Date {
+      stays.count(stay => stay.includes(day))
+        == capable_if_planned(club, duty_id, handovers[..i], day)
+    }
+
+    if handover.duty_id != duty_id { continue }
     last = handover.sessions.last() else continue
     stays.push(Stay { last_session: last.on, last_day: club.last_day(handover.successor_id) })
   }
@@ -84,10 +138,56 @@ fn planned_stays(club: Club, duty_id: Str, handovers: [DatedHandover]) -> List<S
 
 // Whether there are enough people today, and still enough after each one who leaves by `until`.
 fn keeps_enough(needed: Int, stays: [Stay], today: Date, until: Date) -> Bool {
+  claim every day: Date {
+    if result and today <= day <= until { stays.count(stay => stay.includes(day)) >= needed }
+  } by {
+    only_leaving_lowers_the_count(stays, today, day)
+  }
+
   stays.count(stay => stay.includes(today)) >= needed and stays.all(leaver => {
     not (today <= leaver.last_day <= until)
       or stays.count(stay => stay.includes_day_after(leaver.last_day)) >= needed
   })
+}
+
+proof fn only_leaving_lowers_the_count(stays: [Stay], today: Date, day: Date) {
+  require today <= day
+  claim stays.count(stay => stay.includes(day)) >= stays.count(stay => stay.includes(today))
+    or any leaver in stays {
+      today <= leaver.last_day < day
+        and stays.count(stay => stay.includes(day))
+          >= stays.count(stay => stay.includes_day_after(leaver.last_day))
+    }
+
+  if last_to_leave_before(stays, day) is some(leaver) and today <= leaver.last_day {
+    prove every stay in stays {
+      if stay.includes_day_after(leaver.last_day) { stay.includes(day) }
+    }
+
+    prove stays.count(stay => stay.includes(day))
+      >= stays.count(stay => stay.includes_day_after(leaver.last_day))
+  } else {
+    prove every stay in stays {
+      if stay.includes(today) { stay.includes(day) }
+    }
+
+    prove stays.count(stay => stay.includes(day)) >= stays.count(stay => stay.includes(today))
+  }
+}
+
+spec fn last_to_leave_before(stays: [Stay], day: Date) -> Stay? {
+  claim if result is some(leaver) { stays.has(leaver) and leaver.last_day < day }
+  claim every stay in stays {
+    if stay.last_day < day { result is some(leaver) and stay.last_day <= leaver.last_day }
+  }
+
+  stay = stays.last() else return none
+  other = last_to_leave_before(stays[..stays.size - 1], day)
+  if stay.last_day >= day or (other is some(leaver) and leaver.last_day > stay.last_day) {
+    other
+  } else {
+    stay
+  }
 }
 
 fn outlasts(through: Date?, day: Date) -> Bool { through is some(last) and last > day }

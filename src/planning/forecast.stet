@@ -10,15 +10,42 @@ pub data Cover {
   known_through: Date?,    // It has at least one.
 }
 
-pub fn cover(club: Club, duty_id: Str, today: Date) -> Cover {
-  require club.duties.has(duty_id)
-  claim every day: Date {
+pub spec fn capable_on(club: Club, duty_id: Str, day: Date) -> Int {
+  club.members.values()
+    .count(member => member.is_qualified(duty_id) and day <= member.profile.leaves_on)
+}
+
+// The duty has enough people on every day through `until`, even if no handover is done.
+pub spec fn stays_covered(club: Club, duty_id: Str, today: Date, until: Date) -> Bool {
+  club.duties.get(duty_id) is some(duty) and every day: Date {
+    if today <= day <= until { capable_on(club, duty_id, day) >= duty.people_needed }
+  }
+}
+
+// `through` is the last day, from today on, on which the duty has `needed` capable people.
+pub spec fn is_last_day_with(
+  through: Date?,
+  needed: Int,
+  club: Club,
+  duty_id: Str,
+  today: Date,
+) -> Bool {
+  (if through is some(last) { last >= today } else { true }) and every day: Date {
     if day >= today {
-      reaches(result.covered_through, day)
-          == (capable_on(club, duty_id, day) >= club.duties[duty_id].people_needed)
-        and reaches(result.known_through, day) == (capable_on(club, duty_id, day) >= 1)
+      (through is some(last) and day <= last) == (capable_on(club, duty_id, day) >= needed)
     }
   }
+}
+
+pub spec fn Cover.is_exact(self, club: Club, duty_id: Str, today: Date) -> Bool {
+  club.duties.get(duty_id) is some(duty)
+    and is_last_day_with(@covered_through, duty.people_needed, club, duty_id, today)
+    and is_last_day_with(@known_through, 1, club, duty_id, today)
+}
+
+pub fn cover(club: Club, duty_id: Str, today: Date) -> Cover {
+  require club.duties.has(duty_id)
+  claim result.is_exact(club, duty_id, today)
 
   last_days = last_days_of_qualified(club, duty_id)
   Cover {
@@ -28,11 +55,6 @@ pub fn cover(club: Club, duty_id: Str, today: Date) -> Cover {
 }
 
 pub fn reaches(through: Date?, day: Date) -> Bool { through is some(last) and day <= last }
-
-spec fn capable_on(club: Club, duty_id: Str, day: Date) -> Int {
-  club.members.values()
-    .count(member => member.is_qualified(duty_id) and day <= member.profile.leaves_on)
-}
 
 pub fn last_days_of_qualified(club: Club, duty_id: Str) -> List<Date> {
   claim every day: Date {
@@ -55,6 +77,7 @@ pub fn last_days_of_qualified(club: Club, duty_id: Str) -> List<Date> {
 
 // The last day, from today on, on which at least `needed` of these people are still here.
 pub fn last_day_with(needed: Headcount, last_days: [Date], today: Date) -> Date? {
+  claim if result is some(last) { last >= today }
   claim every day: Date {
     if day >= today {
       reaches(result, day) == (last_days.count(last => day <= last) >= needed)

@@ -9,6 +9,7 @@ import /src/profile
 import ./calendar { Calendar }
 import ./dating { DatedHandover, DutyPlanner }
 import ./flags { Flag }
+import ./forecast
 import ./matching { Matching }
 import ./places { Place }
 import ./soundness
@@ -20,6 +21,17 @@ data DutyPlan { id: DutyId, handovers: List<DatedHandover>, due: List<Place> }
 // It proposes the handovers that have to begin by `until`.
 pub fn make(club: Club, today: Date, until: Date) -> Plan {
   claim soundness.is_sound(club, today, result.handovers)
+
+  // A duty that will go short or be lost by `until` has a flag, whatever handovers are planned.
+  claim every duty_id, _ in club.duties {
+    forecast.stays_covered(club, duty_id, today, until)
+      or result.flags.any(flag => flag.duty_id == duty_id)
+  }
+
+  claim every flag in result.flags {
+    flag.cover.is_exact(club, flag.duty_id, today)
+      and flag.warns_enough(club, result.handovers, today, until)
+  }
 
   calendar = Calendar(club, today)
   skills = club.members.map((_, member) => profile.skill_keys(member.profile.skills))
@@ -39,8 +51,7 @@ pub fn make(club: Club, today: Date, until: Date) -> Plan {
 
   handovers = duties.flat_map(duty => duty.handovers)
   if not soundness.is_sound(club, today, handovers) { panic("a plan broke a rule") }
-  raised =
-    duties.filter_map(duty => flags.flag(club, duty.id, duty.due, duty.handovers, today, until))
+  raised = duties.filter_map(duty => flags.flag(club, duty.id, duty.due, handovers, today, until))
   Plan { handovers, flags: raised }
 }
 
