@@ -17,6 +17,8 @@ pub type Club {
 }
   // There's always an officer to run the club.
   claim @members.values().any(member => member.role is :officer)
+  // Every duty is in a listed system, so none can be missing from the forecast.
+  claim every _, duty in @duties { @systems.has(duty.system_id) }
   // In every open handover, the successor is staying longer than the person being replaced.
   claim every _, successor in @members { outstays_those_replaced(successor, @members) }
   claim every method {

@@ -306,6 +306,27 @@ test "the forecast moves only when a handover is done" with scenarios {
   })
 }
 
+test "a system's date is that of its first lost duty, and the soonest system comes first"
+    with scenarios {
+  with_server(() => {
+    ann = sign_up("ann")
+    club = found_club(ann)
+    (_, bo_id) = recruit(ann, club, "bo", leaving("2029-06-15"))
+    (_, cy_id) = recruit(ann, club, "cy", leaving("2028-06-15"))
+    (wiki, mail) = (add_system(ann, club), add_system(ann, club))
+    _ = add_system(ann, club)
+    for (system_id, keeper_id) in [(wiki, bo_id), (mail, bo_id), (mail, cy_id), (mail, bo_id)] {
+      details = duty_body(system_id, each_monday).trim_suffix("}")
+      expect ann.post("{club}/duties", "{details},\"qualified\":[\"{keeper_id}\"]}").status() == 201
+    }
+
+    reply = ann.get("{club}/forecast")
+    expect reply.int_at("systems.size") == 2 and reply.text_at("systems.0.id") == mail
+    expect reply.text_at("systems.0.known_through") == "2028-06-15"
+    expect reply.text_at("systems.1.known_through") == "2029-06-15"
+  })
+}
+
 test "a club follows its plan, and the flag goes once the practice is confirmed" with scenarios {
   with_server(() => {
     ann = sign_up("ann")

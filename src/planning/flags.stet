@@ -34,19 +34,20 @@ spec fn has_taken_over(club: Club, duty_id: Str, handover: DatedHandover, day: D
     and last.on < day <= successor.profile.leaves_on
 }
 
-// Through `until`, the duty is never in more danger than its flag says.
-pub spec fn Flag.warns_enough(
+// Through `until`, the duty is never in more danger than this risk says.
+pub spec fn Risk.warns_enough(
   self,
   club: Club,
+  duty_id: Str,
   handovers: [DatedHandover],
   today: Date,
   until: Date,
 ) -> Bool {
-  club.duties.get(@duty_id) is some(duty)
-    and (@risk is :lost) == (forecast.capable_on(club, @duty_id, today) == 0)
+  club.duties.get(duty_id) is some(duty)
+    and (self is :lost) == (forecast.capable_on(club, duty_id, today) == 0)
     and every day: Date {
       if today <= day <= until {
-        capable_if_planned(club, @duty_id, handovers, day) >= match @risk {
+        capable_if_planned(club, duty_id, handovers, day) >= match self {
           :lost | :about_to_be_lost => 0
           :short => 1
           :awaiting_practice => duty.people_needed
@@ -69,7 +70,7 @@ pub fn flag(
   claim if result is some(raised) {
     raised.duty_id == duty_id
       and raised.cover.is_exact(club, duty_id, today)
-      and raised.warns_enough(club, handovers, today, until)
+      and raised.risk.warns_enough(club, duty_id, handovers, today, until)
   } else {
     forecast.stays_covered(club, duty_id, today, until)
   }

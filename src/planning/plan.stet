@@ -30,7 +30,7 @@ pub fn make(club: Club, today: Date, until: Date) -> Plan {
 
   claim every flag in result.flags {
     flag.cover.is_exact(club, flag.duty_id, today)
-      and flag.warns_enough(club, result.handovers, today, until)
+      and flag.risk.warns_enough(club, flag.duty_id, result.handovers, today, until)
   }
 
   calendar = Calendar(club, today)

@@ -9,7 +9,7 @@ import /src/handover { Step }
 import /src/member { MemberId }
 import /src/planning/dating { DatedHandover, Standing, Timing }
 import /src/planning/flags { Flag, Risk }
-import /src/planning/forecast
+import /src/planning/forecast { Cover }
 import /src/planning/places { Obstacle }
 import /src/planning/plan
 import /src/state { database }
@@ -45,25 +45,79 @@ data Forecast is Json { today: Date, systems: List<SystemForecast> }
 fn show_forecast(caller: SignedIn<Text>, request: Request, club_id: Str) -> Forecast {
   today = time.date(Clock.now())
   database.read(request, state => {
-    club = access.club_for(state, caller.id, club_id, :members)
-    var systems = club.systems.filter_map((id, _) => system_forecast(club, id, today))
-    systems.sort_by(system => urgency(system.known_through))
-    Forecast { today, systems }
+    forecast_view(access.club_for(state, caller.id, club_id, :members), today)
   })
+}
+
+fn forecast_view(club: Club, today: Date) -> Forecast {
+  claim every system in result.systems { system.is_exact(club, today) }
+  claim every _, duty in club.duties { result.systems.any(system => system.id == duty.system_id) }
+
+  var systems = club.systems.filter_map((id, _) => system_forecast(club, id, today))
+  systems.sort_by(system => urgency(system.known_through))
+  Forecast { today, systems }
+}
+
+// It's known on just those days when someone can do each of its duties, which are all listed.
+spec fn SystemForecast.is_exact(self, club: Club, today: Date) -> Bool {
+  (every day: Date {
+    if day >= today {
+      (@known_through is some(last) and day <= last) == is_maintained(club, @id, day)
+    }
+  })
+    and (every listed in @duties { listed.is_exact(club, today) })
+    and every id, duty in club.duties {
+      if duty.system_id == @id { @duties.any(listed => listed.id == id) }
+    }
+}
+
+spec fn is_maintained(club: Club, system_id: Str, day: Date) -> Bool {
+  every id, duty in club.duties {
+    if duty.system_id == system_id { forecast.capable_on(club, id, day) >= 1 }
+  }
+}
+
+spec fn DutyForecast.is_exact(self, club: Club, today: Date) -> Bool {
+  Cover { covered_through: @covered_through, known_through: @known_through }.is_exact(
+    club, @id, today,
+  )
 }
 
 // Returns none for a system with no duties, which has nothing to lose.
 fn system_forecast(club: Club, system_id: Str, today: Date) -> SystemForecast? {
+  claim if result is some(system) {
+    system.id == system_id and system.is_exact(club, today)
+  } else {
+    every _, duty in club.duties { duty.system_id != system_id }
+  }
+
   var duties = club.duties.filter_map((id, duty) => {
     if duty.system_id == system_id { duty_forecast(club, id, today) } else { none }
   })
 
   duties.sort_by(duty => urgency(duty.known_through))
   known_through = (try duties.first()).known_through
+  prove every listed in duties {
+    listed.is_exact(club, today) and club.duties.get(listed.id)?.system_id == system_id
+  }
+
+  prove every id, duty in club.duties {
+    if duty.system_id == system_id { duties.any(listed => listed.id == id) }
+  }
+
+  prove every listed in duties { urgency(known_through) <= urgency(listed.known_through) }
+  prove every listed in duties {
+    if known_through is some(first) { forecast.reaches(listed.known_through, first) }
+  } by {
+    urgency_is_in_date_order(known_through, listed.known_through)
+  }
+
   SystemForecast { id: system_id, name: club.systems[system_id].name, known_through, duties }
 }
 
 fn duty_forecast(club: Club, id: Str, today: Date) -> DutyForecast {
+  claim result.id == id and result.is_exact(club, today)
+
   duty = club.duties[id]
   cover = forecast.cover(club, id, today)
   DutyForecast {
@@ -78,6 +132,13 @@ fn duty_forecast(club: Club, id: Str, today: Date) -> DutyForecast {
 
 // A key that sorts what has already ended first, and then what ends soonest.
 fn urgency(through: Date?) -> Int { through?.day_number() else Int.min_value() }
+
+proof fn urgency_is_in_date_order(a: Date?, b: Date?) {
+  require urgency(a) <= urgency(b)
+  claim if a is some(first) { forecast.reaches(b, first) }
+
+  if a is some(first) and b is some(second) { time.epoch_day_is_monotonic(second, first) }
+}
 
 data DutyName { id: Text, name: Text, system: Text }
 
@@ -153,12 +214,29 @@ fn show_plan(caller: SignedIn<Text>, request: Request, club_id: Str, horizon: Ho
   today = time.date(Clock.now())
   until = today.plus_days(horizon.days) else panic("the clock is before the year 9989")
   database.read(request, state => {
-    club = access.club_for(state, caller.id, club_id, :members)
-    planned = plan.make(club, today, until)
-    var handovers = planned.handovers.map(handover => handover_view(club, handover))
-    handovers.sort_by(handover => urgency(handover.sessions.first()?.on))
-    var raised = planned.flags.map(flag => flag_view(club, flag))
-    raised.sort_by(flag => (Int(flag.risk), urgency(flag.known_through)))
-    PlanView { today, until, handovers, flags: raised }
+    plan_view(access.club_for(state, caller.id, club_id, :members), today, until)
   })
+}
+
+fn plan_view(club: Club, today: Date, until: Date) -> PlanView {
+  // No warning is dropped or softened on its way to the reply.
+  claim every duty_id, _ in club.duties {
+    forecast.stays_covered(club, duty_id, today, until)
+      or result.flags.any(flag => flag.duty.id == duty_id)
+  }
+
+  claim if plan.make(club, today, until) returns made {
+    every flag in result.flags {
+      Cover { covered_through: flag.covered_through, known_through: flag.known_through }.is_exact(
+        club, flag.duty.id, today,
+      ) and flag.risk.warns_enough(club, flag.duty.id, made.handovers, today, until)
+    }
+  }
+
+  planned = plan.make(club, today, until)
+  var handovers = planned.handovers.map(handover => handover_view(club, handover))
+  handovers.sort_by(handover => urgency(handover.sessions.first()?.on))
+  var raised = planned.flags.map(flag => flag_view(club, flag))
+  raised.sort_by(flag => (Int(flag.risk), urgency(flag.known_through)))
+  PlanView { today, until, handovers, flags: raised }
 }
