@@ -24,6 +24,14 @@ pub type Club {
   claim every method {
     only_teachers_add_practice(old self, self) and only_new_duties_are_known(old self, self)
   }
+  claim every method { nothing_is_forgotten(old self, self) }
+  // Members and duties go only by being removed, one at a time.
+  claim every method except [remove_member] {
+    every id, _ in old @members { @members.has(id) }
+  }
+  claim every method except [remove_duty] {
+    every id, _ in old @duties { @duties.has(id) }
+  }
 
 pub Club is store.Row
 
@@ -102,6 +110,8 @@ pub fn Club.set_role(edit self, id: Str, role: Role) {
 }
 
 pub fn Club.remove_member(edit self, id: Str) {
+  claim every other, _ in old @members { @members.has(other) == (fails or other != id) }
+
   if not @members.has(id) { fail no_such("member") }
   @check_other_officer(id)
   for _, edit member in @members { member.stop_replacing(id) }

@@ -44,6 +44,8 @@ pub fn Club.edit_duty(edit self, id: Str, duty: Duty) {
 }
 
 pub fn Club.remove_duty(edit self, id: Str) {
+  claim every other, _ in old @duties { @duties.has(other) == (fails or other != id) }
+
   if not @duties.has(id) { fail no_such("duty") }
   for _, edit member in @members { member.forget_duty(id) }
   @duties.swap_remove(id)

@@ -130,3 +130,16 @@ spec fn only_new_duties_are_known(before: Club, after: Club) -> Bool {
     }
   }
 }
+
+// While a member and a duty are both in the club, the member keeps their qualification for it, and
+// their handover with its practice.
+spec fn nothing_is_forgotten(before: Club, after: Club) -> Bool {
+  every id, member in after.members {
+    if before.members.get(id) is some(was) {
+      (every duty_id in was.knew { member.knew.has(duty_id) or not after.duties.has(duty_id) })
+        and every duty_id, _ in was.handovers {
+          member.handovers.has(duty_id) or not after.duties.has(duty_id)
+        }
+    }
+  }
+}

@@ -161,6 +161,7 @@ pub spec fn Member.has_same_facts_as(self, before: Member) -> Bool {
   @role == before.role
     and @profile == before.profile
     and identical(@knew, before.knew)
+    and (every duty_id, _ in before.handovers { @handovers.has(duty_id) })
     and every duty_id, handover in @handovers {
       before.handovers.get(duty_id) is some(was)
         and handover.required == was.required
@@ -171,6 +172,16 @@ pub spec fn Member.has_same_facts_as(self, before: Member) -> Bool {
 pub fn Member.add_known_duty(edit self, duty_id: Str) { @knew.add(duty_id) }
 
 pub fn Member.forget_duty(edit self, duty_id: Str) {
+  claim every other: Text {
+    if other == duty_id {
+      not @knew.has(other) and not @assigned.has(other) and not @handovers.has(other)
+    } else {
+      @knew.has(other) == (old @knew).has(other)
+        and @assigned.has(other) == (old @assigned).has(other)
+        and identical(@handovers.get(other), (old @handovers).get(other))
+    }
+  }
+
   @knew.swap_remove(duty_id)
   @handovers.swap_remove(duty_id)
   @assigned.swap_remove(duty_id)
