@@ -126,6 +126,15 @@ test "only someone who is qualified, and was here that day, confirms practice" {
   expect club.confirm("ann", :watch, "2027-06-14") == ""
 }
 
+test "practice can't be dated after the successor has left" {
+  var club = ann_and_bo()
+  club.edit_duty("backup", Duty { ..weekly_duty(), people_needed: 2 })
+  club.set_profile("bo", leaving("2027-03-08"))
+  club.agree_handover("backup", "bo", none, today)
+  expect club.confirm("ann", :watch, "2027-03-15") == "has_left"
+  expect club.confirm("ann", :watch, "2027-03-08") == ""
+}
+
 test "each practice takes its own occurrence, which has already come" {
   var club = with_handover()
   club.set_profile("ann", leaving("2028-06-15"))

@@ -3,6 +3,32 @@ part of club
 
 const max_handovers = 2_000
 
+// Everything that an agreement needs, apart from the successor's skills.
+spec fn Club.may_agree(
+  self,
+  duty_id: Str,
+  successor_id: Str,
+  replaces: MemberId?,
+  today: Date,
+) -> Bool {
+  duty = @duties.get(duty_id) else return false
+  successor = @members.get(successor_id) else return false
+  has_a_place = if replaces is some(id) {
+    @members.get(id) is some(replaced)
+      and replaced.is_qualified(duty_id)
+      and successor.profile.leaves_on > replaced.profile.leaves_on
+  } else {
+    @members.values().count(member => member.is_capable(duty_id, today)) < duty.people_needed
+  }
+
+  has_a_place
+    and not successor.is_qualified(duty_id)
+    and today <= successor.profile.leaves_on
+    and (successor.assigned.has(duty_id) or successor.assigned.size < successor.profile.duty_limit)
+    and (successor.handovers.has(duty_id)
+      or @members.values().sum(member => member.handovers.size) < 2_000)
+}
+
 // With `replaces` as none, the successor fills an empty place in a duty that's short today.
 pub fn Club.agree_handover(
   edit self,
@@ -11,6 +37,9 @@ pub fn Club.agree_handover(
   replaces: MemberId?,
   today: Date,
 ) {
+  claim succeeds
+    == ((old self).may_agree(duty_id, successor_id, replaces, today)
+      and (old @members)[successor_id].profile.has_skills((old @duties)[duty_id].skills))
   claim if succeeds {
     @members.get(successor_id)?.handovers.get(duty_id) is some(agreed)
       and agreed.is_open()
@@ -40,7 +69,7 @@ pub fn Club.agree_handover(
     if not successor.profile.outstays(replaced.profile) {
       fail error.conflict("the successor must be staying longer", code: "not_staying_longer")
     }
-  } else if @members.count((_, member) => member.is_capable(duty_id, today)) >= duty.people_needed {
+  } else if @capable_count(duty_id, today) >= duty.people_needed {
     fail error.conflict(
       "the duty isn't short, so say who is being replaced",
       code: "no_empty_place",
@@ -54,13 +83,50 @@ pub fn Club.agree_handover(
   @members[successor_id].start_learning(duty_id, duty.practice, replaces)
 }
 
-fn Club.handover_count(self) -> Int { @members.map((_, member) => member.handovers.size).sum() }
+fn Club.handover_count(self) -> Int {
+  claim result == @members.values().sum(member => member.handovers.size)
+
+  @members.map((_, member) => member.handovers.size).sum()
+}
+
+fn Club.capable_count(self, duty_id: Str, day: Date) -> Int {
+  claim result == @members.values().count(member => member.is_capable(duty_id, day))
+
+  @members.count((_, member) => member.is_capable(duty_id, day))
+}
 
 pub fn Club.call_off_handover(edit self, duty_id: Str, successor_id: Str) {
   edit successor = @members.get(successor_id) else fail no_such("member")
   handover = successor.handovers.get(duty_id) else fail no_such("handover")
   if not handover.is_open() { fail not_open() }
   successor.release(duty_id)
+}
+
+// It's the next step of an open handover, and someone qualified confirms it. Its day has come, both
+// people were here then, and it's in an occurrence that began after the last practice.
+pub fn Club.is_valid_practice(
+  self,
+  duty_id: Str,
+  successor_id: Str,
+  practice: Practice,
+  today: Date,
+) -> Bool {
+  duty = @duties.get(duty_id) else return false
+  successor = @members.get(successor_id) else return false
+  teacher = @members.get(practice.confirmed_by) else return false
+  handover = successor.handovers.get(duty_id) else return false
+  occurrence = duty.schedule.occurrence_on(practice.on) else return false
+  if handover.practice.last() is some(last) and occurrence < duty.schedule.first_after(last.on) {
+    return false
+  }
+
+  not handover.is_called_off
+    and not handover.is_done()
+    and (practice.step is :watch) == (handover.practice.size < handover.required.watches)
+    and teacher.is_qualified(duty_id)
+    and practice.on <= today
+    and practice.on <= teacher.profile.leaves_on
+    and practice.on <= successor.profile.leaves_on
 }
 
 // The last practice makes the successor qualified, and releases the person they replace.
@@ -71,6 +137,13 @@ pub fn Club.confirm_practice(
   practice: Practice,
   today: Date,
 ) {
+  claim succeeds == (old self).is_valid_practice(duty_id, successor_id, practice, today)
+  claim if succeeds {
+    (old @members).get(successor_id)?.handovers.get(duty_id) is some(was)
+      and @members.get(successor_id)?.handovers.get(duty_id) is some(now)
+      and now.practice == was.practice + [practice]
+  }
+
   duty = @duties.get(duty_id) else fail no_such("duty")
   successor = @members.get(successor_id) else fail no_such("member")
   handover = successor.handovers.get(duty_id) else fail no_such("handover")
@@ -105,7 +178,8 @@ pub fn Club.confirm_practice(
 }
 
 // A change adds at most one practice to a handover, confirmed by someone who was qualified before
-// that change. It never alters earlier practice, or how much is required.
+// that change. It never alters earlier practice, or how much is required, which starts as
+// what the duty asks for.
 spec fn only_teachers_add_practice(before: Club, after: Club) -> Bool {
   every id, member in after.members {
     every duty_id, handover in member.handovers {
@@ -116,7 +190,7 @@ spec fn only_teachers_add_practice(before: Club, after: Club) -> Bool {
               and handover.practice == was.practice + [added]
               and before.members.get(added.confirmed_by)?.is_qualified(duty_id) == true))
       } else {
-        handover.practice.is_empty()
+        handover.practice.is_empty() and before.duties.get(duty_id)?.practice == handover.required
       }
     }
   }

@@ -40,7 +40,11 @@ pub fn Handover.status(self) -> Status {
   if @is_done() { :done } else if @is_called_off { :called_off } else { :open }
 }
 
-pub fn Handover.is_open(self) -> Bool { @status() is :open }
+pub fn Handover.is_open(self) -> Bool {
+  claim result == (not @is_done() and not @is_called_off)
+
+  @status() is :open
+}
 
 // Each practice takes an occurrence of its own. Returns the first that the next one may use.
 pub fn Handover.next_occurrence(self, schedule: Schedule) -> Int {

@@ -41,6 +41,8 @@ pub fn Member.is_qualified(self, duty_id: Str) -> Bool {
 }
 
 pub fn Member.is_capable(self, duty_id: Str, day: Date) -> Bool {
+  claim result == (@is_qualified(duty_id) and day <= @profile.leaves_on)
+
   @is_qualified(duty_id) and @profile.is_here(day)
 }
 

@@ -42,5 +42,9 @@ pub fn skill_keys(skills: [Skill]) -> Set<Text> {
 }
 
 pub fn Profile.has_skills(self, needed: [Skill]) -> Bool {
+  claim result == every wanted in needed {
+    any skill in @skills { unicode.name_key(skill) == unicode.name_key(wanted) }
+  }
+
   skill_keys(@skills).has_all(skill_keys(needed))
 }
