@@ -12,6 +12,10 @@ pub type Allowed = members | officers | officers_or(MemberId)
 
 // Someone outside the club gets 404, as if it didn't exist.
 pub fn club_for(state: State, user_id: Str, club_id: Str, allowed: Allowed) -> Club {
+  claim if succeeds {
+    state.club(club_id) is some(saved) and identical(saved, result)
+  }
+
   claim if succeeds { result.members.has(user_id) }
   claim if succeeds and allowed is :officers { result.members[user_id].role is :officer }
   claim if succeeds and allowed is :officers_or(id) {

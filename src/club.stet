@@ -6,6 +6,7 @@ import time { Date }
 import server/store
 import ./duty { Duty, DutyId, Name, System, SystemId }
 import ./handover { Practice }
+import ./history
 import ./member { Member, MemberId, not_open, Role }
 import ./profile { Profile }
 
@@ -21,10 +22,13 @@ pub type Club {
   claim every _, duty in @duties { @systems.has(duty.system_id) }
   // In every open handover, the successor is staying longer than the person being replaced.
   claim every _, successor in @members { outstays_those_replaced(successor, @members) }
-  claim every method {
-    only_teachers_add_practice(old self, self) and only_new_duties_are_known(old self, self)
+  claim every method { history.keeps_records(old self, self) }
+  // The other methods change no profile and confirm nothing, so they speak for nobody.
+  claim every method except [set_profile, confirm_practice] {
+    every user_id: Text {
+      every today: Date { history.is_own_word(old self, self, user_id, today) }
+    }
   }
-  claim every method { nothing_is_forgotten(old self, self) }
   // Members and duties go only by being removed, one at a time.
   claim every method except [remove_member] {
     every id, _ in old @members { @members.has(id) }
@@ -74,6 +78,9 @@ pub fn Club.admit(edit self, id: Str, name: Str, profile: Profile) {
 
 // A leaving date is a fact, so it's a handover that gives way if the two conflict.
 pub fn Club.set_profile(edit self, id: Str, profile: Profile) {
+  claim every today: Date { history.is_own_word(old self, self, id, today) }
+  claim if succeeds { @members.get(id)?.profile == profile }
+
   if not @members.has(id) { fail no_such("member") }
 
   var last_days = @last_days()
@@ -88,11 +95,15 @@ pub fn Club.set_profile(edit self, id: Str, profile: Profile) {
     last_days.get(member_id) is some(last_day) and member.would_stay_longer(last_day, last_days)
   }
 
+  proof history.same_records_keep_the_rules(old self, self)
   @members[id].set_profile(profile)
   prove every member_id, member in @members { last_days.get(member_id) == member.profile.leaves_on }
   prove every _, member in @members {
     member.would_stay_longer(member.profile.leaves_on, last_days)
   }
+
+  proof history.same_records_keep_the_rules(old self, self)
+  prove history.only_own_profile(old self, self, id)
 }
 
 fn Club.last_days(self) -> Map<MemberId, Date> {
@@ -121,6 +132,7 @@ pub fn Club.remove_member(edit self, id: Str) {
   }
 
   @members.swap_remove(id)
+  proof history.same_records_keep_the_rules(old self, self)
 }
 
 fn Club.check_other_officer(self, id: Str) {

@@ -34,7 +34,15 @@ pub fn Club.add_duty(edit self, id: Str, duty: Duty, qualified: [MemberId]) {
   if @duties.size >= max_duties { fail full(max_duties, "duties") }
 
   @duties[id] = duty
-  for member_id in qualified { @members[member_id].add_known_duty(id) }
+  for member_id in qualified {
+    invariant every other, member in @members {
+      (old @members).get(other) is some(was)
+        and identical(member.handovers, was.handovers)
+        and every duty_id in was.knew { member.knew.has(duty_id) }
+    }
+
+    @members[member_id].add_known_duty(id)
+  }
 }
 
 pub fn Club.edit_duty(edit self, id: Str, duty: Duty) {

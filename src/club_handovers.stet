@@ -3,7 +3,7 @@ part of club
 
 const max_handovers = 2_000
 
-// Everything that an agreement needs, apart from the successor's skills.
+// Everything that an agreement needs, apart from the successor's skills and limit.
 spec fn Club.may_agree(
   self,
   duty_id: Str,
@@ -24,7 +24,6 @@ spec fn Club.may_agree(
   has_a_place
     and not successor.is_qualified(duty_id)
     and today <= successor.profile.leaves_on
-    and (successor.assigned.has(duty_id) or successor.assigned.size < successor.profile.duty_limit)
     and (successor.handovers.has(duty_id)
       or @members.values().sum(member => member.handovers.size) < 2_000)
 }
@@ -39,12 +38,22 @@ pub fn Club.agree_handover(
 ) {
   claim succeeds
     == ((old self).may_agree(duty_id, successor_id, replaces, today)
-      and (old @members)[successor_id].profile.has_skills((old @duties)[duty_id].skills))
+      and (old @members)[successor_id].profile.has_skills((old @duties)[duty_id].skills)
+      and (old @members)[successor_id].has_room_for(duty_id))
   claim if succeeds {
     @members.get(successor_id)?.handovers.get(duty_id) is some(agreed)
       and agreed.is_open()
       and agreed.replaces == replaces
   }
+
+  @check_agreement(duty_id, successor_id, replaces, today)
+  @members[successor_id].start_learning(duty_id, @duties[duty_id].practice, replaces)
+}
+
+fn Club.check_agreement(self, duty_id: Str, successor_id: Str, replaces: MemberId?, today: Date) {
+  claim succeeds
+    == (@may_agree(duty_id, successor_id, replaces, today)
+      and @members[successor_id].profile.has_skills(@duties[duty_id].skills))
 
   duty = @duties.get(duty_id) else fail no_such("duty")
   successor = @members.get(successor_id) else fail no_such("member")
@@ -79,8 +88,6 @@ pub fn Club.agree_handover(
   if not successor.handovers.has(duty_id) and @handover_count() >= max_handovers {
     fail full(max_handovers, "handovers")
   }
-
-  @members[successor_id].start_learning(duty_id, duty.practice, replaces)
 }
 
 fn Club.handover_count(self) -> Int {
@@ -138,11 +145,32 @@ pub fn Club.confirm_practice(
   today: Date,
 ) {
   claim succeeds == (old self).is_valid_practice(duty_id, successor_id, practice, today)
+  claim history.is_own_word(old self, self, practice.confirmed_by, today)
   claim if succeeds {
     (old @members).get(successor_id)?.handovers.get(duty_id) is some(was)
       and @members.get(successor_id)?.handovers.get(duty_id) is some(now)
       and now.practice == was.practice + [practice]
   }
+
+  @check_practice(duty_id, successor_id, practice, today)
+  @members[successor_id].add_practice(duty_id, practice)
+  updated = @members[successor_id].handovers[duty_id]
+  if updated.is_done() and updated.replaces is some(replaced_id) {
+    @members[replaced_id].release(duty_id)
+  }
+
+  proof history.valid_practice_keeps_the_rules(
+    old self,
+    self,
+    duty_id,
+    successor_id,
+    practice,
+    today,
+  )
+}
+
+fn Club.check_practice(self, duty_id: Str, successor_id: Str, practice: Practice, today: Date) {
+  claim succeeds == @is_valid_practice(duty_id, successor_id, practice, today)
 
   duty = @duties.get(duty_id) else fail no_such("duty")
   successor = @members.get(successor_id) else fail no_such("member")
@@ -170,50 +198,8 @@ pub fn Club.confirm_practice(
     fail error.conflict("it has to be a later occurrence than the last practice", code: "too_soon")
   }
 
-  @members[successor_id].add_practice(duty_id, practice)
-  updated = @members[successor_id].handovers[duty_id]
-  if updated.is_done() and updated.replaces is some(replaced_id) {
-    @members[replaced_id].release(duty_id)
-  }
-}
-
-// A change adds at most one practice to a handover, confirmed by someone who was qualified before
-// that change. It never alters earlier practice, or how much is required, which starts as
-// what the duty asks for.
-spec fn only_teachers_add_practice(before: Club, after: Club) -> Bool {
-  every id, member in after.members {
-    every duty_id, handover in member.handovers {
-      if before.members.get(id)?.handovers.get(duty_id) is some(was) {
-        handover.required == was.required
-          and (handover.practice == was.practice
-            or (handover.practice.last() is some(added)
-              and handover.practice == was.practice + [added]
-              and before.members.get(added.confirmed_by)?.is_qualified(duty_id) == true))
-      } else {
-        handover.practice.is_empty() and before.duties.get(duty_id)?.practice == handover.required
-      }
-    }
-  }
-}
-
-// Once a duty has been listed, nobody else is qualified for it without a handover.
-spec fn only_new_duties_are_known(before: Club, after: Club) -> Bool {
-  every id, member in after.members {
-    every duty_id in member.knew {
-      not before.duties.has(duty_id) or before.members.get(id)?.knew.has(duty_id) == true
-    }
-  }
-}
-
-// While a member and a duty are both in the club, the member keeps their qualification for it, and
-// their handover with its practice.
-spec fn nothing_is_forgotten(before: Club, after: Club) -> Bool {
-  every id, member in after.members {
-    if before.members.get(id) is some(was) {
-      (every duty_id in was.knew { member.knew.has(duty_id) or not after.duties.has(duty_id) })
-        and every duty_id, _ in was.handovers {
-          member.handovers.has(duty_id) or not after.duties.has(duty_id)
-        }
-    }
+  next = handover.step_at(handover.practice.size)
+  if practice.step != next {
+    fail error.conflict("the next step is to {next}", code: "wrong_step")
   }
 }

@@ -64,8 +64,12 @@ pub fn Member.set_profile(edit self, profile: Profile) {
   @profile = profile
 }
 
+pub spec fn Member.has_room_for(self, duty_id: Str) -> Bool {
+  @assigned.has(duty_id) or @assigned.size < @profile.duty_limit
+}
+
 pub fn Member.assign(edit self, duty_id: Str) {
-  claim succeeds == ((old @assigned).has(duty_id) or (old @assigned).size < @profile.duty_limit)
+  claim succeeds == (old self).has_room_for(duty_id)
   claim if succeeds { @assigned.has(duty_id) }
 
   if not @assigned.has(duty_id) and @room() == 0 {
@@ -77,6 +81,8 @@ pub fn Member.assign(edit self, duty_id: Str) {
 
 // This calls off their learning of the duty too.
 pub fn Member.release(edit self, duty_id: Str) {
+  claim @has_same_facts_as(old self)
+
   if edit @handovers.get(duty_id) is some(handover) { handover.is_called_off = true }
   @assigned.swap_remove(duty_id)
 }
@@ -95,14 +101,28 @@ pub fn Member.start_learning(
 }
 
 pub fn Member.add_practice(edit self, duty_id: Str, practice: Practice) {
-  edit handover = @handovers[duty_id]
-  if not handover.is_open() { fail not_open() }
-  next = handover.step_at(handover.practice.size)
-  if practice.step != next {
-    fail error.conflict("the next step is to {next}", code: "wrong_step")
-  }
+  proved require @handovers.get(duty_id) is some(handover)
+    and handover.is_open()
+    and practice.step == handover.step_at(handover.practice.size)
+  claim @only_adds(old self, duty_id, practice)
 
-  handover.add_practice(practice)
+  @handovers[duty_id].add_practice(practice)
+}
+
+pub spec fn Member.only_adds(self, before: Member, duty_id: Str, practice: Practice) -> Bool {
+  @role == before.role
+    and @profile == before.profile
+    and identical(@knew, before.knew)
+    and (every id, _ in before.handovers { @handovers.has(id) })
+    and every id, handover in @handovers {
+      before.handovers.get(id) is some(was)
+        and handover.required == was.required
+        and if id == duty_id {
+          handover.practice == was.practice + [practice]
+        } else {
+          handover.practice == was.practice
+        }
+    }
 }
 
 pub fn not_open() -> error.Error { error.conflict("the handover isn't open", code: "not_open") }
@@ -160,9 +180,11 @@ pub fn Member.stop_replacing(edit self, removed_id: Str) {
 }
 
 pub spec fn Member.has_same_facts_as(self, before: Member) -> Bool {
-  @role == before.role
-    and @profile == before.profile
-    and identical(@knew, before.knew)
+  @role == before.role and @profile == before.profile and @has_same_records_as(before)
+}
+
+pub spec fn Member.has_same_records_as(self, before: Member) -> Bool {
+  identical(@knew, before.knew)
     and (every duty_id, _ in before.handovers { @handovers.has(duty_id) })
     and every duty_id, handover in @handovers {
       before.handovers.get(duty_id) is some(was)

@@ -1,8 +1,10 @@
 // The stored data, and the rules about who may change it.
+import time
 import server/private_rows { Private }
 import server/saved_state { Tx }
 import server/store
 import ./club { Club }
+import ./history
 import ./profile { Profile }
 
 pub data Application { name: Text, profile: Profile }
@@ -35,6 +37,9 @@ pub ApplicationIndexes is store.Indexes<ApplicationKey, Private<Application>> {
   }
 }
 
+pub spec fn State.club(self, id: Str) -> Club? { @clubs.row(id)?.read(private_rows.read_as(id)) }
+
+pub fn State.add_club(edit self, id: Str, take club: Club) { @clubs.insert(id, Private(id, club)) }
 pub fn State.save_club(edit self, id: Str, take club: Club) { @clubs.put(id, Private(id, club)) }
 
 pub fn State.clubs_of(self, user_id: Str) -> List<Text> {
@@ -50,16 +55,62 @@ pub State is saved_state.Stored {
   fn rules(before: State, after: State, edit tx: Tx) {
     State { clubs, applications } = after  // A new table won't compile until it's listed here.
 
-    // This only visits each changed club. The guards inside say what was wrong.
-    _ = clubs.all_changes(before.clubs, (id, old_row, new_row) => {
-      reader = private_rows.read_as(id)
-      if old_row?.read(reader) is some(old_club) {
-        tx.guard_rule("only its members can change a club", old_club.members.has(tx.user_id))
-        if new_row?.read(reader) is some(new_club) { guard_edit(old_club, new_club, edit tx) }
-      }
+    today = time.date(tx.now)
 
-      true
+    // `all_edits` can only read a club that's its own owner.
+    is_owned = clubs.all_changes(before.clubs, (id, old_row, new_row) => {
+      (old_row?.owner else id) == id and (new_row?.owner else id) == id
     })
+
+    kept_owner = tx.keeps_rule("a club is its own owner", is_owned)
+    proved require kept_owner
+
+    by_a_member = clubs.all_changes(before.clubs, (id, old_row, _) => {
+      old_row?.read(private_rows.read_as(id))?.members.has(tx.user_id) else true
+    })
+
+    kept_members = tx.keeps_rule("only its members can change a club", by_a_member)
+    proved require kept_members
+
+    tx.guard_rule(
+      "a member can change only their own profile",
+      all_edits(before, after, (was, now) => history.only_own_profile(was, now, tx.user_id)),
+    )
+
+    tx.guard_rule(
+      "only confirmed practice qualifies anyone for a listed duty",
+      all_edits(
+        before,
+        after,
+        (was, now) => history.only_teachers_add_practice(was, now)
+          and history.only_new_duties_are_known(was, now),
+      ),
+    )
+
+    tx.guard_rule(
+      "no qualification or handover is dropped",
+      all_edits(before, after, history.nothing_is_forgotten),
+    )
+
+    tx.guard_rule(
+      "new practice is valid today, and the caller confirmed it",
+      all_edits(
+        before,
+        after,
+        (was, now) => history.only_own_valid_practice(was, now, tx.user_id, today),
+      ),
+    )
+
+    // No route can break those four.
+    if not tx.skips_proof {
+      proved require every id: Text {
+        if before.club(id) is some(was)
+            and after.club(id) is some(now)
+            and not identical(was, now) {
+          history.keeps_records(was, now) and history.is_own_word(was, now, tx.user_id, today)
+        }
+      }
+    }
 
     only_own_application = applications.all_changes(
       before.applications,
@@ -87,18 +138,14 @@ pub State is saved_state.Stored {
   }
 }
 
-fn guard_edit(before: Club, after: Club, edit tx: Tx) {
-  only_own_profile = after.members.all((id, member) => {
-    was = before.members.get(id) else return true
-    id == tx.user_id or was.profile == member.profile
+// Whether `rule` holds of each club that was edited, as it was and as it is now.
+inline fn all_edits(before: State, after: State, rule: fn(Club, Club) -> Bool) -> Bool {
+  after.clubs.all_changes(before.clubs, (id, old_row, new_row) => {
+    reader = private_rows.read_as(id)
+    if old_row?.read(reader) is some(was) and new_row?.read(reader) is some(now) {
+      rule(was, now)
+    } else {
+      true
+    }
   })
-
-  tx.guard_rule("a member can change only their own profile", only_own_profile)
-
-  only_own_word = after.members.all((id, member) => member.handovers.all((duty_id, handover) => {
-    earlier = before.members.get(id)?.handovers.get(duty_id)?.practice.size else 0
-    handover.practice[earlier..].all(practice => practice.confirmed_by == tx.user_id)
-  }))
-
-  tx.guard_rule("nobody confirms practice in another's name", only_own_word)
 }

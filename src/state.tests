@@ -1,7 +1,8 @@
 // These tests break each rule in `State.rules` on purpose, since the routes never do.
-import ./duty { System }
-import ./handover { Practice }
+import ./duty { Duty, RequiredPractice, System }
+import ./handover { Practice, Step }
 import ./helpers { date, leaving, weekly_duty }
+import ./schedule { Schedule }
 
 fn anns_club() -> Club {
   var club = Club("Hackers", "ann", "Ann", leaving("2027-06-15"))
@@ -14,14 +15,30 @@ fn State.apply(edit self, club_id: Str, id: Str) {
   @applications.put((club_id, id), Private(club_id, application))
 }
 
-// Returns whether the rules let `user_id` make this edit to a State that has Ann's club.
-fn is_allowed(user_id: Str, make_edit: fn(edit State)) -> Bool {
-  var before = State {}
-  before.save_club("club", anns_club())
-  var after = copy before, tx = saved_state.fake_tx(user_id, Moment.epoch())
+const monday = date("2027-03-01")
+
+// Returns the rule that `user_id` breaks by making this edit on Monday, or "" if they break none.
+fn broken_by(user_id: Str, before: State, make_edit: fn(edit State)) -> Text {
+  var after = copy before, tx = saved_state.fake_tx(user_id, monday.start_of_day())
   make_edit(edit after)
   saved_state.run_rules(before, after, edit tx)
-  tx.broken_rule is none
+  if tx.broken_rule is some(rule) { "{rule}" } else { "" }
+}
+
+fn state_with(club: Club) -> State {
+  var state = State {}
+  state.add_club("club", club)
+  state
+}
+
+// Returns whether the rules let `user_id` make this edit to a State that has Ann's club.
+fn is_allowed(user_id: Str, make_edit: fn(edit State)) -> Bool {
+  broken_by(user_id, state_with(anns_club()), make_edit) == ""
+}
+
+// Returns the rule that `user_id` breaks by saving `now` over `was`, or "".
+fn saving(user_id: Str, was: Club, now: Club) -> Text {
+  broken_by(user_id, state_with(was), state => state.save_club("club", now))
 }
 
 test "only its members can change a club" {
@@ -57,18 +74,74 @@ test "a club has at most 300 applications" {
   expect (tx.broken_rule is none) == (waiting == 299)
 }
 
-test "nobody confirms practice in another's name" {
+test "a club can't be saved where the rules can't read it" {
+  expect not is_allowed("ann", state => state.clubs.put("club", Private("other", anns_club())))
+}
+
+fn with_duty(qualified: [Text], duty: Duty = weekly_duty()) -> Club {
   var club = anns_club()
-  monday = date("2027-03-01")
   club.add_system("mail", System { name: "Mail" })
-  club.add_duty("backup", weekly_duty(), ["ann"])
+  club.add_duty("backup", duty, qualified)
+  club
+}
+
+// Bo is taking the duty over from Ann, who has confirmed this practice.
+fn with_practice(practice: [(Step, Str)], duty: Duty = weekly_duty()) -> Club {
+  var club = with_duty(["ann"], duty)
   club.agree_handover("backup", "bo", "ann", monday)
-  club.confirm_practice(
-    "backup",
-    "bo",
-    Practice { step: :watch, on: monday, confirmed_by: "ann" },
-    monday,
+  for (step, day) in practice {
+    on = date(day)
+    club.confirm_practice("backup", "bo", Practice { step, on, confirmed_by: "ann" }, on)
+  }
+
+  club
+}
+
+fn watched() -> Club { with_practice([(:watch, "2027-02-22")]) }
+
+fn handed_over() -> Club {
+  with_practice([(:watch, "2027-02-22"), (:perform, "2027-03-01")])
+}
+
+test "nobody confirms practice in another's name" {
+  expect saving("ann", with_practice([]), watched()) == ""
+  expect saving("bo", with_practice([]), watched()).contains("the caller confirmed it")
+}
+
+test "practice that's in the future or off the duty's days isn't saved" {
+  expect saving("ann", with_practice([]), with_practice([(:watch, "2027-03-08")]))
+    .contains("is valid today")
+
+  daily = Duty { ..weekly_duty(), schedule: Schedule { every: :day, first_on: date("2027-01-04") } }
+  expect saving("ann", with_practice([]), with_practice([(:watch, "2027-02-23")], daily))
+    .contains("is valid today")
+}
+
+test "not even an officer qualifies someone by skipping, lessening or rewriting practice" {
+  expect saving("ann", watched(), handed_over()) == ""
+
+  demanding = Duty { ..weekly_duty(), practice: RequiredPractice { performs: 2 } }
+  (was, now) = each(
+    (with_duty(["ann"]), with_duty(["ann", "bo"])),
+    (with_duty(["ann"]), watched()),
+    (with_practice([]), handed_over()),
+    (with_duty(["ann"], demanding), with_practice([])),
+    (with_practice([], demanding), with_practice([])),
+    (watched(), with_practice([(:watch, "2027-02-15")])),
+    (watched(), with_practice([])),
   )
-  expect is_allowed("ann", state => state.save_club("club", club))
-  expect not is_allowed("bo", state => state.save_club("club", club))
+  expect saving("ann", was, now).contains("only confirmed practice qualifies")
+}
+
+test "a qualification or a handover goes only with its member or its duty" {
+  (was, now) = each(
+    (with_duty(["ann"]), with_duty([])),
+    (watched(), with_duty(["ann"])),
+    (handed_over(), with_duty(["ann"])),
+  )
+  expect saving("ann", was, now).contains("no qualification or handover is dropped")
+
+  var removed = copy was
+  if each(true, false) { removed.remove_member("bo") } else { removed.remove_duty("backup") }
+  expect saving("ann", was, removed) == ""
 }

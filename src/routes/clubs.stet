@@ -38,7 +38,7 @@ fn found(caller: SignedIn<Text>, request: Request, new: NewClub) -> Response {
     account = error.found(tx.members.get(tx.user_id))
     club_id = tx.new_id()
     club = Club(new.name, tx.user_id, account.name, new.profile)
-    state.save_club(club_id, club)
+    state.add_club(club_id, club)
     Created(club_view(club_id, club)).respond()
   })
 }

@@ -7,6 +7,7 @@ import /src/access
 import /src/club { Club }
 import /src/duty { DutyId, RequiredPractice }
 import /src/handover { Practice, Status, Step }
+import /src/history
 import /src/member { MemberId }
 import /src/state { database }
 
@@ -96,8 +97,22 @@ fn confirm(
   confirmation: Confirmation,
 ) -> Response {
   access.change_club(caller, request, club_id, :members, (club, tx) => {
-    practice = Practice { step: confirmation.step, on: confirmation.on, confirmed_by: tx.user_id }
-    club.confirm_practice(duty_id, successor_id, practice, time.date(tx.now))
+    confirmation.record(edit club, duty_id, successor_id, tx.user_id, time.date(tx.now))
     http.json_of(201, handover_view(club, duty_id, successor_id))
   })
+}
+
+fn Confirmation.record(
+  self,
+  edit club: Club,
+  duty_id: Str,
+  successor_id: Str,
+  user_id: Str,
+  today: Date,
+) {
+  claim history.keeps_records(old club, club)
+    and history.is_own_word(old club, club, user_id, today)
+
+  practice = Practice { step: @step, on: @on, confirmed_by: user_id }
+  club.confirm_practice(duty_id, successor_id, practice, today)
 }
