@@ -7,47 +7,56 @@ import ./club { Club }
 import ./member { MemberId }
 import ./state { Application, database, State }
 
-// Who in a club may take an action.
-pub type Allowed = members | officers | officers_or(MemberId)
-
 // Someone outside the club gets 404, as if it didn't exist.
-pub fn club_for(state: State, user_id: Str, club_id: Str, allowed: Allowed) -> Club {
+fn open_club(state: State, user_id: Str, club_id: Str) -> Club {
+  claim succeeds == (state.club(club_id) is some(saved) and saved.members.has(user_id))
   claim if succeeds {
     state.club(club_id) is some(saved) and identical(saved, result)
   }
 
-  claim if succeeds { result.members.has(user_id) }
-  claim if succeeds and allowed is :officers { result.members[user_id].role is :officer }
-  claim if succeeds and allowed is :officers_or(id) {
-    id == user_id or result.members[user_id].role is :officer
-  }
-
   stored = error.found(state.clubs.get(club_id))
   club = stored.read(private_rows.read_as(club_id)) else panic("a club is its own owner")
-  member = club.members.get(user_id) else fail error.not_found()
-  is_allowed = match allowed {
-    :members => true
-    :officers => member.role is :officer
-    :officers_or(id) => member.role is :officer or id == user_id
-  }
-
-  if not is_allowed {
-    fail error.forbidden("only an officer may do that", code: "officers_only")
-  }
-
+  if not club.members.has(user_id) { fail error.not_found() }
   club
 }
 
-// Checks the caller and edits the club in one change. If `change` fails, nothing is saved.
+// These two take the caller from the library, so that a route can't name someone else.
+pub fn club_for(state: State, caller: SignedIn<Text>, club_id: Str) -> Club {
+  claim if succeeds { result.members.has(caller.id) }
+
+  open_club(state, caller.id, club_id)
+}
+
+pub fn club_to_change(state: State, tx: Tx, club_id: Str) -> Club {
+  claim if succeeds { result.members.has(tx.user_id) }
+
+  open_club(state, tx.user_id, club_id)
+}
+
+// Who may take an action that isn't open to every member.
+pub type Allowed = officers | officers_or(MemberId)
+
+// Call this inside a route's change, where the proof of `State.rules` can see it.
+pub fn permit(club: Club, user_id: Str, allowed: Allowed) {
+  claim succeeds
+    == (club.members.get(user_id)?.role == :officer
+      or (allowed is :officers_or(id) and id == user_id))
+
+  if allowed is :officers_or(id) and id == user_id { return }
+  if not club.has_officer(user_id) {
+    fail error.forbidden("only an officer may do that", code: "officers_only")
+  }
+}
+
+// Edits a club for one of its members. If `change` fails, nothing is saved.
 pub fn change_club(
   caller: SignedIn<Text>,
   request: Request,
   club_id: Str,
-  allowed: Allowed,
   change: fn(edit Club, edit Tx) -> Response fails error.Error,
 ) -> Response {
   database.write(request, caller, (state, tx) => {
-    var club = club_for(state, tx.user_id, club_id, allowed)
+    var club = club_to_change(state, tx, club_id)
     response = change(edit club, edit tx)
     state.save_club(club_id, club)
     response
@@ -55,8 +64,14 @@ pub fn change_club(
 }
 
 // Only officers see who has applied.
-pub fn applications_for(state: State, user_id: Str, club_id: Str) -> Map<MemberId, Application> {
-  _ = club_for(state, user_id, club_id, :officers)
+pub fn applications_for(
+  state: State,
+  caller: SignedIn<Text>,
+  club_id: Str,
+) -> Map<MemberId, Application> {
+  claim succeeds == (state.club(club_id)?.has_officer(caller.id) == true)
+
+  permit(club_for(state, caller, club_id), caller.id, :officers)
   reader = private_rows.read_as(club_id)
   var found = Map<MemberId, Application>()
   for row in state.applications.all().under(club_id) {
@@ -66,7 +81,17 @@ pub fn applications_for(state: State, user_id: Str, club_id: Str) -> Map<MemberI
   found
 }
 
+pub fn application_to_admit(state: State, tx: Tx, club_id: Str, applicant_id: Str) -> Application {
+  claim if succeeds { state.club(club_id)?.has_officer(tx.user_id) == true }
+
+  permit(club_to_change(state, tx, club_id), tx.user_id, :officers)
+  stored = error.found(state.applications.get((club_id, applicant_id)))
+  stored.read(private_rows.read_as(club_id)) else panic("an application is its club's")
+}
+
 // An applicant may withdraw, and an officer may decline.
-pub fn permit_dropping_application(state: State, user_id: Str, club_id: Str, applicant_id: Str) {
-  if user_id != applicant_id { _ = club_for(state, user_id, club_id, :officers) }
+pub fn permit_dropping_application(state: State, tx: Tx, club_id: Str, applicant_id: Str) {
+  if tx.user_id != applicant_id {
+    permit(club_to_change(state, tx, club_id), tx.user_id, :officers)
+  }
 }

@@ -9,6 +9,7 @@ import ./handover { Practice }
 import ./history
 import ./member { Member, MemberId, not_open, Role }
 import ./profile { Profile }
+import ./roles
 
 pub type Club {
   pub readonly name: Name,
@@ -63,6 +64,8 @@ pub fn Club.members_who(self, is_wanted: fn(Member) -> Bool) -> List<MemberId> {
   ids
 }
 
+pub fn Club.has_officer(self, id: Str) -> Bool { @members.get(id)?.role == :officer }
+
 pub fn Club.last_day(self, id: Str) -> Date { @members[id].profile.leaves_on }
 
 const max_members = 300
@@ -80,6 +83,7 @@ pub fn Club.admit(edit self, id: Str, name: Str, profile: Profile) {
 pub fn Club.set_profile(edit self, id: Str, profile: Profile) {
   claim every today: Date { history.is_own_word(old self, self, id, today) }
   claim if succeeds { @members.get(id)?.profile == profile }
+  claim if succeeds { roles.is_open_to(old self, self, id) }
 
   if not @members.has(id) { fail no_such("member") }
 
@@ -95,7 +99,16 @@ pub fn Club.set_profile(edit self, id: Str, profile: Profile) {
     last_days.get(member_id) is some(last_day) and member.would_stay_longer(last_day, last_days)
   }
 
+  prove every member_id, member in @members {
+    (old @members).get(member_id) is some(was)
+      and last_days.get(member_id) is some(last_day)
+      and member.has_same_facts_as(was)
+      and member.is_no_busier_than(was)
+      and member.drops_only_outstayed(was, last_day, last_days)
+  }
+
   proof history.same_records_keep_the_rules(old self, self)
+  prove history.only_own_profile(old self, self, id)
   @members[id].set_profile(profile)
   prove every member_id, member in @members { last_days.get(member_id) == member.profile.leaves_on }
   prove every _, member in @members {
@@ -104,6 +117,7 @@ pub fn Club.set_profile(edit self, id: Str, profile: Profile) {
 
   proof history.same_records_keep_the_rules(old self, self)
   prove history.only_own_profile(old self, self, id)
+  proof roles.new_dates_need_no_officer(old self, self, id, last_days)
 }
 
 fn Club.last_days(self) -> Map<MemberId, Date> {
@@ -122,6 +136,7 @@ pub fn Club.set_role(edit self, id: Str, role: Role) {
 
 pub fn Club.remove_member(edit self, id: Str) {
   claim every other, _ in old @members { @members.has(other) == (fails or other != id) }
+  claim if succeeds { roles.is_open_to(old self, self, id) }
 
   if not @members.has(id) { fail no_such("member") }
   @check_other_officer(id)

@@ -103,6 +103,8 @@ fn Club.capable_count(self, duty_id: Str, day: Date) -> Int {
 }
 
 pub fn Club.call_off_handover(edit self, duty_id: Str, successor_id: Str) {
+  claim if succeeds { roles.is_open_to(old self, self, successor_id) }
+
   edit successor = @members.get(successor_id) else fail no_such("member")
   handover = successor.handovers.get(duty_id) else fail no_such("handover")
   if not handover.is_open() { fail not_open() }
@@ -146,6 +148,7 @@ pub fn Club.confirm_practice(
 ) {
   claim succeeds == (old self).is_valid_practice(duty_id, successor_id, practice, today)
   claim history.is_own_word(old self, self, practice.confirmed_by, today)
+  claim if succeeds { roles.is_open_to(old self, self, practice.confirmed_by) }
   claim if succeeds {
     (old @members).get(successor_id)?.handovers.get(duty_id) is some(was)
       and @members.get(successor_id)?.handovers.get(duty_id) is some(now)
@@ -159,6 +162,13 @@ pub fn Club.confirm_practice(
     @members[replaced_id].release(duty_id)
   }
 
+  proof roles.confirming_needs_no_officer(
+    old self,
+    self,
+    practice.confirmed_by,
+    duty_id,
+    successor_id,
+  )
   proof history.valid_practice_keeps_the_rules(
     old self,
     self,

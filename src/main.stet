@@ -21,7 +21,12 @@ import ./routes/roster
 import ./state { database, State }
 
 // A saved club can only be read for one of its members, or by the rules that guard it.
-claim never uses private_rows.read_as except [access.club_for, access.applications_for, State.rules]
+claim never uses private_rows.read_as except [
+  access.open_club,
+  access.applications_for,
+  access.application_to_admit,
+  State.rules,
+]
 
 fn add_routes(edit router: http.Router<Text>) {
   accounts.add_routes(edit router)

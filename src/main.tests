@@ -210,6 +210,20 @@ test "of several duties assigned at once, only as many as the limit are" with sc
   })
 }
 
+test "a member may drop their own duty, but not another's" with scenarios {
+  with_server(() => {
+    ann = sign_up("ann")
+    club = found_club(ann)
+    (bo, bo_id) = recruit(ann, club, "bo", leaving("2029-06-15"))
+    duty = add_duty(ann, club, each_monday)
+    anns = "{duty}/assigned/{founder_id(ann, club)}"
+    expect bo.put(anns, "").status() == 403 and ann.put(anns, "").status() == 200
+    _ = agree(ann, club, duty, bo_id)
+    expect bo.delete(anns).status() == 403
+    expect bo.delete("{duty}/assigned/{bo_id}").status() == 204
+  })
+}
+
 test "a limit can be lowered only once a duty is dropped" with scenarios {
   with_server(() => {
     ann = sign_up("ann")
@@ -243,6 +257,26 @@ test "an officer agrees a handover, and its successor may call it off" with scen
 
 fn confirm(teacher: TestClient, handover: Str, step: Str, on: Str) -> Reply {
   teacher.post("{handover}/practice", json.object().put("step", step).put("on", on).finish())
+}
+
+test "a qualified member who isn't an officer may finish a handover, or undo one by staying"
+    with scenarios {
+  with_server(() => {
+    ann = sign_up("ann")
+    club = found_club(ann)
+    (_, bo_id) = recruit(ann, club, "bo", leaving("2029-06-15"))
+    finished = agree(ann, club, add_duty(ann, club, each_monday), bo_id)
+    _ = agree(ann, club, add_duty(ann, club, each_monday), bo_id)
+    expect ann.put("{club}/members/{bo_id}/role", `{"role":"officer"}`).status() == 204
+    expect ann.put("{club}/members/{founder_id(ann, club)}/role", `{"role":"member"}`).status()
+      == 204
+
+    expect confirm(ann, finished, "watch", "2027-02-22").status() == 201
+    expect confirm(ann, finished, "perform", "2027-03-08").text_at("error") == "in_the_future"
+    expect confirm(ann, finished, "perform", "2027-03-01").text_at("status") == "done"
+    expect ann.put("{club}/profile", json.encode(leaving("2029-06-15"))).status() == 200
+    expect ann.get("{club}/handovers").text_at("handovers.1.status") == "called_off"
+  })
 }
 
 test "one practice that's confirmed twice at once counts once" with scenarios {

@@ -5,6 +5,7 @@ import server/store
 import ./duty { DutyId, RequiredPractice }
 import ./handover { Handover, Practice }
 import ./profile { Profile }
+import ./roles
 
 // A member's id is that of their account.
 pub type MemberId = Text
@@ -81,7 +82,8 @@ pub fn Member.assign(edit self, duty_id: Str) {
 
 // This calls off their learning of the duty too.
 pub fn Member.release(edit self, duty_id: Str) {
-  claim @has_same_facts_as(old self)
+  claim @has_same_facts_as(old self) and @is_no_busier_than(old self)
+  claim every other in old @assigned { @assigned.has(other) == (other != duty_id) }
 
   if edit @handovers.get(duty_id) is some(handover) { handover.is_called_off = true }
   @assigned.swap_remove(duty_id)
@@ -104,7 +106,7 @@ pub fn Member.add_practice(edit self, duty_id: Str, practice: Practice) {
   proved require @handovers.get(duty_id) is some(handover)
     and handover.is_open()
     and practice.step == handover.step_at(handover.practice.size)
-  claim @only_adds(old self, duty_id, practice)
+  claim @only_adds(old self, duty_id, practice) and @is_no_busier_than(old self)
 
   @handovers[duty_id].add_practice(practice)
 }
@@ -145,12 +147,31 @@ pub fn Member.call_off_unless_staying_longer(
   }
 
   claim @would_stay_longer(last_day, last_days)
+  claim @is_no_busier_than(old self)
+  claim @drops_only_outstayed(old self, last_day, last_days)
 
   for duty_id, edit handover in @handovers {
     if handover.is_open() and handover.replaces is some(id) and last_day <= last_days[id] {
       handover.is_called_off = true
       @assigned.swap_remove(duty_id)
     }
+  }
+}
+
+// Each duty that was dropped was being learned from someone who stays at least as long.
+pub spec fn Member.drops_only_outstayed(
+  self,
+  before: Member,
+  last_day: Date,
+  last_days: Map<MemberId, Date>,
+) -> Bool {
+  every duty_id in before.assigned {
+    @assigned.has(duty_id)
+      or (before.handovers.get(duty_id) is some(was)
+        and was.is_open()
+        and was.replaces is some(id)
+        and last_days.get(id) is some(theirs)
+        and last_day <= theirs)
   }
 }
 
@@ -164,6 +185,7 @@ pub spec fn Member.would_stay_longer(self, last_day: Date, last_days: Map<Member
 
 // Someone who is removed leaves an empty place, which their successor goes on to fill.
 pub fn Member.stop_replacing(edit self, removed_id: Str) {
+  claim roles.takes_on_nothing(old self, self, removed_id)
   claim @has_same_facts_as(old self)
   claim every duty_id, handover in @handovers {
     if handover.is_open() and handover.replaces is some(id) {
@@ -181,6 +203,16 @@ pub fn Member.stop_replacing(edit self, removed_id: Str) {
 
 pub spec fn Member.has_same_facts_as(self, before: Member) -> Bool {
   @role == before.role and @profile == before.profile and @has_same_records_as(before)
+}
+
+// No duty was assigned, and no handover was agreed, taken up again or given another leaver.
+pub spec fn Member.is_no_busier_than(self, before: Member) -> Bool {
+  (every duty_id in @assigned { before.assigned.has(duty_id) })
+    and every duty_id, handover in @handovers {
+      before.handovers.get(duty_id) is some(was)
+        and identical(handover.replaces, was.replaces)
+        and (handover.is_called_off or not was.is_called_off)
+    }
 }
 
 pub spec fn Member.has_same_records_as(self, before: Member) -> Bool {

@@ -6,6 +6,7 @@ import server/store
 import ./club { Club }
 import ./history
 import ./profile { Profile }
+import ./roles
 
 pub data Application { name: Text, profile: Profile }
 
@@ -101,13 +102,22 @@ pub State is saved_state.Stored {
       ),
     )
 
-    // No route can break those four.
+    tx.guard_rule(
+      "only an officer manages the club's people and duties",
+      all_edits(before, after, (was, now) => {
+        was.has_officer(tx.user_id) or roles.needs_no_officer(was, now, tx.user_id)
+      }),
+    )
+
+    // No route can break those five.
     if not tx.skips_proof {
       proved require every id: Text {
         if before.club(id) is some(was)
             and after.club(id) is some(now)
             and not identical(was, now) {
-          history.keeps_records(was, now) and history.is_own_word(was, now, tx.user_id, today)
+          history.keeps_records(was, now)
+            and history.is_own_word(was, now, tx.user_id, today)
+            and (was.has_officer(tx.user_id) or roles.is_open_to(was, now, tx.user_id))
         }
       }
     }

@@ -1,4 +1,5 @@
 // These tests break each rule in `State.rules` on purpose, since the routes never do.
+import error
 import ./duty { Duty, RequiredPractice, System }
 import ./handover { Practice, Step }
 import ./helpers { date, leaving, weekly_duty }
@@ -144,4 +145,39 @@ test "a qualification or a handover goes only with its member or its duty" {
   var removed = copy was
   if each(true, false) { removed.remove_member("bo") } else { removed.remove_duty("backup") }
   expect saving("ann", was, removed) == ""
+}
+
+// Ann looks after the duty that Bo is learning, Cy knows it too, and Di's handover was called off.
+fn busy_club() -> Club {
+  var club = anns_club()
+  club.admit("cy", "Cy", leaving("2028-06-15"))
+  club.admit("di", "Di", leaving("2030-06-15"))
+  club.add_system("mail", System { name: "Mail" })
+  club.add_duty("backup", weekly_duty(), ["ann", "cy"])
+  club.add_duty("dns", weekly_duty(), ["ann"])
+  club.assign("backup", "ann", monday)
+  for id in ["bo", "di"] { club.agree_handover("backup", id, "ann", monday) }
+  club.call_off_handover("backup", "di")
+  club
+}
+
+fn expect_only_for_officers(change: fn(edit Club) fails error.Error) {
+  var club = busy_club()
+  change(edit club)
+  expect saving("ann", busy_club(), club) == ""
+  expect saving("cy", busy_club(), club).contains("only an officer manages")
+}
+
+test "only an officer manages the club's people and duties" {
+  expect_only_for_officers(club => club.set_role("cy", :officer))
+  expect_only_for_officers(club => club.remove_member("di"))
+  expect_only_for_officers(club => club.edit_system("mail", System { name: "Post" }))
+  expect_only_for_officers(club => club.add_duty("new", weekly_duty(), ["cy"]))
+  expect_only_for_officers(club => club.remove_duty("dns"))
+  expect_only_for_officers(club => club.assign("backup", "cy", monday))
+  expect_only_for_officers(club => club.release("backup", "ann"))
+  expect_only_for_officers(club => club.call_off_handover("backup", "bo"))
+  expect_only_for_officers(club => club.agree_handover("dns", "cy", "ann", monday))
+  expect_only_for_officers(club => club.agree_handover("backup", "di", "ann", monday))
+  expect_only_for_officers(club => club.agree_handover("backup", "bo", "cy", monday))
 }

@@ -49,7 +49,7 @@ data Clubs is Json { clubs: List<ClubSummary> }
 fn list(caller: SignedIn<Text>, request: Request) -> Clubs {
   database.read(request, state => {
     clubs = state.clubs_of(caller.id).map(id => {
-      ClubSummary { id, name: access.club_for(state, caller.id, id, :members).name }
+      ClubSummary { id, name: access.club_for(state, caller, id).name }
     })
 
     Clubs { clubs }
@@ -57,15 +57,12 @@ fn list(caller: SignedIn<Text>, request: Request) -> Clubs {
 }
 
 fn show(caller: SignedIn<Text>, request: Request, club_id: Str) -> ClubView {
-  database.read(
-    request,
-    state => club_view(club_id, access.club_for(state, caller.id, club_id, :members)),
-  )
+  database.read(request, state => club_view(club_id, access.club_for(state, caller, club_id)))
 }
 
 fn close(caller: SignedIn<Text>, request: Request, club_id: Str) -> Response {
   database.write(request, caller, (state, tx) => {
-    _ = access.club_for(state, tx.user_id, club_id, :officers)
+    access.permit(access.club_to_change(state, tx, club_id), tx.user_id, :officers)
     state.clubs.remove(club_id)
     _ = state.applications.remove_range(:under(club_id))
     http.empty(204)
@@ -78,7 +75,7 @@ fn set_profile(
   club_id: Str,
   profile: Profile,
 ) -> Response {
-  access.change_club(caller, request, club_id, :members, (club, tx) => {
+  access.change_club(caller, request, club_id, (club, tx) => {
     profile.check_stay(time.date(tx.now))
     club.set_profile(tx.user_id, profile)
     http.json_of(200, member_view(tx.user_id, club.members[tx.user_id]))

@@ -34,14 +34,13 @@ fn system_view(id: Str, system: System) -> SystemView {
 
 fn list_systems(caller: SignedIn<Text>, request: Request, club_id: Str) -> Systems {
   database.read(request, state => {
-    Systems {
-      systems: access.club_for(state, caller.id, club_id, :members).systems.map(system_view),
-    }
+    Systems { systems: access.club_for(state, caller, club_id).systems.map(system_view) }
   })
 }
 
 fn add_system(caller: SignedIn<Text>, request: Request, club_id: Str, system: System) -> Response {
-  access.change_club(caller, request, club_id, :officers, (club, tx) => {
+  access.change_club(caller, request, club_id, (club, tx) => {
+    access.permit(club, tx.user_id, :officers)
     id = tx.new_id()
     club.add_system(id, system)
     http.json_of(201, system_view(id, system))
@@ -55,7 +54,8 @@ fn edit_system(
   system_id: Str,
   system: System,
 ) -> Response {
-  access.change_club(caller, request, club_id, :officers, (club, _) => {
+  access.change_club(caller, request, club_id, (club, tx) => {
+    access.permit(club, tx.user_id, :officers)
     club.edit_system(system_id, system)
     http.json_of(200, system_view(system_id, system))
   })
@@ -67,7 +67,8 @@ fn remove_system(
   club_id: Str,
   system_id: Str,
 ) -> Response {
-  access.change_club(caller, request, club_id, :officers, (club, _) => {
+  access.change_club(caller, request, club_id, (club, tx) => {
+    access.permit(club, tx.user_id, :officers)
     club.remove_system(system_id)
     http.empty(204)
   })
@@ -93,7 +94,7 @@ fn duty_view(club: Club, id: Str) -> DutyView {
 
 fn list_duties(caller: SignedIn<Text>, request: Request, club_id: Str) -> Duties {
   database.read(request, state => {
-    club = access.club_for(state, caller.id, club_id, :members)
+    club = access.club_for(state, caller, club_id)
     Duties { duties: club.duties.map((id, _) => duty_view(club, id)) }
   })
 }
@@ -102,7 +103,8 @@ type Qualified = List<MemberId> where it.size <= 20, "can't name more than 20 me
 data NewDuty is Json { duty: Flat<Duty>, qualified: Qualified }
 
 fn add_duty(caller: SignedIn<Text>, request: Request, club_id: Str, new: NewDuty) -> Response {
-  access.change_club(caller, request, club_id, :officers, (club, tx) => {
+  access.change_club(caller, request, club_id, (club, tx) => {
+    access.permit(club, tx.user_id, :officers)
     id = tx.new_id()
     club.add_duty(id, new.duty.value, new.qualified)
     http.json_of(201, duty_view(club, id))
@@ -116,14 +118,16 @@ fn edit_duty(
   duty_id: Str,
   duty: Duty,
 ) -> Response {
-  access.change_club(caller, request, club_id, :officers, (club, _) => {
+  access.change_club(caller, request, club_id, (club, tx) => {
+    access.permit(club, tx.user_id, :officers)
     club.edit_duty(duty_id, duty)
     http.json_of(200, duty_view(club, duty_id))
   })
 }
 
 fn remove_duty(caller: SignedIn<Text>, request: Request, club_id: Str, duty_id: Str) -> Response {
-  access.change_club(caller, request, club_id, :officers, (club, _) => {
+  access.change_club(caller, request, club_id, (club, tx) => {
+    access.permit(club, tx.user_id, :officers)
     club.remove_duty(duty_id)
     http.empty(204)
   })
@@ -136,7 +140,8 @@ fn assign(
   duty_id: Str,
   member_id: Str,
 ) -> Response {
-  access.change_club(caller, request, club_id, :officers, (club, tx) => {
+  access.change_club(caller, request, club_id, (club, tx) => {
+    access.permit(club, tx.user_id, :officers)
     club.assign(duty_id, member_id, time.date(tx.now))
     http.json_of(200, duty_view(club, duty_id))
   })
@@ -149,7 +154,8 @@ fn release(
   duty_id: Str,
   member_id: Str,
 ) -> Response {
-  access.change_club(caller, request, club_id, :officers_or(member_id), (club, _) => {
+  access.change_club(caller, request, club_id, (club, tx) => {
+    access.permit(club, tx.user_id, :officers_or(member_id))
     club.release(duty_id, member_id)
     http.empty(204)
   })

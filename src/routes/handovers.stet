@@ -9,6 +9,7 @@ import /src/duty { DutyId, RequiredPractice }
 import /src/handover { Practice, Status, Step }
 import /src/history
 import /src/member { MemberId }
+import /src/roles
 import /src/state { database }
 
 pub fn add_routes(edit router: http.Router<Text>) {
@@ -45,7 +46,7 @@ data Handovers is Json { handovers: List<HandoverView> }
 
 fn list(caller: SignedIn<Text>, request: Request, club_id: Str) -> Handovers {
   database.read(request, state => {
-    club = access.club_for(state, caller.id, club_id, :members)
+    club = access.club_for(state, caller, club_id)
     var handovers = List<HandoverView>()
     for successor_id, member in club.members {
       for duty_id, _ in member.handovers {
@@ -67,7 +68,8 @@ fn agree(
   successor_id: Str,
   agreement: Agreement,
 ) -> Response {
-  access.change_club(caller, request, club_id, :officers, (club, tx) => {
+  access.change_club(caller, request, club_id, (club, tx) => {
+    access.permit(club, tx.user_id, :officers)
     club.agree_handover(duty_id, successor_id, agreement.replaces, time.date(tx.now))
     http.json_of(200, handover_view(club, duty_id, successor_id))
   })
@@ -80,7 +82,8 @@ fn call_off(
   duty_id: Str,
   successor_id: Str,
 ) -> Response {
-  access.change_club(caller, request, club_id, :officers_or(successor_id), (club, _) => {
+  access.change_club(caller, request, club_id, (club, tx) => {
+    access.permit(club, tx.user_id, :officers_or(successor_id))
     club.call_off_handover(duty_id, successor_id)
     http.empty(204)
   })
@@ -96,7 +99,7 @@ fn confirm(
   successor_id: Str,
   confirmation: Confirmation,
 ) -> Response {
-  access.change_club(caller, request, club_id, :members, (club, tx) => {
+  access.change_club(caller, request, club_id, (club, tx) => {
     confirmation.record(edit club, duty_id, successor_id, tx.user_id, time.date(tx.now))
     http.json_of(201, handover_view(club, duty_id, successor_id))
   })
@@ -112,6 +115,7 @@ fn Confirmation.record(
 ) {
   claim history.keeps_records(old club, club)
     and history.is_own_word(old club, club, user_id, today)
+  claim if succeeds { roles.is_open_to(old club, club, user_id) }
 
   practice = Practice { step: @step, on: @on, confirmed_by: user_id }
   club.confirm_practice(duty_id, successor_id, practice, today)

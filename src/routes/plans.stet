@@ -45,7 +45,7 @@ data Forecast is Json { today: Date, systems: List<SystemForecast> }
 fn show_forecast(caller: SignedIn<Text>, request: Request, club_id: Str) -> Forecast {
   today = time.date(Clock.now())
   database.read(request, state => {
-    forecast_view(access.club_for(state, caller.id, club_id, :members), today)
+    forecast_view(access.club_for(state, caller, club_id), today)
   })
 }
 
@@ -214,7 +214,7 @@ fn show_plan(caller: SignedIn<Text>, request: Request, club_id: Str, horizon: Ho
   today = time.date(Clock.now())
   until = today.plus_days(horizon.days) else panic("the clock is before the year 9989")
   database.read(request, state => {
-    plan_view(access.club_for(state, caller.id, club_id, :members), today, until)
+    plan_view(access.club_for(state, caller, club_id), today, until)
   })
 }
 

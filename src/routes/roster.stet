@@ -45,16 +45,15 @@ data Applications is Json { applications: List<ApplicationView> }
 
 fn list_applications(caller: SignedIn<Text>, request: Request, club_id: Str) -> Applications {
   database.read(request, state => {
-    applications = access.applications_for(state, caller.id, club_id).map(application_view)
+    applications = access.applications_for(state, caller, club_id).map(application_view)
     Applications { applications }
   })
 }
 
 fn admit(caller: SignedIn<Text>, request: Request, club_id: Str, applicant_id: Str) -> Response {
   database.write(request, caller, (state, tx) => {
-    var club = access.club_for(state, tx.user_id, club_id, :officers)
-    applications = access.applications_for(state, tx.user_id, club_id)
-    application = applications.get(applicant_id) else fail error.not_found()
+    application = access.application_to_admit(state, tx, club_id, applicant_id)
+    var club = access.club_to_change(state, tx, club_id)
     club.admit(applicant_id, application.name, application.profile)
     state.save_club(club_id, club)
     state.applications.remove((club_id, applicant_id))
@@ -69,7 +68,7 @@ fn drop_application(
   applicant_id: Str,
 ) -> Response {
   database.write(request, caller, (state, tx) => {
-    access.permit_dropping_application(state, tx.user_id, club_id, applicant_id)
+    access.permit_dropping_application(state, tx, club_id, applicant_id)
     if not state.applications.has((club_id, applicant_id)) { fail error.not_found() }
     state.applications.remove((club_id, applicant_id))
     http.empty(204)
@@ -85,14 +84,16 @@ fn set_role(
   member_id: Str,
   new: NewRole,
 ) -> Response {
-  access.change_club(caller, request, club_id, :officers, (club, _) => {
+  access.change_club(caller, request, club_id, (club, tx) => {
+    access.permit(club, tx.user_id, :officers)
     club.set_role(member_id, new.role)
     http.empty(204)
   })
 }
 
 fn remove(caller: SignedIn<Text>, request: Request, club_id: Str, member_id: Str) -> Response {
-  access.change_club(caller, request, club_id, :officers_or(member_id), (club, tx) => {
+  access.change_club(caller, request, club_id, (club, tx) => {
+    access.permit(club, tx.user_id, :officers_or(member_id))
     club.remove_member(member_id)
     if member_id != tx.user_id { tx.withhold_stored_responses(member_id) }
     http.empty(204)
