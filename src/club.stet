@@ -30,6 +30,7 @@ pub type Club {
       every today: Date { history.is_own_word(old self, self, user_id, today) }
     }
   }
+  claim every method except [admit] { history.admits_nobody(old self, self) }
   // Members and duties go only by being removed, one at a time.
   claim every method except [remove_member] {
     every id, _ in old @members { @members.has(id) }
@@ -71,6 +72,10 @@ pub fn Club.last_day(self, id: Str) -> Date { @members[id].profile.leaves_on }
 const max_members = 300
 
 pub fn Club.admit(edit self, id: Str, name: Str, profile: Profile) {
+  claim every other, member in @members {
+    (old @members).has(other) or (other == id and member.profile == profile)
+  }
+
   if @members.has(id) {
     fail error.conflict("they're already a member", code: "already_a_member")
   }

@@ -70,6 +70,11 @@ pub spec fn is_own_word(before: Club, after: Club, user_id: Str, today: Date) ->
     and only_own_valid_practice(before, after, user_id, today)
 }
 
+pub spec fn admits_nobody(before: Club, after: Club) -> Bool {
+  opaque
+  every id, _ in after.members { before.members.has(id) }
+}
+
 pub proof fn same_records_keep_the_rules(before: Club, after: Club) {
   require every id, member in after.members {
     before.members.get(id) is some(was) and member.has_same_records_as(was)

@@ -122,11 +122,40 @@ pub State is saved_state.Stored {
       }
     }
 
+    closed_by_officer = clubs.all_changes(before.clubs, (id, _, new_row) => {
+      new_row is not none or before.has_officer(id, tx.user_id)
+    })
+
+    kept_closing = tx.keeps_rule("only an officer closes a club", closed_by_officer)
+    proved require kept_closing
+
+    all_applied = clubs.all_changes(before.clubs, (id, _, new_row) => {
+      club = new_row?.read(private_rows.read_as(id)) else return true
+      before.all_asked_to_join(id, club, tx.user_id)
+    })
+
+    tx.guard_rule("a new member has the profile that they applied with", all_applied)
+    if not tx.skips_proof {
+      proved require every id: Text {
+        if after.club(id) is some(now) {
+          (before.club(id) is some(was)
+              and (identical(was, now) or history.admits_nobody(was, now)))
+            or before.all_asked_to_join(id, now, tx.user_id)
+        }
+      }
+    }
+
     only_own_application = applications.all_changes(
       before.applications,
-      ((_, applicant), _, row) => { row is none or applicant == tx.user_id },
+      ((club_id, applicant), _, row) => {
+        applicant == tx.user_id or (row is none and before.has_officer(club_id, tx.user_id))
+      },
     )
-    tx.guard_rule("nobody applies for someone else", only_own_application)
+    kept_applications = tx.keeps_rule(
+      "an application is its applicant's, though an officer may remove it",
+      only_own_application,
+    )
+    proved require kept_applications
 
     club_count = clubs.count_by(it => it.member, tx.user_id)
       + applications.count_by(it => it.applicant, tx.user_id)
@@ -157,5 +186,22 @@ inline fn all_edits(before: State, after: State, rule: fn(Club, Club) -> Bool) -
     } else {
       true
     }
+  })
+}
+
+fn State.has_officer(self, club_id: Str, user_id: Str) -> Bool {
+  stored = @clubs.get(club_id) else return false
+  stored.read(private_rows.read_as(club_id))?.has_officer(user_id) == true
+}
+
+// Whether each of the club's members is the caller, was in it already, or applied with their
+// profile.
+fn State.all_asked_to_join(self, club_id: Str, club: Club, user_id: Str) -> Bool {
+  reader = private_rows.read_as(club_id)
+  stored = @clubs.get(club_id)
+  club.members.all((id, member) => {
+    id == user_id
+      or stored?.read(reader)?.members.has(id) == true
+      or @applications.get((club_id, id))?.read(reader)?.profile == member.profile
   })
 }

@@ -59,9 +59,30 @@ test "nobody applies for someone else" {
   expect not is_allowed("ann", state => state.apply("club", "cy"))
 }
 
+test "only an officer closes a club, or drops another's application" {
+  var before = state_with(anns_club())
+  before.apply("club", "cy")
+  expect broken_by("bo", before, state => state.clubs.remove("club")).contains("closes a club")
+
+  user_id = each("ann", "bo", "cy", "zed")
+  broken = broken_by(user_id, before, state => state.applications.remove(("club", "cy")))
+  expect (broken == "") == (user_id is "ann" | "cy")
+}
+
+test "a new member has the profile that they applied with" {
+  var before = state_with(anns_club()), club = anns_club()
+  before.apply("club", "cy")
+  (id, duty_limit) = (each("cy", "di"), each(5, 9))
+  club.admit(id, id, leaving("2029-06-15", duty_limit))
+  broken = broken_by("ann", before, state => state.save_club("club", club))
+  expect (broken == "") == (id == "cy" and duty_limit == 5)
+  expect not is_allowed("ann", state => state.add_club("new", anns_club()))
+}
+
 test "an account is in or has applied to at most 20 clubs" {
-  expect is_allowed("ann", state => for i in 1..20 { state.save_club("{i}", anns_club()) })
-  expect not is_allowed("ann", state => for i in 1..21 { state.save_club("{i}", anns_club()) })
+  alone = Club("Hackers", "ann", "Ann", leaving("2027-06-15"))
+  expect is_allowed("ann", state => for i in 1..20 { state.add_club("{i}", alone) })
+  expect not is_allowed("ann", state => for i in 1..21 { state.add_club("{i}", alone) })
   expect not is_allowed("ann", state => for i in 1..21 { state.apply("{i}", "ann") })
 }
 

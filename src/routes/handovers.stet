@@ -115,6 +115,7 @@ fn Confirmation.record(
 ) {
   claim history.keeps_records(old club, club)
     and history.is_own_word(old club, club, user_id, today)
+  claim history.admits_nobody(old club, club)
   claim if succeeds { roles.is_open_to(old club, club, user_id) }
 
   practice = Practice { step: @step, on: @on, confirmed_by: user_id }
