@@ -14,6 +14,8 @@ fn open_club(state: State, user_id: Str, club_id: Str) -> Club {
     state.club(club_id) is some(saved) and identical(saved, result)
   }
 
+  claim succeeds or (fails error.Error(refusal) and identical(refusal, error.not_found()))
+
   stored = error.found(state.clubs.get(club_id))
   club = stored.read(private_rows.read_as(club_id)) else panic("a club is its own owner")
   if not club.members.has(user_id) { fail error.not_found() }

@@ -5,6 +5,7 @@ import tasks
 import server/access_test { Customer }
 import server/request_search
 import server/scenarios { Reply, TestClient, anonymous, as_user, day, kill, start, wait }
+import server/two_worlds
 import ./helpers { leaving, period }
 import ./profile { Profile }
 
@@ -391,6 +392,41 @@ test "a club follows its plan, and the flag goes once the practice is confirmed"
     done = ann.get("{club}/plan")
     expect done.int_at("handovers.size") == 0 and done.int_at("flags.size") == 1
   })
+}
+
+// These two try each id in the scene in every input of every route, so their scenes are kept small.
+test "an applicant can't tell what a club's members have stated" with scenarios {
+  set_time_limit(5m)
+  two_worlds.run(with_server, worlds => {
+    (ann, cy) = (sign_up("ann"), sign_up("cy"))
+    club = found_club(ann)
+    _ = apply(cy, club, leaving("2029-06-15"))
+    secret = json.encode(Profile { ..leaving("2027-05-01"), skills: ["lockpicking"] })
+    _ = worlds.secretly(owner: ann, outsiders: [cy], () => ann.put("{club}/profile", secret))
+    try_officers_writes(cy, club, founder_id(ann, club), 404)
+  })
+}
+
+test "a member who isn't an officer can't tell that someone has applied" with scenarios {
+  set_time_limit(5m)
+  two_worlds.run(with_server, worlds => {
+    (ann, cy) = (sign_up("ann"), sign_up("cy"))
+    club = found_club(ann)
+    (bo, _) = recruit(ann, club, "bo", leaving("2029-06-15"))
+    secret = json.encode(leaving("2030-06-15"))
+    applied =
+      worlds.secretly(owner: ann, outsiders: [bo], () => cy.put("{club}/application", secret))
+    try_officers_writes(bo, club, applied.text_at("id"), 403)
+  })
+}
+
+// two_worlds can't make these requests up.
+fn try_officers_writes(client: TestClient, club: Str, id: Str, status: Int) {
+  body = duty_body(id, each_monday)
+  expect client.post("{club}/duties", body.trim_suffix("}") + ",\"qualified\":[\"{id}\"]}").status()
+    == status
+  expect client.put("{club}/duties/{id}", body).status() == status
+  expect client.delete("{club}/members/{id}").status() == status
 }
 
 // The next two tests find each route by themselves, and start from this club.
