@@ -3,7 +3,7 @@ part of club
 
 const max_handovers = 2_000
 
-// Everything that an agreement needs, apart from the successor's skills and limit.
+// Everything that an agreement needs, apart from the successor's skills and the limits.
 spec fn Club.may_agree(
   self,
   duty_id: Str,
@@ -21,9 +21,12 @@ spec fn Club.may_agree(
     @members.values().count(member => member.is_capable(duty_id, today)) < duty.people_needed
   }
 
-  has_a_place
-    and not successor.is_qualified(duty_id)
-    and today <= successor.profile.leaves_on
+  has_a_place and not successor.is_qualified(duty_id) and today <= successor.profile.leaves_on
+}
+
+spec fn Club.has_room_for(self, duty_id: Str, successor_id: Str) -> Bool {
+  @members.get(successor_id) is some(successor)
+    and successor.has_room_for(duty_id)
     and (successor.handovers.has(duty_id)
       or @members.values().sum(member => member.handovers.size) < 2_000)
 }
@@ -39,7 +42,7 @@ pub fn Club.agree_handover(
   claim succeeds
     == ((old self).may_agree(duty_id, successor_id, replaces, today)
       and (old @members)[successor_id].profile.has_skills((old @duties)[duty_id].skills)
-      and (old @members)[successor_id].has_room_for(duty_id))
+      and (old self).has_room_for(duty_id, successor_id))
   claim if succeeds {
     @members.get(successor_id)?.handovers.get(duty_id) is some(agreed)
       and agreed.is_open()
@@ -47,10 +50,20 @@ pub fn Club.agree_handover(
   }
 
   @check_agreement(duty_id, successor_id, replaces, today)
+  if not @members[successor_id].handovers.has(duty_id) and @handover_count() >= max_handovers {
+    fail full(max_handovers, "handovers")
+  }
+
   @members[successor_id].start_learning(duty_id, @duties[duty_id].practice, replaces)
 }
 
-fn Club.check_agreement(self, duty_id: Str, successor_id: Str, replaces: MemberId?, today: Date) {
+pub fn Club.check_agreement(
+  self,
+  duty_id: Str,
+  successor_id: Str,
+  replaces: MemberId?,
+  today: Date,
+) {
   claim succeeds
     == (@may_agree(duty_id, successor_id, replaces, today)
       and @members[successor_id].profile.has_skills(@duties[duty_id].skills))
@@ -83,10 +96,6 @@ fn Club.check_agreement(self, duty_id: Str, successor_id: Str, replaces: MemberI
       "the duty isn't short, so say who is being replaced",
       code: "no_empty_place",
     )
-  }
-
-  if not successor.handovers.has(duty_id) and @handover_count() >= max_handovers {
-    fail full(max_handovers, "handovers")
   }
 }
 

@@ -48,6 +48,11 @@ pub fn Member.is_capable(self, duty_id: Str, day: Date) -> Bool {
 }
 
 pub fn Member.can_teach(self, duty_id: Str, day: Date) -> Bool {
+  // The planner and its check both call this, so the check wouldn't notice a mistake in it.
+  claim result
+    == (@is_capable(duty_id, day)
+      and every exam in @profile.exams { day < exam.from or exam.through < day })
+
   @is_qualified(duty_id) and @profile.is_free(day)
 }
 

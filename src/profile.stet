@@ -31,6 +31,9 @@ pub fn Profile.check_stay(self, today: Date) {
 pub fn Profile.is_here(self, day: Date) -> Bool { day <= @leaves_on }
 
 pub fn Profile.is_free(self, day: Date) -> Bool {
+  claim result
+    == (day <= @leaves_on and every exam in @exams { day < exam.from or exam.through < day })
+
   @is_here(day) and not @exams.any(exam => exam.from <= day <= exam.through)
 }
 

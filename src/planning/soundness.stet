@@ -2,13 +2,28 @@
 // planner's tables.
 import time { Date }
 import /src/club { Club }
+import /src/handover { Handover, Step }
 import ./dating { DatedHandover }
 
 pub fn is_sound(club: Club, today: Date, handovers: [DatedHandover]) -> Bool {
   within_limits(club, handovers)
-    and handovers.all(
-      handover => stays_longer(club, handover) and sessions_are_possible(club, today, handover)
-    )
+    and lists_each_agreement_once(club, handovers)
+    and handovers.all(handover => {
+      stays_longer(club, handover)
+        and has_its_standing(club, today, handover)
+        and has_the_steps_left(club, handover)
+        and has_its_timing(club, handover)
+        and sessions_are_possible(club, today, handover)
+    })
+}
+
+// No handover comes twice, and none that's open is left out.
+fn lists_each_agreement_once(club: Club, handovers: [DatedHandover]) -> Bool {
+  listed = Set.of(handovers.map(handover => (handover.duty_id, handover.successor_id)))
+  listed.size == handovers.size
+    and club.members.all((id, member) => member.handovers.all((duty_id, agreed) => {
+      not agreed.is_open() or listed.has((duty_id, id))
+    }))
 }
 
 // Whether everyone would be within their limit if all of these handovers were agreed.
@@ -29,10 +44,49 @@ fn stays_longer(club: Club, handover: DatedHandover) -> Bool {
   club.last_day(handover.successor_id) > club.last_day(replaced_id)
 }
 
+// What the club has saved of this handover, if it was ever agreed.
+fn record_of(club: Club, handover: DatedHandover) -> read Handover? {
+  club.members[handover.successor_id].handovers.get(handover.duty_id)
+}
+
+// An agreed handover is as it was agreed, and a proposed one is one that the club could agree.
+fn has_its_standing(club: Club, today: Date, handover: DatedHandover) -> Bool {
+  if record_of(club, handover) is some(agreed) and agreed.is_open() {
+    return handover.standing is :agreed and handover.replaces == agreed.replaces
+  }
+
+  club.check_agreement(handover.duty_id, handover.successor_id, handover.replaces, today) catch _ {
+    return false
+  }
+
+  handover.standing is :proposed
+}
+
+// The sessions are all of the practice that's left, with the watching first.
+fn has_the_steps_left(club: Club, handover: DatedHandover) -> Bool {
+  if handover.timing is :stalled { return handover.sessions.is_empty() }
+
+  record = record_of(club, handover)
+  required = record?.required else club.duties[handover.duty_id].practice
+  steps = List.filled(required.watches, Step.watch) + List.filled(required.performs, Step.perform)
+  handover.sessions.map(session => session.step) == steps[(record?.practice.size else 0)..]
+}
+
+fn has_its_timing(club: Club, handover: DatedHandover) -> Bool {
+  ends_in_time = handover.replaces is some(id)
+    and handover.sessions.all(session => session.on <= club.last_day(id))
+  match handover.timing {
+    :on_time => ends_in_time
+    :late => not ends_in_time
+    :stalled => handover.standing is :agreed
+  }
+}
+
 fn sessions_are_possible(club: Club, today: Date, handover: DatedHandover) -> Bool {
-  var next = 0
+  schedule = club.duties[handover.duty_id].schedule
+  var next = record_of(club, handover)?.next_occurrence(schedule) else 0
   for session in handover.sessions {
-    occurrence = club.duties[handover.duty_id].schedule.occurrence_on(session.on) else return false
+    occurrence = schedule.occurrence_on(session.on) else return false
     is_possible = session.on >= today
       and occurrence >= next
       and club.members[handover.successor_id].profile.is_free(session.on)

@@ -1,0 +1,103 @@
+// Each test spoils a sound plan in one way, which the planner never does.
+import /src/duty { Duty, RequiredPractice }
+import /src/handover { Practice }
+import /src/helpers { date, leaving, new_club, weekly_duty }
+import ./dating { Session, Standing }
+
+const today = date("2027-03-01")
+
+// Ann and Cy can do the weekly duty. Cy is still here to teach once Ann has left.
+fn club_with(standing: Standing) -> Club {
+  var club = new_club([
+    ("ann", leaving("2027-06-14")),
+    ("bo", leaving("2030-06-15")),
+    ("cy", leaving("2029-06-15")),
+    ("di", leaving("2028-06-15")),
+  ])
+  club.add_duty("backup", weekly_duty(), ["ann", "cy"])
+  if standing is :agreed { club.agree_handover("backup", "bo", "ann", today) }
+  club
+}
+
+fn session_on(step: Step, on: Str) -> Session { Session { step, on: date(on), teacher: "cy" } }
+
+fn ann_to_bo(standing: Standing) -> DatedHandover {
+  DatedHandover {
+    duty_id: "backup",
+    successor_id: "bo",
+    replaces: "ann",
+    standing,
+    timing: :on_time,
+    sessions: [session_on(:watch, "2027-06-07"), session_on(:perform, "2027-06-14")],
+  }
+}
+
+fn passes(standing: Standing, spoil: fn(edit DatedHandover)) -> Bool {
+  var handover = ann_to_bo(standing)
+  spoil(edit handover)
+  is_sound(club_with(standing), today, [handover])
+}
+
+test "a handover has just the practice that's required, with the watching first" {
+  standing = each(Standing.all)
+  expect passes(standing, _ => {})
+  expect not passes(standing, it => it.sessions.truncate(each(0, 1)))
+  expect not passes(standing, it => it.sessions.insert(0, session_on(:watch, "2027-05-31")))
+  expect not passes(standing, it => {
+    it.sessions = [session_on(:perform, "2027-06-07"), session_on(:watch, "2027-06-14")]
+  })
+}
+
+test "a handover goes on from its confirmed practice, as it was first agreed" {
+  var club = club_with(:agreed), handover = ann_to_bo(:agreed)
+  club.confirm_practice(
+    "backup",
+    "bo",
+    Practice { step: :watch, on: today, confirmed_by: "ann" },
+    today,
+  )
+  club.edit_duty("backup", Duty { ..weekly_duty(), practice: RequiredPractice { watches: 2 } })
+  expect not is_sound(club, today, [handover])
+
+  handover.sessions = [session_on(:perform, "2027-03-01")]
+  expect not is_sound(club, today, [handover])
+  handover.sessions = [session_on(:perform, "2027-03-08")]
+  expect is_sound(club, today, [handover])
+}
+
+test "a handover is on time just if it ends by the leaver's last day" {
+  standing = each(Standing.all)
+  expect not passes(standing, it => it.timing = :late)
+  expect not passes(standing, it => it.sessions[1].on = date("2027-06-21"))
+  expect passes(standing, it => {
+    it.timing = :late
+    it.sessions[1].on = date("2027-06-21")
+  })
+}
+
+test "only an agreed handover is stalled, and it then has no sessions" {
+  standing = each(Standing.all)
+  expect not passes(standing, it => it.timing = :stalled)
+  stalled = DatedHandover { ..ann_to_bo(standing), timing: :stalled, sessions: [] }
+  expect is_sound(club_with(standing), today, [stalled]) == (standing is :agreed)
+}
+
+test "a proposal is one that the club could agree" {
+  expect not passes(:proposed, it => it.successor_id = "cy")
+  expect not passes(:proposed, it => it.replaces = "di")
+  expect not passes(:proposed, it => {
+    it.replaces = none
+    it.timing = :late
+  })
+
+  var club = club_with(:proposed)
+  club.edit_duty("backup", Duty { ..weekly_duty(), skills: ["zfs"] })
+  expect not is_sound(club, today, [ann_to_bo(:proposed)])
+}
+
+test "each agreed handover is listed once, as it was agreed" {
+  expect not is_sound(club_with(:agreed), today, List.filled(each(0, 2), ann_to_bo(:agreed)))
+  expect not passes(:agreed, it => it.replaces = "cy")
+  expect not passes(:agreed, it => it.standing = :proposed)
+  expect not passes(:proposed, it => it.standing = :agreed)
+}
