@@ -3,8 +3,9 @@ import random { Rng }
 import time { Date }
 import /src/club { Club }
 import /src/duty { Duty, Headcount, RequiredPractice, Times }
-import /src/handover { Practice }
+import /src/handover { Practice, Step }
 import /src/helpers { date, new_club, weekly_duty }
+import /src/member { Member }
 import /src/profile { DutyLimit, Period, Profile, Skills }
 import /src/schedule { Interval, Schedule }
 import ./dating { DatedHandover }
@@ -77,6 +78,44 @@ fn random_club(seed: u64) -> Club {
   club
 }
 
+// A random club that has been busy since. Most of these changes are refused too.
+fn busier_club(seed: u64) -> Club {
+  var club = random_club(seed), rng = random.new(~seed)
+  for _ in 0..80 {
+    change_at_random(edit club, edit rng) catch _ {}
+  }
+
+  club
+}
+
+fn change_at_random(edit club: Club, edit rng: Rng) {
+  (duty_id, id, other) = ("{rng.below(4)}", names[rng.below(6)], names[rng.below(6)])
+  match rng.below(100) {
+    0 => club.remove_member(id)
+    1..=4 => club.set_profile(id, random_profile(edit rng))
+    5..=8 => club.edit_duty(duty_id, random_duty(edit rng))
+    9..=14 => club.call_off_handover(duty_id, id)
+    15..=34 => {
+      // Each day of a recent stretch is tried, so that some handovers are begun and some finished.
+      for on in in_days(-rng.below(60)).through(today) {
+        for step in Step.all {
+          club.confirm_practice(
+            duty_id,
+            id,
+            Practice { step, on, confirmed_by: other },
+            today,
+          ) catch _ {}
+        }
+      }
+    }
+    else => club.agree_handover(duty_id, id, other, today)
+  }
+}
+
+fn quiet_or_busy_club(seed: u64) -> Club {
+  if each(true, false) { random_club(seed) } else { busier_club(seed) }
+}
+
 fn is_free(profile: Profile, day: Date) -> Bool {
   day <= profile.leaves_on and profile.exams.all(exam => day < exam.from or day > exam.through)
 }
@@ -99,7 +138,7 @@ fn usable_days(club: Club, duty_id: Str, id: Str, deadline: Date) -> List<List<D
 }
 
 fn sessions_needed(club: Club, duty_id: Str, id: Str) -> Int {
-  required = club.duties[duty_id].practice
+  required = club.members[id].handovers.get(duty_id)?.required else club.duties[duty_id].practice
   required.watches
     + required.performs
     - (club.members[id].handovers.get(duty_id)?.practice.size else 0)
@@ -124,7 +163,7 @@ fn expect_best_days(club: Club, handover: DatedHandover) {
 }
 
 test "each handover takes its last chances, or its first if it's too late" (seed: u64) {
-  club = random_club(seed)
+  club = quiet_or_busy_club(seed)
   for handover in plan.make(club, today, until).handovers { expect_best_days(club, handover) }
 }
 
@@ -136,17 +175,45 @@ fn agree_proposals(edit club: Club, planned: Plan) {
   }
 }
 
+fn could_learn(club: Club, duty_id: Str, member: Member) -> Bool {
+  member.assigned.size < member.profile.duty_limit
+    and not member.is_qualified(duty_id)
+    and not member.assigned.has(duty_id)
+    and club.duties[duty_id].skills.all(skill => member.profile.skills.has(skill))
+}
+
+// Whether someone who outstays the deadline could do all of their practice from `start` to then.
+fn has_time_from(club: Club, duty_id: Str, start: Date, deadline: Date) -> Bool {
+  club.members.any((id, member) => {
+    could_learn(club, duty_id, member)
+      and member.profile.leaves_on > deadline
+      and usable_days(club, duty_id, id, deadline).count(days => days.any(day => day >= start))
+        >= sessions_needed(club, duty_id, id)
+  })
+}
+
+test "a club that leaves an unflagged duty until after the plan misses no last chance" (seed: u64) {
+  club = quiet_or_busy_club(seed)
+  planned = plan.make(club, today, until)
+  afterward = until.plus_days(1) else panic("it's in range")
+  for duty_id, duty in club.duties {
+    if planned.flags.any(flag => flag.duty_id == duty_id) { continue }
+    last_days = club.members_who(it => it.is_qualified(duty_id)).map(id => club.last_day(id))
+    for deadline in last_days.sorted().last_items(duty.people_needed) {
+      expect has_time_from(club, duty_id, afterward, deadline)
+        == has_time_from(club, duty_id, today, deadline)
+    }
+  }
+}
+
 test "no place is left unfilled while someone with room could take it" (seed: u64) {
-  var club = random_club(seed)
+  var club = quiet_or_busy_club(seed)
   planned = plan.make(club, today, until)
   agree_proposals(edit club, planned)
   for flag in planned.flags {
     for place in flag.unfilled {
       for id, member in club.members {
-        is_spare = member.assigned.size < member.profile.duty_limit
-          and not member.is_qualified(flag.duty_id)
-          and not member.assigned.has(flag.duty_id)
-          and club.duties[flag.duty_id].skills.all(skill => member.profile.skills.has(skill))
+        is_spare = could_learn(club, flag.duty_id, member)
           and place.holder.map(holder => club.last_day(id) > club.last_day(holder)) != false
         if is_spare {
           expect usable_days(club, flag.duty_id, id, club.last_day(id)).size
@@ -168,7 +235,7 @@ fn confirm_sessions(edit club: Club, planned: Plan, day: Date) {
 }
 
 fn expect_no_worse_than_flagged(seed: u64) {
-  var club = random_club(seed)
+  var club = quiet_or_busy_club(seed)
   planned = plan.make(club, today, until)
   agree_proposals(edit club, planned)
   for day in today.through(in_days(16 * 45)) {
@@ -212,4 +279,18 @@ test "the random clubs reach every timing, risk and obstacle" {
 
   // A proposal is never stalled, so there are five kinds of handover.
   expect seen.size == 5 + 4 + 5
+}
+
+test "the busier clubs reach every state of a handover" {
+  var seen = Set<Text>()
+  for seed in 0..300 {
+    for _, member in busier_club(u64(seed)).members {
+      for _, handover in member.handovers {
+        seen.add("{handover.status()} {handover.practice.is_empty()}")
+      }
+    }
+  }
+
+  // One that's open or called off may have practice or not.
+  expect seen.size == 2 + 2 + 1
 }
