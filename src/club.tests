@@ -154,3 +154,18 @@ test "practice is kept when a handover is called off and agreed again" {
   club.agree_handover("backup", "bo", "ann", today)
   expect club.confirm("ann", :perform, "2027-03-08") == "" and club.bos_handover().is_done()
 }
+
+test "a club takes members, systems, duties and handovers up to each limit, and no more" {
+  var club = new_club([("ann", leaving("2027-06-15"))])
+  (junior, wiki) = (leaving("2029-06-15", duty_limit: 1_000), System { name: "Wiki" })
+  for i in 0..299 { club.admit("{i}", "Bo", junior) }
+  for i in 0..99 { club.add_system("{i}", wiki) }
+  for i in 0..500 { club.add_duty("{i}", weekly_duty(), ["ann"]) }
+  for i in 0..2_000 { club.agree_handover("{i % 500}", "{i / 500}", "ann", today) }
+
+  expect refusal(() => club.admit("more", "Bo", junior)) == "club_is_full"
+  expect refusal(() => club.add_system("more", wiki)) == "club_is_full"
+  expect refusal(() => club.add_duty("more", weekly_duty(), [])) == "club_is_full"
+  expect refusal(() => club.agree_handover("0", "4", "ann", today)) == "club_is_full"
+  expect refusal(() => club.agree_handover("0", "0", "ann", today)) == ""
+}

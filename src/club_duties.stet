@@ -60,6 +60,13 @@ pub fn Club.remove_duty(edit self, id: Str) {
 }
 
 pub fn Club.assign(edit self, duty_id: Str, member_id: Str, today: Date) {
+  claim succeeds
+    == ((old @duties).has(duty_id)
+      and (old @members).get(member_id) is some(was)
+      and was.is_capable(duty_id, today)
+      and was.has_room_for(duty_id))
+  claim if succeeds { @members.get(member_id)?.assigned.has(duty_id) == true }
+
   if not @duties.has(duty_id) { fail no_such("duty") }
   edit member = @members.get(member_id) else fail no_such("member")
   if not member.is_capable(duty_id, today) {

@@ -394,6 +394,40 @@ test "a club follows its plan, and the flag goes once the practice is confirmed"
   })
 }
 
+test "the plan and the forecast put each person and date in its own field" with scenarios {
+  with_server(() => {
+    ann = sign_up("ann")
+    club = found_club(ann)
+    (_, bo_id) = recruit(ann, club, "bo", leaving("2030-06-15"))
+    (_, cy_id) = recruit(ann, club, "cy", leaving("2029-06-15"))
+    details = duty_body(add_system(ann, club), each_april).trim_suffix("}")
+    qualified = json.encode([founder_id(ann, club), cy_id])
+    expect ann.post("{club}/duties", "{details},\"people_needed\":2,\"qualified\":{qualified}}")
+        .status()
+      == 201
+
+    plan = ann.get("{club}/plan")
+    for (field, expected) in [
+      ("until", "2028-02-29"),
+      ("handovers.0.duty.system", "ann mail"),
+      ("handovers.0.replaces.name", "ann"),
+      ("handovers.0.timing", "late"),
+      ("handovers.0.sessions.1.step", "perform"),
+      ("handovers.0.sessions.1.on", "2028-04-10"),
+      ("handovers.0.sessions.1.teacher.name", "cy"),
+      ("flags.0.risk", "short"),
+      ("flags.0.covered_through", "2027-06-15"),
+      ("flags.0.known_through", "2029-06-15"),
+      ("flags.0.known_through_if_planned", "2030-06-15"),
+    ] {
+      expect plan.text_at(field) == expected
+    }
+
+    expect plan.text_at("handovers.0.successor.id") == bo_id
+    expect ann.get("{club}/forecast").text_at("systems.0.duties.0.covered_through") == "2027-06-15"
+  })
+}
+
 // These two try each id in the scene in every input of every route, so their scenes are kept small.
 test "an applicant can't tell what a club's members have stated" with scenarios {
   set_time_limit(5m)

@@ -225,3 +225,14 @@ test "a duty is short between one successor's leaving and the next one's finishi
   club.agree_handover("backup", "di", "bo", today)
   expect make(club, today, in_a_year).flags[0].risk == :short
 }
+
+test "a handover that ends on the leaver's last day leaves no gap" {
+  expect flag_for(weekly_duty(), leaving("2027-06-14"), leaving("2030-06-15"))
+    == "awaiting_practice"
+}
+
+test "a successor has to be here after the plan's last day" {
+  (weekly, ann) = (weekly_duty(), leaving("2027-06-15"))
+  expect flag_for(weekly, ann, leaving("2028-03-01")) == "about_to_be_lost"
+  expect flag_for(weekly, ann, leaving("2028-03-02")) == "awaiting_practice"
+}
