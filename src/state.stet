@@ -56,94 +56,19 @@ pub State is saved_state.Stored {
   fn rules(before: State, after: State, edit tx: Tx) {
     State { clubs, applications } = after  // A new table won't compile until it's listed here.
 
-    today = time.date(tx.now)
-
-    // `all_edits` can only read a club that's its own owner.
-    is_owned = clubs.all_changes(before.clubs, (id, old_row, new_row) => {
-      (old_row?.owner else id) == id and (new_row?.owner else id) == id
-    })
-
-    kept_owner = tx.keeps_rule("a club is its own owner", is_owned)
-    proved require kept_owner
-
-    by_a_member = clubs.all_changes(before.clubs, (id, old_row, _) => {
-      old_row?.read(private_rows.read_as(id))?.members.has(tx.user_id) else true
-    })
-
-    kept_members = tx.keeps_rule("only its members can change a club", by_a_member)
-    proved require kept_members
-
-    tx.guard_rule(
-      "a member can change only their own profile",
-      all_edits(before, after, (was, now) => history.only_own_profile(was, now, tx.user_id)),
-    )
-
-    tx.guard_rule(
-      "only confirmed practice qualifies anyone for a listed duty",
-      all_edits(
-        before,
-        after,
-        (was, now) => history.only_teachers_add_practice(was, now)
-          and history.only_new_duties_are_known(was, now),
-      ),
-    )
-
-    tx.guard_rule(
-      "no qualification or handover is dropped",
-      all_edits(before, after, history.nothing_is_forgotten),
-    )
-
-    tx.guard_rule(
-      "new practice is valid today, and the caller confirmed it",
-      all_edits(
-        before,
-        after,
-        (was, now) => history.only_own_valid_practice(was, now, tx.user_id, today),
-      ),
-    )
-
-    tx.guard_rule(
-      "only an officer manages the club's people and duties",
-      all_edits(before, after, (was, now) => {
-        was.has_officer(tx.user_id) or roles.needs_no_officer(was, now, tx.user_id)
-      }),
-    )
-
-    // No route can break those five.
+    // No route can break a rule that `guard_club` checks.
     if not tx.skips_proof {
       proved require every id: Text {
-        if before.club(id) is some(was)
-            and after.club(id) is some(now)
-            and not identical(was, now) {
-          history.keeps_records(was, now)
-            and history.is_own_word(was, now, tx.user_id, today)
-            and (was.has_officer(tx.user_id) or roles.is_open_to(was, now, tx.user_id))
-        }
+        identical(clubs.row(id), before.clubs.row(id))
+          or is_fair_change(before, after, id, tx.user_id, time.date(tx.now))
       }
     }
 
-    closed_by_officer = clubs.all_changes(before.clubs, (id, _, new_row) => {
-      new_row is not none or before.has_officer(id, tx.user_id)
+    // Each `all_changes` compares the whole of a club, so the guards share this one.
+    _ = clubs.all_changes(before.clubs, (id, old_row, new_row) => {
+      guard_club(before, id, old_row, new_row, edit tx)
+      true
     })
-
-    kept_closing = tx.keeps_rule("only an officer closes a club", closed_by_officer)
-    proved require kept_closing
-
-    all_applied = clubs.all_changes(before.clubs, (id, _, new_row) => {
-      club = new_row?.read(private_rows.read_as(id)) else return true
-      before.all_asked_to_join(id, club, tx.user_id)
-    })
-
-    tx.guard_rule("a new member has the profile that they applied with", all_applied)
-    if not tx.skips_proof {
-      proved require every id: Text {
-        if after.club(id) is some(now) {
-          (before.club(id) is some(was)
-              and (identical(was, now) or history.admits_nobody(was, now)))
-            or before.all_asked_to_join(id, now, tx.user_id)
-        }
-      }
-    }
 
     only_own_application = applications.all_changes(
       before.applications,
@@ -177,16 +102,69 @@ pub State is saved_state.Stored {
   }
 }
 
-// Whether `rule` holds of each club that was edited, as it was and as it is now.
-inline fn all_edits(before: State, after: State, rule: fn(Club, Club) -> Bool) -> Bool {
-  after.clubs.all_changes(before.clubs, (id, old_row, new_row) => {
-    reader = private_rows.read_as(id)
-    if old_row?.read(reader) is some(was) and new_row?.read(reader) is some(now) {
-      rule(was, now)
-    } else {
-      true
-    }
-  })
+// What's proved of each club that a request founds, edits or closes.
+spec fn is_fair_change(
+  before: State,
+  after: State,
+  id: Str,
+  user_id: Str,
+  today: time.Date,
+) -> Bool {
+  now = after.club(id) else return after.clubs.row(id) is none and before.has_officer(id, user_id)
+  was = before.club(id)
+    else return before.clubs.row(id) is none and before.all_asked_to_join(id, now, user_id)
+  was.members.has(user_id)
+    and (was.has_officer(user_id) or roles.is_open_to(was, now, user_id))
+    and (history.admits_nobody(was, now) or before.all_asked_to_join(id, now, user_id))
+    and history.keeps_records(was, now)
+    and history.is_own_word(was, now, user_id, today)
+}
+
+fn guard_club(
+  before: State,
+  id: Str,
+  old_row: Private<Club>?,
+  new_row: Private<Club>?,
+  edit tx: Tx,
+) {
+  // The other rules can't read a club that isn't.
+  tx.guard_rule(
+    "a club is its own owner",
+    (old_row?.owner else id) == id and (new_row?.owner else id) == id,
+  )
+
+  reader = private_rows.read_as(id)
+  now = new_row?.read(reader) else {
+    tx.guard_rule("only an officer closes a club", before.has_officer(id, tx.user_id))
+    return
+  }
+
+  if old_row?.read(reader) is some(was) { guard_edit(was, now, edit tx) }
+  tx.guard_rule(
+    "a new member has the profile that they applied with",
+    before.all_asked_to_join(id, now, tx.user_id),
+  )
+}
+
+fn guard_edit(was: Club, now: Club, edit tx: Tx) {
+  tx.guard_rule("only its members can change a club", was.members.has(tx.user_id))
+  tx.guard_rule(
+    "a member can change only their own profile",
+    history.only_own_profile(was, now, tx.user_id),
+  )
+  tx.guard_rule(
+    "only confirmed practice qualifies anyone for a listed duty",
+    history.only_teachers_add_practice(was, now) and history.only_new_duties_are_known(was, now),
+  )
+  tx.guard_rule("no qualification or handover is dropped", history.nothing_is_forgotten(was, now))
+  tx.guard_rule(
+    "new practice is valid today, and the caller confirmed it",
+    history.only_own_valid_practice(was, now, tx.user_id, time.date(tx.now)),
+  )
+  tx.guard_rule(
+    "only an officer manages the club's people and duties",
+    was.has_officer(tx.user_id) or roles.needs_no_officer(was, now, tx.user_id),
+  )
 }
 
 fn State.has_officer(self, club_id: Str, user_id: Str) -> Bool {

@@ -45,6 +45,7 @@ fn saving(user_id: Str, was: Club, now: Club) -> Text {
 test "only its members can change a club" {
   expect is_allowed("ann", state => state.clubs.remove("club"))
   expect not is_allowed("zed", state => state.clubs.remove("club"))
+  expect saving("zed", anns_club(), with_duty([])).contains("only its members")
 }
 
 test "a member can change only their own profile" {
