@@ -1,4 +1,5 @@
-// A club and all that it knows. Only this module can change one, so its claims cover every route.
+// A club and all that it knows. Only this module can change one, and state.stet proves from its
+// methods' claims that every route keeps the rules.
 part club_duties, club_handovers
 
 import error
@@ -23,6 +24,7 @@ pub type Club {
   claim every _, duty in @duties { @systems.has(duty.system_id) }
   // In every open handover, the successor is staying longer than the person being replaced.
   claim every _, successor in @members { outstays_those_replaced(successor, @members) }
+  // Qualifications and practice are never lost or rewritten, and only a teacher adds to them.
   claim every method { history.keeps_records(old self, self) }
   // The other methods change no profile and confirm nothing, so they speak for nobody.
   claim every method except [set_profile, confirm_practice] {

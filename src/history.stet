@@ -47,6 +47,7 @@ pub fn only_own_profile(before: Club, after: Club, user_id: Str) -> Bool {
   })
 }
 
+// Only each handover's last practice can be new, as `only_teachers_add_practice` sees to.
 pub fn only_own_valid_practice(before: Club, after: Club, user_id: Str, today: Date) -> Bool {
   after.members.all((id, member) => member.handovers.all((duty_id, handover) => {
     last = handover.practice.last() else return true

@@ -4,7 +4,7 @@ import time { Date }
 import ./club { Club }
 import ./member { Member }
 
-// They may leave, drop their own duties, and whatever history.stet lets them state or confirm.
+// They may leave, drop their own duties, and state or confirm whatever history.stet lets them.
 pub fn needs_no_officer(before: Club, after: Club, user_id: Str) -> Bool {
   after.name == before.name
     and after.systems == before.systems
@@ -108,6 +108,8 @@ pub proof fn new_dates_need_no_officer(
         and was.profile.leaves_on > replaced.profile.leaves_on
       prove after.members.get(replaced_id) is some(replaced)
         and member.profile.leaves_on <= replaced.profile.leaves_on
+
+      // The order of their dates has changed, and only one person's date did.
       prove replaced_id == user_id
     }
   }

@@ -1,5 +1,5 @@
 // The stored data, and the rules about who may change it.
-import time
+import time { Date }
 import server/private_rows { Private }
 import server/saved_state { Tx }
 import server/store
@@ -103,13 +103,7 @@ pub State is saved_state.Stored {
 }
 
 // What's proved of each club that a request founds, edits or closes.
-spec fn is_fair_change(
-  before: State,
-  after: State,
-  id: Str,
-  user_id: Str,
-  today: time.Date,
-) -> Bool {
+spec fn is_fair_change(before: State, after: State, id: Str, user_id: Str, today: Date) -> Bool {
   now = after.club(id) else return after.clubs.row(id) is none and before.has_officer(id, user_id)
   was = before.club(id)
     else return before.clubs.row(id) is none and before.all_asked_to_join(id, now, user_id)
@@ -127,7 +121,7 @@ fn guard_club(
   new_row: Private<Club>?,
   edit tx: Tx,
 ) {
-  // The other rules can't read a club that isn't.
+  // The other rules couldn't read a club that had another owner.
   tx.guard_rule(
     "a club is its own owner",
     (old_row?.owner else id) == id and (new_row?.owner else id) == id,

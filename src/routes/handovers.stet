@@ -105,6 +105,8 @@ fn confirm(
   })
 }
 
+// The proof of `State.rules` needs these claims, and is swamped by the rest of
+// `confirm_practice`'s.
 fn Confirmation.record(
   self,
   edit club: Club,

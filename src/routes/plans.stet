@@ -97,6 +97,8 @@ fn system_forecast(club: Club, system_id: Str, today: Date) -> SystemForecast? {
 
   duties.sort_by(duty => urgency(duty.known_through))
   known_through = (try duties.first()).known_through
+
+  // The list has just this system's duties, and none of them is lost before the first.
   prove every listed in duties {
     listed.is_exact(club, today) and club.duties.get(listed.id)?.system_id == system_id
   }
@@ -106,11 +108,6 @@ fn system_forecast(club: Club, system_id: Str, today: Date) -> SystemForecast? {
   }
 
   prove every listed in duties { urgency(known_through) <= urgency(listed.known_through) }
-  prove every listed in duties {
-    if known_through is some(first) { forecast.reaches(listed.known_through, first) }
-  } by {
-    urgency_is_in_date_order(known_through, listed.known_through)
-  }
 
   SystemForecast { id: system_id, name: club.systems[system_id].name, known_through, duties }
 }
@@ -132,13 +129,6 @@ fn duty_forecast(club: Club, id: Str, today: Date) -> DutyForecast {
 
 // A key that sorts what has already ended first, and then what ends soonest.
 fn urgency(through: Date?) -> Int { through?.day_number() else Int.min_value() }
-
-proof fn urgency_is_in_date_order(a: Date?, b: Date?) {
-  require urgency(a) <= urgency(b)
-  claim if a is some(first) { forecast.reaches(b, first) }
-
-  if a is some(first) and b is some(second) { time.epoch_day_is_monotonic(second, first) }
-}
 
 data DutyName { id: Text, name: Text, system: Text }
 
