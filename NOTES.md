@@ -12,6 +12,8 @@ SPEC.md is a brief, and leaves these open. Each has the answer that the program 
 - **Does a skill make someone capable?** No. Members state their own skills, so a skill only makes
   them a possible successor. Officers say who is qualified when they list a duty, and after that only
   a handover qualifies anyone. To correct that list, or restart a lost duty, remove it and list it again.
+- **When must the person who confirms be "already qualified"?** When they confirm. So someone whose own
+  handover has just been done may confirm another's practice from before then.
 - **Should the last chances leave any slack?** They don't, and one person may have sessions of several
   duties on one day. Practice can be done and confirmed at any earlier occurrence.
 - **Does access end on the leaving date?** No. After it, a member isn't capable and can't be given a
@@ -47,9 +49,13 @@ SPEC.md is a brief, and leaves these open. Each has the answer that the program 
 - It prefers a successor who can finish on time, then one who hasn't had that handover called off, and
   then whoever stays longest. It takes a second choice if that lets another place be filled.
 - A plan doesn't count on a successor to teach, or to be replaced, until their own handover is done.
+- A flag counts a successor from the day after their last session. Someone who leaves on the plan's last
+  day counts as leaving within it.
+- A plan still proposes handovers to a club that has its 2,000, though agreeing a new one is refused.
 - The forecast leaves out a system that has no duties, and a system that has some can't be removed.
 - The last officer can't step down or leave, and an account that's in a club can't be deleted.
-- Every member of a club sees every other's profile.
+- Every member of a club sees every other's profile. Anyone who has a club's id can tell, by applying,
+  that it exists and whether it has room for more applications.
 - A club has at most 300 members, 300 applications, 100 systems, 500 duties and 2,000 handovers. An
   account is in or has applied to at most 20 clubs.
 - A profile has at most 30 skills, 50 exam periods, a limit of 1,000 and a leaving date within ten

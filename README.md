@@ -99,27 +99,66 @@ a `reason`: `nobody_to_teach`, `too_few_chances`, `no_successor`, `no_common_day
 
 ## How sure it is
 
-**Proved,** for every change that can be made to a club:
+### Proved of whatever any route saves
 
 - Nobody is assigned more duties than their limit, counting those that they're learning.
 - While a handover is open, its successor is staying longer than the person it replaces.
-- Once a duty is listed, someone new is qualified for it only by all of a handover's practice. The
-  watching comes before the performing, and each practice is confirmed by someone who was already
-  qualified. That it falls on a day of the duty, in an occurrence of its own, is only tested.
-- A club always has an officer.
+- Once a duty is listed, someone new is qualified for it only by all of the practice that it required
+  when their handover was first agreed, with the watching before the performing.
+- Each practice is confirmed by the caller, who is already qualified. Its day has come, both people
+  were here then, and it's a day of the duty, in an occurrence that began after the last practice.
+- Confirmed practice is never altered. A qualification or a handover goes only when its member, its
+  duty or its club is removed.
+- Only members change a club, and it always has an officer. Any other member can only state their
+  profile, confirm practice, drop their own duties and leave. They take a duty from someone else only
+  by finishing that person's handover, or by stating a date that their own successor doesn't outstay.
+- Only you change your profile, and you're admitted with the one that you applied with. Only you write
+  your application, and only you or an officer removes it.
 
-It's also proved that a duty's two forecast dates are exactly the last days on which enough qualified
-people, and any, are here. A system's date and the JSON are only tested. And the function that opens
-a club for a caller is proved to let in only its members, and only its officers where a route asks
-for that. That each route asks for the right thing is only tested.
+These assume that the library's store works as its authors say, and that its sign-in finds the right
+person. The rules about a change are in `State.rules`, which also checks them before each save.
 
-**Checked as it runs.** Each plan is checked before it's sent: successors stay longer and are within
-their limits, and each session is on a day of the duty when its successor and a qualified teacher are
-both here and out of exams. Each change is checked before it's saved: only members change a club, and
-nobody edits another's profile or confirms practice in another's name.
+### Proved of one function
 
-**Only tested.** Random clubs are compared with a day-by-day model, to test that sessions are the last
-chances, that nobody who could fill a place is overlooked, and that following a plan goes no worse
-than its flags said. Other tests cover schedules, keeping clubs apart, simultaneous requests, and
+- **Valid changes are accepted.** A club accepts an agreement, a confirmation or an assignment exactly
+  when its rules and limits allow it, and then records it. That the route passes on what was asked for,
+  and lets in everyone it should, is only tested.
+- **Schedules.** A duty happens on just the days in the windows that start at `first_on` and its repeats.
+- **The forecast** lists every duty. A duty's two dates are exactly the last days on which enough
+  qualified people, and any, are here. A system's is exactly the last on which each of its duties has
+  someone.
+- **Warnings.** Every duty that would go short or be lost within the plan's days, if no handover were
+  done, is flagged with its forecast dates. It's `lost` exactly when nobody can do it today. Counting
+  each planned successor from the day after their last session, a duty that's `awaiting_practice` has
+  enough people on every one of those days, and one that's `short` has at least one.
+- **Privacy.** A route can read a club only for one of its members, and its applications only for an
+  officer. Opening a club gives everyone else the same refusal as if it didn't exist.
+
+The proofs of the forecast and the warnings reach the reply's records. Working out today and the plan's
+last day, the order of the lists, their other fields and the JSON are only tested.
+
+### Checked as it runs
+
+Each plan is checked before it's sent, and one that fails gets a 500:
+
+- It has every open handover as it was agreed, and none twice.
+- Successors stay longer and are within their limits. A proposed one is here, has the skills and isn't
+  yet qualified, and replaces someone who is or fills a duty that's short.
+- A handover's sessions are all of the practice that's left, with the watching first. Only an agreed one
+  can be `stalled`. Any other is `on_time` exactly when it ends by the leaver's last day.
+- Each session is today or later, in an occurrence of its own, on a day when its successor and a
+  qualified teacher are both here and out of exams.
+
+The limits on an account's clubs and a club's applications are checked before each save.
+
+### Only tested
+
+Random clubs are compared with a day-by-day model, to test that plans pass their check, that sessions
+are the last chances, that a `stalled` handover really doesn't fit, that nobody who could fill a place
+is overlooked, that an unflagged duty can wait, and that a plan can be carried out. Examples test who is
+preferred as a successor, each flag's `reason`, and that a flag is no more alarming than it should be.
+
+Scenes with and without a secret test that no reply shows an applicant a profile, or an ordinary member
+an application. Other tests cover keeping clubs apart, a club's size limits, simultaneous requests, and
 crashes and disk faults during a confirmation. slow/largest.stet fills a club with as many members,
-duties and handovers as it may have. Its plan then takes about a second, and a change about 25 ms.
+duties and handovers as it may have. Its plan then takes under a second, and a change about 25 ms.
