@@ -109,9 +109,10 @@ a `reason`: `nobody_to_teach`, `too_few_chances`, `no_successor`, `no_common_day
   were here then, and it's a day of the duty, in an occurrence that began after the last practice.
 - Confirmed practice is never altered. A qualification or a handover goes only when its member, its
   duty or its club is removed.
-- Only members change a club, and it always has an officer. Any other member can only state their
-  profile, confirm practice, drop their own duties and leave. They take a duty from someone else only
-  by finishing that person's handover, or by stating a date that their own successor doesn't outstay.
+- Only members change a club, and it always has an officer. Only an officer admits or removes others,
+  changes roles, systems or duties, assigns a duty, agrees a handover or closes the club.
+- Any other member takes a duty from you only by finishing the handover that replaces you, or by stating
+  a leaving date that you, as their successor, don't outstay.
 - Only you change your profile, and you're admitted with the one that you applied with. Only you write
   your application, and only you or an officer removes it.
 
