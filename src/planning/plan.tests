@@ -159,6 +159,28 @@ test "a yearly duty is proposed as soon as its first session can't wait" {
   expect first_handover(club) == "on_time: watch 2027-04-14 ann, perform 2028-04-14 ann"
 }
 
+// Ann leaves in June 2029. Cy's exams take that April, so Cy has to watch a yearly duty this one.
+fn with_cy_to_begin_now(bos_last_day: Str) -> Club {
+  var club = new_club([
+    ("ann", leaving("2029-06-15")),
+    ("bo", leaving(bos_last_day, duty_limit: 1)),
+    ("cy", in_exams("2031-06-15", "2029-04-01", "2029-04-30")),
+  ])
+  club.add_duty("renewal", yearly_duty(), ["ann"])
+  club
+}
+
+test "two duties don't both wait for someone who has room for one" {
+  var club = with_cy_to_begin_now(bos_last_day: "2032-06-15")
+  expect proposals(club).is_empty()
+  club.add_duty("audit", yearly_duty(), ["ann"])
+  expect proposals(club) == ["audit: ann to cy"]
+}
+
+test "the best successor's last chance doesn't pass because a worse one could wait" {
+  expect proposals(with_cy_to_begin_now(bos_last_day: "2029-06-22")) == ["renewal: ann to cy"]
+}
+
 test "a stalled handover doesn't keep another successor from being proposed" {
   var club = ann_to_bo(
     weekly_duty(),
