@@ -14,6 +14,7 @@ import ./plan { Plan }
 
 const today = date("2027-03-01")
 const until = date("2027-09-01")
+const afterward = date("2027-09-02")
 const names: [Str; 6] = ["ann", "bo", "cy", "di", "ed", "flo"]
 
 fn in_days(days: Int) -> Date { today.plus_days(days) else panic("it's in range") }
@@ -116,6 +117,34 @@ fn quiet_or_busy_club(seed: u64) -> Club {
   if each(true, false) { random_club(seed) } else { busier_club(seed) }
 }
 
+// Two seniors know the duties. The juniors have room for one each, and half have long exams soon.
+fn stretched_club(seed: u64, duty_count: Int) -> Club {
+  var rng = random.new(seed)
+  var club = new_club(List.filled_by(names.size, i => {
+    (names[i], if i < 2 { random_senior(edit rng) } else { random_junior(edit rng) })
+  }))
+
+  for i in 0..duty_count {
+    duty = Duty { ..random_duty(edit rng), people_needed: Headcount(1 + rng.below(2)) }
+    club.add_duty("{i}", duty, List.filled_by(duty.people_needed, _ => "{names[rng.below(2)]}"))
+  }
+
+  club
+}
+
+fn random_senior(edit rng: Rng) -> Profile {
+  Profile { leaves_on: in_days(45 * (2 + rng.below(8))), duty_limit: 0 }
+}
+
+fn random_junior(edit rng: Rng) -> Profile {
+  Profile {
+    leaves_on: in_days(45 * (3 + rng.below(12))),
+    duty_limit: 1,
+    skills: random_skills(edit rng, 2),
+    exams: List.filled(rng.below(2), Period { from: in_days(150), through: in_days(450) }),
+  }
+}
+
 fn is_free(profile: Profile, day: Date) -> Bool {
   day <= profile.leaves_on and profile.exams.all(exam => day < exam.from or day > exam.through)
 }
@@ -182,28 +211,80 @@ fn could_learn(club: Club, duty_id: Str, member: Member) -> Bool {
     and club.duties[duty_id].skills.all(skill => member.profile.skills.has(skill))
 }
 
-// Whether someone who outstays the deadline could do all of their practice from `start` to then.
-fn has_time_from(club: Club, duty_id: Str, start: Date, deadline: Date) -> Bool {
-  club.members.any((id, member) => {
-    could_learn(club, duty_id, member)
-      and member.profile.leaves_on > deadline
+// Those who outstay the deadline, and could do all of their practice from `start` to then.
+fn with_time_from(club: Club, duty_id: Str, start: Date, deadline: Date) -> List<Text> {
+  club.members.keys().filter(id => {
+    could_learn(club, duty_id, club.members[id])
+      and club.last_day(id) > deadline
       and usable_days(club, duty_id, id, deadline).count(days => days.any(day => day >= start))
         >= sessions_needed(club, duty_id, id)
   })
 }
 
+// The last days of those whose leaving makes the duty short.
+fn deadlines(club: Club, duty_id: Str) -> List<Date> {
+  last_days = club.members_who(it => it.is_qualified(duty_id)).map(id => club.last_day(id))
+  copy last_days.sorted().last_items(club.duties[duty_id].people_needed)
+}
+
 test "a club that leaves an unflagged duty until after the plan misses no last chance" (seed: u64) {
   club = quiet_or_busy_club(seed)
   planned = plan.make(club, today, until)
-  afterward = until.plus_days(1) else panic("it's in range")
-  for duty_id, duty in club.duties {
+  for duty_id, _ in club.duties {
     if planned.flags.any(flag => flag.duty_id == duty_id) { continue }
-    last_days = club.members_who(it => it.is_qualified(duty_id)).map(id => club.last_day(id))
-    for deadline in last_days.sorted().last_items(duty.people_needed) {
-      expect has_time_from(club, duty_id, afterward, deadline)
-        == has_time_from(club, duty_id, today, deadline)
+    for deadline in deadlines(club, duty_id) {
+      expect with_time_from(club, duty_id, afterward, deadline).is_empty()
+        == with_time_from(club, duty_id, today, deadline).is_empty()
     }
   }
+}
+
+// The duty and the deadline of each place that the plan says nothing of.
+fn unmentioned_places(club: Club, planned: Plan) -> List<(Text, Date)> {
+  var places = List<(Text, Date)>()
+  for duty_id, _ in club.duties {
+    for deadline in deadlines(club, duty_id) { places.push((duty_id, deadline)) }
+  }
+
+  mentioned = planned.handovers.map(it => (it.duty_id, it.replaces))
+    + planned.flags.flat_map(flag => flag.unfilled.map(place => (flag.duty_id, place.holder)))
+  for (duty_id, holder) in mentioned {
+    place = (duty_id, club.last_day(holder else continue))
+    _ = places.remove(places.find(place) else panic("a plan is only about a duty's places"))
+  }
+
+  places
+}
+
+// The most places that can each have one of their candidates, if nobody takes two.
+fn most_filled(candidates: [List<Text>], taken: [Text]) -> Int {
+  first = candidates.first() else return 0
+  var most = most_filled(candidates[1..], taken)
+  for id in first {
+    if not taken.has(id) {
+      most = max(most, 1 + most_filled(candidates[1..], taken + [id]))
+    }
+  }
+
+  most
+}
+
+test "the places that a plan leaves for later can all wait at once" (seed: u64) {
+  var club = stretched_club(seed, each(1..=4))
+  planned = plan.make(club, today, until)
+  agree_proposals(edit club, planned)
+  places = unmentioned_places(club, planned)
+  now = places.map(((duty_id, deadline)) => with_time_from(club, duty_id, today, deadline))
+  later = places.map(((duty_id, deadline)) => with_time_from(club, duty_id, afterward, deadline))
+  expect most_filled(later, []) == most_filled(now, [])
+}
+
+test "a duty that's left for later can still go to whoever stays longest" (seed: u64) {
+  club = stretched_club(seed, 1)
+  if not plan.make(club, today, until).flags.is_empty() { return }
+  deadline = deadlines(club, "0").last() else panic("a senior knows the duty")
+  expect with_time_from(club, "0", afterward, deadline).map(id => club.last_day(id)).max()
+    == with_time_from(club, "0", today, deadline).map(id => club.last_day(id)).max()
 }
 
 test "no place is left unfilled while someone with room could take it" (seed: u64) {
