@@ -61,6 +61,14 @@ pub fn Matching.fill(edit self, group: Group, candidates: [Person]) -> Int? {
   none
 }
 
+// From now on, each slot that's been filled passes only as `may_pass(holder, candidate)` allows.
+pub fn Matching.restrict(edit self, may_pass: fn(Person, Person) -> Bool) {
+  for slot in 0..@slots.size {
+    holder = @holder(slot)
+    @slots[slot].candidates.retain(candidate => candidate == holder or may_pass(holder, candidate))
+  }
+}
+
 // Gives the slot to the person, and its old holder to the slot that wanted them, back to the new
 // one.
 fn Matching.pass_back(edit self, first_person: Person, first_slot: Int, wanted_by: Map<Int, Int>) {

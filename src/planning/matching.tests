@@ -5,6 +5,14 @@ test "a slot passes to its second choice, so that a later one can be filled" {
   expect matching.fill(2, [0, 1]) is none
 }
 
+test "a restricted slot passes only to someone who is allowed" {
+  var matching = Matching([1, 1, 1])
+  expect matching.fill(0, [0, 1, 2]) == 0
+  matching.restrict((holder, candidate) => candidate == holder + 2)
+  expect matching.fill(1, [0]) == 1 and matching.holder(0) == 2
+  expect matching.fill(2, [2]) is none
+}
+
 test "nobody holds two slots of a group, however much room they have" {
   var matching = Matching([5, 5])
   expect matching.fill(0, [0, 1]) == 0 and matching.fill(0, [0]) == 1

@@ -19,6 +19,7 @@ pub type Obstacle =
 pub data Place {
   holder: MemberId?,  // This is none if the place is already empty.
   handover: DatedHandover? = none,
+  is_due: Bool = true,  // It can't be left until after the plan's last day.
 
   // Who could take it, best first, by their positions in the club. Limits aren't considered yet.
   on_time: List<Person> = [],
@@ -33,8 +34,9 @@ pub type SkillSets = List<Set<Text>>
 // the soonest that they could finish, or none if their practice doesn't fit.
 data Candidate { person: Person, learner: Learner, last_day: Date, has_room: Bool, ready_on: Date? }
 
-// Returns the places whose handovers can't wait until after `until`, in the order that they empty.
-pub fn due_places(
+// Returns the duty's places, in the order that they empty. Whether one is due is judged as if it
+// were the club's only one.
+pub fn assess(
   planner: DutyPlanner,
   agreed: [DatedHandover],
   skills: SkillSets,
@@ -44,7 +46,7 @@ pub fn due_places(
   var places = all_places(planner, today)
   place_agreed(planner, edit places, agreed)
   everyone = candidates(planner, skills, today)
-  places.filter_map(place => {
+  places.map(place => {
     deadline = place.holder.map(id => planner.club.last_day(id))
     eligible = everyone.filter(candidate => deadline.map(day => candidate.last_day > day) != false)
     var on_time = List<Candidate>(), late = List<Person>()
@@ -57,7 +59,6 @@ pub fn due_places(
       }
     }
 
-    if deadline is some(day) and can_wait(planner, on_time, day, until) { return none }
     obstacle: Obstacle = if places.all(each_place => each_place.holder is none) {
       :nobody_to_teach
     } else if not on_time.is_empty() or not late.is_empty() {
@@ -70,7 +71,13 @@ pub fn due_places(
       :no_common_days
     }
 
-    Place { ..place, on_time: on_time.map(candidate => candidate.person), late, obstacle }
+    Place {
+      ..place,
+      is_due: not (deadline is some(day) and can_wait(planner, on_time, day, until)),
+      on_time: on_time.map(candidate => candidate.person),
+      late,
+      obstacle,
+    }
   })
 }
 
@@ -136,15 +143,12 @@ fn candidates(planner: DutyPlanner, skills: SkillSets, today: Date) -> List<Cand
   })
 }
 
-// Whether the whole of a handover would still fit between `until` and the deadline.
+// Whether the whole of a handover would still fit between `until` and the deadline, both for a
+// newcomer and for one of the candidates who have room, if there are any.
 fn can_wait(planner: DutyPlanner, on_time: [Candidate], deadline: Date, until: Date) -> Bool {
-  if deadline <= until { return false }
+  if not planner.has_enough_chances(day => until < day <= deadline) { return false }
   with_room = on_time.filter(candidate => candidate.has_room)
-  if with_room.is_empty() {
-    return planner.has_enough_chances(day => until < day <= deadline)
-  }
-
-  with_room.any(candidate => {
+  with_room.is_empty() or with_room.any(candidate => {
     planner.last_days(candidate.learner, deadline) is some(days) and days[0] > until
   })
 }

@@ -16,7 +16,7 @@ import ./soundness
 
 pub data Plan { handovers: List<DatedHandover>, flags: List<Flag> }
 
-data DutyPlan { id: DutyId, handovers: List<DatedHandover>, due: List<Place> }
+data DutyPlan { id: DutyId, handovers: List<DatedHandover>, places: List<Place> }
 
 // It proposes the handovers that have to begin by `until`.
 pub fn make(club: Club, today: Date, until: Date) -> Plan {
@@ -38,54 +38,65 @@ pub fn make(club: Club, today: Date, until: Date) -> Plan {
   var duties = club.duties.map((id, _) => {
     planner = DutyPlanner(club, calendar, id)
     agreed = planner.agreed_handovers()
-    DutyPlan {
-      id,
-      handovers: agreed,
-      due: places.due_places(planner, agreed, skills, today, until),
-    }
+    DutyPlan { id, handovers: agreed, places: places.assess(planner, agreed, skills, today, until) }
   })
 
-  for i, successors in choose_successors(club, duties) {
-    duties[i].propose(club, calendar, successors)
+  for i, choices in choose_successors(club, duties) {
+    duties[i].propose(club, calendar, choices, until)
   }
 
   handovers = duties.flat_map(duty => duty.handovers)
   if not soundness.is_sound(club, today, handovers) { panic("a plan broke a rule") }
-  raised = duties.filter_map(duty => flags.flag(club, duty.id, duty.due, handovers, today, until))
+  raised = duties.filter_map(duty => {
+    flags.flag(club, duty.id, duty.places.filter(place => place.is_due), handovers, today, until)
+  })
+
   Plan { handovers, flags: raised }
 }
 
-// Shares out the members' room. Returns each duty's new successors, in the order of its places.
-fn choose_successors(club: Club, duties: [DutyPlan]) -> List<List<MemberId>> {
+data Choice { at: Int, successor_id: MemberId }
+
+// Shares out the members' room. Places that aren't due get what's left, so that no two of them
+// count on the same room. Returns each duty's new successors, in the order of its places.
+fn choose_successors(club: Club, duties: [DutyPlan]) -> List<List<Choice>> {
   var wanted = List<(Int, Int)>()
   for i, duty in duties {
-    for at, place in duty.due {
+    for at, place in duty.places {
       if place.handover is none { wanted.push((i, at)) }
     }
   }
 
+  wanted.sort_by(((i, at)) => duties[i].priority(club, at))
   var matching = Matching(club.members.map((_, member) => member.room()))
   var slots = List<(Int, Int, Int)>()
-  for (i, at) in wanted.sorted_by(((i, at)) => duties[i].priority(club, at)) {
-    place = duties[i].due[at]
+  for (i, at) in wanted {
+    place = duties[i].places[at]
+    if not place.is_due { continue }
     slot = matching.fill(i, place.on_time) else matching.fill(i, place.on_time + place.late)
     if slot is some(filled) { slots.push((i, at, filled)) }
   }
 
-  var successors = List.filled(duties.size, List<MemberId>())
-  for (i, _, slot) in slots.sorted() {
-    successors[i].push(club.members.key_at(matching.holder(slot)))
+  matching.restrict((_, _) => false)
+  for (i, at) in wanted {
+    place = duties[i].places[at]
+    if place.is_due { continue }
+    if matching.fill(i, place.on_time) is some(filled) { slots.push((i, at, filled)) }
   }
 
-  successors
+  var choices = List.filled(duties.size, List<Choice>())
+  for (i, at, slot) in slots.sorted() {
+    choices[i].push(Choice { at, successor_id: club.members.key_at(matching.holder(slot)) })
+  }
+
+  choices
 }
 
 // Sorts first the places with which a duty would be lost altogether, and then those that empty
 // soonest.
 fn DutyPlan.priority(self, club: Club, at: Int) -> (Bool, Int) {
-  holder = @due[at].holder else return (true, Int.min_value())
+  holder = @places[at].holder else return (true, Int.min_value())
   last_day = club.last_day(holder)
-  is_kept = at + 1 < @due.size
+  is_kept = at + 1 < @places.size
     or club.members.any(
       (_, member) => member.is_qualified(@id) and member.profile.leaves_on > last_day
     )
@@ -95,15 +106,23 @@ fn DutyPlan.priority(self, club: Club, at: Int) -> (Bool, Int) {
   (is_kept, last_day.day_number())
 }
 
-// The successors take the places that empty first, even if they were chosen for later ones. They
-// outstay those holders too, and the duty then stays covered for longer.
-fn DutyPlan.propose(edit self, club: Club, calendar: Calendar, successors: [MemberId]) {
-  if successors.is_empty() { return }
+// Successors take the due places that empty first, even if they were chosen for later ones. They
+// outstay those holders too, and the duty then stays covered for longer. Any other place becomes
+// due if the person chosen for it has to begin by `until`.
+fn DutyPlan.propose(edit self, club: Club, calendar: Calendar, choices: [Choice], until: Date) {
+  if choices.is_empty() { return }
   planner = DutyPlanner(club, calendar, @id)
-  for id in successors {
-    edit place =
-      @due.first_where(place => place.handover is none) else panic("each was chosen for a place")
-    handover = planner.put_dates(id, place.holder, :proposed)
+  for Choice { at, successor_id } in choices {
+    edit place = if @places[at].is_due {
+      @places.first_where(it => it.is_due and it.handover is none)
+        else panic("each was chosen for a place")
+    } else {
+      @places[at]
+    }
+
+    handover = planner.put_dates(successor_id, place.holder, :proposed)
+    if not place.is_due and handover.sessions[0].on > until { continue }
+    place.is_due = true
     place.handover = handover
     @handovers.push(handover)
   }
