@@ -225,6 +225,17 @@ test "a duty stays flagged while its handover is only planned" {
   expect flag_for(weekly, leaving("2029-06-15"), bo) == ""
 }
 
+test "a duty stays flagged once its handover is agreed, though a newcomer could start later" {
+  bo = in_exams("2031-06-15", "2029-04-01", "2029-04-30")
+  club = ann_to_bo(yearly_duty(), leaving("2029-06-15"), bo)
+  expect make(club, today, in_a_year).flags.map(flag => flag.risk) == [:awaiting_practice]
+}
+
+test "an agreed handover that needn't begin yet raises no flag" {
+  club = ann_to_bo(yearly_duty(), leaving("2029-06-15"), leaving("2031-06-15"))
+  expect make(club, today, in_a_year).flags.is_empty()
+}
+
 test "a successor who leaves a week later doesn't make a duty safe" {
   expect flag_for(weekly_duty(), leaving("2027-06-15"), leaving("2027-06-22")) == "about_to_be_lost"
 }
