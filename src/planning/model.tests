@@ -145,6 +145,10 @@ fn random_junior(edit rng: Rng) -> Profile {
   }
 }
 
+fn any_club(seed: u64) -> Club {
+  if each(true, false) { quiet_or_busy_club(seed) } else { stretched_club(seed, 4) }
+}
+
 fn is_free(profile: Profile, day: Date) -> Bool {
   day <= profile.leaves_on and profile.exams.all(exam => day < exam.from or day > exam.through)
 }
@@ -201,6 +205,16 @@ fn agree_proposals(edit club: Club, planned: Plan) {
     if handover.standing is :proposed {
       club.agree_handover(handover.duty_id, handover.successor_id, handover.replaces, today)
     }
+  }
+}
+
+test "agreeing a plan's proposals clears none of their duties' flags" (seed: u64) {
+  var club = any_club(seed)
+  planned = plan.make(club, today, until)
+  agree_proposals(edit club, planned)
+  flagged = plan.make(club, today, until).flags.map(flag => flag.duty_id)
+  for handover in planned.handovers {
+    if handover.standing is :proposed { expect flagged.has(handover.duty_id) }
   }
 }
 
