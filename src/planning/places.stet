@@ -73,7 +73,7 @@ pub fn assess(
 
     Place {
       ..place,
-      is_due: not (deadline is some(day) and can_wait(planner, on_time, day, until)),
+      is_due: not can_wait(planner, place, on_time, until),
       on_time: on_time.map(candidate => candidate.person),
       late,
       obstacle,
@@ -143,12 +143,22 @@ fn candidates(planner: DutyPlanner, skills: SkillSets, today: Date) -> List<Cand
   })
 }
 
-// Whether the whole of a handover would still fit between `until` and the deadline, both for a
-// newcomer and for one of the candidates who have room, if there are any.
-fn can_wait(planner: DutyPlanner, on_time: [Candidate], deadline: Date, until: Date) -> Bool {
+// Whether the whole of a handover would still fit between `until` and the holder's leaving: for a
+// newcomer, for its agreed successor, and for one of the candidates who have room, if there are
+// any.
+fn can_wait(planner: DutyPlanner, place: Place, on_time: [Candidate], until: Date) -> Bool {
+  deadline = planner.club.last_day(place.holder else return false)
   if not planner.has_enough_chances(day => until < day <= deadline) { return false }
+  if place.handover is some(agreed) {
+    successor = Learner(planner.club, planner.duty_id, agreed.successor_id)
+    if not can_begin_after(planner, successor, until, deadline) { return false }
+  }
+
   with_room = on_time.filter(candidate => candidate.has_room)
-  with_room.is_empty() or with_room.any(candidate => {
-    planner.last_days(candidate.learner, deadline) is some(days) and days[0] > until
-  })
+  with_room.is_empty()
+    or with_room.any(candidate => can_begin_after(planner, candidate.learner, until, deadline))
+}
+
+fn can_begin_after(planner: DutyPlanner, learner: Learner, until: Date, deadline: Date) -> Bool {
+  planner.last_days(learner, deadline) is some(days) and days[0] > until
 }
