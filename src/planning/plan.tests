@@ -139,6 +139,20 @@ test "a duty that would be lost comes before one that would go short sooner" {
   expect proposals(club) == ["lost: bo to di"]
 }
 
+test "a duty takes its second choice for one that's only short, unless it would then be lost" {
+  (bos_last_day, expected) =
+    each(("2028-03-01", "lost: ann to cy"), ("2028-03-02", "lost: ann to bo, short: nobody to cy"))
+  var club = new_club([
+    ("ann", leaving("2027-06-15")),
+    ("bo", skilled(bos_last_day, [])),
+    ("cy", skilled("2030-06-15", ["dns"])),
+    ("di", leaving("2030-06-15", duty_limit: 0)),
+  ])
+  club.add_duty("lost", weekly_duty(), ["ann"])
+  club.add_duty("short", Duty { ..weekly_duty(), people_needed: 2, skills: ["dns"] }, ["di"])
+  expect proposals(club).join(", ") == expected
+}
+
 test "one successor for two places takes the one that empties first" {
   var club = new_club([
     ("ann", leaving("2027-06-15")),
