@@ -319,6 +319,25 @@ test "no place is left unfilled while someone with room could take it" (seed: u6
   }
 }
 
+// The duties that need one person and are lost within 450 days even if the plan is followed, each
+// with its last day. The seniors have left by then, and so have some juniors.
+fn planned_losses(club: Club) -> List<(Text, Date)> {
+  plan.make(club, today, in_days(450)).flags.filter_map(flag => {
+    last_day = try flag.known_through_if_planned
+    is_lost = club.duties[flag.duty_id].people_needed == 1 and last_day <= in_days(450)
+    if is_lost { (flag.duty_id, last_day) } else { none }
+  })
+}
+
+test "a duty that's only short never makes the plan lose one person's duty sooner" (seed: u64) {
+  var club = stretched_club(seed, each(1..=4))
+  club.admit("gil", "gil", Profile { leaves_on: in_days(900), duty_limit: 0 })
+  without = planned_losses(club)
+  people_needed = Headcount(each(2..=4))
+  club.add_duty("short", Duty { ..weekly_duty(), people_needed, skills: ["dns"] }, ["gil"])
+  expect planned_losses(club) == without
+}
+
 fn confirm_sessions(edit club: Club, planned: Plan, day: Date) {
   for handover in planned.handovers {
     for session in handover.sessions {
