@@ -47,7 +47,8 @@ SPEC.md is a brief, and leaves these open. Each has the answer that the program 
 - The plan replaces only those whose leaving makes a duty short, whoever is assigned to it.
 - When room is scarce, duties that would be lost come first, and then the places that empty soonest.
 - It prefers a successor who can finish on time, then one who hasn't had that handover called off, and
-  then whoever stays longest. It takes a second choice if that lets another place be filled.
+  then whoever stays longest. It takes a second choice if that lets another place be filled, but never
+  loses a duty sooner within its days for the sake of one that's only short.
 - A place that can wait gets a share of the room that's left over, and is proposed and flagged once the
   person chosen for it has to begin. With nobody to choose, it waits while a newcomer would have time.
 - A plan doesn't count on a successor to teach, or to be replaced, until their own handover is done.

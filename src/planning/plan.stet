@@ -41,7 +41,7 @@ pub fn make(club: Club, today: Date, until: Date) -> Plan {
     DutyPlan { id, handovers: agreed, places: places.assess(planner, agreed, skills, today, until) }
   })
 
-  for i, choices in choose_successors(club, duties) {
+  for i, choices in choose_successors(club, duties, until) {
     duties[i].propose(club, calendar, choices, until)
   }
 
@@ -54,11 +54,14 @@ pub fn make(club: Club, today: Date, until: Date) -> Plan {
   Plan { handovers, flags: raised }
 }
 
+// Room is shared out in rounds, the most urgent first. Places that aren't due have one too, so that
+// no two of them count on the same room.
+type Round = would_be_lost | would_be_short | not_due
+
 data Choice { at: Int, successor_id: MemberId }
 
-// Shares out the members' room. Places that aren't due get what's left, so that no two of them
-// count on the same room. Returns each duty's new successors, in the order of its places.
-fn choose_successors(club: Club, duties: [DutyPlan]) -> List<List<Choice>> {
+// Shares out the members' room. Returns each duty's new successors, in the order of its places.
+fn choose_successors(club: Club, duties: [DutyPlan], until: Date) -> List<List<Choice>> {
   var wanted = List<(Int, Int)>()
   for i, duty in duties {
     for at, place in duty.places {
@@ -67,20 +70,23 @@ fn choose_successors(club: Club, duties: [DutyPlan]) -> List<List<Choice>> {
   }
 
   wanted.sort_by(((i, at)) => duties[i].priority(club, at))
+  last_days = club.members.map((_, member) => member.profile.leaves_on)
   var matching = Matching(club.members.map((_, member) => member.room()))
   var slots = List<(Int, Int, Int)>()
-  for (i, at) in wanted {
-    place = duties[i].places[at]
-    if not place.is_due { continue }
-    slot = matching.fill(i, place.on_time) else matching.fill(i, place.on_time + place.late)
-    if slot is some(filled) { slots.push((i, at, filled)) }
-  }
+  for round in Round.all {
+    // What this round may cost the earlier ones.
+    matching.restrict((chosen, other) => match round {
+      :would_be_lost => true
+      :would_be_short => last_days[other] >= last_days[chosen] or last_days[other] > until
+      :not_due => false
+    })
 
-  matching.restrict((_, _) => false)
-  for (i, at) in wanted {
-    place = duties[i].places[at]
-    if place.is_due { continue }
-    if matching.fill(i, place.on_time) is some(filled) { slots.push((i, at, filled)) }
+    for (i, at) in wanted.filter(((i, at)) => duties[i].round(club, at) == round) {
+      place = duties[i].places[at]
+      var slot = matching.fill(i, place.on_time)
+      if slot is none and place.is_due { slot = matching.fill(i, place.on_time + place.late) }
+      if slot is some(filled) { slots.push((i, at, filled)) }
+    }
   }
 
   var choices = List.filled(duties.size, List<Choice>())
@@ -91,19 +97,25 @@ fn choose_successors(club: Club, duties: [DutyPlan]) -> List<List<Choice>> {
   choices
 }
 
+fn DutyPlan.round(self, club: Club, at: Int) -> Round {
+  if not @places[at].is_due { return :not_due }
+  if @outlives_holder(club, at) { :would_be_short } else { :would_be_lost }
+}
+
 // Sorts first the places with which a duty would be lost altogether, and then those that empty
 // soonest.
 fn DutyPlan.priority(self, club: Club, at: Int) -> (Bool, Int) {
   holder = @places[at].holder else return (true, Int.min_value())
-  last_day = club.last_day(holder)
-  is_kept = at + 1 < @places.size
-    or club.members.any(
-      (_, member) => member.is_qualified(@id) and member.profile.leaves_on > last_day
-    )
+  (@outlives_holder(club, at), club.last_day(holder).day_number())
+}
+
+// Whether this place can stand empty without the duty being lost for it.
+fn DutyPlan.outlives_holder(self, club: Club, at: Int) -> Bool {
+  last_day = club.last_day(@places[at].holder else return true)
+  at + 1 < @places.size
     or @handovers.any(
       agreed => agreed.timing is not :stalled and club.last_day(agreed.successor_id) > last_day
     )
-  (is_kept, last_day.day_number())
 }
 
 // Successors take the due places that empty first, even if they were chosen for later ones. They
