@@ -232,6 +232,13 @@ test "knowledge that's about to be lost is flagged, with the reason" {
     == "about_to_be_lost successors_taken"
 }
 
+test "a successor who has agreed to one of a duty's places is taken for the other" {
+  var club = new_club([("ann", leaving("2027-06-15")), ("bo", leaving("2030-06-15"))])
+  club.add_duty("backup", Duty { ..weekly_duty(), people_needed: 2 }, ["ann"])
+  club.agree_handover("backup", "bo", none, today)
+  expect make(club, today, in_a_year).flags[0].unfilled[0].obstacle == :successors_taken
+}
+
 test "a duty stays flagged while its handover is only planned" {
   (weekly, ann, bo) = (weekly_duty(), leaving("2027-06-15"), leaving("2030-06-15"))
   expect flag_for(weekly, ann, bo) == "awaiting_practice"
