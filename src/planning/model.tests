@@ -10,6 +10,7 @@ import /src/profile { DutyLimit, Period, Profile, Skills }
 import /src/schedule { Interval, Schedule }
 import ./dating { DatedHandover }
 import ./forecast
+import ./places { Obstacle }
 import ./plan { Plan }
 
 const today = date("2027-03-01")
@@ -336,6 +337,45 @@ test "a duty that's only short never makes the plan lose one person's duty soone
   people_needed = Headcount(each(2..=4))
   club.add_duty("short", Duty { ..weekly_duty(), people_needed, skills: ["dns"] }, ["gil"])
   expect planned_losses(club) == without
+}
+
+fn is_true_of(obstacle: Obstacle, club: Club, duty_id: Str, holder: Text?) -> Bool {
+  duty = club.duties[duty_id]
+  teachers = club.members_who(it => it.is_qualified(duty_id) and it.profile.leaves_on >= today)
+  successors = club.members_who(it => {
+    not it.is_qualified(duty_id)
+      and duty.skills.all(skill => it.profile.skills.has(skill))
+      and it.profile.leaves_on > (holder.map(id => club.last_day(id)) else in_days(-1))
+  })
+
+  someone_has_time = successors.any(id => {
+    usable_days(club, duty_id, id, club.last_day(id)).size >= sessions_needed(club, duty_id, id)
+  })
+
+  match obstacle {
+    :nobody_to_teach => teachers.is_empty()
+    :too_few_chances => {
+      taught = today.through(in_days(16 * 45)).filter_map(day => {
+        has_teacher = teachers.any(id => is_free(club.members[id].profile, day))
+        if has_teacher { duty.schedule.occurrence_on(day) } else { none }
+      })
+
+      Set.of(taught).size < duty.practice.watches + duty.practice.performs
+    }
+    :no_successor => successors.is_empty()
+    :no_common_days => not successors.is_empty() and not someone_has_time
+    :successors_taken => someone_has_time
+  }
+}
+
+test "the reason that a place is unfilled is true" (seed: u64) {
+  var club = any_club(seed)
+  if each(false, true) { agree_proposals(edit club, plan.make(club, today, until)) }
+  for flag in plan.make(club, today, until).flags {
+    for place in flag.unfilled {
+      expect is_true_of(place.obstacle, club, flag.duty_id, place.holder)
+    }
+  }
 }
 
 fn confirm_sessions(edit club: Club, planned: Plan, day: Date) {
