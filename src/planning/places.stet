@@ -30,9 +30,15 @@ pub data Place {
 // Each member's skills, in the form that they're compared in.
 pub type SkillSets = List<Set<Text>>
 
-// Someone who has the duty's skills, and isn't qualified for it or on course to be. `ready_on` is
-// the soonest that they could finish, or none if their practice doesn't fit.
-data Candidate { person: Person, learner: Learner, last_day: Date, has_room: Bool, ready_on: Date? }
+// Someone who has the duty's skills, and isn't qualified for it.
+data Candidate {
+  person: Person,
+  learner: Learner,
+  last_day: Date,
+  has_room: Bool,
+  is_learning: Bool,
+  ready_on: Date?,  // The soonest that they could finish, or none if their practice doesn't fit.
+}
 
 // Returns the duty's places, in the order that they empty. Whether one is due is judged as if it
 // were the club's only one.
@@ -51,6 +57,7 @@ pub fn assess(
     eligible = everyone.filter(candidate => deadline.map(day => candidate.last_day > day) != false)
     var on_time = List<Candidate>(), late = List<Person>()
     for candidate in eligible {
+      if candidate.is_learning { continue }
       ready_on = candidate.ready_on else continue
       if forecast.reaches(deadline, ready_on) {
         on_time.push(candidate)
@@ -61,7 +68,7 @@ pub fn assess(
 
     obstacle: Obstacle = if places.all(each_place => each_place.holder is none) {
       :nobody_to_teach
-    } else if not on_time.is_empty() or not late.is_empty() {
+    } else if eligible.any(candidate => candidate.ready_on is not none) {
       :successors_taken
     } else if not planner.has_enough_chances(_ => true) {
       :too_few_chances
@@ -125,12 +132,12 @@ fn candidates(planner: DutyPlanner, skills: SkillSets, today: Date) -> List<Cand
     if not skills[person].has_all(needed) { continue }
     learner = Learner(club, duty_id, club.members.key_at(person))
     ready_on = planner.first_days(learner)?.last()
-    if ready_on is not none and member.assigned.has(duty_id) { continue }
     found.push(Candidate {
       person,
       learner,
       last_day: member.profile.leaves_on,
       has_room: member.room() > 0,
+      is_learning: member.assigned.has(duty_id),
       ready_on,
     })
   }

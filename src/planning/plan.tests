@@ -237,6 +237,10 @@ test "a successor who has agreed to one of a duty's places is taken for the othe
   club.add_duty("backup", Duty { ..weekly_duty(), people_needed: 2 }, ["ann"])
   club.agree_handover("backup", "bo", none, today)
   expect make(club, today, in_a_year).flags[0].unfilled[0].obstacle == :successors_taken
+
+  // Bo goes on learning, but couldn't be chosen now.
+  club.edit_duty("backup", Duty { ..weekly_duty(), people_needed: 2, skills: ["zfs"] })
+  expect make(club, today, in_a_year).flags[0].unfilled[0].obstacle == :no_successor
 }
 
 test "a duty stays flagged while its handover is only planned" {
