@@ -111,8 +111,8 @@ a `reason`: `nobody_to_teach`, `too_few_chances`, `no_successor`, `no_common_day
   duty or its club is removed.
 - Only members change a club, and it always has an officer. Only an officer admits or removes others,
   changes roles, systems or duties, assigns a duty, agrees a handover or closes the club.
-- Any other member takes a duty from you only by finishing the handover that replaces you, or by stating
-  a leaving date that you, as their successor, don't outstay.
+- Any other member takes a duty from you, or calls off your handover, only by finishing the handover
+  that replaces you, or by stating a leaving date that you, as their successor, don't outstay.
 - Only you change your profile, and you're admitted with the one that you applied with. Only you write
   your application, and only you or an officer removes it.
 

@@ -210,13 +210,15 @@ pub spec fn Member.has_same_facts_as(self, before: Member) -> Bool {
   @role == before.role and @profile == before.profile and @has_same_records_as(before)
 }
 
-// No duty was assigned, and no handover was agreed, taken up again or given another leaver.
+// No duty was assigned, and no handover was agreed, taken up again or given another leaver. One
+// is called off only by dropping its duty.
 pub spec fn Member.is_no_busier_than(self, before: Member) -> Bool {
   (every duty_id in @assigned { before.assigned.has(duty_id) })
     and every duty_id, handover in @handovers {
       before.handovers.get(duty_id) is some(was)
         and identical(handover.replaces, was.replaces)
-        and (handover.is_called_off or not was.is_called_off)
+        and (handover.is_called_off == was.is_called_off
+          or (handover.is_called_off and not @assigned.has(duty_id)))
     }
 }
 

@@ -26,12 +26,14 @@ pub spec fn is_open_to(before: Club, after: Club, user_id: Str) -> Bool {
   needs_no_officer(before, after, user_id)
 }
 
-// The member has no new duty or agreement. They may have stopped replacing `leaver_id`.
+// The member has no new duty or agreement, and a handover is called off only by dropping its duty.
+// They may have stopped replacing `leaver_id`.
 pub fn takes_on_nothing(was: Member, member: Member, leaver_id: Str) -> Bool {
   member.assigned.all(duty_id => was.assigned.has(duty_id))
     and member.handovers.all((duty_id, handover) => {
       earlier = was.handovers.get(duty_id) else return false
-      (handover.is_called_off or not earlier.is_called_off)
+      (handover.is_called_off == earlier.is_called_off
+          or (handover.is_called_off and not member.assigned.has(duty_id)))
         and (handover.replaces == earlier.replaces
           or (earlier.replaces == leaver_id and handover.replaces is none))
     })
