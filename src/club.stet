@@ -78,6 +78,8 @@ pub fn Club.admit(edit self, id: Str, name: Str, profile: Profile) {
     (old @members).has(other) or (other == id and member.profile == profile)
   }
 
+  claim if succeeds { @members.get(id)?.role == :member }
+
   if @members.has(id) {
     fail error.conflict("they're already a member", code: "already_a_member")
   }

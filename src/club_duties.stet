@@ -79,6 +79,7 @@ pub fn Club.assign(edit self, duty_id: Str, member_id: Str, today: Date) {
 // The member stays qualified.
 pub fn Club.release(edit self, duty_id: Str, member_id: Str) {
   claim if succeeds { roles.is_open_to(old self, self, member_id) }
+  claim if succeeds { @members.get(member_id)?.assigned.has(duty_id) == false }
 
   edit member = @members.get(member_id) else fail no_such("member")
   if not member.assigned.has(duty_id) { fail no_such("assignment") }

@@ -113,6 +113,7 @@ fn Club.capable_count(self, duty_id: Str, day: Date) -> Int {
 
 pub fn Club.call_off_handover(edit self, duty_id: Str, successor_id: Str) {
   claim if succeeds { roles.is_open_to(old self, self, successor_id) }
+  claim if succeeds { @members.get(successor_id)?.assigned.has(duty_id) == false }
 
   edit successor = @members.get(successor_id) else fail no_such("member")
   handover = successor.handovers.get(duty_id) else fail no_such("handover")
