@@ -13,7 +13,18 @@ SPEC.md is a brief, and leaves these open. Each has the answer that the program 
   them a possible successor. Officers say who is qualified when they list a duty, and after that only
   a handover qualifies anyone. To correct that list, or restart a lost duty, remove it and list it again.
 - **When must the person who confirms be "already qualified"?** When they confirm. So someone whose own
-  handover has just been done may confirm another's practice from before then.
+  handover has just been done may confirm another's practice from before then, and finish that handover
+  at once. The alternative is to refuse practice that's dated before the confirmer's own last one.
+- **Should a plan look past an agreed successor?** It doesn't. Their place gets no second proposal unless
+  the handover stalls, even if they'll be late or leave soon after. And a plan doesn't count on them to
+  teach, or to be replaced, until they're done. So a yearly duty can be just `awaiting_practice` while the
+  last chance to teach the next person passes, and only `known_through_if_planned` or a longer plan shows
+  it. The alternative is to propose a second successor, or to flag the duty sooner.
+- **Should a club that has its 2,000 handovers get proposals?** It does, and its flags count on them,
+  though agreeing a new one is refused until a member or a duty that has some is removed. The alternative
+  is to leave those places unfilled, with a new `reason`.
+- **Is it a secret that a club exists?** Not from someone who has its id. By applying, they can tell that
+  it does, and whether it has room for more applications. The alternative is to join by invitation.
 - **Should the last chances leave any slack?** They don't, and one person may have sessions of several
   duties on one day. Practice can be done and confirmed at any earlier occurrence.
 - **Does access end on the leaving date?** No. After it, a member isn't capable and can't be given a
@@ -51,14 +62,11 @@ SPEC.md is a brief, and leaves these open. Each has the answer that the program 
   loses a duty sooner within its days for the sake of one that's only short.
 - A place that can wait gets a share of the room that's left over, and is proposed and flagged once the
   person chosen for it has to begin. With nobody to choose, it waits while a newcomer would have time.
-- A plan doesn't count on a successor to teach, or to be replaced, until their own handover is done.
 - A flag counts a successor from the day after their last session. Someone who leaves on the plan's last
   day counts as leaving within it.
-- A plan still proposes handovers to a club that has its 2,000, though agreeing a new one is refused.
 - The forecast leaves out a system that has no duties, and a system that has some can't be removed.
 - The last officer can't step down or leave, and an account that's in a club can't be deleted.
-- Every member of a club sees every other's profile. Anyone who has a club's id can tell, by applying,
-  that it exists and whether it has room for more applications.
+- Every member of a club sees every other's profile.
 - A club has at most 300 members, 300 applications, 100 systems, 500 duties and 2,000 handovers. An
   account is in or has applied to at most 20 clubs.
 - A profile has at most 30 skills, 50 exam periods, a limit of 1,000 and a leaving date within ten

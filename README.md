@@ -124,6 +124,8 @@ person. The rules about a change are in `State.rules`, which also checks them be
 - **Valid changes are accepted.** A club accepts an agreement, a confirmation or an assignment exactly
   when its rules and limits allow it, and then records it. That the route passes on what was asked for,
   and lets in everyone it should, is only tested.
+- **Accepted changes take effect.** Someone who is admitted is an ordinary member. Dropping a duty, or
+  calling off its handover, unassigns it and leaves no handover of it open for that member.
 - **Schedules.** A duty happens on just the days in the windows that start at `first_on` and its repeats.
 - **The forecast** lists every duty. A duty's two dates are exactly the last days on which enough
   qualified people, and any, are here. A system's is exactly the last on which each of its duties has
@@ -156,10 +158,13 @@ The limits on an account's clubs and a club's applications are checked before ea
 
 Random clubs are compared with a day-by-day model, to test that plans pass their check, that sessions
 are the last chances, that a `stalled` handover really doesn't fit, that nobody who could fill a place
-is overlooked, that an unflagged duty can wait, and that a plan can be carried out. Examples test who is
-preferred as a successor, each flag's `reason`, and that a flag is no more alarming than it should be.
+is overlooked, that each `reason` is true, and that a plan can be carried out. They also test that the
+places left for later can all wait at once, that agreeing a handover clears no flag, and that a duty
+that's only short never makes the plan lose a one-person duty sooner. Examples test who is preferred as
+a successor, and that a flag is no more alarming than it should be.
 
 Scenes with and without a secret test that no reply shows an applicant a profile, or an ordinary member
 an application. Other tests cover keeping clubs apart, a club's size limits, simultaneous requests, and
 crashes and disk faults during a confirmation. slow/largest.stet fills a club with as many members,
 duties and handovers as it may have. Its plan then takes under a second, and a change about 25 ms.
+Skills that are long and not in ASCII can raise a plan to about three seconds.

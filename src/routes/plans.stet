@@ -17,7 +17,7 @@ import /src/state { database }
 pub fn add_routes(edit router: http.Router<Text>) {
   router.read("GET /clubs/:club_id/forecast", show_forecast)
 
-  // The largest club's plan takes about a second.
+  // The largest club's plan takes up to a few seconds.
   router.with(http.Options { cpu: 10s }, group => group.read("GET /clubs/:club_id/plan", show_plan))
 }
 
