@@ -4,14 +4,6 @@
 
 SPEC.md is a brief, and leaves these open. Each has the answer that the program goes by.
 
-- **What is an assigned duty?** One that a member looks after or is learning. Knowing how to do a
-  duty uses none of their limit, so a member can be qualified for more than they're assigned.
-- **What if a member's new dates mean that a successor no longer stays longer?** The dates are
-  accepted, since they're facts, and the handover is called off. Its confirmed practice is kept.
-- **What if a member lowers their limit below what they have?** It's refused until they drop a duty.
-- **Does a skill make someone capable?** No. Members state their own skills, so a skill only makes
-  them a possible successor. Officers say who is qualified when they list a duty, and after that only
-  a handover qualifies anyone. To correct that list, or restart a lost duty, remove it and list it again.
 - **When must the person who confirms be "already qualified"?** When they confirm. So someone whose own
   handover has just been done may confirm another's practice from before then, and finish that handover
   at once. The alternative is to refuse practice that's dated before the confirmer's own last one.
@@ -20,15 +12,26 @@ SPEC.md is a brief, and leaves these open. Each has the answer that the program 
   teach, or to be replaced, until they're done. So a yearly duty can be just `awaiting_practice` while the
   last chance to teach the next person passes, and only `known_through_if_planned` or a longer plan shows
   it. The alternative is to propose a second successor, or to flag the duty sooner.
+
+## Settled by the owner
+
+- **What is an assigned duty?** One that a member looks after or is learning. Knowing how to do a
+  duty uses none of their limit, so a member can be qualified for more than they're assigned.
+- **What if a member's new dates mean that a successor no longer stays longer?** The dates are
+  accepted, since they're facts, and the handover is called off. Its confirmed practice is kept.
+- **What if a member lowers their limit below what they have?** It's refused until they drop a duty.
+- **Does a skill make someone capable?** No. Members state their own skills, so a skill only makes
+  them a possible successor. Officers say who is qualified when they list a duty, and after that only
+  a handover qualifies anyone. To correct that list, or restart a lost duty, remove it and list it again.
 - **Should a club that has its 2,000 handovers get proposals?** It does, and its flags count on them,
-  though agreeing a new one is refused until a member or a duty that has some is removed. The alternative
-  is to leave those places unfilled, with a new `reason`.
+  though agreeing a new one is refused until a member or a duty that has some is removed.
 - **Is it a secret that a club exists?** Not from someone who has its id. By applying, they can tell that
-  it does, and whether it has room for more applications. The alternative is to join by invitation.
+  it does, and whether it has room for more applications.
 - **Should the last chances leave any slack?** They don't, and one person may have sessions of several
   duties on one day. Practice can be done and confirmed at any earlier occurrence.
 - **Does access end on the leaving date?** No. After it, a member isn't capable and can't be given a
   duty, but keeps their role and can confirm earlier practice until they leave the club or are removed.
+- **Is there a rate limit on changing a club?** No.
 
 ## Rules that must always hold
 
