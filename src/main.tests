@@ -35,6 +35,7 @@ fn recruit(officer: TestClient, club: Str, name: Str, profile: Profile) -> (Test
 }
 
 const each_april = `{"every":"year","first_on":"2026-04-10","window_days":5}`
+const each_day = `{"every":"day","first_on":"2025-04-10"}`
 const each_monday = `{"every":"week","first_on":"2027-01-04"}`
 
 fn add_system(officer: TestClient, club: Str) -> Text {
@@ -277,6 +278,32 @@ test "a qualified member who isn't an officer may finish a handover, or undo one
     expect confirm(ann, finished, "perform", "2027-03-01").text_at("status") == "done"
     expect ann.put("{club}/profile", json.encode(leaving("2029-06-15"))).status() == 200
     expect ann.get("{club}/handovers").text_at("handovers.1.status") == "called_off"
+  })
+}
+
+test "a beginner can't vouch for practice from before he was qualified" with scenarios {
+  with_server(() => {
+    ann = sign_up("ann")
+    club = found_club(ann)
+    (bo, bo_id) = recruit(ann, club, "bo", leaving("2028-06-15"))
+    (_, cy_id) = recruit(ann, club, "cy", leaving("2030-06-15"))
+    duty = add_duty(ann, club, each_day)
+    bos = agree(ann, club, duty, bo_id)
+    expect confirm(ann, bos, "watch", "2027-01-05").status() == 201
+    expect confirm(ann, bos, "perform", "2027-01-06").status() == 201
+    cys = "{duty}/handovers/{cy_id}"
+    expect ann.put(cys, json.object().put("replaces", bo_id).finish()).status() == 200
+
+    saved = ann.get("{club}/handovers").body
+    for on in ["2026-12-09", "2027-01-06"] {
+      refused = confirm(bo, cys, "watch", on)
+      expect refused.status() == 403 and refused.text_at("error") == "not_capable"
+    }
+
+    expect ann.get("{club}/handovers").body == saved
+    expect confirm(ann, cys, "watch", "2026-12-09").status() == 201
+    finished = confirm(bo, cys, "perform", "2027-01-07")
+    expect finished.status() == 201 and finished.text_at("status") == "done"
   })
 }
 

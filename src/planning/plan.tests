@@ -1,5 +1,5 @@
 import /src/duty { Duty }
-import /src/handover { Practice }
+import /src/handover { Practice, Step }
 import /src/helpers { date, leaving, new_club, period, weekly_duty }
 import /src/profile { Profile, Skills }
 import /src/schedule { Schedule }
@@ -70,6 +70,24 @@ test "someone else who is qualified finishes a handover that's too late for the 
   club.add_duty("backup", yearly_duty(), ["ann", "cy"])
   club.agree_handover("backup", "bo", "ann", today)
   expect first_handover(club) == "late: watch 2027-04-10 ann, perform 2028-04-10 cy"
+}
+
+test "someone who finished their handover today teaches from tomorrow" {
+  daily = Duty { ..weekly_duty(), schedule: Schedule { every: :day, first_on: date("2027-01-04") } }
+  (free, busy) = (leaving("2027-03-01"), in_exams("2027-03-01", "2027-03-01", "2027-03-01"))
+  (ann, bos_last_day, expected) = each(
+    (free, "2027-03-02", "on_time: watch 2027-03-01 ann, perform 2027-03-02 bo"),
+    (busy, "2027-03-02", "stalled:"),
+    (busy, "2027-03-03", "on_time: watch 2027-03-02 bo, perform 2027-03-03 bo"),
+  )
+  var club = ann_to_bo(daily, ann, leaving(bos_last_day))
+  for (step, on) in [(Step.watch, date("2027-02-28")), (Step.perform, today)] {
+    club.confirm_practice("backup", "bo", Practice { step, on, confirmed_by: "ann" }, today)
+  }
+
+  club.admit("cy", "cy", leaving("2030-06-15"))
+  club.agree_handover("backup", "cy", "bo", today)
+  expect first_handover(club) == expected
 }
 
 test "the check refuses a session in an exam, off schedule, repeated or without a teacher" {
