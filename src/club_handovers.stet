@@ -121,8 +121,9 @@ pub fn Club.call_off_handover(edit self, duty_id: Str, successor_id: Str) {
   successor.release(duty_id)
 }
 
-// It's the next step of an open handover, and someone qualified confirms it. Its day has come, both
-// people were here then, and it's in an occurrence that began after the last practice.
+// It's the next step of an open handover, and its confirmer was qualified when its day began. That
+// day has come, both people were here then, and it's in an occurrence that began after the last
+// practice.
 pub fn Club.is_valid_practice(
   self,
   duty_id: Str,
@@ -142,7 +143,7 @@ pub fn Club.is_valid_practice(
   not handover.is_called_off
     and not handover.is_done()
     and (practice.step is :watch) == (handover.practice.size < handover.required.watches)
-    and teacher.is_qualified(duty_id)
+    and teacher.is_qualified_on(duty_id, practice.on)
     and practice.on <= today
     and practice.on <= teacher.profile.leaves_on
     and practice.on <= successor.profile.leaves_on

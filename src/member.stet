@@ -41,6 +41,20 @@ pub fn Member.is_qualified(self, duty_id: Str) -> Bool {
   @knew.has(duty_id) or (@handovers.get(duty_id) is some(handover) and handover.is_done())
 }
 
+// Whether they were already qualified when `day` began.
+pub fn Member.is_qualified_on(self, duty_id: Str, day: Date) -> Bool {
+  claim result
+    == (@knew.has(duty_id)
+      or (@handovers.get(duty_id) is some(learned)
+        and learned.practice.get(learned.required.watches + learned.required.performs - 1)
+          is some(last)
+        and last.on < day))
+
+  if @knew.has(duty_id) { return true }
+  handover = @handovers.get(duty_id) else return false
+  handover.is_done() and handover.practice.last() is some(last) and last.on < day
+}
+
 pub fn Member.is_capable(self, duty_id: Str, day: Date) -> Bool {
   claim result == (@is_qualified(duty_id) and day <= @profile.leaves_on)
 
@@ -51,6 +65,7 @@ pub fn Member.can_teach(self, duty_id: Str, day: Date) -> Bool {
   // The planner and its check both call this, so the check wouldn't notice a mistake in it.
   claim result
     == (@is_capable(duty_id, day)
+      and @is_qualified_on(duty_id, day)
       and every exam in @profile.exams { day < exam.from or exam.through < day })
 
   @is_qualified(duty_id) and @profile.is_free(day)
