@@ -4,9 +4,6 @@
 
 SPEC.md is a brief, and leaves these open. Each has the answer that the program goes by.
 
-- **When must the person who confirms be "already qualified"?** When they confirm. So someone whose own
-  handover has just been done may confirm another's practice from before then, and finish that handover
-  at once. The alternative is to refuse practice that's dated before the confirmer's own last one.
 - **Should a plan look past an agreed successor?** It doesn't. Their place gets no second proposal unless
   the handover stalls, even if they'll be late or leave soon after. And a plan doesn't count on them to
   teach, or to be replaced, until they're done. So a yearly duty can be just `awaiting_practice` while the
@@ -37,12 +34,14 @@ SPEC.md is a brief, and leaves these open. Each has the answer that the program 
 
 1. My successor is staying longer than I am. The same last day isn't longer.
 2. A handover counts only after all of its practice, watching first and then performing, has been
-   confirmed by someone who was already qualified.
+   confirmed by someone who was already qualified. A confirmation is accepted only from someone who
+   was qualified when the day of that practice began.
 3. I'm never assigned more duties than the limit that I stated.
 4. Nobody is scheduled during their exams, after they've left, or on a day when the duty doesn't
    happen.
 5. We're never told that a duty is covered on a day when too few qualified people will be here.
 6. Only our members see or change our club, and only I state my dates, skills and limit.
+7. Nobody is put down to teach on a day before they'd be qualified.
 
 ## Other rules
 
@@ -52,7 +51,9 @@ SPEC.md is a brief, and leaves these open. Each has the answer that the program 
 - A monthly or yearly duty falls on the last day of a month that's too short for it.
 - Each practice takes a later occurrence than the one before, so a yearly duty takes two years or more.
 - Practice may be dated before the handover was agreed, but not in the future, or after either person left.
-- A confirmation can't be taken back.
+- Someone who qualified by a handover teaches, and confirms, only practice dated after the day of their
+  own last one. Any other gets 403 `not_capable`. Those listed with the duty have no such first day.
+- A confirmation can't be taken back. One that's saved stays, whenever its confirmer qualified.
 - A handover keeps the amount of practice that its duty required when it was first agreed.
 - A handover that's done assigns the duty to the successor and releases the leaver, who stays qualified.
 - A handover may replace nobody only while its duty is short, or once the leaver has been removed.

@@ -197,9 +197,9 @@ fn Club.check_practice(self, duty_id: Str, successor_id: Str, practice: Practice
   successor = @members.get(successor_id) else fail no_such("member")
   handover = successor.handovers.get(duty_id) else fail no_such("handover")
   teacher = @members.get(practice.confirmed_by) else fail no_such("member")
-  if not teacher.is_capable(duty_id, practice.on) {
+  if not (teacher.is_qualified_on(duty_id, practice.on) and teacher.profile.is_here(practice.on)) {
     fail error.forbidden(
-      "only someone who is qualified, and was here that day, may confirm it",
+      "only someone who was already qualified, and here, that day may confirm it",
       code: "not_capable",
     )
   }

@@ -50,9 +50,13 @@ pub fn Member.is_qualified_on(self, duty_id: Str, day: Date) -> Bool {
           is some(last)
         and last.on < day))
 
-  if @knew.has(duty_id) { return true }
-  handover = @handovers.get(duty_id) else return false
-  handover.is_done() and handover.practice.last() is some(last) and last.on < day
+  @is_qualified(duty_id) and @finished_on(duty_id).map(last => last < day) != false
+}
+
+// The day of the practice that qualified them, or none if no handover did.
+pub fn Member.finished_on(self, duty_id: Str) -> Date? {
+  handover = try @handovers.get(duty_id)
+  if handover.is_done() and not @knew.has(duty_id) { handover.practice.last()?.on } else { none }
 }
 
 pub fn Member.is_capable(self, duty_id: Str, day: Date) -> Bool {
@@ -68,7 +72,7 @@ pub fn Member.can_teach(self, duty_id: Str, day: Date) -> Bool {
       and @is_qualified_on(duty_id, day)
       and every exam in @profile.exams { day < exam.from or exam.through < day })
 
-  @is_qualified(duty_id) and @profile.is_free(day)
+  @is_qualified_on(duty_id, day) and @profile.is_free(day)
 }
 
 // How many more duties they can be assigned.

@@ -32,9 +32,11 @@ pub data Chance { on: Date, days_from_today: Int, occurrence: Int }
 pub fn Calendar.chances(self, club: Club, duty_id: Str) -> List<Chance> {
   var can_teach = List<Bool>()
   for id in club.members_who(member => member.is_qualified(duty_id)) {
+    finished_on = club.members[id].finished_on(duty_id)
+    first = if finished_on is some(last) { time.days_between(@today, last) + 1 } else { 0 }
     can_teach.grow_to(@free[id].size, false)
     for day, is_free in @free[id] {
-      if is_free { can_teach[day] = true }
+      if is_free and day >= first { can_teach[day] = true }
     }
   }
 

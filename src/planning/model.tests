@@ -154,6 +154,14 @@ fn is_free(profile: Profile, day: Date) -> Bool {
   day <= profile.leaves_on and profile.exams.all(exam => day < exam.from or day > exam.through)
 }
 
+fn has_qualified_teacher(club: Club, duty_id: Str, day: Date) -> Bool {
+  club.members.any((_, it) => {
+    it.is_qualified(duty_id)
+      and is_free(it.profile, day)
+      and it.handovers.get(duty_id)?.practice.any(practice => practice.on >= day) != true
+  })
+}
+
 // For each occurrence that the member could still use by the deadline, the days that would do.
 fn usable_days(club: Club, duty_id: Str, id: Str, deadline: Date) -> List<List<Date>> {
   schedule = club.duties[duty_id].schedule
@@ -162,7 +170,7 @@ fn usable_days(club: Club, duty_id: Str, id: Str, deadline: Date) -> List<List<D
   var days = Map<Int, List<Date>>()
   for day in today.through(deadline) {
     occurrence = schedule.occurrence_on(day) else continue
-    has_teacher = club.members.any((_, it) => it.is_qualified(duty_id) and is_free(it.profile, day))
+    has_teacher = has_qualified_teacher(club, duty_id, day)
     if has_teacher and is_free(club.members[id].profile, day) and occurrence != used {
       days.get_or_insert(occurrence, []).push(day)
     }
@@ -356,7 +364,7 @@ fn is_true_of(obstacle: Obstacle, club: Club, duty_id: Str, holder: Text?) -> Bo
     :nobody_to_teach => teachers.is_empty()
     :too_few_chances => {
       taught = today.through(in_days(16 * 45)).filter_map(day => {
-        has_teacher = teachers.any(id => is_free(club.members[id].profile, day))
+        has_teacher = has_qualified_teacher(club, duty_id, day)
         if has_teacher { duty.schedule.occurrence_on(day) } else { none }
       })
 
