@@ -1,0 +1,2 @@
+
+1755785309 13752 23 2 4065
