@@ -146,8 +146,38 @@ fn random_junior(edit rng: Rng) -> Profile {
   }
 }
 
+// The members leave roughly in turn, around the plan's last day. The first two know the duties,
+// which are monthly, and some of the others have agreed to take them over.
+fn relay_club(seed: u64) -> Club {
+  var rng = random.new(seed)
+  var club = new_club(List.filled_by(names.size, i => {
+    leaves_on = in_days(30 * (2 + i + rng.below(4 + 2 * i)))
+    (names[i], Profile { ..random_profile(edit rng), leaves_on })
+  }))
+
+  for i in 0..3 {
+    schedule = Schedule {
+      every: :month,
+      first_on: in_days(-rng.below(30)),
+      window_days: 1 + rng.below(3),
+    }
+
+    duty = Duty { ..random_duty(edit rng), schedule, people_needed: Headcount(1 + rng.below(2)) }
+    club.add_duty("{i}", duty, ["ann", "{names[rng.below(2)]}"])
+    for _ in 0..3 {
+      club.agree_handover("{i}", names[1 + rng.below(4)], names[rng.below(2)], today) catch _ {}
+    }
+  }
+
+  club
+}
+
+fn club_with_handovers(seed: u64) -> Club {
+  if each(true, false) { quiet_or_busy_club(seed) } else { relay_club(seed) }
+}
+
 fn any_club(seed: u64) -> Club {
-  if each(true, false) { quiet_or_busy_club(seed) } else { stretched_club(seed, 4) }
+  if each(true, false) { club_with_handovers(seed) } else { stretched_club(seed, 4) }
 }
 
 fn is_free(profile: Profile, day: Date) -> Bool {
@@ -170,8 +200,8 @@ fn usable_days(club: Club, duty_id: Str, id: Str, deadline: Date) -> List<List<D
   var days = Map<Int, List<Date>>()
   for day in today.through(deadline) {
     occurrence = schedule.occurrence_on(day) else continue
-    has_teacher = has_qualified_teacher(club, duty_id, day)
-    if has_teacher and is_free(club.members[id].profile, day) and occurrence != used {
+    is_taught = has_qualified_teacher(club, duty_id, day)
+    if is_taught and is_free(club.members[id].profile, day) and occurrence != used {
       days.get_or_insert(occurrence, []).push(day)
     }
   }
@@ -362,14 +392,7 @@ fn is_true_of(obstacle: Obstacle, club: Club, duty_id: Str, holder: Text?) -> Bo
 
   match obstacle {
     :nobody_to_teach => teachers.is_empty()
-    :too_few_chances => {
-      taught = today.through(in_days(16 * 45)).filter_map(day => {
-        has_teacher = has_qualified_teacher(club, duty_id, day)
-        if has_teacher { duty.schedule.occurrence_on(day) } else { none }
-      })
-
-      Set.of(taught).size < duty.practice.watches + duty.practice.performs
-    }
+    :too_few_chances => not newcomer_has_time(club, duty_id, [], today)
     :no_successor => successors.is_empty()
     :no_common_days => not successors.is_empty() and not someone_has_time
     :successors_taken => someone_has_time
@@ -383,6 +406,36 @@ test "the reason that a place is unfilled is true" (seed: u64) {
     for place in flag.unfilled {
       expect is_true_of(place.obstacle, club, flag.duty_id, place.holder)
     }
+  }
+}
+
+// Whether someone is free to teach who is qualified, or has finished one of these handovers.
+fn has_teacher(club: Club, duty_id: Str, handovers: [DatedHandover], day: Date) -> Bool {
+  has_qualified_teacher(club, duty_id, day) or handovers.any(it => {
+    it.duty_id == duty_id
+      and not it.sessions.is_empty()
+      and it.sessions.all(session => session.on < day)
+      and is_free(club.members[it.successor_id].profile, day)
+  })
+}
+
+// Whether someone who is always free, and begins on `start`, could do all of the practice.
+fn newcomer_has_time(club: Club, duty_id: Str, handovers: [DatedHandover], start: Date) -> Bool {
+  duty = club.duties[duty_id]
+  taught = start.through(in_days(16 * 45)).filter_map(day => {
+    if has_teacher(club, duty_id, handovers, day) { duty.schedule.occurrence_on(day) } else { none }
+  })
+
+  Set.of(taught).size >= duty.practice.watches + duty.practice.performs
+}
+
+test "a duty that's running out is flagged as lost or about to be" (seed: u64) {
+  club = any_club(seed)
+  planned = plan.make(club, today, until)
+  for duty_id, _ in club.duties {
+    if newcomer_has_time(club, duty_id, planned.handovers, afterward) { continue }
+    risk = planned.flags.first_where(flag => flag.duty_id == duty_id)?.risk
+    expect risk is some(:lost) | some(:about_to_be_lost)
   }
 }
 
