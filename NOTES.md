@@ -42,6 +42,7 @@ SPEC.md is a brief, and leaves these open. Each has the answer that the program 
 5. We're never told that a duty is covered on a day when too few qualified people will be here.
 6. Only our members see or change our club, and only I state my dates, skills and limit.
 7. Nobody is put down to teach on a day before they'd be qualified.
+8. We're never told that a duty only awaits practice, or is only short, while it's running out.
 
 ## Other rules
 
@@ -66,6 +67,9 @@ SPEC.md is a brief, and leaves these open. Each has the answer that the program 
   loses a duty sooner within its days for the sake of one that's only short.
 - A place that can wait gets a share of the room that's left over, and is proposed and flagged once the
   person chosen for it has to begin. With nobody to choose, it waits while a newcomer would have time.
+- A duty is *running out* if a newcomer who is always free, and begins after the plan's last day, couldn't
+  finish its practice, even with every planned successor teaching from the day after their last session.
+  It's then `about_to_be_lost`, unless it's `lost`.
 - A flag counts a successor from the day after their last session. Someone who leaves on the plan's last
   day counts as leaving within it.
 - The forecast leaves out a system that has no duties, and a system that has some can't be removed.

@@ -1,9 +1,11 @@
 // Finds the days on which a successor can practice a duty.
 import time { Date }
 import /src/club { Club }
+import /src/duty { Duty }
 import /src/handover { Handover, Step }
 import /src/member { MemberId }
 import /src/profile { Profile }
+import /src/schedule { Schedule }
 
 // Who is free on each day, from today until the last member leaves. Days are counted from today.
 pub type Calendar { today: Date, free: Map<MemberId, List<Bool>> }
@@ -26,30 +28,55 @@ fn free_days(profile: Profile, today: Date) -> List<Bool> {
   is_free
 }
 
-// A day on which the duty can be done, and someone qualified is free to teach it.
-pub data Chance { on: Date, days_from_today: Int, occurrence: Int }
+// Someone who can teach a duty. A successor can from the day after their last session.
+pub data Teacher { id: MemberId, last_session: Date? }
 
-pub fn Calendar.chances(self, club: Club, duty_id: Str) -> List<Chance> {
+// Whether any of them can teach on each day.
+fn Calendar.teaching_days(self, teachers: [Teacher]) -> List<Bool> {
   var can_teach = List<Bool>()
-  for id in club.members_who(member => member.is_qualified(duty_id)) {
-    finished_on = club.members[id].finished_on(duty_id)
-    first = if finished_on is some(last) { time.days_between(@today, last) + 1 } else { 0 }
+  for Teacher { id, last_session } in teachers {
+    first = if last_session is some(last) { time.days_between(@today, last) + 1 } else { 0 }
     can_teach.grow_to(@free[id].size, false)
     for day, is_free in @free[id] {
       if is_free and day >= first { can_teach[day] = true }
     }
   }
 
-  schedule = club.duties[duty_id].schedule
+  can_teach
+}
+
+// A day on which the duty can be done, and someone is free to teach it.
+pub data Chance { on: Date, days_from_today: Int, occurrence: Int }
+
+fn Calendar.chance_on(self, schedule: Schedule, days_from_today: Int) -> Chance? {
+  on = @today.plus_days(days_from_today) else panic("it's no later than someone's last day")
+  Chance { on, days_from_today, occurrence: try schedule.occurrence_on(on) }
+}
+
+pub fn Calendar.chances(self, schedule: Schedule, teachers: [Teacher]) -> List<Chance> {
   var chances = List<Chance>()
-  for days_from_today, has_teacher in can_teach {
-    if not has_teacher { continue }
-    on = @today.plus_days(days_from_today) else panic("it's no later than someone's last day")
-    occurrence = schedule.occurrence_on(on) else continue
-    chances.push(Chance { on, days_from_today, occurrence })
+  for day, has_teacher in @teaching_days(teachers) {
+    if has_teacher and @chance_on(schedule, day) is some(chance) { chances.push(chance) }
   }
 
   chances
+}
+
+// Whether a newcomer who is always free, and begins after `until`, couldn't finish their practice.
+// Every plan asks this of many duties, so it looks no further ahead than it has to.
+pub fn Calendar.is_running_out(self, duty: Duty, teachers: [Teacher], until: Date) -> Bool {
+  can_teach = @teaching_days(teachers)
+  var sessions = 0, next = 0
+  for day in max(time.days_between(@today, until) + 1, 0)..can_teach.size {
+    if not can_teach[day] { continue }
+    chance = @chance_on(duty.schedule, day) else continue
+    if chance.occurrence < next { continue }
+    sessions += 1
+    if sessions == duty.practice.total() { return false }
+    next = chance.occurrence + 1
+  }
+
+  true
 }
 
 // The practice that one member still needs for one duty.

@@ -4,7 +4,7 @@ import /src/club { Club }
 import /src/duty { DutyId }
 import /src/handover { Step }
 import /src/member { MemberId }
-import ./calendar { Calendar, Chance, Learner }
+import ./calendar { Calendar, Chance, Learner, Teacher }
 
 pub data Session { step: Step, on: Date, teacher: MemberId }
 
@@ -24,6 +24,19 @@ pub data DatedHandover {
   sessions: List<Session>,
 }
 
+// Everyone who is qualified for the duty, or will be if these handovers are done.
+pub fn teachers(club: Club, duty_id: Str, handovers: [DatedHandover]) -> List<Teacher> {
+  qualified = club.members.filter_map((id, member) => {
+    if not member.is_qualified(duty_id) { return none }
+    Teacher { id, last_session: member.finished_on(duty_id) }
+  })
+
+  qualified + handovers.filter_map(handover => {
+    if handover.duty_id != duty_id { return none }
+    Teacher { id: handover.successor_id, last_session: (try handover.sessions.last()).on }
+  })
+}
+
 pub type DutyPlanner {
   pub club: read Club,
   pub duty_id: DutyId,
@@ -32,7 +45,8 @@ pub type DutyPlanner {
 }
 
 pub fn DutyPlanner.new(club: Club, calendar: Calendar, duty_id: Str) -> DutyPlanner {
-  DutyPlanner { club, calendar, duty_id, chances: calendar.chances(club, duty_id) }
+  chances = calendar.chances(club.duties[duty_id].schedule, teachers(club, duty_id, []))
+  DutyPlanner { club, calendar, duty_id, chances }
 }
 
 pub fn DutyPlanner.agreed_handovers(self) -> List<DatedHandover> {

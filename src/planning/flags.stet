@@ -2,6 +2,7 @@
 import time { Date }
 import /src/club { Club }
 import /src/duty { DutyId }
+import ./calendar { Calendar }
 import ./dating { DatedHandover }
 import ./forecast { Cover }
 import ./places { Place }
@@ -60,6 +61,7 @@ pub spec fn Risk.warns_enough(
 // `handovers` is the whole plan's.
 pub fn flag(
   club: Club,
+  calendar: Calendar,
   duty_id: Str,
   due: [Place],
   handovers: [DatedHandover],
@@ -81,14 +83,18 @@ pub fn flag(
   stays = planned_stays(club, duty_id, handovers)
   known_through_if_planned = forecast.last_day_with(1, stays.map(stay => stay.last_day), today)
 
-  // Either all who'd know it leave by `until`, or the last of them is due and has no successor.
+  duty = club.duties[duty_id]
+  is_running_out = calendar.is_running_out(duty, dating.teachers(club, duty_id, handovers), until)
+
+  // All who'd know it leave by `until`, or too soon after to teach it, or the last of them is due
+  // and has no successor.
   goes_with_a_holder =
     due.any(place => place.holder.map(id => club.last_day(id)) == known_through_if_planned)
   risk: Risk = if cover.known_through is none {
     :lost
-  } else if goes_with_a_holder or not keeps_enough(1, stays, today, until) {
+  } else if is_running_out or goes_with_a_holder or not keeps_enough(1, stays, today, until) {
     :about_to_be_lost
-  } else if not keeps_enough(club.duties[duty_id].people_needed, stays, today, until)
+  } else if not keeps_enough(duty.people_needed, stays, today, until)
       or due.any(place => has_gap(club, place)) {
     :short
   } else {

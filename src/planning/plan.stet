@@ -48,7 +48,8 @@ pub fn make(club: Club, today: Date, until: Date) -> Plan {
   handovers = duties.flat_map(duty => duty.handovers)
   if not soundness.is_sound(club, today, handovers) { panic("a plan broke a rule") }
   raised = duties.filter_map(duty => {
-    flags.flag(club, duty.id, duty.places.filter(place => place.is_due), handovers, today, until)
+    due = duty.places.filter(place => place.is_due)
+    flags.flag(club, calendar, duty.id, due, handovers, today, until)
   })
 
   Plan { handovers, flags: raised }

@@ -307,8 +307,9 @@ test "a handover that ends on the leaver's last day leaves no gap" {
     == "awaiting_practice"
 }
 
-test "a successor has to be here after the plan's last day" {
+test "a successor has to stay long enough after the plan's last day to teach a newcomer" {
   (weekly, ann) = (weekly_duty(), leaving("2027-06-15"))
-  expect flag_for(weekly, ann, leaving("2028-03-01")) == "about_to_be_lost"
-  expect flag_for(weekly, ann, leaving("2028-03-02")) == "awaiting_practice"
+  too_soon = each("2028-03-01", "2028-03-02", "2028-03-12")
+  expect flag_for(weekly, ann, leaving(too_soon)) == "about_to_be_lost"
+  expect flag_for(weekly, ann, leaving("2028-03-13")) == "awaiting_practice"
 }
