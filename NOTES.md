@@ -61,6 +61,8 @@ SPEC.md is a brief, and leaves these open. Each has the answer that the program 
 - Dropping a duty that one is learning calls its handover off. Agreeing it again keeps its practice.
 - Removing a member removes their qualifications and their own handovers, but not their confirmations.
 - The plan replaces only those whose leaving makes a duty short, whoever is assigned to it.
+- Practice that doesn't fit with qualified teachers alone may also be taught by an agreed successor whose
+  own does, from the day after their last session. They teach only on a day when nobody qualified is free.
 - When room is scarce, duties that would be lost come first, and then the places that empty soonest.
 - It prefers a successor who can finish on time, then one who hasn't had that handover called off, and
   then whoever stays longest. It takes a second choice if that lets another place be filled, but never

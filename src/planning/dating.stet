@@ -5,6 +5,7 @@ import /src/duty { DutyId }
 import /src/handover { Step }
 import /src/member { MemberId }
 import ./calendar { Calendar, Chance, Learner, Teacher }
+import ./forecast
 
 pub data Session { step: Step, on: Date, teacher: MemberId }
 
@@ -24,7 +25,11 @@ pub data DatedHandover {
   sessions: List<Session>,
 }
 
-// Everyone who is qualified for the duty, or will be if these handovers are done.
+pub fn DatedHandover.has_qualified_teachers(self, club: Club) -> Bool {
+  @sessions.all(session => club.members[session.teacher].is_qualified(@duty_id))
+}
+
+// Those who are qualified for the duty, and then those who will be if these handovers are done.
 pub fn teachers(club: Club, duty_id: Str, handovers: [DatedHandover]) -> List<Teacher> {
   qualified = club.members.filter_map((id, member) => {
     if not member.is_qualified(duty_id) { return none }
@@ -41,13 +46,36 @@ pub type DutyPlanner {
   pub club: read Club,
   pub duty_id: DutyId,
   calendar: read Calendar,
-  chances: List<Chance>,
+  qualified_chances: List<Chance>,  // Those on which someone qualified can teach.
+
+  // These also count each agreed successor whose own practice fits with qualified teachers alone.
+  all_teachers: List<Teacher>,
+  chances_with_successors: List<Chance>?,  // This is none if there's no such successor.
 }
 
 pub fn DutyPlanner.new(club: Club, calendar: Calendar, duty_id: Str) -> DutyPlanner {
-  chances = calendar.chances(club.duties[duty_id].schedule, teachers(club, duty_id, []))
-  DutyPlanner { club, calendar, duty_id, chances }
+  schedule = club.duties[duty_id].schedule
+  qualified = teachers(club, duty_id, [])
+  qualified_chances = calendar.chances(schedule, qualified)
+  var planner = DutyPlanner {
+    club,
+    calendar,
+    duty_id,
+    qualified_chances,
+    all_teachers: qualified,
+    chances_with_successors: none,
+  }
+
+  // No successor is a teacher yet, so a handover that needs one is stalled here, and adds nobody.
+  planner.all_teachers = teachers(club, duty_id, planner.agreed_handovers())
+  if planner.all_teachers.size > qualified.size {
+    planner.chances_with_successors = calendar.chances(schedule, planner.all_teachers)
+  }
+
+  planner
 }
+
+fn DutyPlanner.all_chances(self) -> [Chance] { @chances_with_successors else @qualified_chances }
 
 pub fn DutyPlanner.agreed_handovers(self) -> List<DatedHandover> {
   @club.members.filter_map((id, member) => {
@@ -80,27 +108,41 @@ fn DutyPlanner.choose_days(self, learner: Learner, replaces: MemberId?) -> (Timi
   if @first_days(learner) is some(days) { (:late, days) } else { (:stalled, []) }
 }
 
+// These two use a successor's teaching only for practice that doesn't fit without it.
 pub fn DutyPlanner.first_days(self, learner: Learner) -> List<Date>? {
-  @calendar.first_days(@chances, learner)
+  // A search that fails is slow, so the wider one comes first.
+  with_successors = try @calendar.first_days(@all_chances(), learner)
+  @calendar.first_days(@qualified_chances, learner) else with_successors
 }
 
 pub fn DutyPlanner.last_days(self, learner: Learner, deadline: Date) -> List<Date>? {
-  @calendar.last_days(@chances, learner, deadline)
+  needs_successors = @calendar.first_days(@qualified_chances, learner) is none
+  chances = if needs_successors { @all_chances() } else { @qualified_chances }
+  @calendar.last_days(chances, learner, deadline)
 }
 
-// Whether a newcomer who is always free could do all of the practice on days that are wanted.
-pub fn DutyPlanner.has_enough_chances(self, is_wanted: fn(Date) -> Bool) -> Bool {
+// Whether a newcomer who is always free could do all of the practice, with any of the teachers.
+pub fn DutyPlanner.has_enough_chances(self) -> Bool { @are_enough(@all_chances(), _ => true) }
+
+// Whether those who are qualified could teach them all of it after `until`, and by the deadline.
+pub fn DutyPlanner.has_time_between(self, until: Date, deadline: Date) -> Bool {
+  @are_enough(@qualified_chances, day => until < day <= deadline)
+}
+
+fn DutyPlanner.are_enough(self, chances: [Chance], is_wanted: fn(Date) -> Bool) -> Bool {
   var occurrences =
-    @chances.filter_map(chance => if is_wanted(chance.on) { chance.occurrence } else { none })
+    chances.filter_map(chance => if is_wanted(chance.on) { chance.occurrence } else { none })
   occurrences.dedup()
   occurrences.size >= @club.duties[@duty_id].practice.total()
 }
 
-// The person being replaced teaches if they're free.
+// The person being replaced teaches if they're free, and a successor only if nobody qualified is.
 fn DutyPlanner.teacher(self, on: Date, replaces: MemberId?) -> MemberId {
   if replaces is some(id) and @club.members[id].can_teach(@duty_id, on) { return id }
-  for id, member in @club.members {
-    if member.can_teach(@duty_id, on) { return id }
+  for Teacher { id, last_session } in @all_teachers {
+    if not forecast.reaches(last_session, on) and @club.members[id].profile.is_free(on) {
+      return id
+    }
   }
 
   panic("every chance has a teacher")

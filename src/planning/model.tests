@@ -8,7 +8,7 @@ import /src/helpers { date, new_club, weekly_duty }
 import /src/member { Member }
 import /src/profile { DutyLimit, Period, Profile, Skills }
 import /src/schedule { Interval, Schedule }
-import ./dating { DatedHandover }
+import ./dating { DatedHandover, Timing }
 import ./forecast
 import ./places { Obstacle }
 import ./plan { Plan }
@@ -192,15 +192,29 @@ fn has_qualified_teacher(club: Club, duty_id: Str, day: Date) -> Bool {
   })
 }
 
+// Each of them, with the day of their last session.
+type Successors = List<(Text, Date)>
+
+fn has_teacher(club: Club, duty_id: Str, successors: Successors, day: Date) -> Bool {
+  has_qualified_teacher(club, duty_id, day)
+    or successors.any(((id, last)) => last < day and is_free(club.members[id].profile, day))
+}
+
 // For each occurrence that the member could still use by the deadline, the days that would do.
-fn usable_days(club: Club, duty_id: Str, id: Str, deadline: Date) -> List<List<Date>> {
+fn days_with(
+  successors: Successors,
+  club: Club,
+  duty_id: Str,
+  id: Str,
+  deadline: Date,
+) -> List<List<Date>> {
   schedule = club.duties[duty_id].schedule
   practiced = club.members[id].handovers.get(duty_id)?.practice.last()?.on
   used = if practiced is some(day) { schedule.occurrence_on(day) } else { none }
   var days = Map<Int, List<Date>>()
   for day in today.through(deadline) {
     occurrence = schedule.occurrence_on(day) else continue
-    is_taught = has_qualified_teacher(club, duty_id, day)
+    is_taught = has_teacher(club, duty_id, successors, day)
     if is_taught and is_free(club.members[id].profile, day) and occurrence != used {
       days.get_or_insert(occurrence, []).push(day)
     }
@@ -216,27 +230,56 @@ fn sessions_needed(club: Club, duty_id: Str, id: Str) -> Int {
     - (club.members[id].handovers.get(duty_id)?.practice.size else 0)
 }
 
-fn expect_best_days(club: Club, handover: DatedHandover) {
-  DatedHandover { duty_id, successor_id, .. } = handover
-  needed = sessions_needed(club, duty_id, successor_id)
-  deadline = handover.replaces.map(id => club.last_day(id)) else in_days(-1)
-  in_time = usable_days(club, duty_id, successor_id, deadline)
-  ever = usable_days(club, duty_id, successor_id, club.last_day(successor_id))
-  planned = handover.sessions.map(session => session.on)
+fn best_days(
+  successors: Successors,
+  club: Club,
+  duty_id: Str,
+  id: Str,
+  replaces: Text?,
+) -> (Timing, List<Date>) {
+  needed = sessions_needed(club, duty_id, id)
+  deadline = replaces.map(leaver => club.last_day(leaver)) else in_days(-1)
+  in_time = days_with(successors, club, duty_id, id, deadline)
+  ever = days_with(successors, club, duty_id, id, club.last_day(id))
   if in_time.size >= needed {
-    expect handover.timing is :on_time
-    expect planned == in_time.last_items(needed).map(days => days[days.size - 1])
+    (:on_time, in_time.last_items(needed).map(days => days[days.size - 1]))
   } else if ever.size >= needed {
-    expect handover.timing is :late
-    expect planned == ever.first_items(needed).map(days => days[0])
+    (:late, ever.first_items(needed).map(days => days[0]))
   } else {
-    expect handover.timing is :stalled and planned.is_empty()
+    (:stalled, [])
   }
 }
 
+// The agreed successors whose practice fits with qualified teachers alone.
+fn agreed_teachers(club: Club, duty_id: Str) -> Successors {
+  club.members.filter_map((id, member) => {
+    agreed = try member.handovers.get(duty_id)
+    if not agreed.is_open() { return none }
+    (id, try best_days([], club, duty_id, id, agreed.replaces).1.last())
+  })
+}
+
+// They teach only someone whose own practice doesn't.
+fn successors_to_teach(club: Club, duty_id: Str, id: Str) -> Successors {
+  if best_days([], club, duty_id, id, none).0 is :stalled {
+    agreed_teachers(club, duty_id)
+  } else {
+    []
+  }
+}
+
+fn usable_days(club: Club, duty_id: Str, id: Str, deadline: Date) -> List<List<Date>> {
+  days_with(successors_to_teach(club, duty_id, id), club, duty_id, id, deadline)
+}
+
 test "each handover takes its last chances, or its first if it's too late" (seed: u64) {
-  club = quiet_or_busy_club(seed)
-  for handover in plan.make(club, today, until).handovers { expect_best_days(club, handover) }
+  club = club_with_handovers(seed)
+  for handover in plan.make(club, today, until).handovers {
+    DatedHandover { duty_id, successor_id, replaces, .. } = handover
+    successors = successors_to_teach(club, duty_id, successor_id)
+    expect (handover.timing, handover.sessions.map(session => session.on))
+      == best_days(successors, club, duty_id, successor_id, replaces)
+  }
 }
 
 fn agree_proposals(edit club: Club, planned: Plan) {
@@ -281,7 +324,7 @@ fn deadlines(club: Club, duty_id: Str) -> List<Date> {
 }
 
 test "a club that leaves an unflagged duty until after the plan misses no last chance" (seed: u64) {
-  club = quiet_or_busy_club(seed)
+  club = club_with_handovers(seed)
   planned = plan.make(club, today, until)
   for duty_id, _ in club.duties {
     if planned.flags.any(flag => flag.duty_id == duty_id) { continue }
@@ -341,12 +384,15 @@ test "a duty that's left for later can still go to whoever stays longest" (seed:
 }
 
 test "no place is left unfilled while someone with room could take it" (seed: u64) {
-  var club = quiet_or_busy_club(seed)
+  club = club_with_handovers(seed)
   planned = plan.make(club, today, until)
-  agree_proposals(edit club, planned)
+
+  // The proposals use up room, but their successors aren't teachers.
+  var busier = copy club
+  agree_proposals(edit busier, planned)
   for flag in planned.flags {
     for place in flag.unfilled {
-      for id, member in club.members {
+      for id, member in busier.members {
         is_spare = could_learn(club, flag.duty_id, member)
           and place.holder.map(holder => club.last_day(id) > club.last_day(holder)) != false
         if is_spare {
@@ -377,6 +423,20 @@ test "a duty that's only short never makes the plan lose one person's duty soone
   expect planned_losses(club) == without
 }
 
+// Whether someone who is always free, and begins on `start`, could do all of the practice.
+fn newcomer_has_time(club: Club, duty_id: Str, successors: Successors, start: Date) -> Bool {
+  duty = club.duties[duty_id]
+  taught = start.through(in_days(16 * 45)).filter_map(day => {
+    if has_teacher(club, duty_id, successors, day) {
+      duty.schedule.occurrence_on(day)
+    } else {
+      none
+    }
+  })
+
+  Set.of(taught).size >= duty.practice.watches + duty.practice.performs
+}
+
 fn is_true_of(obstacle: Obstacle, club: Club, duty_id: Str, holder: Text?) -> Bool {
   duty = club.duties[duty_id]
   teachers = club.members_who(it => it.is_qualified(duty_id) and it.profile.leaves_on >= today)
@@ -392,7 +452,7 @@ fn is_true_of(obstacle: Obstacle, club: Club, duty_id: Str, holder: Text?) -> Bo
 
   match obstacle {
     :nobody_to_teach => teachers.is_empty()
-    :too_few_chances => not newcomer_has_time(club, duty_id, [], today)
+    :too_few_chances => not newcomer_has_time(club, duty_id, agreed_teachers(club, duty_id), today)
     :no_successor => successors.is_empty()
     :no_common_days => not successors.is_empty() and not someone_has_time
     :successors_taken => someone_has_time
@@ -409,31 +469,20 @@ test "the reason that a place is unfilled is true" (seed: u64) {
   }
 }
 
-// Whether someone is free to teach who is qualified, or has finished one of these handovers.
-fn has_teacher(club: Club, duty_id: Str, handovers: [DatedHandover], day: Date) -> Bool {
-  has_qualified_teacher(club, duty_id, day) or handovers.any(it => {
-    it.duty_id == duty_id
-      and not it.sessions.is_empty()
-      and it.sessions.all(session => session.on < day)
-      and is_free(club.members[it.successor_id].profile, day)
-  })
-}
-
-// Whether someone who is always free, and begins on `start`, could do all of the practice.
-fn newcomer_has_time(club: Club, duty_id: Str, handovers: [DatedHandover], start: Date) -> Bool {
-  duty = club.duties[duty_id]
-  taught = start.through(in_days(16 * 45)).filter_map(day => {
-    if has_teacher(club, duty_id, handovers, day) { duty.schedule.occurrence_on(day) } else { none }
-  })
-
-  Set.of(taught).size >= duty.practice.watches + duty.practice.performs
+fn successors_in(handovers: [DatedHandover], duty_id: Str) -> Successors {
+  handovers
+    .filter(it => it.duty_id == duty_id)
+    .filter_map(it => (it.successor_id, (try it.sessions.last()).on))
 }
 
 test "a duty that's running out is flagged as lost or about to be" (seed: u64) {
   club = any_club(seed)
   planned = plan.make(club, today, until)
   for duty_id, _ in club.duties {
-    if newcomer_has_time(club, duty_id, planned.handovers, afterward) { continue }
+    if newcomer_has_time(club, duty_id, successors_in(planned.handovers, duty_id), afterward) {
+      continue
+    }
+
     risk = planned.flags.first_where(flag => flag.duty_id == duty_id)?.risk
     expect risk is some(:lost) | some(:about_to_be_lost)
   }
@@ -450,7 +499,7 @@ fn confirm_sessions(edit club: Club, planned: Plan, day: Date) {
 }
 
 fn expect_no_worse_than_flagged(seed: u64) {
-  var club = quiet_or_busy_club(seed)
+  var club = club_with_handovers(seed)
   planned = plan.make(club, today, until)
   agree_proposals(edit club, planned)
   for day in today.through(in_days(16 * 45)) {

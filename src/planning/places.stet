@@ -50,7 +50,15 @@ pub fn assess(
   until: Date,
 ) -> List<Place> {
   var places = all_places(planner, today)
-  place_agreed(planner, edit places, agreed)
+
+  // A successor holds a place before anyone whom they teach does.
+  place_agreed(planner, edit places, agreed.filter(it => it.has_qualified_teachers(planner.club)))
+  place_agreed(
+    planner,
+    edit places,
+    agreed.filter(it => not it.has_qualified_teachers(planner.club)),
+  )
+
   everyone = candidates(planner, skills, today)
   places.map(place => {
     deadline = place.holder.map(id => planner.club.last_day(id))
@@ -70,7 +78,7 @@ pub fn assess(
       :nobody_to_teach
     } else if eligible.any(candidate => candidate.ready_on is not none) {
       :successors_taken
-    } else if not planner.has_enough_chances(_ => true) {
+    } else if not planner.has_enough_chances() {
       :too_few_chances
     } else if eligible.is_empty() {
       :no_successor
@@ -155,7 +163,7 @@ fn candidates(planner: DutyPlanner, skills: SkillSets, today: Date) -> List<Cand
 // any.
 fn can_wait(planner: DutyPlanner, place: Place, on_time: [Candidate], until: Date) -> Bool {
   deadline = planner.club.last_day(place.holder else return false)
-  if not planner.has_enough_chances(day => until < day <= deadline) { return false }
+  if not planner.has_time_between(until, deadline) { return false }
   if place.handover is some(agreed) {
     successor = Learner(planner.club, planner.duty_id, agreed.successor_id)
     if not can_begin_after(planner, successor, until, deadline) { return false }

@@ -2,10 +2,13 @@
 // planner's tables.
 import time { Date }
 import /src/club { Club }
+import /src/duty { DutyId }
 import /src/handover { Handover, Step }
+import /src/member { MemberId }
 import ./dating { DatedHandover }
 
 pub fn is_sound(club: Club, today: Date, handovers: [DatedHandover]) -> Bool {
+  last_sessions = last_sessions_of_teachers(club, handovers)
   within_limits(club, handovers)
     and lists_each_agreement_once(club, handovers)
     and handovers.all(handover => {
@@ -14,6 +17,7 @@ pub fn is_sound(club: Club, today: Date, handovers: [DatedHandover]) -> Bool {
         and has_the_steps_left(club, handover)
         and has_its_timing(club, handover)
         and sessions_are_possible(club, today, handover)
+        and has_its_teachers(club, last_sessions, handover)
     })
 }
 
@@ -90,10 +94,34 @@ fn sessions_are_possible(club: Club, today: Date, handover: DatedHandover) -> Bo
     is_possible = session.on >= today
       and occurrence >= next
       and club.members[handover.successor_id].profile.is_free(session.on)
-      and club.members[session.teacher].can_teach(handover.duty_id, session.on)
     if not is_possible { return false }
     next = occurrence + 1
   }
 
   true
+}
+
+type LastSessions = Map<(DutyId, MemberId), Date>
+
+// A successor may go on to teach if their handover is agreed, and only qualified people teach them.
+fn last_sessions_of_teachers(club: Club, handovers: [DatedHandover]) -> LastSessions {
+  var last_sessions: LastSessions = Map()
+  for handover in handovers {
+    last = handover.sessions.last() else continue
+    if handover.standing is :agreed and handover.has_qualified_teachers(club) {
+      last_sessions[(handover.duty_id, handover.successor_id)] = last.on
+    }
+  }
+
+  last_sessions
+}
+
+fn has_its_teachers(club: Club, last_sessions: LastSessions, handover: DatedHandover) -> Bool {
+  handover.sessions.all(session => {
+    teacher = club.members[session.teacher]
+    teacher.can_teach(handover.duty_id, session.on)
+      or (last_sessions.get((handover.duty_id, session.teacher)) is some(last)
+        and last < session.on
+        and teacher.profile.is_free(session.on))
+  })
 }

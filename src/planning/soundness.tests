@@ -1,7 +1,8 @@
 // Each test spoils a sound plan in one way, which the planner never does.
 import /src/duty { Duty, RequiredPractice }
 import /src/handover { Practice }
-import /src/helpers { date, leaving, new_club, weekly_duty }
+import /src/helpers { date, leaving, new_club, period, weekly_duty }
+import /src/profile { Profile }
 import ./dating { Session, Standing }
 
 const today = date("2027-03-01")
@@ -100,4 +101,41 @@ test "each agreed handover is listed once, as it was agreed" {
   expect not passes(:agreed, it => it.replaces = "cy")
   expect not passes(:agreed, it => it.standing = :proposed)
   expect not passes(:proposed, it => it.standing = :agreed)
+}
+
+// The successor watches with Cy, and then performs on this day.
+fn finishing(successor_id: Str, standing: Standing, on: Str, teacher: Str = "cy") -> DatedHandover {
+  sessions: List<Session> = [
+    session_on(:watch, "2027-06-07"),
+    Session { step: :perform, on: date(on), teacher },
+  ]
+  DatedHandover { ..ann_to_bo(standing), successor_id, timing: :late, sessions }
+}
+
+test "a successor teaches only if they're agreed, free and past their own last session" {
+  standing = each(Standing.all)
+  var club = club_with(:agreed)
+  club.set_profile("di", Profile {
+    ..leaving("2028-06-15"),
+    exams: [period("2027-07-12", "2027-07-12")],
+  })
+
+  if standing is :agreed { club.agree_handover("backup", "di", "ann", today) }
+
+  on = each("2027-06-21", "2027-06-28", "2027-07-05", "2027-07-12", "2028-06-19")
+  handovers = [finishing("di", standing, "2027-06-28"), finishing("bo", :agreed, on, teacher: "di")]
+  expect is_sound(club, today, handovers) == (standing is :agreed and on == "2027-07-05")
+}
+
+test "a successor who needs another to teach them teaches nobody" {
+  var club = club_with(:agreed)
+  club.admit("ed", "ed", leaving("2030-06-15"))
+  club.agree_handover("backup", "di", "ann", today)
+  teacher = each("di", "bo")
+  handovers = [
+    finishing("di", :agreed, "2027-06-28"),
+    finishing("bo", :agreed, "2027-07-05", teacher: "di"),
+    finishing("ed", :proposed, "2027-07-12", teacher),
+  ]
+  expect is_sound(club, today, handovers) == (teacher == "di")
 }

@@ -64,3 +64,42 @@ test "a duty only awaits practice if a newcomer could learn it from the agreed s
   )
   expect flag(with_bo_to_perform([("bo", bo)])).starts_with(expected)
 }
+
+// Each is like "agreed ann to bo, on_time: perform 2027-04-10 ann".
+fn handovers(club: Club) -> List<Text> {
+  plan.make(club, today, until).handovers.sorted_by(it => it.successor_id).map(it => {
+    sessions = it.sessions.map(session => " {session.step} {session.on} {session.teacher}")
+    "{it.standing.name} {it.replaces else "nobody"} to {it.successor_id}, {it.timing.name}:{sessions.join(",")}"
+  })
+}
+
+const bo_performs = "ann to bo, on_time: perform 2027-04-10 ann"
+const bo_teaches_cy = "ann to cy, late: watch 2027-04-10 ann, perform 2028-04-10 bo"
+
+test "an agreed successor teaches the next one, until his own handover is called off" {
+  bo = ("bo", leaving("2028-06-15"))
+  cy = ("cy", leaving("2030-06-15"))
+  var club = with_bo_to_perform(each([bo, cy], [cy, bo]))
+  club.agree_handover("renewal", "cy", "ann", today)
+  expect handovers(club) == ["agreed {bo_performs}", "agreed {bo_teaches_cy}"]
+  expect flag(club) == "awaiting_practice 2030-06-15"
+
+  club.call_off_handover("renewal", "bo")
+  expect handovers(club) == ["proposed {bo_performs}", "agreed ann to cy, stalled:"]
+  expect flag(club) == "about_to_be_lost 2028-06-15"
+}
+
+test "a handover that fits with qualified teachers keeps its dates, and another is timed as usual" {
+  (anns_exams_end, expected) = each(
+    ("2027-06-13", "on_time: watch 2027-01-18 ann, perform 2027-06-14 ann"),
+    ("2027-06-15", "on_time: watch 2027-05-31 bo, perform 2027-06-07 bo"),
+  )
+  var club = new_club([
+    ("ann", Profile { ..leaving("2027-06-15"), exams: [period("2027-01-19", anns_exams_end)] }),
+    ("bo", Profile { ..leaving("2030-06-15"), exams: [period("2027-06-08", "2027-06-15")] }),
+    ("cy", Profile { ..leaving("2030-06-15"), exams: [period("2027-01-08", "2027-01-17")] }),
+  ])
+  club.add_duty("backup", weekly_duty(), ["ann"])
+  for id in ["bo", "cy"] { club.agree_handover("backup", id, "ann", today) }
+  expect handovers(club)[1] == "agreed ann to cy, {expected}"
+}
