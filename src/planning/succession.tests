@@ -5,6 +5,7 @@ import /src/handover { Practice }
 import /src/helpers { date, leaving, new_club, period, weekly_duty }
 import /src/profile { Profile }
 import /src/schedule { Schedule }
+import ./forecast
 import ./plan
 
 const today = date("2027-01-08")
@@ -102,4 +103,111 @@ test "a handover that fits with qualified teachers keeps its dates, and another 
   club.add_duty("backup", weekly_duty(), ["ann"])
   for id in ["bo", "cy"] { club.agree_handover("backup", id, "ann", today) }
   expect handovers(club)[1] == "agreed ann to cy, {expected}"
+}
+
+test "a further successor learns beside an agreed one who leaves a week after the keeper" {
+  var club = a_week_apart()
+  club.agree_handover("renewal", "bo", "ann", today)
+  sessions = "on_time: watch 2027-04-10 ann, perform 2028-04-10 ann"
+  expect handovers(a_week_apart()) == ["proposed ann to bo, {sessions}"]
+  expect flag(club) == "about_to_be_lost 2028-06-22, bo no_successor"
+
+  club.admit("cy", "cy", leaving("2031-06-15", duty_limit: 0))
+  expect flag(club) == "about_to_be_lost 2028-06-22, bo successors_taken"
+
+  club.set_profile("cy", leaving("2031-06-15"))
+  expect handovers(club) == ["agreed ann to bo, {sessions}", "proposed ann to cy, {sessions}"]
+  expect flag(club) == "awaiting_practice 2031-06-15"
+}
+
+test "a further successor is proposed before their last chance to watch passes" {
+  club = with_bo_to_perform([("bo", leaving("2028-06-15")), ("cy", leaving("2030-06-15"))])
+  expect handovers(club) == ["agreed {bo_performs}", "proposed {bo_teaches_cy}"]
+  expect flag(club) == "awaiting_practice 2030-06-15"
+  expect forecast.cover(club, "renewal", today).known_through == date("2027-06-15")
+}
+
+test "no further successor is proposed while a newcomer would have time, or if none would do" {
+  (bo, cy, expected) = each(
+    (leaving("2029-06-15"), leaving("2030-06-15"), "awaiting_practice 2029-06-15"),
+    (
+      away_in_april(2028, "2028-06-15"),
+      leaving("2030-06-15"),
+      "about_to_be_lost 2028-06-15, bo too_few_chances",
+    ),
+    (
+      leaving("2028-06-15"),
+      away_in_april(2028, "2030-06-15"),
+      "about_to_be_lost 2028-06-15, bo no_common_days",
+    ),
+    (leaving("2028-06-15"), leaving("2028-06-15"), "about_to_be_lost 2028-06-15, bo no_successor"),
+  )
+  club = with_bo_to_perform([("bo", bo), ("cy", cy)])
+  expect handovers(club) == ["agreed {bo_performs}"]
+  expect flag(club) == expected
+}
+
+test "a plan looks no further than one further successor" {
+  club = with_bo_to_perform([
+    ("bo", leaving("2028-06-15")),
+    ("cy", leaving("2028-06-29")),
+    ("di", leaving("2028-06-22")),
+  ])
+  expect handovers(club) == ["agreed {bo_performs}", "proposed {bo_teaches_cy}"]
+  expect flag(club) == "about_to_be_lost 2028-06-29"
+}
+
+// Each is like "renewal: ann to cy".
+fn proposals(club: Club) -> List<Text> {
+  proposed = plan.make(club, today, until).handovers.filter(it => it.standing is :proposed)
+  proposed.map(it => "{it.duty_id}: {it.replaces else "nobody"} to {it.successor_id}")
+}
+
+test "a further successor competes for room as of the agreed one's last day" {
+  (dis_last_day, expected) =
+    each(("2028-06-14", "audit: di to cy"), ("2028-06-16", "renewal: ann to cy"))
+  var club = with_bo_to_perform([
+    ("bo", leaving("2028-06-15", duty_limit: 1)),
+    ("cy", leaving("2030-06-15", duty_limit: 1)),
+    ("di", leaving(dis_last_day, duty_limit: 0)),
+    ("ed", leaving("2031-06-15", duty_limit: 0)),
+  ])
+  club.add_duty("short", Duty { ..weekly_duty(), people_needed: 2 }, ["ed"])
+  club.add_duty("audit", each_april(), ["di"])
+  expect proposals(club).filter(it => it.ends_with("cy")) == [expected]
+}
+
+test "a further successor may be late, so that another duty isn't lost" {
+  var club = new_club([
+    ("ann", leaving("2027-04-30")),
+    ("bo", leaving("2027-08-31")),
+    ("cy", Profile { ..leaving("2030-06-15", duty_limit: 1), skills: ["dns"] }),
+    ("di", Profile { ..leaving("2031-06-15"), exams: [period("2027-01-01", "2027-04-30")] }),
+    ("ed", leaving("2027-12-15", duty_limit: 0)),
+  ])
+  club.add_duty("backup", weekly_duty(), ["ann"])
+  club.agree_handover("backup", "bo", "ann", today)
+  expect proposals(club) == ["backup: ann to cy"]
+  club.add_duty("zones", Duty { ..weekly_duty(), skills: ["dns"] }, ["ed"])
+  expect proposals(club) == ["backup: ann to di", "zones: ed to cy"]
+}
+
+test "whoever fills another of the duty's places serves as its further successor, if they stay longer" {
+  in_exams = Profile { ..leaving("2031-06-15"), exams: [period("2027-01-01", "2027-03-31")] }
+  (cy, dis_last_day, expected) = each(
+    (leaving("2031-06-15"), "2030-06-15", "backup: al to cy"),
+    (in_exams, "2030-06-15", "backup: al to di"),
+    (in_exams, "2027-07-31", "backup: al to di, backup: ann to cy"),
+    (in_exams, "2027-01-31", "backup: al to cy"),
+  )
+  var club = new_club([
+    ("ann", leaving("2027-06-15")),
+    ("al", leaving("2027-03-31")),
+    ("bo", leaving("2027-08-31")),
+    ("cy", cy),
+    ("di", leaving(dis_last_day)),
+  ])
+  club.add_duty("backup", Duty { ..weekly_duty(), people_needed: 2 }, ["ann", "al"])
+  club.agree_handover("backup", "bo", "ann", today)
+  expect proposals(club).join(", ") == expected
 }
