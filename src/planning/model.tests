@@ -488,6 +488,47 @@ test "a duty that's running out is flagged as lost or about to be" (seed: u64) {
   }
 }
 
+// The last day of the agreed successor with whom the duty would run out, given these handovers.
+fn runs_out_with_agreed(club: Club, duty_id: Str, handovers: [DatedHandover]) -> Date? {
+  successors = successors_in(handovers, duty_id)
+  if newcomer_has_time(club, duty_id, successors, afterward) { return none }
+  agreed = successors_in(handovers.filter(it => it.standing is :agreed), duty_id)
+  last_day = try agreed.map(((id, _)) => club.last_day(id)).max()
+  is_last = deadlines(club, duty_id).all(day => day < last_day)
+    and successors.all(((id, _)) => club.last_day(id) <= last_day)
+  if is_last { last_day } else { none }
+}
+
+// With the tests of unfilled places, this means that a further successor is proposed if one can be.
+test "a successor is a leaver just if they're agreed, and the duty runs out with them" (seed: u64) {
+  var club = any_club(seed)
+  if each(false, true) { agree_proposals(edit club, plan.make(club, today, until)) }
+  planned = plan.make(club, today, until)
+  for flag in planned.flags {
+    leavers = flag.unfilled
+      .filter_map(place => place.holder)
+      .filter(id => not club.members[id].is_qualified(flag.duty_id))
+    expect leavers.size <= 1 and leavers.all(id => club.members[id].assigned.has(flag.duty_id))
+    expect leavers.first().map(id => club.last_day(id))
+      == runs_out_with_agreed(club, flag.duty_id, planned.handovers)
+  }
+}
+
+test "a one-person duty that has its successor gets another only if it's running out" (seed: u64) {
+  club = relay_club(seed)
+  handovers = plan.make(club, today, until).handovers
+  agreed = handovers.filter(it => it.standing is :agreed)
+  for duty_id, duty in club.duties {
+    deadline = deadlines(club, duty_id).last() else panic("Ann knows the duty")
+    has_successor = successors_in(agreed, duty_id).any(((id, _)) => club.last_day(id) > deadline)
+    proposed = handovers.filter(it => it.duty_id == duty_id and it.standing is :proposed)
+    if duty.people_needed > 1 or not has_successor or proposed.is_empty() { continue }
+    expect proposed.size == 1 and proposed[0].replaces.map(id => club.last_day(id)) == deadline
+    expect runs_out_with_agreed(club, duty_id, agreed) is some(last_day)
+      and club.last_day(proposed[0].successor_id) > last_day
+  }
+}
+
 fn confirm_sessions(edit club: Club, planned: Plan, day: Date) {
   for handover in planned.handovers {
     for session in handover.sessions {
@@ -543,6 +584,28 @@ test "the random clubs reach every timing, risk and obstacle" {
 
   // A proposal is never stalled, so there are five kinds of handover.
   expect seen.size == 5 + 4 + 5
+}
+
+test "the relay clubs reach each way that a successor teaches, or has nobody to follow them" {
+  var seen = Set<Text>()
+  for seed in 0..1_000 {
+    club = relay_club(u64(seed))
+    planned = plan.make(club, today, until)
+    for handover in planned.handovers {
+      if not handover.has_qualified_teachers(club) { seen.add(handover.standing.name) }
+    }
+
+    for flag in planned.flags {
+      for place in flag.unfilled {
+        if not club.members[place.holder else continue].is_qualified(flag.duty_id) {
+          seen.add(place.obstacle.name)
+        }
+      }
+    }
+  }
+
+  // Someone teaches a successor, so the obstacle is never that nobody can.
+  expect seen.size == 2 + 4
 }
 
 test "the busier clubs reach every state of a handover" {
