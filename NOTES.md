@@ -2,13 +2,15 @@
 
 ## Open questions
 
-SPEC.md is a brief, and leaves these open. Each has the answer that the program goes by.
+SPEC.md and the tickets leave these open. Each has the answer that the program goes by.
 
-- **Should a plan look past an agreed successor?** It doesn't. Their place gets no second proposal unless
-  the handover stalls, even if they'll be late or leave soon after. And a plan doesn't count on them to
-  teach, or to be replaced, until they're done. So a yearly duty can be just `awaiting_practice` while the
-  last chance to teach the next person passes, and only `known_through_if_planned` or a longer plan shows
-  it. The alternative is to propose a second successor, or to flag the duty sooner.
+- **Does a duty that needs several people get a further successor as well as its other proposals?** Only
+  if it would still run out with the agreed successor once those are counted. But when further successors
+  take someone whom another such duty was counting on, every duty is judged by its agreed handovers alone.
+  The alternative is always to judge that way, and so to propose more people.
+- **May a duty be left running out, so that another needn't be short?** It may. It takes a second choice
+  who stays past the plan's last day, however briefly, and is then flagged `about_to_be_lost`. The
+  alternative is to leave the short place unfilled.
 
 ## Settled by the owner
 
@@ -63,6 +65,11 @@ SPEC.md is a brief, and leaves these open. Each has the answer that the program 
 - The plan replaces only those whose leaving makes a duty short, whoever is assigned to it.
 - Practice that doesn't fit with qualified teachers alone may also be taught by an agreed successor whose
   own does, from the day after their last session. They teach only on a day when nobody qualified is free.
+- If the last to know a duty that's running out would be an agreed successor, the plan proposes one further
+  successor who outstays them, to replace the qualified member who stays longest. That competes for room as
+  a duty lost on the agreed successor's last day, and if it's unfilled, they are its `leaver`.
+- A successor who is only proposed gets no further one, and nor does one who leaves on the same day as
+  someone qualified. A further successor takes one of the duty's own places instead, if it would be unfilled.
 - When room is scarce, duties that would be lost come first, and then the places that empty soonest.
 - It prefers a successor who can finish on time, then one who hasn't had that handover called off, and
   then whoever stays longest. It takes a second choice if that lets another place be filled, but never

@@ -45,7 +45,7 @@ pub fn teachers(club: Club, duty_id: Str, handovers: [DatedHandover]) -> List<Te
 pub type DutyPlanner {
   pub club: read Club,
   pub duty_id: DutyId,
-  calendar: read Calendar,
+  pub calendar: read Calendar,
   qualified_chances: List<Chance>,  // Those on which someone qualified can teach.
 
   // These also count each agreed successor whose own practice fits with qualified teachers alone.

@@ -165,7 +165,12 @@ fn relay_club(seed: u64) -> Club {
     duty = Duty { ..random_duty(edit rng), schedule, people_needed: Headcount(1 + rng.below(2)) }
     club.add_duty("{i}", duty, ["ann", "{names[rng.below(2)]}"])
     for _ in 0..3 {
-      club.agree_handover("{i}", names[1 + rng.below(4)], names[rng.below(2)], today) catch _ {}
+      successor = names[1 + rng.below(4)]
+      watch = Practice { step: :watch, on: schedule.first_on, confirmed_by: "ann" }
+      {
+        club.agree_handover("{i}", successor, names[rng.below(2)], today)
+        if rng.below(2) == 0 { club.confirm_practice("{i}", successor, watch, today) }
+      } catch _ {}
     }
   }
 
@@ -488,6 +493,19 @@ test "a duty that's running out is flagged as lost or about to be" (seed: u64) {
   }
 }
 
+test "any other is about to be lost only if the last to know it has no successor" (seed: u64) {
+  var club = any_club(seed)
+  if each(false, true) { agree_proposals(edit club, plan.make(club, today, until)) }
+  planned = plan.make(club, today, until)
+  for flag in planned.flags {
+    successors = successors_in(planned.handovers, flag.duty_id)
+    if not newcomer_has_time(club, flag.duty_id, successors, afterward) { continue }
+    last_days = flag.unfilled.map(place => place.holder.map(id => club.last_day(id)))
+    expect (flag.risk is :about_to_be_lost) == last_days.has(flag.known_through_if_planned)
+    expect flag.risk is not :short or club.duties[flag.duty_id].people_needed > 1
+  }
+}
+
 // The last day of the agreed successor with whom the duty would run out, given these handovers.
 fn runs_out_with_agreed(club: Club, duty_id: Str, handovers: [DatedHandover]) -> Date? {
   successors = successors_in(handovers, duty_id)
@@ -605,7 +623,8 @@ test "the relay clubs reach each way that a successor teaches, or has nobody to 
   }
 
   // Someone teaches a successor, so the obstacle is never that nobody can.
-  expect seen.size == 2 + 4
+  expect seen.keys().sorted().join(" ")
+    == "agreed no_common_days no_successor proposed successors_taken too_few_chances"
 }
 
 test "the busier clubs reach every state of a handover" {

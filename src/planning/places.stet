@@ -1,9 +1,11 @@
 // A duty has a place for each person that it needs. The places are held by the capable members who
-// stay longest, since it's only when one of those leaves that the duty goes short.
+// stay longest, since it's only when one of those leaves that the duty goes short. A duty that
+// would run out with an agreed successor has a further place, which that successor holds.
 import time { Date }
+import /src/club { Club }
 import /src/member { MemberId }
 import /src/profile
-import ./calendar { Learner }
+import ./calendar { Calendar, Learner, Teacher }
 import ./dating { DatedHandover, DutyPlanner }
 import ./forecast
 import ./matching { Person }
@@ -17,7 +19,8 @@ pub type Obstacle =
   | successors_taken  // Someone could, but is at their limit or takes another of the duty's places.
 
 pub data Place {
-  holder: MemberId?,  // This is none if the place is already empty.
+  holder: MemberId?,    // This is none if the place is already empty.
+  replaces: MemberId?,  // The holder, or in a further place the qualified member who stays longest.
   handover: DatedHandover? = none,
   is_due: Bool = true,  // It can't be left until after the plan's last day.
 
@@ -26,6 +29,8 @@ pub data Place {
   late: List<Person> = [],
   obstacle: Obstacle = :successors_taken,  // This only applies if it ends up with no handover.
 }
+
+pub fn Place.is_further(self) -> Bool { @holder != @replaces }
 
 // Each member's skills, in the form that they're compared in.
 pub type SkillSets = List<Set<Text>>
@@ -49,20 +54,22 @@ pub fn assess(
   today: Date,
   until: Date,
 ) -> List<Place> {
+  DutyPlanner { club, calendar, duty_id, .. } = planner
   var places = all_places(planner, today)
 
   // A successor holds a place before anyone whom they teach does.
-  place_agreed(planner, edit places, agreed.filter(it => it.has_qualified_teachers(planner.club)))
-  place_agreed(
-    planner,
-    edit places,
-    agreed.filter(it => not it.has_qualified_teachers(planner.club)),
-  )
+  place_agreed(planner, edit places, agreed.filter(it => it.has_qualified_teachers(club)))
+  place_agreed(planner, edit places, agreed.filter(it => not it.has_qualified_teachers(club)))
+  if runs_out_with(club, calendar, duty_id, agreed, until) is some(id) {
+    places.push(Place { holder: id, replaces: places.last()?.holder })
+  }
 
   everyone = candidates(planner, skills, today)
   places.map(place => {
-    deadline = place.holder.map(id => planner.club.last_day(id))
-    eligible = everyone.filter(candidate => deadline.map(day => candidate.last_day > day) != false)
+    held_through = place.holder.map(id => club.last_day(id))
+    deadline = place.replaces.map(id => club.last_day(id))
+    eligible =
+      everyone.filter(candidate => held_through.map(day => candidate.last_day > day) != false)
     var on_time = List<Candidate>(), late = List<Person>()
     for candidate in eligible {
       if candidate.is_learning { continue }
@@ -103,8 +110,8 @@ fn all_places(planner: DutyPlanner, today: Date) -> List<Place> {
   // Of those who leave together, it's whoever looks after the duty that is replaced.
   capable.sort_by(id => (club.last_day(id), club.members[id].assigned.has(duty_id)))
   needed = club.duties[duty_id].people_needed
-  held = capable.last_items(needed).map(id => Place { holder: id })
-  List.filled(needed - held.size, Place { holder: none }) + held
+  held = capable.last_items(needed).map(id => Place { holder: id, replaces: id })
+  List.filled(needed - held.size, Place { holder: none, replaces: none }) + held
 }
 
 // An agreed handover takes the place of the person that it replaces. Failing that, its successor
@@ -126,6 +133,28 @@ fn place_agreed(planner: DutyPlanner, edit places: List<Place>, agreed: [DatedHa
 
     if free is some(at) { places[at].handover = handover }
   }
+}
+
+// The agreed successor who would be the last to know the duty, if it's running out even with these
+// handovers. A qualified member who leaves on the same day has a place already.
+pub fn runs_out_with(
+  club: Club,
+  calendar: Calendar,
+  duty_id: Str,
+  handovers: [DatedHandover],
+  until: Date,
+) -> MemberId? {
+  agreed = handovers.filter(it => it.standing is :agreed and it.timing is not :stalled)
+  last = try agreed.max_by(it => club.last_day(it.successor_id))
+  last_day = club.last_day(last.successor_id)
+  teachers = dating.teachers(club, duty_id, handovers)
+  for Teacher { id, .. } in teachers {
+    if club.last_day(id) > last_day { return none }
+    if club.last_day(id) == last_day and club.members[id].is_qualified(duty_id) { return none }
+  }
+
+  if not calendar.is_running_out(club.duties[duty_id], teachers, until) { return none }
+  last.successor_id
 }
 
 // Whoever stays longest comes first, except that someone whose handover was called off is a last

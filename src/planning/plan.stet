@@ -35,16 +35,13 @@ pub fn make(club: Club, today: Date, until: Date) -> Plan {
 
   calendar = Calendar(club, today)
   skills = club.members.map((_, member) => profile.skill_keys(member.profile.skills))
-  var duties = club.duties.map((id, _) => {
+  assessed = club.duties.map((id, _) => {
     planner = DutyPlanner(club, calendar, id)
     agreed = planner.agreed_handovers()
     DutyPlan { id, handovers: agreed, places: places.assess(planner, agreed, skills, today, until) }
   })
 
-  for i, choices in choose_successors(club, duties, until) {
-    duties[i].propose(club, calendar, choices, until)
-  }
-
+  duties = with_proposals(club, calendar, assessed, until)
   handovers = duties.flat_map(duty => duty.handovers)
   if not soundness.is_sound(club, today, handovers) { panic("a plan broke a rule") }
   raised = duties.filter_map(duty => {
@@ -55,6 +52,54 @@ pub fn make(club: Club, today: Date, until: Date) -> Plan {
   Plan { handovers, flags: raised }
 }
 
+// A further place asks for room only if it's still needed once the others have been filled, since
+// someone who is proposed for one of those may stay long enough.
+fn with_proposals(
+  club: Club,
+  calendar: Calendar,
+  assessed: [DutyPlan],
+  until: Date,
+) -> List<DutyPlan> {
+  first_try = propose_all(club, calendar, assessed, Set(), until)
+  looking_further = lacking_further(first_try)
+  if looking_further.is_empty() { return first_try }
+
+  second_try = propose_all(club, calendar, assessed, looking_further, until)
+  if looking_further.has_all(lacking_further(second_try)) { return second_try }
+
+  // They took someone whom another duty was counting on. That could go on a duty at a time, so now
+  // every further place competes.
+  propose_all(club, calendar, assessed, Set.of(club.duties.keys()), until)
+}
+
+fn lacking_further(duties: [DutyPlan]) -> Set<DutyId> {
+  Set.of(duties.filter_map(duty => if duty.lacks_further() { duty.id } else { none }))
+}
+
+fn DutyPlan.lacks_further(self) -> Bool {
+  @places.any(place => place.is_further() and place.handover is none)
+}
+
+fn propose_all(
+  club: Club,
+  calendar: Calendar,
+  assessed: [DutyPlan],
+  looking_further: Set<DutyId>,
+  until: Date,
+) -> List<DutyPlan> {
+  var duties = copy assessed
+  for i, choices in choose_successors(club, assessed, looking_further, until) {
+    edit duty = duties[i]
+    duty.propose(club, calendar, choices, until)
+    if duty.lacks_further()
+        and places.runs_out_with(club, calendar, duty.id, duty.handovers, until) is none {
+      duty.places.retain(place => not place.is_further())
+    }
+  }
+
+  duties
+}
+
 // Room is shared out in rounds, the most urgent first. Places that aren't due have one too, so that
 // no two of them count on the same room.
 type Round = would_be_lost | would_be_short | not_due
@@ -62,10 +107,16 @@ type Round = would_be_lost | would_be_short | not_due
 data Choice { at: Int, successor_id: MemberId }
 
 // Shares out the members' room. Returns each duty's new successors, in the order of its places.
-fn choose_successors(club: Club, duties: [DutyPlan], until: Date) -> List<List<Choice>> {
+fn choose_successors(
+  club: Club,
+  duties: [DutyPlan],
+  looking_further: Set<DutyId>,
+  until: Date,
+) -> List<List<Choice>> {
   var wanted = List<(Int, Int)>()
   for i, duty in duties {
     for at, place in duty.places {
+      if place.is_further() and not looking_further.has(duty.id) { continue }
       if place.handover is none { wanted.push((i, at)) }
     }
   }
@@ -84,7 +135,9 @@ fn choose_successors(club: Club, duties: [DutyPlan], until: Date) -> List<List<C
 
     for (i, at) in wanted.filter(((i, at)) => duties[i].round(club, at) == round) {
       place = duties[i].places[at]
-      var slot = matching.fill(i, place.on_time)
+
+      // A late further successor leaves no gap, so that place may always pass to one.
+      var slot = if place.is_further() { none } else { matching.fill(i, place.on_time) }
       if slot is none and place.is_due { slot = matching.fill(i, place.on_time + place.late) }
       if slot is some(filled) { slots.push((i, at, filled)) }
     }
@@ -133,7 +186,7 @@ fn DutyPlan.propose(edit self, club: Club, calendar: Calendar, choices: [Choice]
       @places[at]
     }
 
-    handover = planner.put_dates(successor_id, place.holder, :proposed)
+    handover = planner.put_dates(successor_id, place.replaces, :proposed)
     if not place.is_due and handover.sessions[0].on > until { continue }
     place.is_due = true
     place.handover = handover

@@ -211,3 +211,17 @@ test "whoever fills another of the duty's places serves as its further successor
   club.agree_handover("backup", "bo", "ann", today)
   expect proposals(club).join(", ") == expected
 }
+
+test "a duty competes for a further successor once another has taken the person that it counted on" {
+  var club = new_club([
+    ("ann", leaving("2027-06-15")),
+    ("bo", leaving("2027-08-31", duty_limit: 1)),
+    ("cy", leaving("2030-06-15", duty_limit: 1)),
+    ("di", leaving("2027-09-30", duty_limit: 1)),
+  ])
+  club.add_duty("sooner", Duty { ..weekly_duty(), people_needed: 2 }, ["ann"])
+  club.add_duty("later", weekly_duty(), ["ann"])
+  club.agree_handover("sooner", "bo", "ann", today)
+  club.agree_handover("later", "di", "ann", today)
+  expect proposals(club) == ["sooner: nobody to cy"]
+}
