@@ -2,7 +2,7 @@
 import time { Date }
 import /src/club { Club }
 import /src/duty { DutyId }
-import ./calendar { Calendar }
+import ./calendar { Calendar, is_full_practice }
 import ./dating { DatedHandover }
 import ./forecast { Cover }
 import ./places { Place }
@@ -35,7 +35,30 @@ spec fn has_taken_over(club: Club, duty_id: Str, handover: DatedHandover, day: D
     and last.on < day <= successor.profile.leaves_on
 }
 
-// Through `until`, the duty is never in more danger than this risk says.
+// Someone who is qualified, or has taken the duty over, is here and out of exams.
+spec fn can_be_taught(club: Club, duty_id: Str, handovers: [DatedHandover], day: Date) -> Bool {
+  (any _, member in club.members { member.can_teach(duty_id, day) }) or any handover in handovers {
+    has_taken_over(club, duty_id, handover, day)
+      and club.members.get(handover.successor_id)?.profile.is_free(day) == true
+  }
+}
+
+// The duty isn't running out: a newcomer could be taught all of its practice after `until`.
+spec fn can_be_passed_on(
+  club: Club,
+  duty_id: Str,
+  handovers: [DatedHandover],
+  until: Date,
+) -> Bool {
+  opaque
+  club.duties.get(duty_id) is some(duty) and any days: List<Date> {
+    is_full_practice(duty, days)
+      and every day in days { day > until and can_be_taught(club, duty_id, handovers, day) }
+  }
+}
+
+// Through `until`, the duty is never in more danger than this risk says, and only the worst two are
+// given to a duty that's running out.
 pub spec fn Risk.warns_enough(
   self,
   club: Club,
@@ -46,6 +69,7 @@ pub spec fn Risk.warns_enough(
 ) -> Bool {
   club.duties.get(duty_id) is some(duty)
     and (self is :lost) == (forecast.capable_on(club, duty_id, today) == 0)
+    and (self is :lost | :about_to_be_lost or can_be_passed_on(club, duty_id, handovers, until))
     and every day: Date {
       if today <= day <= until {
         capable_if_planned(club, duty_id, handovers, day) >= match self {
@@ -69,6 +93,7 @@ pub fn flag(
   until: Date,
 ) -> Flag? {
   require club.duties.has(duty_id)
+  proved require calendar.is_true_of(club)
   claim if result is some(raised) {
     raised.duty_id == duty_id
       and raised.cover.is_exact(club, duty_id, today)
@@ -83,18 +108,16 @@ pub fn flag(
   stays = planned_stays(club, duty_id, handovers)
   known_through_if_planned = forecast.last_day_with(1, stays.map(stay => stay.last_day), today)
 
-  duty = club.duties[duty_id]
-  is_running_out = calendar.is_running_out(duty, dating.teachers(club, duty_id, handovers), until)
-
-  // All who'd know it leave by `until`, or too soon after to teach it, or the last of them is due
-  // and has no successor.
+  // The last who'd know it is due and has no successor, or leaves by `until`, or too soon after it.
   goes_with_a_holder =
     due.any(place => place.holder.map(id => club.last_day(id)) == known_through_if_planned)
   risk: Risk = if cover.known_through is none {
     :lost
-  } else if is_running_out or goes_with_a_holder or not keeps_enough(1, stays, today, until) {
+  } else if goes_with_a_holder
+      or not keeps_enough(1, stays, today, until)
+      or is_running_out(club, calendar, duty_id, handovers, until) {
     :about_to_be_lost
-  } else if not keeps_enough(duty.people_needed, stays, today, until)
+  } else if not keeps_enough(club.duties[duty_id].people_needed, stays, today, until)
       or due.any(place => has_gap(club, place)) {
     :short
   } else {
@@ -108,6 +131,24 @@ pub fn flag(
     known_through_if_planned,
     unfilled: due.filter(place => place.handover is none),
   }
+}
+
+fn is_running_out(
+  club: Club,
+  calendar: Calendar,
+  duty_id: Str,
+  handovers: [DatedHandover],
+  until: Date,
+) -> Bool {
+  proved require calendar.is_true_of(club)
+  claim result or can_be_passed_on(club, duty_id, handovers, until)
+
+  teachers = dating.teachers(club, duty_id, handovers)
+  prove every day: Date {
+    if calendar.has_teacher(teachers, day) { can_be_taught(club, duty_id, handovers, day) }
+  }
+
+  calendar.is_running_out(club.duties[duty_id], teachers, until)
 }
 
 // When one person can do the duty. A successor can from the day after their last session.

@@ -42,12 +42,18 @@ pub fn make(club: Club, today: Date, until: Date) -> Plan {
   })
 
   duties = with_proposals(club, calendar, assessed, until)
+  prove every id, _ in club.duties { duties.any(duty => duty.id == id) }
   handovers = duties.flat_map(duty => duty.handovers)
   if not soundness.is_sound(club, today, handovers) { panic("a plan broke a rule") }
   raised = duties.filter_map(duty => {
     due = duty.places.filter(place => place.is_due)
     flags.flag(club, calendar, duty.id, due, handovers, today, until)
   })
+
+  prove every duty in duties {
+    forecast.stays_covered(club, duty.id, today, until)
+      or raised.any(flag => flag.duty_id == duty.id)
+  }
 
   Plan { handovers, flags: raised }
 }
@@ -60,6 +66,8 @@ fn with_proposals(
   assessed: [DutyPlan],
   until: Date,
 ) -> List<DutyPlan> {
+  claim are_same_duties(result, assessed)
+
   first_try = propose_all(club, calendar, assessed, Set(), until)
   looking_further = lacking_further(first_try)
   if looking_further.is_empty() { return first_try }
@@ -70,6 +78,10 @@ fn with_proposals(
   // They took someone whom another duty was counting on. That could go on a duty at a time, so now
   // every further place competes.
   propose_all(club, calendar, assessed, Set.of(club.duties.keys()), until)
+}
+
+spec fn are_same_duties(duties: [DutyPlan], others: [DutyPlan]) -> Bool {
+  duties.size == others.size and every i, other in others { duties[i].id == other.id }
 }
 
 fn lacking_further(duties: [DutyPlan]) -> Set<DutyId> {
@@ -87,8 +99,12 @@ fn propose_all(
   looking_further: Set<DutyId>,
   until: Date,
 ) -> List<DutyPlan> {
+  claim are_same_duties(result, assessed)
+
   var duties = copy assessed
   for i, choices in choose_successors(club, assessed, looking_further, until) {
+    invariant are_same_duties(duties, assessed)
+
     edit duty = duties[i]
     duty.propose(club, calendar, choices, until)
     if duty.lacks_further()
