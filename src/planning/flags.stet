@@ -144,6 +144,8 @@ fn is_running_out(
   claim result or can_be_passed_on(club, duty_id, handovers, until)
 
   teachers = dating.teachers(club, duty_id, handovers)
+
+  // The calendar's teachers are real ones.
   prove every day: Date {
     if calendar.has_teacher(teachers, day) { can_be_taught(club, duty_id, handovers, day) }
   }

@@ -42,7 +42,6 @@ pub fn make(club: Club, today: Date, until: Date) -> Plan {
   })
 
   duties = with_proposals(club, calendar, assessed, until)
-  prove every id, _ in club.duties { duties.any(duty => duty.id == id) }
   handovers = duties.flat_map(duty => duty.handovers)
   if not soundness.is_sound(club, today, handovers) { panic("a plan broke a rule") }
   raised = duties.filter_map(duty => {
@@ -50,6 +49,8 @@ pub fn make(club: Club, today: Date, until: Date) -> Plan {
     flags.flag(club, calendar, duty.id, due, handovers, today, until)
   })
 
+  // Every duty was planned, and each of those is flagged if it has to be.
+  prove every id, _ in club.duties { duties.any(duty => duty.id == id) }
   prove every duty in duties {
     forecast.stays_covered(club, duty.id, today, until)
       or raised.any(flag => flag.duty_id == duty.id)
@@ -103,8 +104,6 @@ fn propose_all(
 
   var duties = copy assessed
   for i, choices in choose_successors(club, assessed, looking_further, until) {
-    invariant are_same_duties(duties, assessed)
-
     edit duty = duties[i]
     duty.propose(club, calendar, choices, until)
     if duty.lacks_further()
