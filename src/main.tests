@@ -455,6 +455,31 @@ test "the plan and the forecast put each person and date in its own field" with 
   })
 }
 
+test "the plan names an agreed successor as a leaver, and then as the next one's teacher"
+    with scenarios {
+  with_server(() => {
+    ann = sign_up("ann")
+    club = found_club(ann)
+    (_, bo_id) = recruit(ann, club, "bo", leaving("2028-06-15"))
+    duty = add_duty(ann, club, each_april)
+    expect confirm(ann, agree(ann, club, duty, bo_id), "watch", "2026-04-10").status() == 201
+    alone = ann.get("{club}/plan")
+    expect alone.text_at("flags.0.risk") == "about_to_be_lost"
+    expect alone.text_at("flags.0.unfilled.0.leaver.name") == "bo"
+
+    (_, cy_id) = recruit(ann, club, "cy", leaving("2030-06-15"))
+    proposed = ann.get("{club}/plan")
+    expect proposed.text_at("handovers.0.successor.name") == "cy"
+    expect proposed.text_at("handovers.0.replaces.name") == "ann"
+    expect proposed.text_at("handovers.0.sessions.1.teacher.name") == "bo"
+    expect proposed.text_at("flags.0.risk") == "awaiting_practice"
+
+    _ = agree(ann, club, duty, cy_id)
+    expect ann.get("{club}/plan").body == proposed.body.replace("proposed", "agreed")
+    expect ann.get("{club}/forecast").text_at("systems.0.known_through") == "2027-06-15"
+  })
+}
+
 // These two try each id in the scene in every input of every route, so their scenes are kept small.
 test "an applicant can't tell what a club's members have stated" with scenarios {
   set_time_limit(5m)
