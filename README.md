@@ -71,7 +71,7 @@ These are under `/clubs/:club`, which lists the members. An officer may `DELETE`
 | `PUT /duties/:id/assigned/:member` | officers | |
 | `PUT /duties/:id/handovers/:successor` | officers | `replaces`: a member's id |
 | `DELETE` either of those two | officers, or that person | |
-| `POST /duties/:id/handovers/:successor/practice` | someone qualified | `step`: `watch` or `perform`, and `on` |
+| `POST /duties/:id/handovers/:successor/practice` | someone who was qualified before that day | `step`: `watch` or `perform`, and `on` |
 
 **A profile** has `leaves_on`, which is the member's last day, and `duty_limit`. It may have `skills`
 and `exams`.
@@ -95,7 +95,17 @@ dated `sessions` with a teacher, and one of these for its `timing`:
 Its `flags` come worst first, with a `risk` of `lost`, `about_to_be_lost` even if the plan is
 followed, `short` of people for a time, or `awaiting_practice`. Each place that stays `unfilled` has
 a `reason`: `nobody_to_teach`, `too_few_chances`, `no_successor`, `no_common_days` or
-`successors_taken`. NOTES.md has the finer rules and the limits.
+`successors_taken`.
+
+A duty is *running out* if a newcomer who began after the plan's last day couldn't finish its practice,
+even with every planned successor teaching. If the last to know such a duty would be an agreed successor,
+the plan proposes one further successor who stays longer, or else gives the agreed one as the `leaver` of
+an unfilled place. An agreed successor may teach practice that doesn't fit without them, from the day
+after their own last session. A plan looks this one step further, and no more: a successor who is only
+proposed teaches nobody and gets no successor. A duty that's still running out is `about_to_be_lost`,
+unless it's `lost`. The forecast counts only those who are qualified.
+
+NOTES.md has the finer rules and the limits.
 
 ## How sure it is
 
@@ -105,8 +115,9 @@ a `reason`: `nobody_to_teach`, `too_few_chances`, `no_successor`, `no_common_day
 - While a handover is open, its successor is staying longer than the person it replaces.
 - Once a duty is listed, someone new is qualified for it only by all of the practice that it required
   when their handover was first agreed, with the watching before the performing.
-- Each practice is confirmed by the caller, who is already qualified. Its day has come, both people
-  were here then, and it's a day of the duty, in an occurrence that began after the last practice.
+- Each practice is confirmed by the caller, who was listed with the duty or had finished their own
+  practice before that day. Its day has come, both people were here then, and it's a day of the duty, in
+  an occurrence that began after the last practice. Practice that's already saved isn't judged again.
 - Confirmed practice is never altered. A qualification or a handover goes only when its member, its
   duty or its club is removed.
 - Only members change a club, and it always has an officer. Only an officer admits or removes others,
@@ -133,7 +144,8 @@ person. The rules about a change are in `State.rules`, which also checks them be
 - **Warnings.** Every duty that would go short or be lost within the plan's days, if no handover were
   done, is flagged with its forecast dates. It's `lost` exactly when nobody can do it today. Counting
   each planned successor from the day after their last session, a duty that's `awaiting_practice` has
-  enough people on every one of those days, and one that's `short` has at least one.
+  enough people on every one of those days, and one that's `short` has at least one. Neither is running
+  out. That a duty with no flag isn't running out is only tested.
 - **Privacy.** A route can read a club only for one of its members, and its applications only for an
   officer. Opening a club gives everyone else the same refusal as if it didn't exist.
 
@@ -149,8 +161,10 @@ Each plan is checked before it's sent, and one that fails gets a 500:
   yet qualified, and replaces someone who is or fills a duty that's short.
 - A handover's sessions are all of the practice that's left, with the watching first. Only an agreed one
   can be `stalled`. Any other is `on_time` exactly when it ends by the leaver's last day.
-- Each session is today or later, in an occurrence of its own, on a day when its successor and a
-  qualified teacher are both here and out of exams.
+- Each session is today or later, in an occurrence of its own, on a day when its successor and its
+  teacher are both here and out of exams.
+- Each teacher is qualified before that day, or is an agreed successor whose own sessions are all
+  earlier, with qualified teachers.
 
 The limits on an account's clubs and a club's applications are checked before each save.
 
@@ -160,11 +174,14 @@ Random clubs are compared with a day-by-day model, to test that plans pass their
 are the last chances, that a `stalled` handover really doesn't fit, that nobody who could fill a place
 is overlooked, that each `reason` is true, and that a plan can be carried out. They also test that the
 places left for later can all wait at once, that agreeing a handover clears no flag, and that a duty
-that's only short never makes the plan lose a one-person duty sooner. Examples test who is preferred as
-a successor, and that a flag is no more alarming than it should be.
+that's only short never makes the plan lose a one-person duty sooner within its days. And they test just
+when a duty is `about_to_be_lost`, and when it gets a further successor or has a successor as a `leaver`.
+Examples test who is preferred as a successor, how a further one competes for room, and that a flag is no
+more alarming than it should be.
 
 Scenes with and without a secret test that no reply shows an applicant a profile, or an ordinary member
-an application. Other tests cover keeping clubs apart, a club's size limits, simultaneous requests, and
-crashes and disk faults during a confirmation. slow/largest.stet fills a club with as many members,
-duties and handovers as it may have. Its plan then takes under a second, and a change about 25 ms.
+an application. Other tests cover keeping clubs apart, a club's size limits, simultaneous requests,
+crashes and disk faults during a confirmation, and opening a club that an earlier release saved.
+slow/largest.stet fills a club with as many members, duties and handovers as it may have. Its plan then
+takes about a second, and a change about 25 ms.
 Skills that are long and not in ASCII can raise a plan to about three seconds.
