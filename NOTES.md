@@ -4,13 +4,10 @@
 
 SPEC.md and the tickets leave these open. Each has the answer that the program goes by.
 
-- **Does a duty that needs several people get a further successor as well as its other proposals?** Only
-  if it would still run out with the agreed successor once those are counted. But when further successors
-  take someone whom another such duty was counting on, every duty is judged by its agreed handovers alone.
-  The alternative is always to judge that way, and so to propose more people.
-- **May a duty be left running out, so that another needn't be short?** It may. It takes a second choice
-  who stays past the plan's last day, however briefly, and is then flagged `about_to_be_lost`. The
-  alternative is to leave the short place unfilled.
+- **What if a booking names a teacher who isn't a member?** It gets 409 `not_qualified`, in that rule's
+  turn. The alternative is the 404 that an agreement gets for replacing such a person.
+- **How do names sort, in booking them all and in the agenda?** Character by character, so "Zip" comes
+  before "apt". The alternative is to ignore case.
 
 ## Settled by the owner
 
@@ -26,11 +23,16 @@ SPEC.md and the tickets leave these open. Each has the answer that the program g
   though agreeing a new one is refused until a member or a duty that has some is removed.
 - **Is it a secret that a club exists?** Not from someone who has its id. By applying, they can tell that
   it does, and whether it has room for more applications.
-- **Should the last chances leave any slack?** They don't, and one person may have sessions of several
-  duties on one day. Practice can be done and confirmed at any earlier occurrence.
+- **Should the last chances leave any slack?** They don't, and a plan may give one person unbooked sessions
+  of several duties on one day. Practice can be booked, done and confirmed at any earlier occurrence.
 - **Does access end on the leaving date?** No. After it, a member isn't capable and can't be given a
   duty, but keeps their role and can confirm earlier practice until they leave the club or are removed.
 - **Is there a rate limit on changing a club?** No.
+- **Does a duty that needs several people get a further successor as well as its other proposals?** Only
+  if it would still run out with the agreed successor once those are counted. But when further successors
+  take someone whom another such duty was counting on, every duty is judged by its agreed handovers alone.
+- **May a duty be left running out, so that another needn't be short?** It may. It takes a second choice
+  who stays past the plan's last day, however briefly, and is then flagged `about_to_be_lost`.
 
 ## Rules that must always hold
 
@@ -45,6 +47,10 @@ SPEC.md and the tickets leave these open. Each has the answer that the program g
 6. Only our members see or change our club, and only I state my dates, skills and limit.
 7. Nobody is put down to teach on a day before they'd be qualified.
 8. We're never told that a duty only awaits practice, or is only short, while it's running out.
+9. Nobody is booked for two of our duties on one day.
+10. Whatever changes, nobody stays booked during their exams, after leaving, on a day when the duty
+    doesn't happen, or without a qualified teacher.
+11. A booking qualifies nobody, and the plan never counts on a day that passed unconfirmed.
 
 ## Other rules
 
@@ -62,6 +68,15 @@ SPEC.md and the tickets leave these open. Each has the answer that the program g
 - A handover may replace nobody only while its duty is short, or once the leaver has been removed.
 - Dropping a duty that one is learning calls its handover off. Agreeing it again keeps its practice.
 - Removing a member removes their qualifications and their own handovers, but not their confirmations.
+- Several successors may be booked for one duty on one day, even with the same teacher.
+- A confirmation uses up a booking's first session, whatever its day or teacher, and even if the booking
+  has lapsed. Someone who taught only that session can then no longer delete the booking.
+- A session whose day has passed still has to keep the other rules, so an exam added on it lapses its booking.
+- Agreeing a handover that's already open keeps its booking, even if it then replaces someone else.
+- A removed teacher stays null in a booking, even if they join again.
+- In booking them all, the days are chosen first, with any qualified teacher, and then who teaches. Both
+  lists are in the order that the handovers chose in. An `overdue` booking is left alone, and is in neither.
+- A booking doesn't change whether a place can wait, so it doesn't bring a duty's flag forward.
 - The plan replaces only those whose leaving makes a duty short, whoever is assigned to it.
 - Practice that doesn't fit with qualified teachers alone may also be taught by an agreed successor whose
   own does, from the day after their last session. They teach only on a day when nobody qualified is free.
