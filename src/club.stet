@@ -1,10 +1,11 @@
 // A club and all that it knows. Only this module can change one, and state.stet proves from its
 // methods' claims that every route keeps the rules.
-part club_duties, club_handovers
+part club_bookings, club_duties, club_handovers
 
 import error
 import time { Date }
 import server/store
+import ./booking { BookedSession, Booking, Bookings, HandoverId, Refusal }
 import ./duty { Duty, DutyId, Name, System, SystemId }
 import ./handover { Practice }
 import ./history
@@ -17,6 +18,8 @@ pub type Club {
   pub readonly members: Map<MemberId, Member>,
   pub readonly systems: Map<SystemId, System> = Map(),
   pub readonly duties: Map<DutyId, Duty> = Map(),
+  // A booking ties up several members, so it's kept here and not with its successor.
+  pub readonly bookings: Bookings = Map(),
 }
   // There's always an officer to run the club.
   claim @members.values().any(member => member.role is :officer)
@@ -102,6 +105,8 @@ pub fn Club.set_profile(edit self, id: Str, profile: Profile) {
     member.call_off_unless_staying_longer(last_days[member_id], last_days)
   }
 
+  drop_closed(edit @bookings, @members)
+
   // The rule holds for the old dates, in case the profile is refused, and for the new ones.
   prove every _, member in @members { outstays_those_replaced(member, @members) }
   prove every member_id, member in @members {
@@ -156,6 +161,7 @@ pub fn Club.remove_member(edit self, id: Str) {
   }
 
   @members.swap_remove(id)
+  drop_closed(edit @bookings, @members)
   proof history.same_records_keep_the_rules(old self, self)
 }
 

@@ -119,6 +119,7 @@ pub fn Club.call_off_handover(edit self, duty_id: Str, successor_id: Str) {
   handover = successor.handovers.get(duty_id) else fail no_such("handover")
   if not handover.is_open() { fail not_open() }
   successor.release(duty_id)
+  drop_closed(edit @bookings, @members)
 }
 
 // It's the next step of an open handover, and its confirmer was qualified when its day began. That
@@ -173,6 +174,11 @@ pub fn Club.confirm_practice(
     @members[replaced_id].release(duty_id)
   }
 
+  if edit @bookings.get(HandoverId { duty_id, successor_id }) is some(booked) {
+    _ = booked.sessions.remove(0)
+  }
+
+  drop_closed(edit @bookings, @members)
   proof roles.confirming_needs_no_officer(
     old self,
     self,

@@ -13,6 +13,7 @@ import server/private_rows
 import server/saved_state
 import ./access
 import ./routes/accounts
+import ./routes/bookings
 import ./routes/clubs
 import ./routes/duties
 import ./routes/handovers
@@ -34,6 +35,7 @@ fn add_routes(edit router: http.Router<Text>) {
   roster.add_routes(edit router)
   duties.add_routes(edit router)
   handovers.add_routes(edit router)
+  bookings.add_routes(edit router)
   plans.add_routes(edit router)
   router.health("/healthz", () => true)
 }

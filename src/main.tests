@@ -533,6 +533,8 @@ fn set_up_customer(name: Str) -> Customer {
   expect officer.put("{duty}/assigned/{founder_id(officer, club)}", "").status() == 200
   handover = agree(officer, club, duty, member_id)
   expect confirm(officer, handover, "watch", "2027-02-22").status() == 201
+  session = json.object().put("on", "2027-03-08").put("teacher", founder_id(officer, club)).finish()
+  expect officer.put("{handover}/booking", "\{\"sessions\":[{session}]}").status() == 200
   _ = add_system(officer, club)
 
   Customer {

@@ -4,9 +4,10 @@ import time { Date }
 import server/http { Request, Response, SignedIn }
 import server/verbs { Verbs }
 import /src/access
+import /src/booking { Booking, BookingStatus }
 import /src/club { Club }
 import /src/duty { DutyId, RequiredPractice }
-import /src/handover { Practice, Status, Step }
+import /src/handover { Handover, Practice, Status, Step }
 import /src/history
 import /src/member { MemberId }
 import /src/roles
@@ -19,18 +20,33 @@ pub fn add_routes(edit router: http.Router<Text>) {
   router.write("POST /clubs/:club_id/duties/:duty_id/handovers/:successor_id/practice", confirm)
 }
 
-data HandoverView {
+data SessionView { step: Step, on: Date, teacher: MemberId? }
+SessionView is Json { writes_null = true }
+
+data BookingView { status: BookingStatus, sessions: List<SessionView> }
+
+fn booking_view(booking: Booking, handover: Handover, today: Date) -> BookingView {
+  steps = handover.steps_left()
+  sessions = List.filled_by(steps.size, i => {
+    SessionView { step: steps[i], on: booking.sessions[i].on, teacher: booking.sessions[i].teacher }
+  })
+
+  BookingView { status: booking.status(today), sessions }
+}
+
+pub data HandoverView {
   duty_id: DutyId,
   successor_id: MemberId,
   replaces: MemberId?,
   status: Status,
   required: RequiredPractice,
   practice: List<Practice>,
+  booking: BookingView?,
 }
 
-HandoverView is Json { writes_null = true }
+pub HandoverView is Json { writes_null = true }
 
-fn handover_view(club: Club, duty_id: Str, successor_id: Str) -> HandoverView {
+pub fn handover_view(club: Club, duty_id: Str, successor_id: Str, today: Date) -> HandoverView {
   handover = club.members[successor_id].handovers[duty_id]
   HandoverView {
     duty_id,
@@ -39,18 +55,20 @@ fn handover_view(club: Club, duty_id: Str, successor_id: Str) -> HandoverView {
     status: handover.status(),
     required: handover.required,
     practice: handover.practice,
+    booking: club.booking(duty_id, successor_id).map(it => booking_view(it, handover, today)),
   }
 }
 
 data Handovers is Json { handovers: List<HandoverView> }
 
 fn list(caller: SignedIn<Text>, request: Request, club_id: Str) -> Handovers {
+  today = time.date(Clock.now())
   database.read(request, state => {
     club = access.club_for(state, caller, club_id)
     var handovers = List<HandoverView>()
     for successor_id, member in club.members {
       for duty_id, _ in member.handovers {
-        handovers.push(handover_view(club, duty_id, successor_id))
+        handovers.push(handover_view(club, duty_id, successor_id, today))
       }
     }
 
@@ -71,7 +89,7 @@ fn agree(
   access.change_club(caller, request, club_id, (club, tx) => {
     access.permit(club, tx.user_id, :officers)
     club.agree_handover(duty_id, successor_id, agreement.replaces, time.date(tx.now))
-    http.json_of(200, handover_view(club, duty_id, successor_id))
+    http.json_of(200, handover_view(club, duty_id, successor_id, time.date(tx.now)))
   })
 }
 
@@ -101,7 +119,7 @@ fn confirm(
 ) -> Response {
   access.change_club(caller, request, club_id, (club, tx) => {
     confirmation.record(edit club, duty_id, successor_id, tx.user_id, time.date(tx.now))
-    http.json_of(201, handover_view(club, duty_id, successor_id))
+    http.json_of(201, handover_view(club, duty_id, successor_id, time.date(tx.now)))
   })
 }
 

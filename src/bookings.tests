@@ -1,0 +1,258 @@
+// Booking practice through the real server. Each scene begins on Friday 2027-01-08, and a date
+// without a year is in 2027.
+import json
+import tasks
+import server/scenarios { Reply, TestClient, anonymous, as_user, day, kill, move_clock, start }
+import ./duty { Duty }
+import ./helpers { date, leaving, period }
+import ./main
+import ./profile { Profile }
+import ./schedule { Interval, Schedule }
+
+data Person { client: TestClient, id: Text }
+
+// The club and its duties are given by their paths.
+data Scene {
+  club: Text,
+  system_id: Text,
+  ann: Person,
+  bo: Person,
+  cy: Person,
+  backups: Text = "",
+  updates: Text = "",
+}
+
+fn sign_up(name: Str) -> Person {
+  joined = anonymous().post("/join", "name={name}&password={name}+password", :form)
+  Person { client: as_user(name).with_login(joined), id: joined.text_at("id") }
+}
+
+fn recruit(officer: Person, club: Str, name: Str, last_day: Str) -> Person {
+  person = sign_up(name)
+  expect person.client.put("{club}/application", json.encode(leaving(last_day))).status() == 200
+  expect officer.client.post("{club}/applications/{person.id}/admit", "").status() == 204
+  person
+}
+
+fn anns_profile() -> Profile {
+  Profile { ..leaving("2027-06-15"), exams: [period("2027-05-10", "2027-06-04")] }
+}
+
+// Ann is the officer, and only she can do the daily Backups and Friday's Updates. Bo is her agreed
+// successor for both.
+fn with_club(play: fn(edit Scene)) {
+  scenarios.run(main.main, autostart: false, () => {
+    move_clock(-52 * day)
+    start([])
+    ann = sign_up("ann")
+    new_club = json.object().put("name", "Hackers").put("profile", anns_profile()).finish()
+    club = "/clubs/{ann.client.post("/clubs", new_club).text_at("id")}"
+    var scene = Scene {
+      club,
+      system_id: ann.client.post("{club}/systems", `{"name":"Mail"}`).text_at("id"),
+      ann,
+      bo: recruit(ann, club, "bo", "2029-06-15"),
+      cy: recruit(ann, club, "cy", "2030-06-15"),
+    }
+
+    scene.backups = scene.add_duty("Backups", :day, [ann])
+    scene.updates = scene.add_duty("Updates", :week, [ann])
+    for duty in [scene.backups, scene.updates] { _ = scene.agree(duty, scene.bo) }
+    play(edit scene)
+  })
+}
+
+// A login lasts only a month.
+fn Scene.pass_days(edit self, days: Int) {
+  move_clock(days * day)
+  @ann.log_in()
+  @bo.log_in()
+  @cy.log_in()
+}
+
+fn Person.log_in(edit self) {
+  form = "name={@client.name}&password={@client.name}+password"
+  @client = as_user(@client.name).with_login(anonymous().post("/login", form, :form))
+}
+
+fn Scene.duty_body(self, name: Str, every: Interval, first_on: Str = "01-01") -> Text {
+  schedule = Schedule { every, first_on: date("2027-{first_on}") }
+  json.encode(Duty { system_id: @system_id, name, schedule })
+}
+
+fn Scene.add_duty(self, name: Str, every: Interval, qualified: [Person]) -> Text {
+  ids = json.encode(qualified.map(person => person.id))
+  body = "{@duty_body(name, every).trim_suffix("}")},\"qualified\":{ids}}"
+  "{@club}/duties/{@ann.client.post("{@club}/duties", body).text_at("id")}"
+}
+
+fn Scene.agree(self, duty: Str, successor: Person) -> Reply {
+  body = json.object().put("replaces", @ann.id).finish()
+  reply = @ann.client.put("{duty}/handovers/{successor.id}", body)
+  expect reply.status() == 200
+  reply
+}
+
+fn Scene.set_profile(self, person: Person, profile: Profile) {
+  expect person.client.put("{@club}/profile", json.encode(profile)).status() == 200
+}
+
+// Ann confirms Bo's practice of Updates.
+fn Scene.confirm(self, step: Str, on: Str) -> Reply {
+  body = json.object().put("step", step).put("on", "2027-{on}").finish()
+  @ann.client.post("{@updates}/handovers/{@bo.id}/practice", body)
+}
+
+fn booking_path(duty: Str, successor: Person) -> Text { "{duty}/handovers/{successor.id}/booking" }
+
+fn sessions_body(sessions: [(Str, Person)]) -> Text {
+  listed = sessions.map(((on, teacher)) => {
+    json.object().put("on", "2027-{on}").put("teacher", teacher.id).finish()
+  })
+
+  "\{\"sessions\":[{listed.join(",")}]}"
+}
+
+// Books their own handover. Returns the booking's status, or the code that it's refused with.
+fn Person.book(self, duty: Str, sessions: [(Str, Person)]) -> Text {
+  reply = @client.put(booking_path(duty, self), sessions_body(sessions))
+  expect reply.status() is 200 | 409
+  reply.text_at(if reply.status() == 200 { "booking.status" } else { "error" })
+}
+
+// Bo books these days with Ann.
+fn Scene.book(self, duty: Str, days: [Str]) -> Text { @bo.book(duty, days.map(on => (on, @ann))) }
+
+fn with_updates_booked(play: fn(edit Scene)) {
+  with_club(scene => {
+    expect scene.book(scene.updates, ["02-05", "02-12"]) == "booked"
+    play(edit scene)
+  })
+}
+
+fn day_of(session: json.Node) -> Text { session.at("on").text().trim_prefix("2027-") }
+
+// A handover's booking, like "booked: watch 02-05, perform 02-12".
+fn describe_booking(handover: json.Node) -> Text {
+  booking = handover.at("booking")
+  status = booking.at("status").as_text() else return booking.json()
+  sessions = booking.at("sessions").items().map(it => "{it.at("step").text()} {day_of(it)}")
+  "{status}: {sessions.join(", ")}"
+}
+
+fn Scene.handovers(self) -> Reply { @cy.client.get("{@club}/handovers") }
+
+// Bo's booking of Updates.
+fn Scene.booking(self) -> Text {
+  describe_booking(json.parse(@handovers().json_at("handovers.1")).root())
+}
+
+const as_booked = "booked: watch 02-05, perform 02-12"
+
+test "a successor or an officer books a handover, and that outlasts a crash" with scenarios {
+  with_updates_booked(scene => {
+    Scene { ann, bo, cy, updates, .. } = scene
+    kill()
+    start([])
+    later = sessions_body([("03-05", ann), ("03-12", ann)])
+    expect cy.client.put(booking_path(updates, bo), later).status() == 403
+    expect cy.client.put(booking_path(updates, cy), later).status() == 404
+    expect scene.booking() == as_booked
+    expect scene.handovers().json_at("handovers.0.booking") == "null"
+
+    replaced = ann.client.put(booking_path(updates, bo), later)
+    expect replaced.text_at("booking.sessions.1.teacher") == ann.id
+    expect scene.booking() == "booked: watch 03-05, perform 03-12"
+  })
+}
+
+test "a booking is refused for the first rule that any session breaks" with scenarios {
+  with_updates_booked(scene => {
+    Scene { ann, bo, cy, updates, backups, .. } = scene
+    saved = scene.handovers().body
+    expect scene.book(updates, []) == "wrong_count"
+    expect scene.book(updates, ["02-05"]) == "wrong_count"
+    expect scene.book(updates, ["01-01", "02-05", "02-12"]) == "wrong_count"
+    expect scene.book(updates, ["01-01", "02-12"]) == "in_the_past"
+    expect scene.book(updates, ["02-04", "01-07"]) == "in_the_past"
+    expect scene.book(updates, ["05-14", "06-10"]) == "not_a_duty_day"
+    expect scene.book(updates, ["02-12", "02-05"]) == "too_soon"
+    expect bo.book(updates, [("02-05", cy), ("02-05", cy)]) == "too_soon"
+    expect bo.book(updates, [("02-05", cy), ("02-12", cy)]) == "not_qualified"
+    expect bo.book(updates, [("05-14", ann), ("06-11", sign_up("zed"))]) == "not_qualified"
+    expect scene.book(updates, ["05-07", "05-14"]) == "not_free"
+    expect scene.book(updates, ["06-11", "06-18"]) == "not_free"
+    expect scene.book(backups, ["02-05", "05-10"]) == "not_free"
+    expect scene.book(backups, ["02-04", "02-05"]) == "double_booked"
+    expect scene.handovers().body == saved
+
+    expect scene.book(backups, ["01-08", "01-09"]) == "booked"
+    expect bo.client.delete("{backups}/handovers/{bo.id}").status() == 204
+    expect scene.book(backups, []) == "not_open"
+  })
+}
+
+test "successors may share a teacher's day only for one duty" with scenarios {
+  with_updates_booked(scene => {
+    Scene { ann, cy, updates, backups, .. } = scene
+    for duty in [backups, updates] { _ = scene.agree(duty, cy) }
+    expect cy.book(backups, [("02-05", ann), ("02-12", ann)]) == "double_booked"
+    expect cy.book(updates, [("02-05", ann), ("02-12", ann)]) == "booked"
+  })
+}
+
+test "of two duties that are booked for one day at once, one is refused" with scenarios {
+  with_club(scene => {
+    answers = simulate(only: [], () => {
+      tasks.map([scene.backups, scene.updates], duty => scene.book(duty, ["02-05", "02-12"]))
+    })
+
+    expect answers.sorted() == ["booked", "double_booked"]
+  })
+}
+
+test "an overdue booking holds its days, and each confirmation uses up a session" with scenarios {
+  with_updates_booked(scene => {
+    scene.pass_days(28)
+    expect scene.booking() == as_booked
+    scene.pass_days(1)
+    expect scene.booking() == "overdue: watch 02-05, perform 02-12"
+    expect scene.book(scene.backups, ["02-11", "02-12"]) == "double_booked"
+
+    expect scene.confirm("watch", "02-05").text_at("booking.status") == "booked"
+    expect scene.booking() == "booked: perform 02-12"
+
+    scene.pass_days(6)
+    done = scene.confirm("perform", "02-12")
+    expect done.text_at("status") == "done" and done.json_at("booking") == "null"
+  })
+}
+
+test "a handover that's called off, by any means, loses its booking" with scenarios {
+  means = each(0..4)
+  with_updates_booked(scene => {
+    Scene { ann, bo, updates, .. } = scene
+    expect scene.agree(updates, bo).text_at("booking.status") == "booked"
+    match means {
+      0 => expect ann.client.delete("{updates}/handovers/{bo.id}").status() == 204
+      1 => expect bo.client.delete("{updates}/assigned/{bo.id}").status() == 204
+      2 => scene.set_profile(bo, leaving("2027-06-15"))
+      else => scene.set_profile(ann, leaving("2029-06-15"))
+    }
+
+    expect scene.booking() == "null"
+    scene.set_profile(bo, leaving("2030-06-15"))
+    expect scene.agree(updates, bo).json_at("booking") == "null"
+  })
+}
+
+test "a booking's days are freed when its duty or its successor is removed" with scenarios {
+  is_the_duty = each(true, false)
+  with_updates_booked(scene => {
+    Scene { club, ann, bo, cy, updates, backups, .. } = scene
+    removed = if is_the_duty { updates } else { "{club}/members/{bo.id}" }
+    expect ann.client.delete(removed).status() == 204
+    _ = scene.agree(backups, cy)
+    expect cy.book(backups, [("02-05", ann), ("02-12", ann)]) == "booked"
+  })
+}

@@ -1,0 +1,39 @@
+// Booking handovers' practice ahead, and keeping the bookings true as the club changes.
+part of club
+
+pub fn Club.booking(self, duty_id: Str, successor_id: Str) -> read Booking? {
+  @bookings.get(HandoverId { duty_id, successor_id })
+}
+
+// Each of these replaces its handover's earlier booking. If one is refused, they all are.
+pub fn Club.book(edit self, wanted: Map<HandoverId, List<BookedSession>>, today: Date) {
+  var bookings = copy @bookings
+  for id, sessions in wanted {
+    @check_sessions(id, sessions, today)
+    bookings[id] = Booking { sessions }
+  }
+
+  if booking.is_anyone_double_booked(bookings) { fail refused(:double_booked) }
+  @bookings = bookings
+}
+
+fn Club.check_sessions(self, id: HandoverId, sessions: [BookedSession], today: Date) {
+  duty = @duties.get(id.duty_id) else fail no_such("duty")
+  successor = @members.get(id.successor_id) else fail no_such("member")
+  handover = successor.handovers.get(id.duty_id) else fail no_such("handover")
+  if not handover.is_open() { fail refused(:not_open) }
+  if sessions.size != handover.steps_left().size { fail refused(:wrong_count) }
+  if sessions.any(session => session.on < today) { fail refused(:in_the_past) }
+  if booking.broken_rule(id, sessions, duty.schedule, @members) is some(rule) { fail refused(rule) }
+}
+
+fn refused(refusal: Refusal) -> error.Error {
+  error.conflict("{refusal.message}", code: "{refusal}")
+}
+
+// A handover loses its booking when it's done, called off or removed.
+fn drop_closed(edit bookings: Bookings, members: Map<MemberId, Member>) {
+  bookings.retain((id, _) => {
+    members.get(id.successor_id)?.handovers.get(id.duty_id)?.is_open() == true
+  })
+}
