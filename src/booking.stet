@@ -1,6 +1,6 @@
 // The days that are set aside for a handover's practice, and the rules that they have to keep.
 import time { Date }
-import ./duty { DutyId }
+import ./duty { Duty, DutyId }
 import ./member { Member, MemberId }
 import ./schedule { Schedule }
 
@@ -91,4 +91,28 @@ pub fn is_anyone_double_booked(bookings: Bookings) -> Bool {
   }
 
   false
+}
+
+// A handover loses its booking when it's done, called off or removed.
+pub fn drop_closed(edit bookings: Bookings, members: Map<MemberId, Member>) {
+  bookings.retain((id, _) => {
+    members.get(id.successor_id)?.handovers.get(id.duty_id)?.is_open() == true
+  })
+}
+
+// A booking never blocks a change to the club, so this follows any that could break one.
+pub fn lapse_broken(
+  edit bookings: Bookings,
+  members: Map<MemberId, Member>,
+  duties: Map<DutyId, Duty>,
+) {
+  for id, edit booking in bookings {
+    for edit session in booking.sessions {
+      if session.teacher_in(members) is none { session.teacher = none }
+    }
+
+    if broken_rule(id, booking.sessions, duties[id.duty_id].schedule, members) is not none {
+      booking.is_lapsed = true
+    }
+  }
 }

@@ -256,3 +256,76 @@ test "a booking's days are freed when its duty or its successor is removed" with
     expect cy.book(backups, [("02-05", ann), ("02-12", ann)]) == "booked"
   })
 }
+
+const as_lapsed = "lapsed: watch 02-05, perform 02-12"
+
+fn with_exam(profile: Profile, on: Str) -> Profile {
+  Profile { ..profile, exams: profile.exams + [period("2027-{on}", "2027-{on}")] }
+}
+
+test "a new exam lapses a booking for good, and frees its days" with scenarios {
+  with_updates_booked(scene => {
+    scene.set_profile(scene.ann, with_exam(anns_profile(), "02-11"))
+    expect scene.booking() == as_booked
+    scene.set_profile(scene.ann, with_exam(anns_profile(), "02-12"))
+    expect scene.booking() == as_lapsed
+    expect scene.book(scene.backups, ["02-04", "02-05"]) == "booked"
+
+    scene.set_profile(scene.ann, anns_profile())
+    kill()
+    start([])
+    expect scene.booking() == as_lapsed
+    expect scene.book(scene.updates, ["02-12", "02-19"]) == "booked"
+  })
+}
+
+test "a successor's exam, a teacher's leaving or a new schedule lapses a booking" with scenarios {
+  change = each(0..3)
+  with_updates_booked(scene => {
+    Scene { ann, bo, updates, .. } = scene
+    on_saturdays = scene.duty_body("Updates", :week, first_on: "01-02")
+    match change {
+      0 => scene.set_profile(bo, with_exam(leaving("2029-06-15"), "02-05"))
+      1 => scene.set_profile(ann, leaving("2027-02-11"))
+      else => expect ann.client.put(updates, on_saturdays).status() == 200
+    }
+
+    expect scene.booking() == as_lapsed
+  })
+}
+
+test "practice that's confirmed too late for the next session lapses a booking" with scenarios {
+  with_updates_booked(scene => {
+    scene.pass_days(35)
+    expect scene.confirm("watch", "02-12").status() == 201
+    expect scene.booking() == "lapsed: perform 02-12"
+  })
+}
+
+// Lists Updates again with Di as qualified too, and has her teach Bo's last session.
+fn Scene.book_with_di(edit self) -> Person {
+  di = recruit(@ann, @club, "di", "2028-06-15")
+  expect @ann.client.delete(@updates).status() == 204
+  @updates = @add_duty("Updates", :week, [@ann, di])
+  _ = @agree(@updates, @bo)
+  expect @bo.book(@updates, [("06-11", @ann), ("06-18", di)]) == "booked"
+  di
+}
+
+test "a removed teacher is null in a lapsed booking, even if she joins again" with scenarios {
+  had_lapsed = each(false, true)
+  with_club(scene => {
+    di = scene.book_with_di()
+    Scene { club, ann, bo, updates, .. } = scene
+    if had_lapsed { scene.set_profile(di, leaving("2027-06-17")) }
+    expect ann.client.delete("{club}/members/{di.id}").status() == 204
+    expect di.client.put("{club}/application", json.encode(leaving("2028-06-15"))).status() == 200
+    expect ann.client.post("{club}/applications/{di.id}/admit", "").status() == 204
+    expect scene.booking() == "lapsed: watch 06-11, perform 06-18"
+    expect scene.handovers().text_at("handovers.1.booking.sessions.0.teacher") == ann.id
+    expect scene.handovers().json_at("handovers.1.booking.sessions.1.teacher") == "null"
+
+    expect ann.client.delete("{updates}/handovers/{bo.id}").status() == 204
+    expect scene.agree(updates, bo).json_at("booking") == "null"
+  })
+}

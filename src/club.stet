@@ -105,7 +105,7 @@ pub fn Club.set_profile(edit self, id: Str, profile: Profile) {
     member.call_off_unless_staying_longer(last_days[member_id], last_days)
   }
 
-  drop_closed(edit @bookings, @members)
+  booking.drop_closed(edit @bookings, @members)
 
   // The rule holds for the old dates, in case the profile is refused, and for the new ones.
   prove every _, member in @members { outstays_those_replaced(member, @members) }
@@ -124,6 +124,7 @@ pub fn Club.set_profile(edit self, id: Str, profile: Profile) {
   proof history.same_records_keep_the_rules(old self, self)
   prove history.only_own_profile(old self, self, id)
   @members[id].set_profile(profile)
+  booking.lapse_broken(edit @bookings, @members, @duties)
   prove every member_id, member in @members { last_days.get(member_id) == member.profile.leaves_on }
   prove every _, member in @members {
     member.would_stay_longer(member.profile.leaves_on, last_days)
@@ -161,7 +162,8 @@ pub fn Club.remove_member(edit self, id: Str) {
   }
 
   @members.swap_remove(id)
-  drop_closed(edit @bookings, @members)
+  booking.drop_closed(edit @bookings, @members)
+  booking.lapse_broken(edit @bookings, @members, @duties)
   proof history.same_records_keep_the_rules(old self, self)
 }
 

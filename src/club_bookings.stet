@@ -1,4 +1,4 @@
-// Booking handovers' practice ahead, and keeping the bookings true as the club changes.
+// Booking handovers' practice ahead.
 part of club
 
 pub fn Club.booking(self, duty_id: Str, successor_id: Str) -> read Booking? {
@@ -29,11 +29,4 @@ fn Club.check_sessions(self, id: HandoverId, sessions: [BookedSession], today: D
 
 fn refused(refusal: Refusal) -> error.Error {
   error.conflict("{refusal.message}", code: "{refusal}")
-}
-
-// A handover loses its booking when it's done, called off or removed.
-fn drop_closed(edit bookings: Bookings, members: Map<MemberId, Member>) {
-  bookings.retain((id, _) => {
-    members.get(id.successor_id)?.handovers.get(id.duty_id)?.is_open() == true
-  })
 }

@@ -49,6 +49,7 @@ pub fn Club.edit_duty(edit self, id: Str, duty: Duty) {
   if not @duties.has(id) { fail no_such("duty") }
   if not @systems.has(duty.system_id) { fail no_such("system") }
   @duties[id] = duty
+  booking.lapse_broken(edit @bookings, @members, @duties)
 }
 
 pub fn Club.remove_duty(edit self, id: Str) {
@@ -57,7 +58,7 @@ pub fn Club.remove_duty(edit self, id: Str) {
   if not @duties.has(id) { fail no_such("duty") }
   for _, edit member in @members { member.forget_duty(id) }
   @duties.swap_remove(id)
-  drop_closed(edit @bookings, @members)
+  booking.drop_closed(edit @bookings, @members)
 }
 
 pub fn Club.assign(edit self, duty_id: Str, member_id: Str, today: Date) {
@@ -85,5 +86,5 @@ pub fn Club.release(edit self, duty_id: Str, member_id: Str) {
   edit member = @members.get(member_id) else fail no_such("member")
   if not member.assigned.has(duty_id) { fail no_such("assignment") }
   member.release(duty_id)
-  drop_closed(edit @bookings, @members)
+  booking.drop_closed(edit @bookings, @members)
 }

@@ -119,7 +119,7 @@ pub fn Club.call_off_handover(edit self, duty_id: Str, successor_id: Str) {
   handover = successor.handovers.get(duty_id) else fail no_such("handover")
   if not handover.is_open() { fail not_open() }
   successor.release(duty_id)
-  drop_closed(edit @bookings, @members)
+  booking.drop_closed(edit @bookings, @members)
 }
 
 // It's the next step of an open handover, and its confirmer was qualified when its day began. That
@@ -178,7 +178,8 @@ pub fn Club.confirm_practice(
     _ = booked.sessions.remove(0)
   }
 
-  drop_closed(edit @bookings, @members)
+  booking.drop_closed(edit @bookings, @members)
+  booking.lapse_broken(edit @bookings, @members, @duties)
   proof roles.confirming_needs_no_officer(
     old self,
     self,
