@@ -50,6 +50,13 @@ pub fn permit(club: Club, user_id: Str, allowed: Allowed) {
   }
 }
 
+// Its teachers may, as well as those who could have made it.
+pub fn permit_deleting_booking(club: Club, user_id: Str, duty_id: Str, successor_id: Str) {
+  if club.booking(duty_id, successor_id)?.has_teacher(user_id) != true {
+    permit(club, user_id, :officers_or(successor_id))
+  }
+}
+
 // Edits a club for one of its members. If `change` fails, nothing is saved.
 pub fn change_club(
   caller: SignedIn<Text>,

@@ -12,6 +12,10 @@ pub data Booking { sessions: List<BookedSession>, is_lapsed: Bool = false }
 
 pub data HandoverId { duty_id: DutyId, successor_id: MemberId }
 
+pub fn HandoverId.is_open(self, members: Map<MemberId, Member>) -> Bool {
+  members.get(@successor_id)?.handovers.get(@duty_id)?.is_open() == true
+}
+
 pub type Bookings = Map<HandoverId, Booking>
 
 pub type BookingStatus = booked | overdue | lapsed
@@ -20,6 +24,19 @@ pub type BookingStatus = booked | overdue | lapsed
 pub fn Booking.status(self, today: Date) -> BookingStatus {
   if @is_lapsed { return :lapsed }
   if @sessions.first() is some(first) and first.on < today { :overdue } else { :booked }
+}
+
+pub fn Booking.has_teacher(self, id: Str) -> Bool {
+  @sessions.any(session => session.teacher == id)
+}
+
+// Whether it books nobody for any day that `earlier` didn't.
+pub fn Booking.is_left_of(self, earlier: Booking) -> Bool {
+  (@is_lapsed or not earlier.is_lapsed) and @sessions.all(session => {
+    earlier.sessions.any(it => {
+      it.on == session.on and (session.teacher is none or it.teacher == session.teacher)
+    })
+  })
 }
 
 // A booking is refused with the first of these that applies to any of its sessions.
@@ -95,9 +112,7 @@ pub fn is_anyone_double_booked(bookings: Bookings) -> Bool {
 
 // A handover loses its booking when it's done, called off or removed.
 pub fn drop_closed(edit bookings: Bookings, members: Map<MemberId, Member>) {
-  bookings.retain((id, _) => {
-    members.get(id.successor_id)?.handovers.get(id.duty_id)?.is_open() == true
-  })
+  bookings.retain((id, _) => id.is_open(members))
 }
 
 // A booking never blocks a change to the club, so this follows any that could break one.

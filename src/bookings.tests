@@ -329,3 +329,21 @@ test "a removed teacher is null in a lapsed booking, even if she joins again" wi
     expect scene.agree(updates, bo).json_at("booking") == "null"
   })
 }
+
+test "an officer, the successor or one of its teachers deletes a booking" with scenarios {
+  with_club(scene => {
+    di = scene.book_with_di()
+    Scene { ann, bo, cy, updates, .. } = scene
+    path = booking_path(updates, bo)
+    expect cy.client.delete(path).status() == 403
+    for person in [di, bo, ann] {
+      expect person.client.delete(path).status() == 204
+      expect scene.booking() == "null" and bo.client.delete(path).status() == 404
+      expect bo.book(updates, [("06-11", di), ("06-18", di)]) == "booked"
+    }
+
+    expect di.client.put(path, sessions_body([("02-05", di), ("02-12", di)])).status() == 403
+    expect scene.book(updates, ["02-05", "02-12"]) == "booked"
+    expect di.client.delete(path).status() == 403
+  })
+}

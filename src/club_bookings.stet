@@ -30,3 +30,9 @@ fn Club.check_sessions(self, id: HandoverId, sessions: [BookedSession], today: D
 fn refused(refusal: Refusal) -> error.Error {
   error.conflict("{refusal.message}", code: "{refusal}")
 }
+
+pub fn Club.delete_booking(edit self, duty_id: Str, successor_id: Str) {
+  id = HandoverId { duty_id, successor_id }
+  if not @bookings.has(id) { fail no_such("booking") }
+  @bookings.swap_remove(id)
+}

@@ -1,5 +1,6 @@
 // Values that several modules' tests build on.
 import time { Date }
+import ./booking { BookedSession, HandoverId }
 import ./club { Club }
 import ./duty { Duty, System }
 import ./profile { DutyLimit, Period, Profile }
@@ -28,4 +29,10 @@ pub fn new_club(people: [(Str, Profile)]) -> Club {
 pub fn weekly_duty() -> Duty {
   schedule = Schedule { every: :week, first_on: date("2027-01-04") }
   Duty { system_id: "mail", name: "Test the backups", schedule }
+}
+
+// Each session is a day and its teacher.
+pub fn book(edit club: Club, duty_id: Str, successor_id: Str, sessions: [(Str, Str)], today: Date) {
+  wanted = sessions.map(((on, teacher)) => BookedSession { on: date(on), teacher })
+  club.book(Map.of_pairs([(HandoverId { duty_id, successor_id }, wanted)]), today)
 }

@@ -4,11 +4,13 @@ import time { Date }
 import ./club { Club }
 import ./member { Member }
 
-// They may leave, drop their own duties, and state or confirm whatever history.stet lets them.
+// They may leave, drop their own duties, book their own practice, and state or confirm whatever
+// history.stet lets them.
 pub fn needs_no_officer(before: Club, after: Club, user_id: Str) -> Bool {
   after.name == before.name
     and after.systems == before.systems
     and after.duties == before.duties
+    and respects_others_bookings(before, after, user_id)
     and before.members.all((id, _) => id == user_id or after.members.has(id))
     and after.members.all((id, member) => {
       was = before.members.get(id) else return false
@@ -24,6 +26,20 @@ pub fn needs_no_officer(before: Club, after: Club, user_id: Str) -> Bool {
 pub spec fn is_open_to(before: Club, after: Club, user_id: Str) -> Bool {
   opaque
   needs_no_officer(before, after, user_id)
+}
+
+// They book nothing for another successor, whose booking goes only with its handover, unless they
+// teach in it.
+pub fn respects_others_bookings(before: Club, after: Club, user_id: Str) -> Bool {
+  after.bookings.all((id, booking) => {
+    id.successor_id == user_id or (before.bookings.get(id) is some(was) and booking.is_left_of(was))
+  })
+    and before.bookings.all((id, was) => {
+      id.successor_id == user_id
+        or after.bookings.has(id)
+        or not id.is_open(after.members)
+        or was.has_teacher(user_id)
+    })
 }
 
 // The member has no new duty or agreement, and a handover is called off only by dropping its duty.

@@ -2,7 +2,7 @@
 import error
 import ./duty { Duty, RequiredPractice, System }
 import ./handover { Practice, Step }
-import ./helpers { date, leaving, weekly_duty }
+import ./helpers { book, date, leaving, weekly_duty }
 import ./schedule { Schedule }
 
 fn anns_club() -> Club {
@@ -202,4 +202,20 @@ test "only an officer manages the club's people and duties" {
   expect_only_for_officers(club => club.agree_handover("dns", "cy", "ann", monday))
   expect_only_for_officers(club => club.agree_handover("backup", "di", "ann", monday))
   expect_only_for_officers(club => club.agree_handover("backup", "bo", "cy", monday))
+}
+
+fn booked_with(teacher: Str) -> Club {
+  var club = busy_club()
+  book(edit club, "backup", "bo", [("2027-03-08", teacher), ("2027-03-15", teacher)], monday)
+  club
+}
+
+test "only an officer or the successor makes a booking, though its teacher may delete it" {
+  var lapsed = booked_with("cy")
+  for last_day in ["2027-03-01", "2028-06-15"] { lapsed.set_profile("cy", leaving(last_day)) }
+
+  user_id = each("ann", "bo", "cy", "di")
+  was = each(busy_club(), booked_with("ann"), lapsed)
+  expect (saving(user_id, was, booked_with("cy")) == "") == (user_id is "ann" | "bo")
+  expect (saving(user_id, booked_with("cy"), busy_club()) == "") == (user_id != "di")
 }
