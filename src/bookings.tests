@@ -347,3 +347,87 @@ test "an officer, the successor or one of its teachers deletes a booking" with s
     expect di.client.delete(path).status() == 403
   })
 }
+
+fn name_at(node: json.Node, field: Str) -> Text {
+  node.at(field).at("name").as_text() else node.at(field).json()
+}
+
+// The plan's handover of Updates to this successor, like "booked on_time: 02-05 ann, 02-12 ann".
+fn Scene.planned(self, successor: Str) -> Text {
+  plan = json.parse(@cy.client.get("{@club}/plan").body)
+  for it in plan.at("handovers").items() {
+    if name_at(it, "duty") != "Updates" or name_at(it, "successor") != successor { continue }
+    sessions = it.at("sessions").items().map(one => "{day_of(one)} {name_at(one, "teacher")}")
+    state = if it.at("booked").bool() { "booked" } else { "unbooked" }
+    return "{state} {it.at("timing").text()}: {sessions.join(", ")}"
+  }
+
+  "missing"
+}
+
+const last_chances = "unbooked on_time: 05-07 ann, 06-11 ann"
+
+test "the plan shows a booking's days until it lapses, and it qualifies nobody" with scenarios {
+  with_club(scene => {
+    Scene { club, ann, updates, .. } = scene
+    forecast = ann.client.get("{club}/forecast").body
+    expect scene.planned("bo") == last_chances
+    expect scene.book(updates, ["02-05", "02-12"]) == "booked"
+    for _ in 0..2 {
+      expect scene.planned("bo") == "booked on_time: 02-05 ann, 02-12 ann"
+      plan = ann.client.get("{club}/plan")
+      expect plan.text_at("flags.1.duty.name") == "Updates"
+      expect plan.text_at("flags.1.risk") == "awaiting_practice"
+      expect plan.text_at("flags.1.known_through") == "2027-06-15"
+      expect ann.client.get("{club}/forecast").body == forecast
+      kill()
+      start([])
+    }
+
+    scene.set_profile(ann, with_exam(anns_profile(), "02-12"))
+    expect scene.planned("bo") == last_chances
+  })
+}
+
+test "the plan doesn't count on a day that passed unconfirmed" with scenarios {
+  with_updates_booked(scene => {
+    scene.pass_days(29)
+    expect scene.planned("bo") == last_chances
+    expect scene.confirm("watch", "02-05").status() == 201
+    expect scene.planned("bo") == "booked on_time: 02-12 ann"
+  })
+}
+
+test "a successor teaches in the plan after his booked days, but can't be booked to"
+    with scenarios {
+  with_club(scene => {
+    Scene { ann, bo, cy, updates, .. } = scene
+    scene.set_profile(ann, Profile {
+      ..anns_profile(),
+      exams: [period("2027-03-01", "2027-06-04")],
+    })
+
+    cys_profile = Profile { ..leaving("2030-06-15"), exams: [period("2027-01-08", "2027-02-28")] }
+    scene.set_profile(cy, cys_profile)
+    _ = scene.agree(updates, cy)
+    expect scene.planned("cy") == "unbooked late: 06-11 ann, 06-18 bo"
+
+    expect scene.book(updates, ["02-05", "02-12"]) == "booked"
+    expect scene.planned("cy") == "unbooked on_time: 06-04 bo, 06-11 ann"
+    expect cy.book(updates, [("06-04", bo), ("06-11", ann)]) == "not_qualified"
+  })
+}
+
+test "a booking that ends after the leaver has gone is late, and can leave a gap" with scenarios {
+  with_club(scene => {
+    _ = scene.book_with_di()
+    Scene { club, ann, bo, updates, .. } = scene
+    expect scene.planned("bo") == "booked late: 06-11 ann, 06-18 di"
+
+    for_two = scene.duty_body("Updates", :week).replace(`"people_needed":1`, `"people_needed":2`)
+    expect ann.client.put(updates, for_two).int_at("people_needed") == 2
+    expect ann.client.get("{club}/plan").text_at("flags.0.risk") == "short"
+    expect bo.client.delete(booking_path(updates, bo)).status() == 204
+    expect ann.client.get("{club}/plan").text_at("flags.0.risk") == "awaiting_practice"
+  })
+}

@@ -1,5 +1,6 @@
 // Puts dates on one duty's handovers.
 import time { Date }
+import /src/booking { BookedSession }
 import /src/club { Club }
 import /src/duty { DutyId }
 import /src/handover { Step }
@@ -9,6 +10,7 @@ import ./forecast
 
 pub data Session { step: Step, on: Date, teacher: MemberId }
 
+// A booked handover keeps its own days, and is on time if they end before the leaver has gone.
 pub type Timing =
   | on_time  // It takes the last chances before the person being replaced leaves.
   | late     // That can't be done, or the place is already empty, so it takes the first chances.
@@ -23,6 +25,7 @@ pub data DatedHandover {
   standing: Standing,
   timing: Timing,
   sessions: List<Session>,
+  is_booked: Bool = false,
 }
 
 pub fn DatedHandover.has_qualified_teachers(self, club: Club) -> Bool {
@@ -91,6 +94,19 @@ pub fn DutyPlanner.put_dates(
   standing: Standing,
 ) -> DatedHandover {
   learner = Learner(@club, @duty_id, successor_id)
+  if @booked_sessions(learner) is some(sessions) {
+    is_on_time = replaces is some(id) and sessions.all(it => it.on <= @club.last_day(id))
+    return DatedHandover {
+      duty_id: @duty_id,
+      successor_id,
+      replaces,
+      standing,
+      timing: if is_on_time { :on_time } else { :late },
+      sessions,
+      is_booked: true,
+    }
+  }
+
   (timing, days) = @choose_days(learner, replaces)
   var sessions = List<Session>()
   for i, on in days {
@@ -98,6 +114,16 @@ pub fn DutyPlanner.put_dates(
   }
 
   DatedHandover { duty_id: @duty_id, successor_id, replaces, standing, timing, sessions }
+}
+
+// The plan doesn't count on a booking that's overdue or has lapsed.
+fn DutyPlanner.booked_sessions(self, learner: Learner) -> List<Session>? {
+  booking = try @club.booking(@duty_id, learner.id)
+  if booking.status(@calendar.today) is not :booked { return none }
+  List.filled_by(learner.steps.size, i => {
+    BookedSession { on, teacher } = booking.sessions[i]
+    Session { step: learner.steps[i], on, teacher: teacher else panic("it would have lapsed") }
+  })
 }
 
 fn DutyPlanner.choose_days(self, learner: Learner, replaces: MemberId?) -> (Timing, List<Date>) {

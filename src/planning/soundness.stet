@@ -1,6 +1,7 @@
 // Checks a finished plan against the club's rules. It reads the members' own dates, and none of the
 // planner's tables.
 import time { Date }
+import /src/booking { BookedSession }
 import /src/club { Club }
 import /src/duty { DutyId }
 import /src/handover { Handover, Step }
@@ -14,6 +15,7 @@ pub fn is_sound(club: Club, today: Date, handovers: [DatedHandover]) -> Bool {
     and handovers.all(handover => {
       stays_longer(club, handover)
         and has_its_standing(club, today, handover)
+        and follows_its_booking(club, today, handover)
         and has_the_steps_left(club, handover)
         and has_its_timing(club, handover)
         and sessions_are_possible(club, today, handover)
@@ -64,6 +66,17 @@ fn has_its_standing(club: Club, today: Date, handover: DatedHandover) -> Bool {
   }
 
   handover.standing is :proposed
+}
+
+// It's booked just when it has a booking that hasn't lapsed, none of whose days has passed.
+fn follows_its_booking(club: Club, today: Date, handover: DatedHandover) -> Bool {
+  booking = club.booking(handover.duty_id, handover.successor_id) else return not handover.is_booked
+  if booking.is_lapsed or booking.sessions.any(it => it.on < today) {
+    return not handover.is_booked
+  }
+
+  shown = handover.sessions.map(it => BookedSession { on: it.on, teacher: it.teacher })
+  handover.is_booked and shown == booking.sessions
 }
 
 // The sessions are all of the practice that's left, with the watching first.

@@ -1,7 +1,7 @@
 // Each test spoils a sound plan in one way, which the planner never does.
 import /src/duty { Duty, RequiredPractice }
 import /src/handover { Practice }
-import /src/helpers { date, leaving, new_club, period, weekly_duty }
+import /src/helpers { book, date, leaving, new_club, period, weekly_duty }
 import /src/profile { Profile }
 import ./dating { Session, Standing }
 
@@ -138,4 +138,16 @@ test "a successor who needs another to teach them teaches nobody" {
     finishing("ed", :proposed, "2027-07-12", teacher),
   ]
   expect is_sound(club, today, handovers) == (teacher == "di")
+}
+
+test "a handover is booked just while its booking is, and then has that booking's sessions" {
+  expect not passes(each(Standing.all), it => it.is_booked = true)
+
+  var club = club_with(:agreed)
+  (first_day, teacher) = (each("2027-06-07", "2027-03-01"), each("cy", "ann"))
+  book(edit club, "backup", "bo", [(first_day, "cy"), ("2027-06-14", teacher)], today)
+  booked = DatedHandover { ..ann_to_bo(:agreed), is_booked: true }
+  expect is_sound(club, today, [booked]) == (first_day == "2027-06-07" and teacher == "cy")
+  expect not is_sound(club, today, [ann_to_bo(:agreed)])
+  expect is_sound(club, date("2027-03-02"), [ann_to_bo(:agreed)]) == (first_day == "2027-03-01")
 }

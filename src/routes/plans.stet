@@ -145,6 +145,7 @@ data HandoverView {
   replaces: Named?,
   standing: Standing,
   timing: Timing,
+  booked: Bool,
   sessions: List<SessionView>,
 }
 
@@ -157,6 +158,7 @@ fn handover_view(club: Club, handover: DatedHandover) -> HandoverView {
     replaces: handover.replaces.map(id => person(club, id)),
     standing: handover.standing,
     timing: handover.timing,
+    booked: handover.is_booked,
     sessions: handover.sessions.map(session => {
       SessionView { step: session.step, on: session.on, teacher: person(club, session.teacher) }
     }),
