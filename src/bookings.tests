@@ -324,6 +324,8 @@ test "a removed teacher is null in a lapsed booking, even if she joins again" wi
     expect scene.booking() == "lapsed: watch 06-11, perform 06-18"
     expect scene.handovers().text_at("handovers.1.booking.sessions.0.teacher") == ann.id
     expect scene.handovers().json_at("handovers.1.booking.sessions.1.teacher") == "null"
+    expect scene.agenda(bo)[1] == "06-18 perform lapsed: Updates, bo with null"
+    expect scene.agenda(di).is_empty()
 
     expect ann.client.delete("{updates}/handovers/{bo.id}").status() == 204
     expect scene.agree(updates, bo).json_at("booking") == "null"
@@ -429,5 +431,63 @@ test "a booking that ends after the leaver has gone is late, and can leave a gap
     expect ann.client.get("{club}/plan").text_at("flags.0.risk") == "short"
     expect bo.client.delete(booking_path(updates, bo)).status() == 204
     expect ann.client.get("{club}/plan").text_at("flags.0.risk") == "awaiting_practice"
+  })
+}
+
+// Each is like "02-05 watch booked: Updates, bo with ann".
+fn Scene.agenda(self, person: Person) -> List<Text> {
+  json.parse(person.client.get("{@club}/agenda").body).at("sessions").items().map(it => {
+    "{day_of(it)} {it.at("step").text()} {it.at("status").text()}: "
+      + "{name_at(it, "duty")}, {name_at(it, "successor")} with {name_at(it, "teacher")}"
+  })
+}
+
+fn Scene.expect_agendas(self, status: Str) {
+  expected: List<Text> = [
+    "02-05 watch {status}: Updates, bo with ann",
+    "02-12 perform {status}: Updates, bo with ann",
+  ]
+  expect @agenda(@ann) == expected and @agenda(@bo) == expected and @agenda(@cy).is_empty()
+}
+
+test "an agenda has the sessions that one learns or teaches, in any status" with scenarios {
+  with_updates_booked(scene => {
+    expect sign_up("zed").client.get("{scene.club}/agenda").status() == 404
+    scene.expect_agendas("booked")
+    kill()
+    start([])
+    scene.expect_agendas("booked")
+    scene.pass_days(29)
+    scene.expect_agendas("overdue")
+    scene.set_profile(scene.ann, with_exam(anns_profile(), "02-12"))
+    scene.expect_agendas("lapsed")
+  })
+}
+
+test "a teacher's agenda has only her own sessions of a booking" with scenarios {
+  with_club(scene => {
+    di = scene.book_with_di()
+    expect scene.agenda(di) == ["06-18 perform booked: Updates, bo with di"]
+  })
+}
+
+test "an agenda goes by day, then the duty's name, then the successor's" with scenarios {
+  with_updates_booked(scene => {
+    Scene { club, ann, cy, backups, .. } = scene
+    scene.set_profile(scene.bo, with_exam(leaving("2029-06-15"), "02-05"))
+    al = recruit(ann, club, "al", "2030-06-15")
+    for person in [cy, al] {
+      _ = scene.agree(backups, person)
+      expect person.book(backups, [("02-05", ann), ("02-06", ann)]) == "booked"
+    }
+
+    expect scene.agenda(ann) == [
+      "02-05 watch booked: Backups, al with ann",
+      "02-05 watch booked: Backups, cy with ann",
+      "02-05 watch lapsed: Updates, bo with ann",
+      "02-06 perform booked: Backups, al with ann",
+      "02-06 perform booked: Backups, cy with ann",
+      "02-12 perform lapsed: Updates, bo with ann",
+    ]
   })
 }

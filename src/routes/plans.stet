@@ -1,9 +1,11 @@
-// A club's forecast and its plan. They're worked out on each request, so they're never out of date.
+// A club's forecast, its plan and each member's agenda. They're worked out on each request, so
+// they're never out of date.
 import json { Json }
 import time { Date }
 import server/http { Request, SignedIn }
 import server/verbs { Verbs }
 import /src/access
+import /src/booking { BookingStatus }
 import /src/club { Club }
 import /src/handover { Step }
 import /src/member { MemberId }
@@ -16,6 +18,7 @@ import /src/state { database }
 
 pub fn add_routes(edit router: http.Router<Text>) {
   router.read("GET /clubs/:club_id/forecast", show_forecast)
+  router.read("GET /clubs/:club_id/agenda", show_agenda)
 
   // The largest club's plan takes up to a few seconds.
   router.with(http.Options { cpu: 10s }, group => group.read("GET /clubs/:club_id/plan", show_plan))
@@ -231,4 +234,43 @@ fn plan_view(club: Club, today: Date, until: Date) -> PlanView {
   var raised = planned.flags.map(flag => flag_view(club, flag))
   raised.sort_by(flag => (Int(flag.risk), urgency(flag.known_through)))
   PlanView { today, until, handovers, flags: raised }
+}
+
+data AgendaSession {
+  on: Date,
+  step: Step,
+  status: BookingStatus,
+  duty: DutyName,
+  successor: Named,
+  teacher: Named?,
+}
+
+AgendaSession is Json { writes_null = true }
+
+data Agenda is Json { sessions: List<AgendaSession> }
+
+fn show_agenda(caller: SignedIn<Text>, request: Request, club_id: Str) -> Agenda {
+  today = time.date(Clock.now())
+  database.read(request, state => agenda(access.club_for(state, caller, club_id), caller.id, today))
+}
+
+fn agenda(club: Club, member_id: Str, today: Date) -> Agenda {
+  var sessions = List<AgendaSession>()
+  for id, booking in club.bookings {
+    steps = club.members[id.successor_id].handovers[id.duty_id].steps_left()
+    for i, session in booking.sessions {
+      if id.successor_id != member_id and session.teacher != member_id { continue }
+      sessions.push(AgendaSession {
+        on: session.on,
+        step: steps[i],
+        status: booking.status(today),
+        duty: duty_name(club, id.duty_id),
+        successor: person(club, id.successor_id),
+        teacher: session.teacher.map(teacher_id => person(club, teacher_id)),
+      })
+    }
+  }
+
+  sessions.sort_by(it => (it.on, it.duty.name[..], it.successor.name[..]))
+  Agenda { sessions }
 }
