@@ -491,3 +491,70 @@ test "an agenda goes by day, then the duty's name, then the successor's" with sc
     ]
   })
 }
+
+fn Scene.post_bookings(self, person: Person, finish_by: Str) -> Reply {
+  person.client.post("{@club}/bookings", json.object().put("finish_by", finish_by).finish())
+}
+
+// Returns the bookings of the reply's two lists, like "booked: watch 02-05, perform 02-12 / null".
+fn Scene.book_all(self, finish_by: Str) -> Text {
+  reply = @post_bookings(@ann, finish_by)
+  expect reply.status() == 200
+  lists = json.parse(reply.body)
+  ["booked", "unbooked"]
+    .map(name => lists.at(name).items().map(it => describe_booking(it)).join("; "))
+    .join(" / ")
+}
+
+test "an officer books them all, and the rarer duty chooses first" with scenarios {
+  with_club(scene => {
+    expect scene.post_bookings(scene.bo, "2027-04-30").status() == 403
+    expect scene.book_all("2027-04-30")
+      == "booked: watch 04-23, perform 04-30; booked: watch 04-28, perform 04-29 / "
+    expect scene.book_all("2027-04-30") == " / "
+    expect scene.planned("bo") == "booked on_time: 04-23 ann, 04-30 ann"
+  })
+}
+
+test "booking them all keeps to the date, and to the leaver's last day" with scenarios {
+  by_june = "booked: watch 05-07, perform 06-11; booked: watch 06-14, perform 06-15 / "
+  (finish_by, expected) = each(
+    ("2027-01-10", "booked: watch 01-09, perform 01-10 / null"),
+    ("2027-12-31", by_june),
+    ("9999-12-31", by_june),
+    ("2027-01-07", " / null; null"),
+    ("0001-01-01", " / null; null"),
+  )
+  with_club(scene => expect scene.book_all(finish_by) == expected)
+}
+
+test "booking them all replaces a lapsed booking if it can, and else leaves it" with scenarios {
+  with_updates_booked(scene => {
+    Scene { ann, updates, backups, .. } = scene
+    scene.set_profile(ann, with_exam(anns_profile(), "02-12"))
+    expect scene.book(backups, ["02-04", "02-05"]) == "booked"
+    scene.set_profile(ann, anns_profile())
+    expect scene.book_all("2027-01-10") == " / {as_lapsed}"
+    expect scene.book_all("2027-04-30") == "booked: watch 04-23, perform 04-30 / "
+
+    on_saturdays = scene.duty_body("Updates", :week, first_on: "01-02")
+    expect ann.client.put(updates, on_saturdays).status() == 200
+    expect scene.booking() == "lapsed: watch 04-23, perform 04-30"
+  })
+}
+
+test "booking them all leaves an overdue booking, and keeps off its days" with scenarios {
+  with_updates_booked(scene => {
+    scene.pass_days(29)
+    expect scene.book_all("2027-02-12") == "booked: watch 02-10, perform 02-11 / "
+    expect scene.booking() == "overdue: watch 02-05, perform 02-12"
+  })
+}
+
+test "whatever fails, they're all booked or none is" with scenarios {
+  with_club(scene => {
+    reply = simulate(() => scene.post_bookings(scene.ann, "2027-04-30"))
+    count = scene.agenda(scene.bo).size
+    expect count == 4 or (count == 0 and reply.end is not :status(200))
+  })
+}

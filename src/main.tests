@@ -533,6 +533,7 @@ fn set_up_customer(name: Str) -> Customer {
   expect officer.put("{duty}/assigned/{founder_id(officer, club)}", "").status() == 200
   handover = agree(officer, club, duty, member_id)
   expect confirm(officer, handover, "watch", "2027-02-22").status() == 201
+  expect officer.post("{club}/bookings", `{"finish_by":"2027-04-30"}`).int_at("booked.size") == 1
   session = json.object().put("on", "2027-03-08").put("teacher", founder_id(officer, club)).finish()
   expect officer.put("{handover}/booking", "\{\"sessions\":[{session}]}").status() == 200
   _ = add_system(officer, club)

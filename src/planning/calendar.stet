@@ -8,7 +8,7 @@ import /src/profile { Profile }
 import /src/schedule { Schedule }
 
 // Who is free on each day, from today until the last member leaves. Days are counted from today.
-pub type Calendar { pub readonly today: Date, free: Map<MemberId, List<Bool>> }
+pub type Calendar { pub readonly today: Date, pub readonly free: Map<MemberId, List<Bool>> }
 
 spec fn Calendar.is_free(self, id: Str, day: Date) -> Bool {
   @free.get(id)?.get(time.days_between(@today, day)) == true

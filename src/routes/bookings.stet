@@ -6,11 +6,17 @@ import server/verbs { Verbs }
 import /src/access
 import /src/booking { BookedSession, HandoverId }
 import /src/member { MemberId }
-import ./handovers { handover_view }
+import /src/planning/diary
+import ./handovers { handover_view, HandoverView }
 
 pub fn add_routes(edit router: http.Router<Text>) {
   router.write("PUT /clubs/:club_id/duties/:duty_id/handovers/:successor_id/booking", book)
   router.write("DELETE /clubs/:club_id/duties/:duty_id/handovers/:successor_id/booking", delete)
+
+  // The largest club's can take longer than a change is usually given.
+  router.with(http.Options { cpu: 10s }, group => {
+    group.write("POST /clubs/:club_id/bookings", book_all)
+  })
 }
 
 data NewSession { on: Date, teacher: MemberId }
@@ -44,5 +50,31 @@ fn delete(
     access.permit_deleting_booking(club, tx.user_id, duty_id, successor_id)
     club.delete_booking(duty_id, successor_id)
     http.empty(204)
+  })
+}
+
+data Deadline is Json { finish_by: Date }
+data Outcome is Json { booked: List<HandoverView>, unbooked: List<HandoverView> }
+
+fn book_all(
+  caller: SignedIn<Text>,
+  request: Request,
+  club_id: Str,
+  deadline: Deadline,
+) -> Response {
+  access.change_club(caller, request, club_id, (club, tx) => {
+    access.permit(club, tx.user_id, :officers)
+    today = time.date(tx.now)
+    waiting = diary.waiting(club)
+    chosen = diary.choose_sessions(club, waiting, today, deadline.finish_by)
+    club.book(chosen, today)
+
+    var outcome = Outcome { booked: [], unbooked: [] }
+    for id in waiting {
+      view = handover_view(club, id.duty_id, id.successor_id, today)
+      if chosen.has(id) { outcome.booked.push(view) } else { outcome.unbooked.push(view) }
+    }
+
+    http.json_of(200, outcome)
   })
 }
