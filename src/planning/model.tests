@@ -9,6 +9,7 @@ import /src/member { Member }
 import /src/profile { DutyLimit, Period, Profile, Skills }
 import /src/schedule { Interval, Schedule }
 import ./dating { DatedHandover, Timing }
+import ./diary
 import ./forecast
 import ./places { Obstacle }
 import ./plan { Plan }
@@ -16,7 +17,7 @@ import ./plan { Plan }
 const today = date("2027-03-01")
 const until = date("2027-09-01")
 const afterward = date("2027-09-02")
-const names: [Str; 6] = ["ann", "bo", "cy", "di", "ed", "flo"]
+pub const names: [Str; 6] = ["ann", "bo", "cy", "di", "ed", "flo"]
 
 fn in_days(days: Int) -> Date { today.plus_days(days) else panic("it's in range") }
 
@@ -25,7 +26,7 @@ fn random_skills(edit rng: Rng, one_in: Int) -> Skills {
 }
 
 // Leaving dates are 45 days apart, so that many are the same, and some are past.
-fn random_profile(edit rng: Rng) -> Profile {
+pub fn random_profile(edit rng: Rng) -> Profile {
   var profile = Profile {
     leaves_on: in_days(45 * (rng.below(18) - 1)),
     duty_limit: DutyLimit(rng.below(4)),
@@ -40,7 +41,7 @@ fn random_profile(edit rng: Rng) -> Profile {
   profile
 }
 
-fn random_duty(edit rng: Rng) -> Duty {
+pub fn random_duty(edit rng: Rng) -> Duty {
   interval = Interval.all[rng.below(4)]
   window_days = 1 + rng.below(min(interval.shortest, 20))
   Duty {
@@ -177,15 +178,27 @@ fn relay_club(seed: u64) -> Club {
   club
 }
 
+// Books most of the open handovers, each to finish by its own day. Some are already overdue.
+fn book_some(edit club: Club, seed: u64) {
+  var rng = random.new(seed)
+  for id in diary.waiting(club) {
+    if rng.below(3) == 0 { continue }
+    (booked_on, finish_by) = (in_days(-20), in_days(rng.below(300)))
+    club.book(diary.choose_sessions(club, [id], booked_on, finish_by), booked_on)
+  }
+}
+
 fn club_with_handovers(seed: u64) -> Club {
-  if each(true, false) { quiet_or_busy_club(seed) } else { relay_club(seed) }
+  var club = if each(true, false) { quiet_or_busy_club(seed) } else { relay_club(seed) }
+  if each(false, true) { book_some(edit club, seed) }
+  club
 }
 
 fn any_club(seed: u64) -> Club {
   if each(true, false) { club_with_handovers(seed) } else { stretched_club(seed, 4) }
 }
 
-fn is_free(profile: Profile, day: Date) -> Bool {
+pub fn is_free(profile: Profile, day: Date) -> Bool {
   day <= profile.leaves_on and profile.exams.all(exam => day < exam.from or day > exam.through)
 }
 
@@ -228,7 +241,7 @@ fn days_with(
   days.values()
 }
 
-fn sessions_needed(club: Club, duty_id: Str, id: Str) -> Int {
+pub fn sessions_needed(club: Club, duty_id: Str, id: Str) -> Int {
   required = club.members[id].handovers.get(duty_id)?.required else club.duties[duty_id].practice
   required.watches
     + required.performs
@@ -255,12 +268,29 @@ fn best_days(
   }
 }
 
+// A handover keeps its booked days, as long as none of them has passed.
+fn planned_days(
+  successors: Successors,
+  club: Club,
+  duty_id: Str,
+  id: Str,
+  replaces: Text?,
+) -> (Timing, List<Date>) {
+  if club.booking(duty_id, id) is some(it) and not it.is_lapsed and it.sessions[0].on >= today {
+    days = it.sessions.map(session => session.on)
+    ends_in_time = replaces is some(leaver) and days[days.size - 1] <= club.last_day(leaver)
+    return (if ends_in_time { :on_time } else { :late }, days)
+  }
+
+  best_days(successors, club, duty_id, id, replaces)
+}
+
 // The agreed successors whose practice fits with qualified teachers alone.
 fn agreed_teachers(club: Club, duty_id: Str) -> Successors {
   club.members.filter_map((id, member) => {
     agreed = try member.handovers.get(duty_id)
     if not agreed.is_open() { return none }
-    (id, try best_days([], club, duty_id, id, agreed.replaces).1.last())
+    (id, try planned_days([], club, duty_id, id, agreed.replaces).1.last())
   })
 }
 
@@ -277,13 +307,13 @@ fn usable_days(club: Club, duty_id: Str, id: Str, deadline: Date) -> List<List<D
   days_with(successors_to_teach(club, duty_id, id), club, duty_id, id, deadline)
 }
 
-test "each handover takes its last chances, or its first if it's too late" (seed: u64) {
+test "each handover takes its booked days, its last chances, or else its first" (seed: u64) {
   club = club_with_handovers(seed)
   for handover in plan.make(club, today, until).handovers {
     DatedHandover { duty_id, successor_id, replaces, .. } = handover
     successors = successors_to_teach(club, duty_id, successor_id)
     expect (handover.timing, handover.sessions.map(session => session.on))
-      == best_days(successors, club, duty_id, successor_id, replaces)
+      == planned_days(successors, club, duty_id, successor_id, replaces)
   }
 }
 
