@@ -1,0 +1,2 @@
+
+2739125612 9493 15 2 4065
