@@ -1,7 +1,7 @@
-// Fills a club to its limits through the built server, and times the reads. Then it checks that the
-// club outlasts a kill, and that the server stops cleanly. It takes over a minute. Run it in an
-// empty folder, with the server's path in PROGRAM, a free port in PORT and that port's address in
-// URL.
+// Fills a club to its limits through the built server, and times the reads and booking it all. It
+// also checks that the club outlasts a kill, and that the server stops cleanly. It takes over a
+// minute. Run it in an empty folder, with the server's path in PROGRAM, a free port in PORT and
+// that port's address in URL.
 import exec
 import json { Json }
 import settings
@@ -32,10 +32,10 @@ fn start() -> exec.Child {
   server
 }
 
-fn sign_up(url: Url, name: Str) -> web.Client {
+fn sign_in(url: Url, route: Url, name: Str) -> web.Client {
   var api = web.Client { site: web.site(url) }
   login = json.object().put("name", name).put("password", "a long password").finish()
-  api.auth = web.bearer_from_secret(api.post_json<Joined>("/join", login).token, url)
+  api.auth = web.bearer_from_secret(api.post_json<Joined>(route, login).token, url)
   api
 }
 
@@ -86,7 +86,8 @@ fn fill_club(url: Url, officer: web.Client) -> Text {
     json.parse(officer.get("/clubs/{club}").body).at("members").item(0).at("id").text(),
   ]
   for i in 1..member_count {
-    reply = put(sign_up(url, "member{i}"), "/clubs/{club}/application", json.encode(profile(i)))
+    reply =
+      put(sign_in(url, "/join", "member{i}"), "/clubs/{club}/application", json.encode(profile(i)))
     id = json.decode<Made>(reply.body).id
     _ = officer.request("/clubs/{club}/applications/{id}/admit", web.Request { method: "POST" })
     ids.push(id)
@@ -117,10 +118,36 @@ fn timed_get(api: web.Client, path: Url) -> json.Doc {
   json.parse(body)
 }
 
+data Handover {}
+data Outcome is Json { booked: List<Handover> }
+
+// Returns how many were booked.
+fn timed_book_all(officer: web.Client, club: Str) -> Int {
+  began = Clock.monotonic()
+  outcome = officer.post_json<Outcome>("/clubs/{club}/bookings", `{"finish_by":"9999-12-31"}`)
+  Console.print("booked {outcome.booked.size} in {Clock.monotonic() - began}")
+  outcome.booked.size
+}
+
+// Most of the handovers fit only once their successors have no exams.
+fn book_everyone(url: Url, officer: web.Client, club: Str) {
+  at_first = timed_book_all(officer, club)
+  for i in senior_count..member_count {
+    no_exams = json.encode(Profile { ..profile(i), exams: [] })
+    _ = put(sign_in(url, "/login", "member{i}"), "/clubs/{club}/profile", no_exams)
+  }
+
+  if at_first + timed_book_all(officer, club) != handover_count { panic("a handover isn't booked") }
+  for list in ["handovers", "agenda"] { _ = timed_get(officer, "/clubs/{club}/{list}") }
+  plan = timed_get(officer, "/clubs/{club}/plan?days=3653")
+  booked = plan.at("handovers").items().filter(it => it.at("booked").bool())
+  if booked.size != handover_count { panic("a booking isn't in the plan") }
+}
+
 fn main() {
   url = settings.url("URL") else panic("URL isn't set")
   var server = start()
-  officer = sign_up(url, "officer")
+  officer = sign_in(url, "/join", "officer")
   club = fill_club(url, officer)
 
   _ = exec.stop(server, :kill, 0s)
@@ -130,6 +157,7 @@ fn main() {
   if handovers.at("handovers").items().count() != handover_count { panic("a handover is lost") }
   plan = timed_get(officer, "/clubs/{club}/plan?days=3653")
   if plan.at("flags").items().count() != duty_count { panic("a duty isn't flagged") }
+  book_everyone(url, officer, club)
 
   // On Windows, :term is a kill.
   stopped = exec.stop(server, :term, 10s)
