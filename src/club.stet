@@ -27,6 +27,11 @@ pub type Club {
   claim every _, duty in @duties { @systems.has(duty.system_id) }
   // In every open handover, the successor is staying longer than the person being replaced.
   claim every _, successor in @members { outstays_those_replaced(successor, @members) }
+  // Nobody stays booked for a session that can't take place, or is booked for two duties at once.
+  claim booking.are_possible(@bookings, @members, @duties)
+  claim every method {
+    if booking.are_apart(old @bookings) { booking.are_apart(@bookings) }
+  }
   // Qualifications and practice are never lost or rewritten, and only a teacher adds to them.
   claim every method { history.keeps_records(old self, self) }
   // The other methods change no profile and confirm nothing, so they speak for nobody.
@@ -56,6 +61,8 @@ spec fn outstays_those_replaced(successor: Member, members: Map<MemberId, Member
 
 // The founder is the first officer.
 pub fn Club.new(name: Name, founder: Str, founder_name: Str, profile: Profile) -> Club {
+  claim result.bookings.is_empty()
+
   var members = Map<MemberId, Member>()
   members[founder] = Member(founder_name, :officer, profile)
   Club { name, members }
@@ -89,6 +96,7 @@ pub fn Club.admit(edit self, id: Str, name: Str, profile: Profile) {
 
   if @members.size >= max_members { fail full(max_members, "members") }
   @members[id] = Member(name, :member, profile)
+  proof booking.stay_possible(old self, @members, @duties)
 }
 
 // A leaving date is a fact, so it's a handover that gives way if the two conflict.
@@ -105,8 +113,6 @@ pub fn Club.set_profile(edit self, id: Str, profile: Profile) {
     member.call_off_unless_staying_longer(last_days[member_id], last_days)
   }
 
-  booking.drop_closed(edit @bookings, @members)
-
   // The rule holds for the old dates, in case the profile is refused, and for the new ones.
   prove every _, member in @members { outstays_those_replaced(member, @members) }
   prove every member_id, member in @members {
@@ -121,10 +127,15 @@ pub fn Club.set_profile(edit self, id: Str, profile: Profile) {
       and member.drops_only_outstayed(was, last_day, last_days)
   }
 
-  proof history.same_records_keep_the_rules(old self, self)
-  prove history.only_own_profile(old self, self, id)
-  @members[id].set_profile(profile)
-  booking.lapse_broken(edit @bookings, @members, @duties)
+  @members[id].set_profile(profile) catch refusal {
+    // Those handovers have been called off all the same.
+    booking.review(edit @bookings, @members, @duties)
+    proof history.same_records_keep_the_rules(old self, self)
+    prove history.only_own_profile(old self, self, id)
+    fail refusal
+  }
+
+  booking.review(edit @bookings, @members, @duties)
   prove every member_id, member in @members { last_days.get(member_id) == member.profile.leaves_on }
   prove every _, member in @members {
     member.would_stay_longer(member.profile.leaves_on, last_days)
@@ -147,6 +158,7 @@ pub fn Club.set_role(edit self, id: Str, role: Role) {
   if role is not :officer { @check_other_officer(id) }
   edit member = @members.get(id) else fail no_such("member")
   member.role = role
+  proof booking.stay_possible(old self, @members, @duties)
 }
 
 pub fn Club.remove_member(edit self, id: Str) {
@@ -162,8 +174,7 @@ pub fn Club.remove_member(edit self, id: Str) {
   }
 
   @members.swap_remove(id)
-  booking.drop_closed(edit @bookings, @members)
-  booking.lapse_broken(edit @bookings, @members, @duties)
+  booking.review(edit @bookings, @members, @duties)
   proof history.same_records_keep_the_rules(old self, self)
 }
 

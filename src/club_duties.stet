@@ -37,19 +37,23 @@ pub fn Club.add_duty(edit self, id: Str, duty: Duty, qualified: [MemberId]) {
   for member_id in qualified {
     invariant every other, member in @members {
       (old @members).get(other) is some(was)
+        and identical(member.profile, was.profile)
         and identical(member.handovers, was.handovers)
+        and (every duty_id in member.knew { duty_id == id or was.knew.has(duty_id) })
         and every duty_id in was.knew { member.knew.has(duty_id) }
     }
 
     @members[member_id].add_known_duty(id)
   }
+
+  proof booking.stay_possible(old self, @members, @duties)
 }
 
 pub fn Club.edit_duty(edit self, id: Str, duty: Duty) {
   if not @duties.has(id) { fail no_such("duty") }
   if not @systems.has(duty.system_id) { fail no_such("system") }
   @duties[id] = duty
-  booking.lapse_broken(edit @bookings, @members, @duties)
+  booking.review(edit @bookings, @members, @duties)
 }
 
 pub fn Club.remove_duty(edit self, id: Str) {
@@ -58,7 +62,7 @@ pub fn Club.remove_duty(edit self, id: Str) {
   if not @duties.has(id) { fail no_such("duty") }
   for _, edit member in @members { member.forget_duty(id) }
   @duties.swap_remove(id)
-  booking.drop_closed(edit @bookings, @members)
+  booking.review(edit @bookings, @members, @duties)
 }
 
 pub fn Club.assign(edit self, duty_id: Str, member_id: Str, today: Date) {
@@ -76,6 +80,7 @@ pub fn Club.assign(edit self, duty_id: Str, member_id: Str, today: Date) {
   }
 
   member.assign(duty_id)
+  proof booking.stay_possible(old self, @members, @duties)
 }
 
 // The member stays qualified.
@@ -86,5 +91,5 @@ pub fn Club.release(edit self, duty_id: Str, member_id: Str) {
   edit member = @members.get(member_id) else fail no_such("member")
   if not member.assigned.has(duty_id) { fail no_such("assignment") }
   member.release(duty_id)
-  booking.drop_closed(edit @bookings, @members)
+  booking.review(edit @bookings, @members, @duties)
 }

@@ -55,6 +55,7 @@ pub fn Club.agree_handover(
   }
 
   @members[successor_id].start_learning(duty_id, @duties[duty_id].practice, replaces)
+  proof booking.stay_possible(old self, @members, @duties)
 }
 
 pub fn Club.check_agreement(
@@ -119,7 +120,7 @@ pub fn Club.call_off_handover(edit self, duty_id: Str, successor_id: Str) {
   handover = successor.handovers.get(duty_id) else fail no_such("handover")
   if not handover.is_open() { fail not_open() }
   successor.release(duty_id)
-  booking.drop_closed(edit @bookings, @members)
+  booking.review(edit @bookings, @members, @duties)
 }
 
 // It's the next step of an open handover, and its confirmer was qualified when its day began. That
@@ -174,12 +175,10 @@ pub fn Club.confirm_practice(
     @members[replaced_id].release(duty_id)
   }
 
-  if edit @bookings.get(HandoverId { duty_id, successor_id }) is some(booked) {
-    _ = booked.sessions.remove(0)
-  }
-
-  booking.drop_closed(edit @bookings, @members)
-  booking.lapse_broken(edit @bookings, @members, @duties)
+  booking.use_up_session(edit @bookings, HandoverId { duty_id, successor_id })
+  spec used_up = @bookings
+  booking.review(edit @bookings, @members, @duties)
+  proof booking.left_after_two_changes(@bookings, used_up, old @bookings, @members)
   proof roles.confirming_needs_no_officer(
     old self,
     self,

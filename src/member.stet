@@ -251,6 +251,18 @@ pub spec fn Member.has_same_records_as(self, before: Member) -> Bool {
     }
 }
 
+// They have the same profile, and every qualification and open handover that they had.
+pub spec fn Member.loses_nothing(self, before: Member) -> Bool {
+  identical(@profile, before.profile)
+    and (every duty_id in before.knew { @knew.has(duty_id) })
+    and every duty_id, was in before.handovers {
+      @handovers.get(duty_id) is some(handover)
+        and handover.required == was.required
+        and identical(handover.practice, was.practice)
+        and (was.is_called_off or not handover.is_called_off)
+    }
+}
+
 pub fn Member.add_known_duty(edit self, duty_id: Str) { @knew.add(duty_id) }
 
 pub fn Member.forget_duty(edit self, duty_id: Str) {

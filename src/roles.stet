@@ -1,6 +1,7 @@
 // What a member may change without being an officer, judged from the club before and after. Routes
 // refuse through access.stet, and `State.rules` holds them to this.
 import time { Date }
+import ./booking
 import ./club { Club }
 import ./member { Member }
 
@@ -31,8 +32,10 @@ pub spec fn is_open_to(before: Club, after: Club, user_id: Str) -> Bool {
 // They book nothing for another successor, whose booking goes only with its handover, unless they
 // teach in it.
 pub fn respects_others_bookings(before: Club, after: Club, user_id: Str) -> Bool {
-  after.bookings.all((id, booking) => {
-    id.successor_id == user_id or (before.bookings.get(id) is some(was) and booking.is_left_of(was))
+  claim if booking.are_left_of(after.bookings, before.bookings, after.members) { result }
+
+  after.bookings.all((id, now) => {
+    id.successor_id == user_id or (before.bookings.get(id) is some(was) and now.is_left_of(was))
   })
     and before.bookings.all((id, was) => {
       id.successor_id == user_id
@@ -84,6 +87,7 @@ spec fn only_lightens(before: Club, after: Club) -> Bool {
   after.name == before.name
     and identical(after.systems, before.systems)
     and identical(after.duties, before.duties)
+    and booking.are_left_of(after.bookings, before.bookings, after.members)
     and (every id, _ in before.members { after.members.has(id) })
     and every id, member in after.members {
       before.members.get(id) is some(was)

@@ -5,6 +5,8 @@ import server/http { Request, Response, SignedIn }
 import server/verbs { Verbs }
 import /src/access
 import /src/booking { BookedSession, HandoverId }
+import /src/club { Club }
+import /src/history
 import /src/member { MemberId }
 import /src/planning/diary
 import ./handovers { handover_view, HandoverView }
@@ -64,17 +66,24 @@ fn book_all(
 ) -> Response {
   access.change_club(caller, request, club_id, (club, tx) => {
     access.permit(club, tx.user_id, :officers)
-    today = time.date(tx.now)
-    waiting = diary.waiting(club)
-    chosen = diary.choose_sessions(club, waiting, today, deadline.finish_by)
-    club.book(chosen, today)
-
-    var outcome = Outcome { booked: [], unbooked: [] }
-    for id in waiting {
-      view = handover_view(club, id.duty_id, id.successor_id, today)
-      if chosen.has(id) { outcome.booked.push(view) } else { outcome.unbooked.push(view) }
-    }
-
-    http.json_of(200, outcome)
+    http.json_of(200, book_waiting(edit club, time.date(tx.now), deadline.finish_by))
   })
+}
+
+// The proof of `State.rules` needs these claims, and is swamped by the search for days.
+fn book_waiting(edit club: Club, today: Date, finish_by: Date) -> Outcome {
+  claim history.keeps_records(old club, club) and history.admits_nobody(old club, club)
+  claim every user_id: Text { history.is_own_word(old club, club, user_id, today) }
+
+  waiting = diary.waiting(club)
+  chosen = diary.choose_sessions(club, waiting, today, finish_by)
+  club.book(chosen, today)
+
+  var outcome = Outcome { booked: [], unbooked: [] }
+  for id in waiting {
+    view = handover_view(club, id.duty_id, id.successor_id, today)
+    if chosen.has(id) { outcome.booked.push(view) } else { outcome.unbooked.push(view) }
+  }
+
+  outcome
 }
