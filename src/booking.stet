@@ -153,8 +153,6 @@ pub proof fn left_after_two_changes(
   require are_left_of(last, middle, members) and are_left_of(middle, first, members)
   claim are_left_of(last, first, members)
   claim if are_apart(first) { are_apart(last) }
-
-  what_is_left_stays_apart(last, first, members)
 }
 
 // A booking is refused with the first of these that applies to any of its sessions.
@@ -248,14 +246,10 @@ fn Booking.add_days(self, id: HandoverId, edit held: HeldDays) -> Bool {
 
   if @is_lapsed { return true }
   for i, session in @sessions {
-    invariant every key, duty_id in old held { held.get(key) == duty_id }
+    invariant every done in @sessions[..i] { held.get((id.successor_id, done.on)) == id.duty_id }
+
     invariant every done in @sessions[..i] {
-      held.get((id.successor_id, done.on)) == id.duty_id
-        and if done.teacher is some(teacher) {
-          held.get((teacher, done.on)) == id.duty_id
-        } else {
-          true
-        }
+      if done.teacher is some(teacher) { held.get((teacher, done.on)) == id.duty_id }
     }
 
     if held.get_or_insert((id.successor_id, session.on), id.duty_id) != id.duty_id { return false }
