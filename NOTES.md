@@ -6,6 +6,9 @@ SPEC.md and the tickets leave these open. Each has the answer that the program g
 
 - **What if a booking names a teacher who isn't a member?** It gets 409 `not_qualified`, in that rule's
   turn. The alternative is the 404 that an agreement gets for replacing such a person.
+- **Does a booking bring its duty's flag forward?** No. A place that could wait still can, so a gap that
+  a late booking leaves after the plan's last day is flagged only once the place is due. Until then the
+  handover just shows as `late`. The alternative is to flag the duty as soon as its booking begins.
 - **How do names sort, in booking them all and in the agenda?** Character by character, so "Zip" comes
   before "apt". The alternative is to ignore case.
 
@@ -76,7 +79,6 @@ SPEC.md and the tickets leave these open. Each has the answer that the program g
 - A removed teacher stays null in a booking, even if they join again.
 - In booking them all, the days are chosen first, with any qualified teacher, and then who teaches. Both
   lists are in the order that the handovers chose in. An `overdue` booking is left alone, and is in neither.
-- A booking doesn't change whether a place can wait, so it doesn't bring a duty's flag forward.
 - The plan replaces only those whose leaving makes a duty short, whoever is assigned to it.
 - Practice that doesn't fit with qualified teachers alone may also be taught by an agreed successor whose
   own does, from the day after their last session. They teach only on a day when nobody qualified is free.

@@ -5,7 +5,8 @@ and schedules handovers around exams and departures.
 
 Officers list systems and their duties, and members state their skills, exams, duty limit and
 leaving date. The service proposes a successor for each leaver, picks the last chances for them to
-watch the duty and then perform it, and flags the knowledge that's about to be lost.
+watch the duty and then perform it, and flags the knowledge that's about to be lost. Members can
+book earlier days, and each has an agenda of their booked sessions.
 
 ## Running it
 
@@ -59,7 +60,7 @@ These are under `/clubs/:club`, which lists the members. An officer may `DELETE`
 
 | Route | Who | Body |
 |-|-|-|
-| `GET /forecast`, `/plan?days=365` | members | |
+| `GET /forecast`, `/plan?days=365`, `/agenda` | members | |
 | `GET /systems`, `/duties`, `/handovers` | members | |
 | `PUT /profile` | a member, for themselves | a profile |
 | `PUT /application` | anyone who has the club's id | a profile |
@@ -72,6 +73,9 @@ These are under `/clubs/:club`, which lists the members. An officer may `DELETE`
 | `PUT /duties/:id/handovers/:successor` | officers | `replaces`: a member's id |
 | `DELETE` either of those two | officers, or that person | |
 | `POST /duties/:id/handovers/:successor/practice` | someone who was qualified before that day | `step`: `watch` or `perform`, and `on` |
+| `PUT /duties/:id/handovers/:successor/booking` | officers, or that person | `sessions`: an `on` and a `teacher` for each step that's left |
+| `DELETE` that | the same, or one of its teachers | |
+| `POST /bookings` | officers | `finish_by`: a date |
 
 **A profile** has `leaves_on`, which is the member's last day, and `duty_limit`. It may have `skills`
 and `exams`.
@@ -92,6 +96,10 @@ dated `sessions` with a teacher, and one of these for its `timing`:
 - `late`: it can't finish by then, or fills a place that's already empty, so it takes the first chances.
 - `stalled`: it was agreed, but the rest of its practice no longer fits.
 
+A handover is `booked` while its booking has that status. It then has its booked days and teachers, and
+is `on_time` if they end by the leaver's last day, and otherwise `late`. The others are dated without
+regard to who is booked when.
+
 Its `flags` come worst first, with a `risk` of `lost`, `about_to_be_lost` even if the plan is
 followed, `short` of people for a time, or `awaiting_practice`. Each place that stays `unfilled` has
 a `reason`: `nobody_to_teach`, `too_few_chances`, `no_successor`, `no_common_days` or
@@ -104,6 +112,24 @@ an unfilled place. An agreed successor may teach practice that doesn't fit witho
 after their own last session. A plan looks this one step further, and no more: a successor who is only
 proposed teaches nobody and gets no successor. A duty that's still running out is `about_to_be_lost`,
 unless it's `lost`. The forecast counts only those who are qualified.
+
+**A booking** is shown in its handover, with its `sessions` and a `status`. One is refused with 409 and
+the first of these that applies to any session: `not_open`, `wrong_count`, `in_the_past`,
+`not_a_duty_day`, `too_soon` (not in a later occurrence than the practice before it), `not_qualified`
+(the teacher, before that day), `not_free` (exams, or having left) and `double_booked` (either person, for
+another of the club's duties). Each confirmation uses up its first session, and it goes when its handover
+is done or called off. It never blocks a change.
+
+- `booked`: all is well.
+- `overdue`: its first session's day has passed unconfirmed. It still holds its days.
+- `lapsed`: a change left it breaking a rule. It holds no days, and stays so until it's replaced or deleted.
+
+**`POST /bookings`** books each open handover that has no booking or a lapsed one, and returns them as
+`booked` and `unbooked`. The rarest duties choose first, and then it goes by the duty's name and the
+successor's. Each takes its last chances by both `finish_by` and the leaver's last day, or else its first
+chances if they end by `finish_by`. The leaver teaches when they can.
+
+**The agenda** has the `sessions` that you learn or teach in any booking, by day, with that booking's `status`.
 
 NOTES.md has the finer rules and the limits.
 
@@ -120,6 +146,10 @@ NOTES.md has the finer rules and the limits.
   an occurrence that began after the last practice. Practice that's already saved isn't judged again.
 - Confirmed practice is never altered. A qualification or a handover goes only when its member, its
   duty or its club is removed.
+- Only an open handover has a booking. Unless that has lapsed, each session is on a day of the duty, when
+  both people are here and out of exams, with a teacher who qualified before that day.
+- Only an officer or the successor books a day or a teacher for a handover. While it's open, only they or
+  one of its teachers removes its booking.
 - Only members change a club, and it always has an officer. Only an officer admits or removes others,
   changes roles, systems or duties, assigns a duty, agrees a handover or closes the club.
 - Any other member takes a duty from you, or calls off your handover, only by finishing the handover
@@ -137,6 +167,9 @@ person. The rules about a change are in `State.rules`, which also checks them be
   and lets in everyone it should, is only tested.
 - **Accepted changes take effect.** Someone who is admitted is an ordinary member. Dropping a duty, or
   calling off its handover, unassigns it and leaves no handover of it open for that member.
+- **Bookings.** No change to a club leaves anyone booked for two duties on one day, unless they already
+  were, and a new club has no bookings. Booking keeps to that by checking all of the club's bookings on
+  every call. It changes no member's record, so it qualifies nobody.
 - **Schedules.** A duty happens on just the days in the windows that start at `first_on` and its repeats.
 - **The forecast** lists every duty. A duty's two dates are exactly the last days on which enough
   qualified people, and any, are here. A system's is exactly the last on which each of its duties has
@@ -159,6 +192,8 @@ Each plan is checked before it's sent, and one that fails gets a 500:
 - It has every open handover as it was agreed, and none twice.
 - Successors stay longer and are within their limits. A proposed one is here, has the skills and isn't
   yet qualified, and replaces someone who is or fills a duty that's short.
+- A handover is `booked` exactly when it has a booking that hasn't lapsed, none of whose days has passed.
+  It then has that booking's days and teachers.
 - A handover's sessions are all of the practice that's left, with the watching first. Only an agreed one
   can be `stalled`. Any other is `on_time` exactly when it ends by the leaver's last day.
 - Each session is today or later, in an occurrence of its own, on a day when its successor and its
@@ -170,18 +205,24 @@ The limits on an account's clubs and a club's applications are checked before ea
 
 ### Only tested
 
-Random clubs are compared with a day-by-day model, to test that plans pass their check, that sessions
-are the last chances, that a `stalled` handover really doesn't fit, that nobody who could fill a place
-is overlooked, that each `reason` is true, and that a plan can be carried out. They also test that the
-places left for later can all wait at once, that agreeing a handover clears no flag, and that a duty
-that's only short never makes the plan lose a one-person duty sooner within its days. And they test just
-when a duty is `about_to_be_lost`, and when it gets a further successor or has a successor as a `leaver`.
+Random clubs are compared with a day-by-day model, to test that plans pass their check, that unbooked
+sessions are the last chances, that a `stalled` handover really doesn't fit, that nobody who could fill
+a place is overlooked, that each `reason` is true, and that a plan can be carried out. They also test
+that the places left for later can all wait at once, that agreeing a handover clears no flag, and that a
+duty that's only short never makes the plan lose a one-person duty sooner within its days. And they test
+just when a duty is `about_to_be_lost`, and when it gets a further successor or has a successor as a
+`leaver`.
 Examples test who is preferred as a successor, how a further one competes for room, and that a flag is no
 more alarming than it should be.
 
+Random clubs are also booked and changed as days pass, beside a slow model. That tests which bookings are
+accepted and the code of each refusal, that a booking is used up, lapses or goes just when it should, and
+the order, days and teachers in booking them all. Examples test the agenda and the `overdue` status.
+
 Scenes with and without a secret test that no reply shows an applicant a profile, or an ordinary member
 an application. Other tests cover keeping clubs apart, a club's size limits, simultaneous requests,
-crashes and disk faults during a confirmation, and opening a club that an earlier release saved.
+crashes and disk faults during a confirmation or booking them all, and opening clubs that earlier
+releases saved.
 slow/largest.stet fills a club with as many members, duties and handovers as it may have. Its plan then
-takes about a second, and a change about 25 ms.
+takes about a second, booking all of its handovers about 0.3 s, and another change 25 to 45 ms.
 Skills that are long and not in ASCII can raise a plan to about three seconds.
