@@ -4,13 +4,14 @@
 
 SPEC.md and the tickets leave these open. Each has the answer that the program goes by.
 
-- **What if a booking names a teacher who isn't a member?** It gets 409 `not_qualified`, in that rule's
-  turn. The alternative is the 404 that an agreement gets for replacing such a person.
-- **Does a booking bring its duty's flag forward?** No. A place that could wait still can, so a gap that
-  a late booking leaves after the plan's last day is flagged only once the place is due. Until then the
-  handover just shows as `late`. The alternative is to flag the duty as soon as its booking begins.
-- **How do names sort, in booking them all and in the agenda?** Character by character, so "Zip" comes
-  before "apt". The alternative is to ignore case.
+- **What if reopening a done handover would break rule 1 or 3?** Dates and limits may have changed since.
+  The confirmation is still taken back, so that the forecast is true, but the handover is `called_off` if
+  its successor no longer stays longer, or has dropped the duty and has no room for it. A leaver who has no
+  room isn't assigned the duty. The alternative is a 409 until those members change their dates or duties.
+- **What becomes of what a successor did while they were wrongly qualified?** Practice that they confirmed
+  stays, and still counts, until an officer takes each back. A handover that replaces them goes on:
+  finishing it releases them, which calls off their own, and taking that back assigns them the duty, even
+  though they aren't qualified. The alternative is to refuse to unqualify someone until those are undone.
 
 ## Settled by the owner
 
@@ -36,6 +37,12 @@ SPEC.md and the tickets leave these open. Each has the answer that the program g
   take someone whom another such duty was counting on, every duty is judged by its agreed handovers alone.
 - **May a duty be left running out, so that another needn't be short?** It may. It takes a second choice
   who stays past the plan's last day, however briefly, and is then flagged `about_to_be_lost`.
+- **What if a booking names a teacher who isn't a member?** It gets 409 `not_qualified`, in that rule's turn.
+- **Does a booking bring its duty's flag forward?** No. A place that could wait still can, so a gap that
+  a late booking leaves after the plan's last day is flagged only once the place is due. Until then the
+  handover just shows as `late`.
+- **How do names sort, in booking them all and in the agenda?** Character by character, so "Zip" comes
+  before "apt".
 
 ## Rules that must always hold
 
@@ -54,6 +61,8 @@ SPEC.md and the tickets leave these open. Each has the answer that the program g
 10. Whatever changes, nobody stays booked during their exams, after leaving, on a day when the duty
     doesn't happen, or without a qualified teacher.
 11. A booking qualifies nobody, and the plan never counts on a day that passed unconfirmed.
+12. Only an officer takes back a confirmation, and one request takes back only the one that it names.
+13. Nothing else alters confirmed practice, except removing its successor, its duty or the club.
 
 ## Other rules
 
@@ -65,7 +74,9 @@ SPEC.md and the tickets leave these open. Each has the answer that the program g
 - Practice may be dated before the handover was agreed, but not in the future, or after either person left.
 - Someone who qualified by a handover teaches, and confirms, only practice dated after the day of their
   own last one. Any other gets 403 `not_capable`. Those listed with the duty have no such first day.
-- A confirmation can't be taken back. One that's saved stays, whenever its confirmer qualified.
+- A confirmation that's saved stays until it's taken back, whenever its confirmer qualified.
+- Taking back reopens a done handover even if its successor has since dropped the duty, been replaced or
+  passed their leaving date. Any booking in which they teach lapses. An `:on` that isn't a date gets 404.
 - A handover keeps the amount of practice that its duty required when it was first agreed.
 - A handover that's done assigns the duty to the successor and releases the leaver, who stays qualified.
 - A handover may replace nobody only while its duty is short, or once the leaver has been removed.
