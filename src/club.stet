@@ -32,8 +32,8 @@ pub type Club {
   claim every method {
     if booking.are_apart(old @bookings) { booking.are_apart(@bookings) }
   }
-  // Qualifications and practice are never lost or rewritten, and only a teacher adds to them.
-  claim every method { history.keeps_records(old self, self) }
+  // Only taking back loses a qualification or practice. None is rewritten, and only a teacher adds.
+  claim every method except [take_back_practice] { history.keeps_records(old self, self) }
   // The other methods change no profile and confirm nothing, so they speak for nobody.
   claim every method except [set_profile, confirm_practice] {
     every user_id: Text {

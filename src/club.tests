@@ -21,7 +21,11 @@ fn with_handover() -> Club {
 
 // Returns the code that the change is refused with, or "" if it isn't.
 fn refusal(change: fn() fails error.Error) -> Text {
-  change() catch e { return e.client_code() }
+  // A 404 has no code of its own, and mustn't look like a change that was accepted.
+  change() catch e {
+    return if e.status == 404 { "not_found" } else { e.client_code() }
+  }
+
   ""
 }
 
@@ -153,6 +157,87 @@ test "practice is kept when a handover is called off and agreed again" {
   expect club.confirm("ann", :perform, "2027-03-08") == "not_open"
   club.agree_handover("backup", "bo", "ann", today)
   expect club.confirm("ann", :perform, "2027-03-08") == "" and club.bos_handover().is_done()
+}
+
+// Takes back Bo's practice today, and returns the code that it's refused with, or "".
+fn Club.take_back(edit self, on: Str) -> Text {
+  refusal(() => @take_back_practice("backup", "bo", date(on), today))
+}
+
+fn Club.assignees(self) -> List<Text> { @members_who(member => member.assigned.has("backup")) }
+
+fn handed_over() -> Club {
+  var club = with_handover()
+  expect club.confirm("ann", :watch, "2027-01-04") == ""
+  expect club.confirm("ann", :perform, "2027-01-11") == ""
+  club
+}
+
+test "practice is taken back latest first, and can be confirmed again" {
+  var club = handed_over()
+  expect club.take_back("2027-01-04") == "not_latest"
+  expect club.take_back(each("2026-12-28", "2027-01-05", "2027-01-18")) == "not_found"
+  expect club == handed_over()
+
+  for on in ["2027-01-11", "2027-01-04"] {
+    expect club.take_back(on) == "" and club.take_back(on) == "not_found"
+    expect club.bos_handover().is_open() and not club.members["bo"].is_qualified("backup")
+  }
+
+  expect club.confirm("ann", :watch, "2027-01-04") == ""
+  expect club.confirm("ann", :perform, "2027-01-11") == "" and club == handed_over()
+}
+
+test "a reopened handover assigns its leaver the duty, through her last day" {
+  var club = handed_over()
+  day = each("2027-06-15", "2027-06-16", "2029-06-16")
+  club.take_back_practice("backup", "bo", date("2027-01-11"), date(day))
+  expect club.bos_handover().is_open()
+  expect club.members["ann"].assigned.has("backup") == (day == "2027-06-15")
+}
+
+test "a successor who had dropped the duty is back to learning it" {
+  var club = handed_over()
+  club.release("backup", "bo")
+  expect club.take_back("2027-01-11") == ""
+  expect club.bos_handover().is_open() and club.assignees() == ["ann", "bo"]
+}
+
+test "taking back calls off a handover whose successor no longer stays longer, or has no room" {
+  var club = handed_over()
+  match each(0..3) {
+    0 => club.set_profile("ann", leaving("2029-06-15"))
+    1 => club.set_profile("bo", leaving("2027-06-14"))
+    else => {
+      club.release("backup", "bo")
+      club.add_duty("dns", weekly_duty(), ["bo"])
+      club.assign("dns", "bo", today)
+    }
+  }
+
+  expect club.take_back("2027-01-11") == ""
+  expect club.bos_handover().status() is :called_off and club.bos_handover().practice.size == 1
+  expect club.assignees() == ["ann"]
+}
+
+test "taking back doesn't put the leaver over her limit" {
+  var club = handed_over()
+  club.set_profile("ann", leaving("2027-06-15", duty_limit: 0))
+  expect club.take_back("2027-01-11") == ""
+  expect club.bos_handover().is_open() and club.assignees() == ["bo"]
+}
+
+test "what a successor confirmed stays when he's no longer qualified" {
+  var club = handed_over()
+  club.admit("cy", "cy", leaving("2030-06-15"))
+  club.agree_handover("backup", "cy", "bo", today)
+  watch = Practice { step: :watch, on: date("2027-01-18"), confirmed_by: "bo" }
+  club.confirm_practice("backup", "cy", watch, today)
+  cy = club.members["cy"]
+  expect club.take_back("2027-01-11") == "" and club.members["cy"] == cy
+
+  perform = Practice { ..watch, step: :perform, on: date("2027-01-25") }
+  expect refusal(() => club.confirm_practice("backup", "cy", perform, today)) == "not_capable"
 }
 
 test "a club takes members, systems, duties and handovers up to each limit, and no more" {

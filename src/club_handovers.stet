@@ -230,3 +230,26 @@ fn Club.check_practice(self, duty_id: Str, successor_id: Str, practice: Practice
     fail error.conflict("the next step is to {next}", code: "wrong_step")
   }
 }
+
+// Undoes the handover's latest confirmation, which has to be for the day `on`. If that one finished
+// it, the person it replaces gets the duty, as long as they're here and their limit allows.
+pub fn Club.take_back_practice(edit self, duty_id: Str, successor_id: Str, on: Date, today: Date) {
+  successor = @members.get(successor_id) else fail no_such("member")
+  handover = successor.handovers.get(duty_id) else fail no_such("handover")
+  if not handover.practice.any(practice => practice.on == on) { fail no_such("practice") }
+  if handover.practice.last()?.on != on {
+    fail error.conflict("take back its later practice first", code: "not_latest")
+  }
+
+  released_id = if handover.is_done() { handover.replaces } else { none }
+  is_staying_longer =
+    handover.replaces.map(id => successor.profile.outstays(@members[id].profile)) != false
+  @members[successor_id].take_back_practice(duty_id, is_staying_longer)
+  if released_id is some(id) {
+    edit released = @members[id]
+    if released.profile.is_here(today) and released.room() > 0 { released.assign(duty_id) }
+  }
+
+  @bookings.swap_remove(HandoverId { duty_id, successor_id })
+  booking.review(edit @bookings, @members, @duties)
+}

@@ -64,3 +64,9 @@ pub fn Handover.add_practice(edit self, practice: Practice) {
 
   @practice.push(practice)
 }
+
+pub fn Handover.remove_last_practice(edit self) {
+  require not @practice.is_empty()
+
+  _ = @practice.pop()
+}

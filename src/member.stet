@@ -151,6 +151,19 @@ pub spec fn Member.only_adds(self, before: Member, duty_id: Str, practice: Pract
     }
 }
 
+// A handover that was done is open again, unless its successor could no longer be given it. It's
+// then called off, since refusing would leave them qualified.
+pub fn Member.take_back_practice(edit self, duty_id: Str, is_staying_longer: Bool) {
+  can_resume = is_staying_longer and (@assigned.has(duty_id) or @room() > 0)
+  edit handover = @handovers[duty_id]
+  if handover.is_done() {
+    handover.is_called_off = not can_resume
+    if can_resume { @assigned.add(duty_id) } else { @assigned.swap_remove(duty_id) }
+  }
+
+  handover.remove_last_practice()
+}
+
 pub fn not_open() -> error.Error { error.conflict("the handover isn't open", code: "not_open") }
 
 // Calls off each handover in which this member, leaving on `last_day`, wouldn't stay longer.
