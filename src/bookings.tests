@@ -7,32 +7,8 @@ import ./duty { Duty }
 import ./helpers { date, leaving, period }
 import ./main
 import ./profile { Profile }
+import ./scenes { booking_path, day_of, new_scene, Person, recruit, Scene, sessions_body, sign_up }
 import ./schedule { Interval, Schedule }
-
-data Person { client: TestClient, id: Text }
-
-// The club and its duties are given by their paths.
-data Scene {
-  club: Text,
-  system_id: Text,
-  ann: Person,
-  bo: Person,
-  cy: Person,
-  backups: Text = "",
-  updates: Text = "",
-}
-
-fn sign_up(name: Str) -> Person {
-  joined = anonymous().post("/join", "name={name}&password={name}+password", :form)
-  Person { client: as_user(name).with_login(joined), id: joined.text_at("id") }
-}
-
-fn recruit(officer: Person, club: Str, name: Str, last_day: Str) -> Person {
-  person = sign_up(name)
-  expect person.client.put("{club}/application", json.encode(leaving(last_day))).status() == 200
-  expect officer.client.post("{club}/applications/{person.id}/admit", "").status() == 204
-  person
-}
 
 fn anns_profile() -> Profile {
   Profile { ..leaving("2027-06-15"), exams: [period("2027-05-10", "2027-06-04")] }
@@ -44,19 +20,9 @@ fn with_club(play: fn(edit Scene)) {
   scenarios.run(main.main, autostart: false, () => {
     move_clock(-52 * day)
     start([])
-    ann = sign_up("ann")
-    new_club = json.object().put("name", "Hackers").put("profile", anns_profile()).finish()
-    club = "/clubs/{ann.client.post("/clubs", new_club).text_at("id")}"
-    var scene = Scene {
-      club,
-      system_id: ann.client.post("{club}/systems", `{"name":"Mail"}`).text_at("id"),
-      ann,
-      bo: recruit(ann, club, "bo", "2029-06-15"),
-      cy: recruit(ann, club, "cy", "2030-06-15"),
-    }
-
-    scene.backups = scene.add_duty("Backups", :day, [ann])
-    scene.updates = scene.add_duty("Updates", :week, [ann])
+    var scene = new_scene(anns_profile())
+    scene.backups = scene.add_duty("Backups", :day, [scene.ann])
+    scene.updates = scene.add_duty("Updates", :week, [scene.ann])
     for duty in [scene.backups, scene.updates] { _ = scene.agree(duty, scene.bo) }
     play(edit scene)
   })
@@ -70,11 +36,6 @@ fn Scene.pass_days(edit self, days: Int) {
   @cy.log_in()
 }
 
-fn Person.log_in(edit self) {
-  form = "name={@client.name}&password={@client.name}+password"
-  @client = as_user(@client.name).with_login(anonymous().post("/login", form, :form))
-}
-
 fn Scene.duty_body(self, name: Str, every: Interval, first_on: Str = "01-01") -> Text {
   schedule = Schedule { every, first_on: date("2027-{first_on}") }
   json.encode(Duty { system_id: @system_id, name, schedule })
@@ -86,42 +47,11 @@ fn Scene.add_duty(self, name: Str, every: Interval, qualified: [Person]) -> Text
   "{@club}/duties/{@ann.client.post("{@club}/duties", body).text_at("id")}"
 }
 
-fn Scene.agree(self, duty: Str, successor: Person) -> Reply {
-  body = json.object().put("replaces", @ann.id).finish()
-  reply = @ann.client.put("{duty}/handovers/{successor.id}", body)
-  expect reply.status() == 200
-  reply
-}
-
-fn Scene.set_profile(self, person: Person, profile: Profile) {
-  expect person.client.put("{@club}/profile", json.encode(profile)).status() == 200
-}
-
 // Ann confirms Bo's practice of Updates.
 fn Scene.confirm(self, step: Str, on: Str) -> Reply {
   body = json.object().put("step", step).put("on", "2027-{on}").finish()
   @ann.client.post("{@updates}/handovers/{@bo.id}/practice", body)
 }
-
-fn booking_path(duty: Str, successor: Person) -> Text { "{duty}/handovers/{successor.id}/booking" }
-
-fn sessions_body(sessions: [(Str, Person)]) -> Text {
-  listed = sessions.map(((on, teacher)) => {
-    json.object().put("on", "2027-{on}").put("teacher", teacher.id).finish()
-  })
-
-  "\{\"sessions\":[{listed.join(",")}]}"
-}
-
-// Books their own handover. Returns the booking's status, or the code that it's refused with.
-fn Person.book(self, duty: Str, sessions: [(Str, Person)]) -> Text {
-  reply = @client.put(booking_path(duty, self), sessions_body(sessions))
-  expect reply.status() is 200 | 409
-  reply.text_at(if reply.status() == 200 { "booking.status" } else { "error" })
-}
-
-// Bo books these days with Ann.
-fn Scene.book(self, duty: Str, days: [Str]) -> Text { @bo.book(duty, days.map(on => (on, @ann))) }
 
 fn with_updates_booked(play: fn(edit Scene)) {
   with_club(scene => {
@@ -130,8 +60,6 @@ fn with_updates_booked(play: fn(edit Scene)) {
   })
 }
 
-fn day_of(session: json.Node) -> Text { session.at("on").text().trim_prefix("2027-") }
-
 // A handover's booking, like "booked: watch 02-05, perform 02-12".
 fn describe_booking(handover: json.Node) -> Text {
   booking = handover.at("booking")
@@ -139,8 +67,6 @@ fn describe_booking(handover: json.Node) -> Text {
   sessions = booking.at("sessions").items().map(it => "{it.at("step").text()} {day_of(it)}")
   "{status}: {sessions.join(", ")}"
 }
-
-fn Scene.handovers(self) -> Reply { @cy.client.get("{@club}/handovers") }
 
 // Bo's booking of Updates.
 fn Scene.booking(self) -> Text {
@@ -350,23 +276,6 @@ test "an officer, the successor or one of its teachers deletes a booking" with s
   })
 }
 
-fn name_at(node: json.Node, field: Str) -> Text {
-  node.at(field).at("name").as_text() else node.at(field).json()
-}
-
-// The plan's handover of Updates to this successor, like "booked on_time: 02-05 ann, 02-12 ann".
-fn Scene.planned(self, successor: Str) -> Text {
-  plan = json.parse(@cy.client.get("{@club}/plan").body)
-  for it in plan.at("handovers").items() {
-    if name_at(it, "duty") != "Updates" or name_at(it, "successor") != successor { continue }
-    sessions = it.at("sessions").items().map(one => "{day_of(one)} {name_at(one, "teacher")}")
-    state = if it.at("booked").bool() { "booked" } else { "unbooked" }
-    return "{state} {it.at("timing").text()}: {sessions.join(", ")}"
-  }
-
-  "missing"
-}
-
 const last_chances = "unbooked on_time: 05-07 ann, 06-11 ann"
 
 test "the plan shows a booking's days until it lapses, and it qualifies nobody" with scenarios {
@@ -431,14 +340,6 @@ test "a booking that ends after the leaver has gone is late, and can leave a gap
     expect ann.client.get("{club}/plan").text_at("flags.0.risk") == "short"
     expect bo.client.delete(booking_path(updates, bo)).status() == 204
     expect ann.client.get("{club}/plan").text_at("flags.0.risk") == "awaiting_practice"
-  })
-}
-
-// Each is like "02-05 watch booked: Updates, bo with ann".
-fn Scene.agenda(self, person: Person) -> List<Text> {
-  json.parse(person.client.get("{@club}/agenda").body).at("sessions").items().map(it => {
-    "{day_of(it)} {it.at("step").text()} {it.at("status").text()}: "
-      + "{name_at(it, "duty")}, {name_at(it, "successor")} with {name_at(it, "teacher")}"
   })
 }
 
