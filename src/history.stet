@@ -21,6 +21,28 @@ pub fn only_teachers_add_practice(before: Club, after: Club) -> Bool {
   }))
 }
 
+// One handover loses its latest practice. All other practice, and how much is required, is as it
+// was.
+pub fn takes_back_one(before: Club, after: Club) -> Bool {
+  after.members.any((id, member) => member.handovers.any((duty_id, handover) => {
+    before.members.get(id)?.handovers.get(duty_id) is some(was)
+      and handover.practice.size < was.practice.size
+      and takes_back_only(before, after, duty_id, id)
+  }))
+}
+
+pub fn takes_back_only(before: Club, after: Club, duty_id: Str, successor_id: Str) -> Bool {
+  after.members.all((id, member) => member.handovers.all((learned_id, handover) => {
+    was = before.members.get(id)?.handovers.get(learned_id) else return false
+    handover.required == was.required
+      and if id == successor_id and learned_id == duty_id {
+        not was.practice.is_empty() and handover.practice == was.practice[..was.practice.size - 1]
+      } else {
+        handover.practice == was.practice
+      }
+  }))
+}
+
 // Once a duty has been listed, nobody else is qualified for it without a handover.
 pub fn only_new_duties_are_known(before: Club, after: Club) -> Bool {
   after.members.all((id, member) => member.knew.all(duty_id => {
@@ -51,7 +73,7 @@ pub fn only_own_profile(before: Club, after: Club, user_id: Str) -> Bool {
 pub fn only_own_valid_practice(before: Club, after: Club, user_id: Str, today: Date) -> Bool {
   after.members.all((id, member) => member.handovers.all((duty_id, handover) => {
     last = handover.practice.last() else return true
-    before.members.get(id)?.handovers.get(duty_id)?.practice.size == handover.practice.size
+    handover.practice.size <= (before.members.get(id)?.handovers.get(duty_id)?.practice.size else 0)
       or (last.confirmed_by == user_id and before.is_valid_practice(duty_id, id, last, today))
   }))
 }
@@ -61,6 +83,13 @@ pub fn only_own_valid_practice(before: Club, after: Club, user_id: Str, today: D
 pub spec fn keeps_records(before: Club, after: Club) -> Bool {
   opaque
   only_teachers_add_practice(before, after)
+    and only_new_duties_are_known(before, after)
+    and nothing_is_forgotten(before, after)
+}
+
+pub spec fn keeps_all_but_one(before: Club, after: Club) -> Bool {
+  opaque
+  takes_back_one(before, after)
     and only_new_duties_are_known(before, after)
     and nothing_is_forgotten(before, after)
 }

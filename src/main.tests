@@ -480,30 +480,42 @@ test "the plan names an agreed successor as a leaver, and then as the next one's
   })
 }
 
+// two_worlds would try so many mixes of this route's four inputs that it passed a million requests,
+// and the simulator's limits. So `try_officers_writes` sends it instead, in both worlds.
+const taking_back = "DELETE /clubs/:club_id/duties/:duty_id/handovers/:successor_id/practice/:on"
+
 // These two try each id in the scene in every input of every route, so their scenes are kept small.
 test "an applicant can't tell what a club's members have stated" with scenarios {
   set_time_limit(5m)
-  two_worlds.run(with_server, worlds => {
-    (ann, cy) = (sign_up("ann"), sign_up("cy"))
-    club = found_club(ann)
-    _ = apply(cy, club, leaving("2029-06-15"))
-    secret = json.encode(Profile { ..leaving("2027-05-01"), skills: ["lockpicking"] })
-    _ = worlds.secretly(owner: ann, outsiders: [cy], () => ann.put("{club}/profile", secret))
-    try_officers_writes(cy, club, founder_id(ann, club), 404)
-  })
+  two_worlds.run(
+    with_server,
+    worlds => {
+      (ann, cy) = (sign_up("ann"), sign_up("cy"))
+      club = found_club(ann)
+      _ = apply(cy, club, leaving("2029-06-15"))
+      secret = json.encode(Profile { ..leaving("2027-05-01"), skills: ["lockpicking"] })
+      _ = worlds.secretly(owner: ann, outsiders: [cy], () => ann.put("{club}/profile", secret))
+      try_officers_writes(cy, club, founder_id(ann, club), 404)
+    },
+    except: [taking_back],
+  )
 }
 
 test "a member who isn't an officer can't tell that someone has applied" with scenarios {
   set_time_limit(5m)
-  two_worlds.run(with_server, worlds => {
-    (ann, cy) = (sign_up("ann"), sign_up("cy"))
-    club = found_club(ann)
-    (bo, _) = recruit(ann, club, "bo", leaving("2029-06-15"))
-    secret = json.encode(leaving("2030-06-15"))
-    applied =
-      worlds.secretly(owner: ann, outsiders: [bo], () => cy.put("{club}/application", secret))
-    try_officers_writes(bo, club, applied.text_at("id"), 403)
-  })
+  two_worlds.run(
+    with_server,
+    worlds => {
+      (ann, cy) = (sign_up("ann"), sign_up("cy"))
+      club = found_club(ann)
+      (bo, _) = recruit(ann, club, "bo", leaving("2029-06-15"))
+      secret = json.encode(leaving("2030-06-15"))
+      applied =
+        worlds.secretly(owner: ann, outsiders: [bo], () => cy.put("{club}/application", secret))
+      try_officers_writes(bo, club, applied.text_at("id"), 403)
+    },
+    except: [taking_back],
+  )
 }
 
 // two_worlds can't make these requests up.
@@ -513,6 +525,7 @@ fn try_officers_writes(client: TestClient, club: Str, id: Str, status: Int) {
     == status
   expect client.put("{club}/duties/{id}", body).status() == status
   expect client.delete("{club}/members/{id}").status() == status
+  expect client.delete("{club}/duties/{id}/handovers/{id}/practice/2027-02-22").status() == status
 }
 
 // The next two tests find each route by themselves, and start from this club.
@@ -533,6 +546,8 @@ fn set_up_customer(name: Str) -> Customer {
   expect officer.put("{duty}/assigned/{founder_id(officer, club)}", "").status() == 200
   handover = agree(officer, club, duty, member_id)
   expect confirm(officer, handover, "watch", "2027-02-22").status() == 201
+  expect confirm(officer, handover, "perform", "2027-03-01").status() == 201
+  expect officer.delete("{handover}/practice/2027-03-01").status() == 200
   expect officer.post("{club}/bookings", `{"finish_by":"2027-04-30"}`).int_at("booked.size") == 1
   session = json.object().put("on", "2027-03-08").put("teacher", founder_id(officer, club)).finish()
   expect officer.put("{handover}/booking", "\{\"sessions\":[{session}]}").status() == 200

@@ -60,7 +60,9 @@ pub fn Scene.set_profile(self, person: Person, profile: Profile) {
   expect person.client.put("{@club}/profile", json.encode(profile)).status() == 200
 }
 
-pub fn booking_path(duty: Str, successor: Person) -> Text { "{duty}/handovers/{successor.id}/booking" }
+pub fn booking_path(duty: Str, successor: Person) -> Text {
+  "{duty}/handovers/{successor.id}/booking"
+}
 
 pub fn sessions_body(sessions: [(Str, Person)]) -> Text {
   listed = sessions.map(((on, teacher)) => {
@@ -78,7 +80,9 @@ pub fn Person.book(self, duty: Str, sessions: [(Str, Person)]) -> Text {
 }
 
 // Bo books these days with Ann.
-pub fn Scene.book(self, duty: Str, days: [Str]) -> Text { @bo.book(duty, days.map(on => (on, @ann))) }
+pub fn Scene.book(self, duty: Str, days: [Str]) -> Text {
+  @bo.book(duty, days.map(on => (on, @ann)))
+}
 
 pub fn day_of(session: json.Node) -> Text { session.at("on").text().trim_prefix("2027-") }
 

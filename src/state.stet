@@ -110,7 +110,8 @@ spec fn is_fair_change(before: State, after: State, id: Str, user_id: Str, today
   was.members.has(user_id)
     and (was.has_officer(user_id) or roles.is_open_to(was, now, user_id))
     and (history.admits_nobody(was, now) or before.all_asked_to_join(id, now, user_id))
-    and history.keeps_records(was, now)
+    and (history.keeps_records(was, now)
+      or (was.has_officer(user_id) and history.keeps_all_but_one(was, now)))
     and history.is_own_word(was, now, user_id, today)
 }
 
@@ -147,8 +148,10 @@ fn guard_edit(was: Club, now: Club, edit tx: Tx) {
     history.only_own_profile(was, now, tx.user_id),
   )
   tx.guard_rule(
-    "only confirmed practice qualifies anyone for a listed duty",
-    history.only_teachers_add_practice(was, now) and history.only_new_duties_are_known(was, now),
+    "only confirmed practice qualifies anyone for a listed duty, and only an officer takes one back",
+    (history.only_teachers_add_practice(was, now)
+        or (was.has_officer(tx.user_id) and history.takes_back_one(was, now)))
+      and history.only_new_duties_are_known(was, now),
   )
   tx.guard_rule("no qualification or handover is dropped", history.nothing_is_forgotten(was, now))
   tx.guard_rule(

@@ -151,9 +151,36 @@ test "not even an officer qualifies someone by skipping, lessening or rewriting 
     (with_duty(["ann"], demanding), with_practice([])),
     (with_practice([], demanding), with_practice([])),
     (watched(), with_practice([(:watch, "2027-02-15")])),
-    (watched(), with_practice([])),
   )
   expect saving("ann", was, now).contains("only confirmed practice qualifies")
+}
+
+test "only an officer takes back a confirmation" {
+  (was, now) = each((watched(), with_practice([])), (handed_over(), watched()))
+  expect saving("ann", was, now) == ""
+  expect saving("bo", was, now).contains("only an officer takes one back")
+}
+
+// Bo is learning a second duty too. He has watched both, or neither.
+fn learning_two(has_watched: Bool) -> Club {
+  var club = if has_watched { watched() } else { with_practice([]) }
+  club.add_duty("dns", weekly_duty(), ["ann"])
+  club.agree_handover("dns", "bo", "ann", monday)
+  watch = Practice { step: :watch, on: monday, confirmed_by: "ann" }
+  if has_watched { club.confirm_practice("dns", "bo", watch, monday) }
+  club
+}
+
+test "a change takes back one confirmation at most, and then alters no other record" {
+  demanding = Duty { ..weekly_duty(), practice: RequiredPractice { watches: 2 } }
+  watched_twice = with_practice([(:watch, "2027-02-15"), (:watch, "2027-02-22")], demanding)
+  (was, now) = each(
+    (handed_over(), with_practice([])),
+    (learning_two(has_watched: true), learning_two(has_watched: false)),
+    (watched_twice, with_practice([(:watch, "2027-02-22")], demanding)),
+    (watched_twice, with_practice([(:watch, "2027-02-15")])),
+  )
+  expect saving("ann", was, now).contains("only an officer takes one back")
 }
 
 test "a qualification or a handover goes only with its member or its duty" {

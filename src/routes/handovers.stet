@@ -18,6 +18,10 @@ pub fn add_routes(edit router: http.Router<Text>) {
   router.write("PUT /clubs/:club_id/duties/:duty_id/handovers/:successor_id", agree)
   router.write("DELETE /clubs/:club_id/duties/:duty_id/handovers/:successor_id", call_off)
   router.write("POST /clubs/:club_id/duties/:duty_id/handovers/:successor_id/practice", confirm)
+  router.write(
+    "DELETE /clubs/:club_id/duties/:duty_id/handovers/:successor_id/practice/:on",
+    take_back,
+  )
 }
 
 data SessionView { step: Step, on: Date, teacher: MemberId? }
@@ -140,4 +144,19 @@ fn Confirmation.record(
 
   practice = Practice { step: @step, on: @on, confirmed_by: user_id }
   club.confirm_practice(duty_id, successor_id, practice, today)
+}
+
+fn take_back(
+  caller: SignedIn<Text>,
+  request: Request,
+  club_id: Str,
+  duty_id: Str,
+  successor_id: Str,
+  on: Date,
+) -> Response {
+  access.change_club(caller, request, club_id, (club, tx) => {
+    access.permit(club, tx.user_id, :officers)
+    club.take_back_practice(duty_id, successor_id, on, time.date(tx.now))
+    http.json_of(200, handover_view(club, duty_id, successor_id, time.date(tx.now)))
+  })
 }

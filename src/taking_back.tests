@@ -1,0 +1,193 @@
+// Taking back a confirmation through the real server. Each scene is on Friday 2027-01-08.
+import json
+import tasks
+import server/scenarios { Reply, day, kill, move_clock, start }
+import ./duty { Duty, RequiredPractice }
+import ./helpers { date, leaving }
+import ./main
+import ./scenes { new_scene, Person, Scene, sign_up }
+import ./schedule { Schedule }
+
+fn Scene.updates_duty(self) -> Duty {
+  schedule = Schedule { every: :week, first_on: date("2026-12-04") }
+  Duty { system_id: @system_id, name: "Updates", schedule }
+}
+
+// Ann looks after Friday's Updates, which only she can do. Bo is to replace her, and has watched.
+fn with_watch(play: fn(Scene)) {
+  scenarios.run(main.main, autostart: false, () => {
+    move_clock(-52 * day)
+    start([])
+    var scene = new_scene(leaving("2027-06-15"))
+    Scene { club, ann, bo, .. } = scene
+    body = "{json.encode(scene.updates_duty()).trim_suffix("}")},\"qualified\":[\"{ann.id}\"]}"
+    scene.updates = "{club}/duties/{ann.client.post("{club}/duties", body).text_at("id")}"
+    expect ann.client.put("{scene.updates}/assigned/{ann.id}", "").status() == 200
+    _ = scene.agree(scene.updates, bo)
+    expect scene.confirm(ann, bo, "watch", "2026-12-18") == "open"
+    play(scene)
+  })
+}
+
+// Returns the handover's status.
+fn Scene.confirm(self, teacher: Person, successor: Person, step: Str, on: Str) -> Text {
+  body = json.object().put("step", step).put("on", on).finish()
+  teacher.client.post("{@updates}/handovers/{successor.id}/practice", body).text_at("status")
+}
+
+fn with_handover_done(play: fn(Scene)) {
+  with_watch(scene => {
+    expect scene.confirm(scene.ann, scene.bo, "perform", "2027-01-01") == "done"
+    play(scene)
+  })
+}
+
+fn Scene.delete_practice(self, caller: Person, successor: Person, on: Str) -> Reply {
+  caller.client.delete("{@updates}/handovers/{successor.id}/practice/{on}")
+}
+
+// Ann takes back Bo's practice.
+fn Scene.take_back(self, on: Str) -> Reply { @delete_practice(@ann, @bo, on) }
+
+// The handover in a reply, like "open, watch 2026-12-18".
+fn describe(reply: Reply) -> Text {
+  expect reply.status() == 200
+  practice = json.parse(reply.body)
+    .at("practice")
+    .items()
+    .map(it => ", {it.at("step").text()} {it.at("on").text()}")
+  reply.text_at("status") + practice.join("")
+}
+
+// The names of those who are "qualified" for Updates, or "assigned" it.
+fn Scene.who_is(self, field: Str) -> Text {
+  ids = @cy.client.get("{@club}/duties").json_at("duties.0.{field}")
+  [@ann, @bo, @cy].filter(it => ids.contains(it.id)).map(it => it.client.name).join(" ")
+}
+
+fn Scene.known_through(self) -> Text {
+  @cy.client.get("{@club}/forecast").text_at("systems.0.duties.0.known_through")
+}
+
+fn Scene.risk(self) -> Text { @cy.client.get("{@club}/plan").text_at("flags.0.risk") }
+
+fn Scene.appoint(self, person: Person) {
+  expect @ann.client.put("{@club}/members/{person.id}/role", `{"role":"officer"}`).status() == 204
+}
+
+const both_steps = "unbooked on_time: 06-04 ann, 06-11 ann"
+
+test "a step that's taken back is planned again, and can be confirmed again" with scenarios {
+  with_watch(scene => {
+    expect scene.planned("bo") == "unbooked on_time: 06-11 ann"
+    expect describe(scene.take_back("2026-12-18")) == "open"
+    expect scene.planned("bo") == both_steps
+    kill()
+    start([])
+    expect scene.planned("bo") == both_steps
+    expect scene.take_back("2026-12-18").status() == 404
+
+    expect scene.confirm(scene.ann, scene.bo, "watch", "2026-12-11") == "open"
+    expect scene.confirm(scene.ann, scene.bo, "perform", "2026-12-18") == "done"
+  })
+}
+
+test "only an officer takes back practice, and only by its successor and its day" with scenarios {
+  with_watch(scene => {
+    Scene { ann, bo, cy, .. } = scene
+    saved = scene.handovers().body
+    for member in [bo, cy] {
+      expect scene.delete_practice(member, bo, "2026-12-18").status() == 403
+    }
+
+    expect scene.delete_practice(bo, bo, "2026-12-11").status() == 403
+    expect scene.delete_practice(sign_up("zed"), bo, "2026-12-18").status() == 404
+    for on in ["2026-12-11", "2026-02-30", "latest"] { expect scene.take_back(on).status() == 404 }
+    expect scene.delete_practice(ann, cy, "2026-12-18").status() == 404
+    expect scene.handovers().body == saved
+  })
+}
+
+fn Scene.expect_to_reopen(self) {
+  expect @who_is("assigned") == "bo" and @known_through() == "2029-06-15"
+  refused = @take_back("2026-12-18")
+  expect refused.status() == 409 and refused.text_at("error") == "not_latest"
+
+  expect describe(@take_back("2027-01-01")) == "open, watch 2026-12-18"
+  expect @who_is("qualified") == "ann" and @who_is("assigned") == "ann bo"
+  expect @known_through() == "2027-06-15" and @risk() == "awaiting_practice"
+  expect @planned("bo") == "unbooked on_time: 06-11 ann"
+  expect describe(@take_back("2026-12-18")) == "open"
+}
+
+test "a handover that was done is open again, and its leaver has the duty" with scenarios {
+  with_handover_done(scene => scene.expect_to_reopen())
+}
+
+test "taking back removes the handover's booking" with scenarios {
+  with_watch(scene => {
+    expect scene.book(scene.updates, ["02-05"]) == "booked"
+    expect scene.take_back("2026-12-18").json_at("booking") == "null"
+    expect scene.agenda(scene.ann).is_empty() and scene.agenda(scene.bo).is_empty()
+    expect scene.planned("bo") == both_steps
+    expect scene.book(scene.updates, ["02-05", "02-12"]) == "booked"
+  })
+}
+
+test "a booking lapses when its teacher's qualification is taken back" with scenarios {
+  with_handover_done(scene => {
+    Scene { bo, cy, updates, .. } = scene
+    _ = scene.agree(updates, cy)
+    expect cy.book(updates, [("02-05", scene.ann), ("02-12", bo)]) == "booked"
+    expect scene.take_back("2027-01-01").status() == 200
+    expect scene.agenda(bo) == ["02-12 perform lapsed: Updates, cy with bo"]
+    expect scene.planned("cy") == both_steps
+  })
+}
+
+test "a handover that's called off stays so, and keeps the practice it requires" with scenarios {
+  with_watch(scene => {
+    Scene { ann, bo, updates, .. } = scene
+    expect ann.client.delete("{updates}/handovers/{bo.id}").status() == 204
+    demanding = Duty { ..scene.updates_duty(), practice: RequiredPractice { watches: 2 } }
+    expect ann.client.put(updates, json.encode(demanding)).status() == 200
+
+    expect describe(scene.take_back("2026-12-18")) == "called_off"
+    expect scene.who_is("assigned") == "ann"
+    expect scene.agree(updates, bo).json_at("required") == `{"watches":1,"performs":1}`
+    expect scene.planned("bo") == both_steps
+  })
+}
+
+test "another officer takes back the confirmation of someone who was removed" with scenarios {
+  with_handover_done(scene => {
+    Scene { club, ann, bo, cy, .. } = scene
+    scene.appoint(cy)
+    expect cy.client.delete("{club}/members/{ann.id}").status() == 204
+    reply = scene.delete_practice(cy, bo, "2027-01-01")
+    expect describe(reply) == "open, watch 2026-12-18" and reply.json_at("replaces") == "null"
+    expect scene.who_is("qualified") == "" and scene.who_is("assigned") == "bo"
+    expect scene.planned("bo") == "unbooked stalled: " and scene.risk() == "lost"
+  })
+}
+
+test "of several requests at once for one day, only one takes anything back" with scenarios {
+  with_handover_done(scene => {
+    Scene { ann, bo, cy, .. } = scene
+    scene.appoint(cy)
+    statuses = simulate(only: [], () => {
+      tasks.map([ann, bo, cy], caller => scene.delete_practice(caller, bo, "2027-01-01").status())
+    })
+
+    expect statuses.sorted() == [200, 403, 404]
+    expect scene.handovers().int_at("handovers.0.practice.size") == 1
+  })
+}
+
+test "whatever fails, a confirmation is taken back whole or not at all" with scenarios {
+  with_handover_done(scene => {
+    reply = simulate(() => scene.take_back("2027-01-01"))
+    saved = "{scene.who_is("qualified")} / {scene.who_is("assigned")}"
+    expect saved == "ann / ann bo" or (saved == "ann bo / bo" and reply.end is not :status(200))
+  })
+}
