@@ -1,7 +1,9 @@
 // Taking back a confirmation through the real server. Each scene is on Friday 2027-01-08.
 import json
 import tasks
-import server/scenarios { Reply, day, kill, move_clock, start }
+import server/scenarios {
+  Reply, anonymous, as_user, day, hour, kill, move_clock, start, write_file,
+}
 import ./duty { Duty, RequiredPractice }
 import ./helpers { date, leaving }
 import ./main
@@ -122,6 +124,39 @@ fn Scene.expect_to_reopen(self) {
 
 test "a handover that was done is open again, and its leaver has the duty" with scenarios {
   with_handover_done(scene => scene.expect_to_reopen())
+}
+
+// The last release without this route saved these, just after Ann confirmed Bo's performance.
+const old_files = embed "../test/before_taking_back/"
+const old_replies: [u8] = embed "../test/before_taking_back_replies.json"
+
+// A scene can't check a password that the real server hashed, so this uses their saved session.
+fn saved_person(name: Str) -> Person {
+  replies = json.parse(old_replies)
+  bearer = "Bearer {replies.at(name).at("token").text()}"
+  Person {
+    client: as_user(name).with_header("authorization", bearer),
+    id: replies.at(name).at("id").text(),
+  }
+}
+
+test "a club that was already saved opens as it was, and its practice can be taken back"
+    with scenarios {
+  scenarios.run(main.main, autostart: false, () => {
+    for (name, contents) in old_files { write_file("data/{name}", contents) }
+    move_clock(-52 * day + 3 * hour)
+    start([])
+    (ann, bo, cy) = (saved_person("ann"), saved_person("bo"), saved_person("cy"))
+    club = "/clubs/{ann.client.get("/clubs").text_at("clubs.0.id")}"
+    for name in ["forecast", "plan"] {
+      expect ann.client.get("{club}/{name}").body == json.parse(old_replies).at(name).json()
+    }
+
+    duties = ann.client.get("{club}/duties")
+    updates = "{club}/duties/{duties.text_at("duties.0.id")}"
+    scene = Scene { club, system_id: duties.text_at("duties.0.system_id"), ann, bo, cy, updates }
+    scene.expect_to_reopen()
+  })
 }
 
 test "taking back removes the handover's booking" with scenarios {
