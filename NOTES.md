@@ -77,6 +77,8 @@ SPEC.md and the tickets leave these open. Each has the answer that the program g
 - A confirmation that's saved stays until it's taken back, whenever its confirmer qualified.
 - Taking back reopens a done handover even if its successor has since dropped the duty, been replaced or
   passed their leaving date. Any booking in which they teach lapses. An `:on` that isn't a date gets 404.
+- A leaver who gets a duty back, but is neither qualified nor learning it, may be proposed as its successor.
+  Like anyone else, they then need room for one more duty.
 - A handover keeps the amount of practice that its duty required when it was first agreed.
 - A handover that's done assigns the duty to the successor and releases the leaver, who stays qualified.
 - A handover may replace nobody only while its duty is short, or once the leaver has been removed.

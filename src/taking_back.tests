@@ -206,6 +206,27 @@ test "another officer takes back the confirmation of someone who was removed" wi
   })
 }
 
+test "someone who gets a duty back without being qualified can be proposed to learn it"
+    with scenarios {
+  with_handover_done(scene => {
+    Scene { ann, bo, cy, updates, .. } = scene
+    cys = "{updates}/handovers/{cy.id}"
+    expect ann.client.put(cys, json.object().put("replaces", bo.id).finish()).status() == 200
+    expect scene.take_back("2027-01-01").status() == 200
+
+    // Finishing Cy's handover releases Bo, which calls off his own.
+    expect scene.confirm(ann, cy, "watch", "2026-12-18") == "open"
+    expect scene.confirm(ann, cy, "perform", "2027-01-01") == "done"
+    expect scene.delete_practice(ann, cy, "2027-01-01").status() == 200
+    expect ann.client.delete("{scene.club}/members/{cy.id}").status() == 204
+
+    expect ann.client.get("{scene.club}/duties").text_at("duties.0.assigned.1") == bo.id
+    plan = ann.client.get("{scene.club}/plan")
+    expect plan.text_at("handovers.0.standing") == "proposed"
+    expect plan.text_at("handovers.0.successor.name") == "bo"
+  })
+}
+
 test "of several requests at once for one day, only one takes anything back" with scenarios {
   with_handover_done(scene => {
     Scene { ann, bo, cy, .. } = scene

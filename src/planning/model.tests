@@ -338,7 +338,7 @@ test "agreeing a plan's proposals clears none of their duties' flags" (seed: u64
 fn could_learn(club: Club, duty_id: Str, member: Member) -> Bool {
   member.assigned.size < member.profile.duty_limit
     and not member.is_qualified(duty_id)
-    and not member.assigned.has(duty_id)
+    and member.handovers.get(duty_id)?.status() != :open
     and club.duties[duty_id].skills.all(skill => member.profile.skills.has(skill))
 }
 

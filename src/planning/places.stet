@@ -174,7 +174,7 @@ fn candidates(planner: DutyPlanner, skills: SkillSets, today: Date) -> List<Cand
       learner,
       last_day: member.profile.leaves_on,
       has_room: member.room() > 0,
-      is_learning: member.assigned.has(duty_id),
+      is_learning: member.handovers.get(duty_id)?.is_open() == true,
       ready_on,
     })
   }
