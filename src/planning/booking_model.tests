@@ -181,7 +181,7 @@ fn roomy_profile(edit rng: Rng) -> Profile { Profile { ..random_profile(edit rng
 fn World.change_club(edit self, id: HandoverId, edit rng: Rng) {
   HandoverId { duty_id, successor_id } = id
   other = names[rng.below(6)]
-  match rng.below(40) {
+  match rng.below(44) {
     0 => @club.remove_member(other)
     1 => @club.admit(other, other, roomy_profile(edit rng))
     2 => if rng.below(3) == 0 { @club.remove_duty(duty_id) }
@@ -190,6 +190,11 @@ fn World.change_club(edit self, id: HandoverId, edit rng: Rng) {
     5..=7 => @club.edit_duty(duty_id, named_duty(duty_id, edit rng))
     8..=14 => @club.set_profile(other, random_profile(edit rng))
     15..=22 => @club.agree_handover(duty_id, successor_id, other, @today)
+    23..=26 => {
+      on = @handover(id)?.practice.last()?.on else return
+      @club.take_back_practice(duty_id, successor_id, on, @today)
+      if @bookings.swap_remove(id) is not none { @seen.add("taken_back") }
+    }
     else => {
       step = @handover(id)?.steps_left().first() else return
       confirmed_by = rng.choice(@club.members_who(it => it.is_qualified(duty_id))) else return
@@ -264,6 +269,7 @@ test "the random clubs reach every refusal, status and way of choosing days" {
   var seen = Set<Text>()
   for seed in 0..50 { seen.add_all(play(u64(seed))) }
 
-  // The last two are a booking that's accepted, and a session that's used up.
-  expect seen.size == 8 + 3 + 3 + 2
+  // The last three are a booking that's accepted, one that's used, and one that taking back
+  // removes.
+  expect seen.size == 8 + 3 + 3 + 3
 }

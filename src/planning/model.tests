@@ -188,8 +188,27 @@ fn book_some(edit club: Club, seed: u64) {
   }
 }
 
+// A busy club that has since taken back the latest practice of about half of its handovers.
+fn corrected_club(seed: u64) -> Club {
+  busy = busier_club(seed)
+  var club = copy busy, rng = random.new(seed)
+  for id, member in busy.members {
+    for duty_id, handover in member.handovers {
+      latest = handover.practice.last() else continue
+      if rng.below(2) == 0 { club.take_back_practice(duty_id, id, latest.on, today) }
+    }
+  }
+
+  club
+}
+
 fn club_with_handovers(seed: u64) -> Club {
-  var club = if each(true, false) { quiet_or_busy_club(seed) } else { relay_club(seed) }
+  var club = match each(0..3) {
+    0 => quiet_or_busy_club(seed)
+    1 => relay_club(seed)
+    else => corrected_club(seed)
+  }
+
   if each(false, true) { book_some(edit club, seed) }
   club
 }
@@ -669,4 +688,22 @@ test "the busier clubs reach every state of a handover" {
 
   // One that's open or called off may have practice or not.
   expect seen.size == 2 + 2 + 1
+}
+
+test "the corrected clubs reopen and call off done handovers, and unqualify leavers" {
+  var seen = Set<Text>()
+  for seed in 0..1_000 {
+    (busy, club) = (busier_club(u64(seed)), corrected_club(u64(seed)))
+    for id, member in club.members {
+      for duty_id, handover in member.handovers {
+        if busy.members[id].is_qualified(duty_id) { seen.add(handover.status().name) }
+        leaver = club.members[handover.replaces else continue]
+        if handover.is_open() and not leaver.is_qualified(duty_id) {
+          seen.add("unqualified_leaver")
+        }
+      }
+    }
+  }
+
+  expect seen.keys().sorted().join(" ") == "called_off done open unqualified_leaver"
 }
