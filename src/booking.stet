@@ -266,6 +266,13 @@ pub fn use_up_session(edit bookings: Bookings, id: HandoverId) {
   if edit bookings.get(id) is some(booking) { _ = booking.sessions.remove(0) }
 }
 
+pub fn remove(edit bookings: Bookings, id: HandoverId) {
+  claim not bookings.has(id)
+  claim if are_apart(old bookings) { are_apart(bookings) }
+
+  bookings.swap_remove(id)
+}
+
 // A booking never blocks a change to the club, so this follows any that could affect one. A
 // handover that's done, called off or removed loses its booking, and one that breaks a rule lapses.
 pub fn review(edit bookings: Bookings, members: Members, duties: Map<DutyId, Duty>) {

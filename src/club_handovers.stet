@@ -234,22 +234,71 @@ fn Club.check_practice(self, duty_id: Str, successor_id: Str, practice: Practice
 // Undoes the handover's latest confirmation, which has to be for the day `on`. If that one finished
 // it, the person it replaces gets the duty, as long as they're here and their limit allows.
 pub fn Club.take_back_practice(edit self, duty_id: Str, successor_id: Str, on: Date, today: Date) {
+  claim succeeds
+    == ((old @members).get(successor_id)?.handovers.get(duty_id)?.practice.last()?.on == on)
+  claim if fails { identical(self, old self) }
+  claim if succeeds {
+    history.takes_back_only(old self, self, duty_id, successor_id)
+      and history.keeps_all_but_one(old self, self)
+  }
+
+  claim if succeeds { @hands_back(old self, duty_id, successor_id, today) }
+  claim if succeeds { @booking(duty_id, successor_id) is none }
+
+  @check_latest(duty_id, successor_id, on)
+  handover = @members[successor_id].handovers[duty_id]
+  is_staying_longer = @outstays(successor_id, handover.replaces)
+  if handover.is_done() and handover.replaces is some(id) {
+    @members[id].assign_if_able(duty_id, today)
+  }
+
+  @members[successor_id].take_back_practice(duty_id, is_staying_longer)
+  booking.remove(edit @bookings, HandoverId { duty_id, successor_id })
+  booking.review(edit @bookings, @members, @duties)
+  proof history.taking_back_keeps_the_rules(old self, self, duty_id, successor_id)
+}
+
+fn Club.check_latest(self, duty_id: Str, successor_id: Str, on: Date) {
+  claim succeeds == @is_latest(duty_id, successor_id, on)
+
   successor = @members.get(successor_id) else fail no_such("member")
   handover = successor.handovers.get(duty_id) else fail no_such("handover")
+  if handover.practice.last()?.on == on { return }
   if not handover.practice.any(practice => practice.on == on) { fail no_such("practice") }
-  if handover.practice.last()?.on != on {
-    fail error.conflict("take back its later practice first", code: "not_latest")
+  fail error.conflict("take back its later practice first", code: "not_latest")
+}
+
+spec fn Club.is_latest(self, duty_id: Str, successor_id: Str, on: Date) -> Bool {
+  @members.get(successor_id)?.handovers.get(duty_id)?.practice.last()?.on == on
+}
+
+fn Club.outstays(self, successor_id: Str, replaces: MemberId?) -> Bool {
+  @last_day(successor_id) > @last_day(replaces else return true)
+}
+
+// The successor resumes learning if they may. Nobody else changes, except that the leaver of a
+// handover that was done has the duty if they're here and have room.
+spec fn Club.hands_back(self, before: Club, duty_id: Str, successor_id: Str, today: Date) -> Bool {
+  successor = before.members.get(successor_id) else return false
+  handover = successor.handovers.get(duty_id) else return false
+  is_staying_longer = if handover.replaces is some(id) {
+    before.members.get(id) is some(leaver)
+      and successor.profile.leaves_on > leaver.profile.leaves_on
+  } else {
+    true
   }
 
-  released_id = if handover.is_done() { handover.replaces } else { none }
-  is_staying_longer =
-    handover.replaces.map(id => successor.profile.outstays(@members[id].profile)) != false
-  @members[successor_id].take_back_practice(duty_id, is_staying_longer)
-  if released_id is some(id) {
-    edit released = @members[id]
-    if released.profile.is_here(today) and released.room() > 0 { released.assign(duty_id) }
+  every id, member in @members {
+    before.members.get(id) is some(was)
+      and if id == successor_id {
+        member.resumes(was, duty_id, is_staying_longer)
+      } else if handover.is_done()
+          and handover.replaces == id
+          and today <= was.profile.leaves_on
+          and was.has_room_for(duty_id) {
+            member.assigned.has(duty_id)
+          } else {
+            identical(member, was)
+          }
   }
-
-  @bookings.swap_remove(HandoverId { duty_id, successor_id })
-  booking.review(edit @bookings, @members, @duties)
 }

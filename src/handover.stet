@@ -66,7 +66,7 @@ pub fn Handover.add_practice(edit self, practice: Practice) {
 }
 
 pub fn Handover.remove_last_practice(edit self) {
-  require not @practice.is_empty()
+  proved require not @practice.is_empty()
 
   _ = @practice.pop()
 }

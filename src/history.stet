@@ -144,3 +144,25 @@ pub proof fn valid_practice_keeps_the_rules(
   prove only_own_profile(before, after, practice.confirmed_by)
   prove only_own_valid_practice(before, after, practice.confirmed_by, today)
 }
+
+pub proof fn taking_back_keeps_the_rules(
+  before: Club,
+  after: Club,
+  duty_id: Str,
+  successor_id: Str,
+) {
+  require after.members.get(successor_id)?.handovers.has(duty_id) == true
+  require every id, member in after.members {
+    before.members.get(id) is some(was)
+      and if id == successor_id {
+        member.only_takes_back(was, duty_id)
+      } else {
+        member.has_same_facts_as(was)
+      }
+  }
+
+  claim takes_back_only(before, after, duty_id, successor_id) and keeps_all_but_one(before, after)
+  claim every user_id: Text {
+    every today: Date { is_own_word(before, after, user_id, today) }
+  }
+}

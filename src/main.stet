@@ -12,6 +12,7 @@ import server/members
 import server/private_rows
 import server/saved_state
 import ./access
+import ./club { Club }
 import ./routes/accounts
 import ./routes/bookings
 import ./routes/clubs
@@ -28,6 +29,9 @@ claim never uses private_rows.read_as except [
   access.application_to_admit,
   State.rules,
 ]
+
+// Only one route takes back a confirmation.
+claim never uses Club.take_back_practice except [handovers.take_back]
 
 fn add_routes(edit router: http.Router<Text>) {
   accounts.add_routes(edit router)

@@ -104,6 +104,12 @@ pub fn Member.assign(edit self, duty_id: Str) {
   @assigned.add(duty_id)
 }
 
+pub fn Member.assign_if_able(edit self, duty_id: Str, today: Date) {
+  claim @has_same_facts_as(old self) and identical(@handovers, old @handovers)
+
+  if @profile.is_here(today) and @room() > 0 { @assigned.add(duty_id) }
+}
+
 // This calls off their learning of the duty too.
 pub fn Member.release(edit self, duty_id: Str) {
   claim @has_same_facts_as(old self) and @is_no_busier_than(old self)
@@ -154,6 +160,9 @@ pub spec fn Member.only_adds(self, before: Member, duty_id: Str, practice: Pract
 // A handover that was done is open again, unless its successor could no longer be given it. It's
 // then called off, since refusing would leave them qualified.
 pub fn Member.take_back_practice(edit self, duty_id: Str, is_staying_longer: Bool) {
+  proved require @handovers.get(duty_id)?.practice.is_empty() == false
+  claim @only_takes_back(old self, duty_id) and @resumes(old self, duty_id, is_staying_longer)
+
   can_resume = is_staying_longer and (@assigned.has(duty_id) or @room() > 0)
   edit handover = @handovers[duty_id]
   if handover.is_done() {
@@ -162,6 +171,37 @@ pub fn Member.take_back_practice(edit self, duty_id: Str, is_staying_longer: Boo
   }
 
   handover.remove_last_practice()
+}
+
+pub spec fn Member.only_takes_back(self, before: Member, duty_id: Str) -> Bool {
+  @role == before.role
+    and identical(@profile, before.profile)
+    and identical(@knew, before.knew)
+    and (every id, _ in before.handovers { @handovers.has(id) })
+    and every id, handover in @handovers {
+      before.handovers.get(id) is some(was)
+        and if id == duty_id {
+          handover.required == was.required
+            and identical(handover.replaces, was.replaces)
+            and not was.practice.is_empty()
+            and handover.practice == was.practice[..was.practice.size - 1]
+        } else {
+          identical(handover, was)
+        }
+    }
+}
+
+// If their handover was done, they're learning the duty again exactly when the rules allow it. Any
+// other keeps its status.
+pub spec fn Member.resumes(self, before: Member, duty_id: Str, is_staying_longer: Bool) -> Bool {
+  was = before.handovers.get(duty_id) else return false
+  now = @handovers.get(duty_id) else return false
+  if was.is_done() {
+    now.is_open() == (is_staying_longer and before.has_room_for(duty_id))
+      and @assigned.has(duty_id) == now.is_open()
+  } else {
+    now.status() == was.status() and identical(@assigned, before.assigned)
+  }
 }
 
 pub fn not_open() -> error.Error { error.conflict("the handover isn't open", code: "not_open") }

@@ -154,6 +154,11 @@ fn take_back(
   successor_id: Str,
   on: Date,
 ) -> Response {
+  // It takes back only the practice that the request names.
+  claim before Club.take_back_practice(_, duty, successor, day, _) {
+    duty == duty_id and successor == successor_id and day == on
+  }
+
   access.change_club(caller, request, club_id, (club, tx) => {
     access.permit(club, tx.user_id, :officers)
     club.take_back_practice(duty_id, successor_id, on, time.date(tx.now))
