@@ -1,7 +1,7 @@
-// Fills a club to its limits through the built server, and times the reads and booking it all. It
-// also checks that the club outlasts a kill, and that the server stops cleanly. It takes over a
-// minute. Run it in an empty folder, with the server's path in PROGRAM, a free port in PORT and
-// that port's address in URL.
+// Fills a club to its limits through the built server, and times the reads, booking it all and
+// taking practice back. It also checks that the club outlasts a kill, and that the server stops
+// cleanly. It takes over a minute. Run it in an empty folder, with the server's path in PROGRAM, a
+// free port in PORT and that port's address in URL.
 import exec
 import json { Json }
 import settings
@@ -118,7 +118,7 @@ fn timed_get(api: web.Client, path: Url) -> json.Doc {
   json.parse(body)
 }
 
-data Handover {}
+data Handover is Json {}
 data Outcome is Json { booked: List<Handover> }
 
 // Returns how many were booked.
@@ -144,6 +144,31 @@ fn book_everyone(url: Url, officer: web.Client, club: Str) {
   if booked.size != handover_count { panic("a booking isn't in the plan") }
 }
 
+// Finishes the first handover, whose duty the officer knows, and then takes all of its practice
+// back.
+fn finish_and_take_back(officer: web.Client, club: Str, handover: json.Node) {
+  (duty, successor) = (handover.at("duty_id").text(), handover.at("successor_id").text())
+  for i in 0..10 {
+    body =
+      json.object().put("step", if i < 5 { "watch" } else { "perform" }).put("on", in_days(i - 10))
+    _ = officer.post_json<Handover>(
+      "/clubs/{club}/duties/{duty}/handovers/{successor}/practice",
+      body.finish(),
+    )
+  }
+
+  began = Clock.monotonic()
+  for i in reverse 0..10 {
+    on = "{in_days(i - 10)}"
+    _ = officer.request(
+      "/clubs/{club}/duties/{duty}/handovers/{successor}/practice/{on}",
+      web.Request { method: "DELETE" },
+    )
+  }
+
+  Console.print("took back 10 in {Clock.monotonic() - began}")
+}
+
 fn main() {
   url = settings.url("URL") else panic("URL isn't set")
   var server = start()
@@ -158,6 +183,7 @@ fn main() {
   plan = timed_get(officer, "/clubs/{club}/plan?days=3653")
   if plan.at("flags").items().count() != duty_count { panic("a duty isn't flagged") }
   book_everyone(url, officer, club)
+  finish_and_take_back(officer, club, handovers.at("handovers").item(0))
 
   // On Windows, :term is a kill.
   stopped = exec.stop(server, :term, 10s)
