@@ -73,6 +73,7 @@ These are under `/clubs/:club`, which lists the members. An officer may `DELETE`
 | `PUT /duties/:id/handovers/:successor` | officers | `replaces`: a member's id |
 | `DELETE` either of those two | officers, or that person | |
 | `POST /duties/:id/handovers/:successor/practice` | someone who was qualified before that day | `step`: `watch` or `perform`, and `on` |
+| `DELETE /duties/:id/handovers/:successor/practice/:on` | officers | |
 | `PUT /duties/:id/handovers/:successor/booking` | officers, or that person | `sessions`: an `on` and a `teacher` for each step that's left |
 | `DELETE` that | the same, or one of its teachers | |
 | `POST /bookings` | officers | `finish_by`: a date |
@@ -113,6 +114,12 @@ after their own last session. A plan looks this one step further, and no more: a
 proposed teaches nobody and gets no successor. A duty that's still running out is `about_to_be_lost`,
 unless it's `lost`. The forecast counts only those who are qualified.
 
+**Taking back a confirmation** removes a handover's latest practice, whose day is `:on`, and returns the
+handover. It gets 404 if there's no practice on that day, and 409 `not_latest` if there's a later one. The
+step is left to do again, and the handover's booking is removed. A handover that was done is open again:
+its successor is no longer qualified, and the person it replaces is assigned the duty, if they're here and
+have room. It's called off instead if its successor no longer stays longer, or has no room for the duty.
+
 **A booking** is shown in its handover, with its `sessions` and a `status`. One is refused with 409 and
 the first of these that applies to any session: `not_open`, `wrong_count`, `in_the_past`,
 `not_a_duty_day`, `too_soon` (not in a later occurrence than the practice before it), `not_qualified`
@@ -144,8 +151,9 @@ NOTES.md has the finer rules and the limits.
 - Each practice is confirmed by the caller, who was listed with the duty or had finished their own
   practice before that day. Its day has come, both people were here then, and it's a day of the duty, in
   an occurrence that began after the last practice. Practice that's already saved isn't judged again.
-- Confirmed practice is never altered. A qualification or a handover goes only when its member, its
-  duty or its club is removed.
+- Only an officer takes back a confirmation. A change takes back one of a club's at most, which is its
+  handover's latest. Apart from that, confirmed practice is never altered, and a qualification or a
+  handover goes only when its member, its duty or its club is removed.
 - Only an open handover has a booking. Unless that has lapsed, each session is on a day of the duty, when
   both people are here and out of exams, with a teacher who qualified before that day.
 - Only an officer or the successor books a day or a teacher for a handover. While it's open, only they or
@@ -167,6 +175,11 @@ person. The rules about a change are in `State.rules`, which also checks them be
   and lets in everyone it should, is only tested.
 - **Accepted changes take effect.** Someone who is admitted is an ordinary member. Dropping a duty, or
   calling off its handover, unassigns it and leaves no handover of it open for that member.
+- **Taking back.** A club accepts it exactly when the day is that of the handover's latest practice, and
+  a refusal changes nothing. It removes just that practice, and the handover's booking. A handover that
+  was done is open again exactly when its successor stays longer and has room, and its leaver is
+  assigned the duty if they're here and have room. Any other keeps its status. Only the one route calls
+  it, with the duty, successor and day in its path. The code of each refusal is only tested.
 - **Bookings.** No change to a club leaves anyone booked for two duties on one day, unless they already
   were, and a new club has no bookings. Booking keeps to that by checking all of the club's bookings on
   every call. It changes no member's record, so it qualifies nobody.
@@ -221,8 +234,8 @@ the order, days and teachers in booking them all. Examples test the agenda and t
 
 Scenes with and without a secret test that no reply shows an applicant a profile, or an ordinary member
 an application. Other tests cover keeping clubs apart, a club's size limits, simultaneous requests,
-crashes and disk faults during a confirmation or booking them all, and opening clubs that earlier
-releases saved.
+crashes and disk faults during a confirmation, taking one back or booking them all, and opening clubs that
+earlier releases saved.
 slow/largest.stet fills a club with as many members, duties and handovers as it may have. Its plan then
 takes about a second, booking all of its handovers about 0.3 s, and another change 25 to 45 ms.
 Skills that are long and not in ASCII can raise a plan to about three seconds.
