@@ -237,5 +237,5 @@ an application. Other tests cover keeping clubs apart, a club's size limits, sim
 crashes and disk faults during a confirmation, taking one back or booking them all, and opening clubs that
 earlier releases saved.
 slow/largest.stet fills a club with as many members, duties and handovers as it may have. Its plan then
-takes about a second, booking all of its handovers about 0.3 s, and another change 25 to 45 ms.
+takes about a second, booking all of its handovers about 0.3 s, and another change 25 to 80 ms.
 Skills that are long and not in ASCII can raise a plan to about three seconds.
