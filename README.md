@@ -150,18 +150,22 @@ NOTES.md has the finer rules and the limits.
   when their handover was first agreed, with the watching before the performing.
 - Each practice is confirmed by the caller, who was listed with the duty or had finished their own
   practice before that day. Its day has come, both people were here then, and it's a day of the duty, in
-  an occurrence that began after the last practice. Practice that's already saved isn't judged again.
-- Only an officer takes back a confirmation. A change takes back one of a club's at most, which is its
-  handover's latest. Apart from that, confirmed practice is never altered, and a qualification or a
-  handover goes only when its member, its duty or its club is removed.
+  an occurrence that began after the last practice. That's judged only when it's confirmed, so it still
+  counts if its confirmer's own qualification is later taken back.
+- Only an officer takes back a confirmation. One request takes back at most one in a club, and only the
+  latest of its handover.
+- Apart from that, confirmed practice is never altered, and a qualification or a handover goes only when
+  its member, its duty or its club is removed.
 - Only an open handover has a booking. Unless that has lapsed, each session is on a day of the duty, when
   both people are here and out of exams, with a teacher who qualified before that day.
 - Only an officer or the successor books a day or a teacher for a handover. While it's open, only they or
-  one of its teachers removes its booking.
+  one of its teachers deletes its booking. Other members' changes can still use up a session or make the
+  booking lapse. That those happen only when they should is only tested.
 - Only members change a club, and it always has an officer. Only an officer admits or removes others,
   changes roles, systems or duties, assigns a duty, agrees a handover or closes the club.
-- Any other member takes a duty from you, or calls off your handover, only by finishing the handover
-  that replaces you, or by stating a leaving date that you, as their successor, don't outstay.
+- Another ordinary member can take a duty from you, or call off your handover, in only two ways. They
+  confirm the last practice of your successor, or you're their successor and they state a leaving date
+  that's no earlier than yours.
 - Only you change your profile, and you're admitted with the one that you applied with. Only you write
   your application, and only you or an officer removes it.
 
@@ -175,14 +179,14 @@ person. The rules about a change are in `State.rules`, which also checks them be
   and lets in everyone it should, is only tested.
 - **Accepted changes take effect.** Someone who is admitted is an ordinary member. Dropping a duty, or
   calling off its handover, unassigns it and leaves no handover of it open for that member.
-- **Taking back.** A club accepts it exactly when the day is that of the handover's latest practice, and
-  a refusal changes nothing. It removes just that practice, and the handover's booking. A handover that
-  was done is open again exactly when its successor stays longer and has room, and its leaver is
-  assigned the duty if they're here and have room. Any other keeps its status. Only the one route calls
-  it, with the duty, successor and day in its path. The code of each refusal is only tested.
-- **Bookings.** No change to a club leaves anyone booked for two duties on one day, unless they already
-  were, and a new club has no bookings. Booking keeps to that by checking all of the club's bookings on
-  every call. It changes no member's record, so it qualifies nobody.
+- **Taking back.** A club accepts it exactly when the request names the day of the handover's latest
+  practice, and a refusal changes nothing. It removes the handover's booking and that practice, and no
+  other practice. Each refusal's code, and what becomes of other bookings, are only tested.
+- **Reopening.** After taking back, a handover that was done is open again exactly when its successor
+  stays longer and has room. Its leaver is assigned the duty if they're here and have room. That those
+  two keep their other duties isn't proved. A handover that was open or called off stays so.
+- **Bookings.** Nobody is booked for two of a club's duties on one day, leaving aside lapsed bookings.
+  That's checked whenever sessions are booked, and proved of every other change. Booking qualifies nobody.
 - **Schedules.** A duty happens on just the days in the windows that start at `first_on` and its repeats.
 - **The forecast** lists every duty. A duty's two dates are exactly the last days on which enough
   qualified people, and any, are here. A system's is exactly the last on which each of its duties has
@@ -193,10 +197,13 @@ person. The rules about a change are in `State.rules`, which also checks them be
   enough people on every one of those days, and one that's `short` has at least one. Neither is running
   out. That a duty with no flag isn't running out is only tested.
 - **Privacy.** A route can read a club only for one of its members, and its applications only for an
-  officer. Opening a club gives everyone else the same refusal as if it didn't exist.
+  officer. An outsider who tries to read it is refused as if it didn't exist, though by applying to it
+  they can tell that it does.
 
-The proofs of the forecast and the warnings reach the reply's records. Working out today and the plan's
-last day, the order of the lists, their other fields and the JSON are only tested.
+The proofs of the forecast and the warnings cover the dates and risks that go into the reply. Working out
+today and the plan's last day, the order of the lists, their other fields and the JSON are only tested.
+No proof or check says that the plan proposes a successor whenever it could. For a duty that needs several
+people it sometimes doesn't, as REVIEWS.md shows.
 
 ### Checked as it runs
 
@@ -219,8 +226,8 @@ The limits on an account's clubs and a club's applications are checked before ea
 ### Only tested
 
 Random clubs are compared with a day-by-day model, to test that plans pass their check, that unbooked
-sessions are the last chances, that a `stalled` handover really doesn't fit, that nobody who could fill
-a place is overlooked, that each `reason` is true, and that a plan can be carried out. They also test
+sessions are the last chances, that a `stalled` handover really doesn't fit, that nobody could fill an
+`unfilled` place, that each `reason` is true, and that a plan can be carried out. They also test
 that the places left for later can all wait at once, that agreeing a handover clears no flag, and that a
 duty that's only short never makes the plan lose a one-person duty sooner within its days. And they test
 just when a duty is `about_to_be_lost`, and when it gets a further successor or has a successor as a
