@@ -57,3 +57,70 @@ NOTES.md gives each of these as deliberate. I tried them, and they could hurt a 
   handovers is taken back, Bo (limit 1) can be assigned the duty without knowing or learning it. With
   nobody else free, the reason is `successors_taken`, though this very duty is all that fills his limit.
   Agreeing his handover is accepted, and the flag becomes `awaiting_practice`.
+
+## 2027-01-08, a second look at the same code (12a5bf9)
+
+I read the code, and tried what the review above didn't. To move the clock, I built a scratch copy that
+differs only in `main`, which shifts the clock and serves on one core.
+
+- **Time passing.** 75 random clubs, for up to four years, with a stop or a kill between days. Profiles,
+  handovers, bookings, booking them all, agendas and forecasts matched a model of my own, over about
+  100,000 steps. No plan got a 500, or counted on a day that had passed.
+- **Older releases' data.** Random clubs that c0d6a9e, 7516512 and 90f6b27 had saved opened unchanged, and
+  then matched that model too.
+- **Plans** of about 84,000 small clubs, either with their members and duties in two orders, or before and
+  after their proposals were agreed.
+- **Input and callers.** Skills in several scripts, malformed bodies, deleting an account, the limit of 20
+  clubs, idempotency keys, races for one day or one member's room, and README.md's example.
+- **Size.** A full club with 18,000 confirmations. Its plan took 0.7 s, and booking it all 0.3 s.
+
+I found two more bugs, both in the plan's flags. The two above haven't been mended.
+
+### Bugs
+
+In each, today is 2027-01-08, and a duty needs one watch and one performance. Everyone has a limit of 5
+and no exams, unless it says otherwise.
+
+**3. Agreeing one duty's proposal clears another duty's `about_to_be_lost`, until it's too late.**
+
+- Input: Ann leaves on 2029-06-15. Bo leaves on 2031-06-15, has a limit of 1, and has exams for all of April
+  2029. Certificate and Domain are yearly from 2025-04-10, each needs one person, and only Ann is qualified.
+  `GET /plan` proposes Bo for Certificate, on 2027-04-10 and 2028-04-10, and flags Domain `about_to_be_lost`
+  with `successors_taken`. Agree that proposal, and `GET /plan` again.
+- Right answer: Domain keeps its flag. The club did just what the plan said, and Domain is no safer. It can
+  still be saved, if Bo raises his limit and watches on 2027-04-10. SPEC.md has the service flag knowledge
+  that's about to be lost, and README.md says that agreeing a handover clears no flag. NOTES.md does let a
+  place wait when there's nobody to choose, but Domain had nobody before the agreement either.
+- What it did: Domain has no flag, and isn't in the plan at all. It still has none on 2027-04-10. The flag
+  comes back on 2027-04-11, the day after Bo's last chance to begin, with `no_common_days`. Raising his
+  limit then no longer helps.
+
+**4. A duty is flagged `short` though the plan never leaves it short.**
+
+- Input: Ann leaves on 2028-06-15, Di on 2028-12-15, and Bo and Cy on 2031-06-15. The duty is yearly from
+  2025-10-01 and needs two people, and only Ann and Di are qualified. Agree Bo's handover, replacing Di.
+  Confirm his watch on 2026-10-01, and book his performance for 2027-10-01, with Di. `GET /plan` proposes
+  Cy for Ann, on 2027-10-01 and 2028-10-01.
+- Right answer: `awaiting_practice`. When Ann leaves there are Di and Bo, and when Di leaves there are Bo
+  and Cy. README.md gives `short` for a duty that's short of people for a time.
+- What it did: the flag is `short`, with nothing unfilled, and stays so once Cy's handover is agreed. Agree
+  instead that Bo replaces Ann and Cy replaces Di, and it's `awaiting_practice`, with the very same days.
+  Unlike bug 2, this needs only one agreed handover, and happens whichever of the two joined first.
+
+### For the owner to decide
+
+The first two follow from rules in NOTES.md, and the third has no rule there. Each could hurt a club.
+
+- **A further successor's exams don't bring their proposal forward.** Only Ann knows a yearly duty (April
+  10), and she leaves on 2027-06-15. Bo, who leaves on 2029-06-15, is to perform on 2027-04-10. Cy stays
+  until 2031, but has exams in April 2028, so he must watch on 2027-04-10. January's plan says only
+  `awaiting_practice`, since a newcomer who is always free would have time. With Bo qualified, on 2027-04-11
+  it says `about_to_be_lost`. With `days=730`, January's plan does propose Cy.
+- **Nobody follows an agreed successor whose leaving only makes a duty short.** That duty now needs two
+  people, Di knows it too and stays until 2031, Bo leaves on 2028-06-15, and Cy has no exams. Cy could watch
+  on 2027-04-10 and be ready in time, but isn't proposed, even with `days=730`. On 2027-04-11 he's proposed
+  `late`, and the duty will be short for ten months.
+- **A `late` handover keeps its place from someone who could be on time.** A weekly duty needs two people,
+  and Ann leaves on 2027-06-15. Bo is agreed to replace her, and then adds exams until the end of 2027. The
+  plan has him `late` and the duty `short`, with nothing unfilled. Ed is free, but is proposed for June only
+  if Bo's handover is called off.
