@@ -15,18 +15,30 @@ fn Scene.updates_duty(self) -> Duty {
   Duty { system_id: @system_id, name: "Updates", schedule }
 }
 
-// Ann looks after Friday's Updates, which only she can do. Bo is to replace her, and has watched.
-fn with_watch(play: fn(Scene)) {
+// Returns its path.
+fn Scene.list_duty(self, duty: Duty, qualified: [Person]) -> Text {
+  ids = json.encode(qualified.map(it => it.id))
+  body = "{json.encode(duty).trim_suffix("}")},\"qualified\":{ids}}"
+  "{@club}/duties/{@ann.client.post("{@club}/duties", body).text_at("id")}"
+}
+
+// Ann looks after Friday's Updates, which only she can do. Bo is to replace her.
+fn with_handover(play: fn(Scene)) {
   scenarios.run(main.main, autostart: false, () => {
     move_clock(-52 * day)
     start([])
     var scene = new_scene(leaving("2027-06-15"))
-    Scene { club, ann, bo, .. } = scene
-    body = "{json.encode(scene.updates_duty()).trim_suffix("}")},\"qualified\":[\"{ann.id}\"]}"
-    scene.updates = "{club}/duties/{ann.client.post("{club}/duties", body).text_at("id")}"
+    Scene { ann, bo, .. } = scene
+    scene.updates = scene.list_duty(scene.updates_duty(), [ann])
     expect ann.client.put("{scene.updates}/assigned/{ann.id}", "").status() == 200
     _ = scene.agree(scene.updates, bo)
-    expect scene.confirm(ann, bo, "watch", "2026-12-18") == "open"
+    play(scene)
+  })
+}
+
+fn with_watch(play: fn(Scene)) {
+  with_handover(scene => {
+    expect scene.confirm(scene.ann, scene.bo, "watch", "2026-12-18") == "open"
     play(scene)
   })
 }
@@ -131,8 +143,7 @@ const old_files = embed "../test/before_taking_back/"
 const old_replies: [u8] = embed "../test/before_taking_back_replies.json"
 
 // A scene can't check a password that the real server hashed, so this uses their saved session.
-fn saved_person(name: Str) -> Person {
-  replies = json.parse(old_replies)
+fn saved_person(replies: json.Doc, name: Str) -> Person {
   bearer = "Bearer {replies.at(name).at("token").text()}"
   Person {
     client: as_user(name).with_header("authorization", bearer),
@@ -140,22 +151,102 @@ fn saved_person(name: Str) -> Person {
   }
 }
 
+// Starts the server on the files that it has been given.
+fn saved_scene(replies: json.Doc) -> Scene {
+  start([])
+  (ann, bo, cy) =
+    (saved_person(replies, "ann"), saved_person(replies, "bo"), saved_person(replies, "cy"))
+  club = "/clubs/{ann.client.get("/clubs").text_at("clubs.0.id")}"
+  duties = ann.client.get("{club}/duties")
+  updates = "{club}/duties/{duties.text_at("duties.0.id")}"
+  Scene { club, system_id: duties.text_at("duties.0.system_id"), ann, bo, cy, updates }
+}
+
 test "a club that was already saved opens as it was, and its practice can be taken back"
     with scenarios {
   scenarios.run(main.main, autostart: false, () => {
     for (name, contents) in old_files { write_file("data/{name}", contents) }
     move_clock(-52 * day + 3 * hour)
-    start([])
-    (ann, bo, cy) = (saved_person("ann"), saved_person("bo"), saved_person("cy"))
-    club = "/clubs/{ann.client.get("/clubs").text_at("clubs.0.id")}"
+    replies = json.parse(old_replies)
+    scene = saved_scene(replies)
     for name in ["forecast", "plan"] {
-      expect ann.client.get("{club}/{name}").body == json.parse(old_replies).at(name).json()
+      expect scene.ann.client.get("{scene.club}/{name}").body == replies.at(name).json()
     }
 
-    duties = ann.client.get("{club}/duties")
-    updates = "{club}/duties/{duties.text_at("duties.0.id")}"
-    scene = Scene { club, system_id: duties.text_at("duties.0.system_id"), ann, bo, cy, updates }
     scene.expect_to_reopen()
+  })
+}
+
+// Bo has finished his handover, and Cy is to replace him.
+fn with_bo_to_hand_on(play: fn(Scene)) {
+  with_handover(scene => {
+    Scene { ann, bo, cy, updates, .. } = scene
+    expect scene.confirm(ann, bo, "watch", "2026-12-04") == "open"
+    expect scene.confirm(ann, bo, "perform", "2026-12-11") == "done"
+    body = json.object().put("replaces", bo.id).finish()
+    expect ann.client.put("{updates}/handovers/{cy.id}", body).status() == 200
+    play(scene)
+  })
+}
+
+// Ann is refused the successor's practice of that day, because of the learner's.
+fn Scene.expect_relied_on(self, successor: Person, on: Str, learner: Person) {
+  saved = @handovers().body
+  refused = @delete_practice(@ann, successor, on)
+  expect refused.status() == 409 and refused.text_at("error") == "relied_on"
+  expect refused.text_at("message").words().has(learner.client.name)
+  expect @handovers().body == saved
+}
+
+test "a qualification is taken back only after the practice that rests on it" with scenarios {
+  with_bo_to_hand_on(scene => {
+    Scene { ann, bo, cy, updates, .. } = scene
+    expect scene.confirm(bo, cy, "watch", "2026-12-18") == "open"
+    expect scene.confirm(bo, cy, "perform", "2026-12-25") == "done"
+    scene.expect_relied_on(bo, "2026-12-11", cy)
+    expect scene.take_back("2026-12-04").text_at("error") == "not_latest"
+    expect scene.delete_practice(bo, bo, "2026-12-11").status() == 403
+
+    expect scene.delete_practice(ann, cy, "2026-12-25").status() == 200
+    expect ann.client.delete("{updates}/handovers/{cy.id}").status() == 204
+    scene.expect_relied_on(bo, "2026-12-11", cy)
+
+    expect scene.delete_practice(ann, cy, "2026-12-18").status() == 200
+    expect scene.take_back("2026-12-11").status() == 200
+    expect scene.who_is("qualified") == "ann" and scene.known_through() == "2027-06-15"
+  })
+}
+
+test "practice that another confirmed, or of another duty, doesn't rest on it" with scenarios {
+  with_bo_to_hand_on(scene => {
+    Scene { ann, bo, cy, .. } = scene
+    expect scene.confirm(ann, cy, "watch", "2026-12-18") == "open"
+    expect scene.confirm(ann, cy, "perform", "2026-12-25") == "done"
+    backups = scene.list_duty(Duty { ..scene.updates_duty(), name: "Backups" }, [ann, bo])
+    _ = scene.agree(backups, cy)
+    watch = `{"step":"watch","on":"2026-12-18"}`
+    expect bo.client.post("{backups}/handovers/{cy.id}/practice", watch).status() == 201
+
+    expect scene.take_back("2026-12-11").status() == 200
+    expect scene.who_is("qualified") == "ann cy"
+  })
+}
+
+// The last release without `relied_on` saved these. Bo confirmed all of Cy's practice, Ann took
+// back his performance, and Cy then confirmed that he performed on 2027-01-01.
+const circle_files = embed "../test/before_relied_on/"
+const circle_replies: [u8] = embed "../test/before_relied_on_replies.json"
+
+test "a saved club in which two vouch for each other is undone from its end" with scenarios {
+  scenarios.run(main.main, autostart: false, () => {
+    for (name, contents) in circle_files { write_file("data/{name}", contents) }
+    move_clock(-52 * day + 5 * hour)
+    scene = saved_scene(json.parse(circle_replies))
+    Scene { ann, bo, cy, .. } = scene
+    expect scene.who_is("qualified") == "ann bo cy"
+    scene.expect_relied_on(cy, "2026-12-25", bo)
+    expect scene.take_back("2027-01-01").status() == 200
+    expect scene.delete_practice(ann, cy, "2026-12-25").status() == 200
   })
 }
 
