@@ -43,6 +43,16 @@ pub fn takes_back_only(before: Club, after: Club, duty_id: Str, successor_id: St
   }))
 }
 
+// No practice is left resting on the word of a member who is no longer qualified to give it.
+pub fn confirmers_stay_qualified(before: Club, after: Club) -> Bool {
+  after.members.all((_, member) => member.handovers.all((duty_id, handover) => {
+    handover.practice.all(it => {
+      before.members.get(it.confirmed_by)?.is_qualified_on(duty_id, it.on) != true
+        or after.members.get(it.confirmed_by)?.is_qualified_on(duty_id, it.on) != false
+    })
+  }))
+}
+
 // Once a duty has been listed, nobody else is qualified for it without a handover.
 pub fn only_new_duties_are_known(before: Club, after: Club) -> Bool {
   after.members.all((id, member) => member.knew.all(duty_id => {
@@ -90,6 +100,7 @@ pub spec fn keeps_records(before: Club, after: Club) -> Bool {
 pub spec fn keeps_all_but_one(before: Club, after: Club) -> Bool {
   opaque
   takes_back_one(before, after)
+    and confirmers_stay_qualified(before, after)
     and only_new_duties_are_known(before, after)
     and nothing_is_forgotten(before, after)
 }
@@ -161,6 +172,7 @@ pub proof fn taking_back_keeps_the_rules(
       }
   }
 
+  require confirmers_stay_qualified(before, after)
   claim takes_back_only(before, after, duty_id, successor_id) and keeps_all_but_one(before, after)
   claim every user_id: Text {
     every today: Date { is_own_word(before, after, user_id, today) }

@@ -147,11 +147,15 @@ fn guard_edit(was: Club, now: Club, edit tx: Tx) {
     "a member can change only their own profile",
     history.only_own_profile(was, now, tx.user_id),
   )
+  only_adds = history.only_teachers_add_practice(was, now)
   tx.guard_rule(
     "only confirmed practice qualifies anyone for a listed duty, and only an officer takes one back",
-    (history.only_teachers_add_practice(was, now)
-        or (was.has_officer(tx.user_id) and history.takes_back_one(was, now)))
+    (only_adds or (was.has_officer(tx.user_id) and history.takes_back_one(was, now)))
       and history.only_new_duties_are_known(was, now),
+  )
+  tx.guard_rule(
+    "taking back unqualifies nobody whose word later practice rests on",
+    only_adds or history.confirmers_stay_qualified(was, now),
   )
   tx.guard_rule("no qualification or handover is dropped", history.nothing_is_forgotten(was, now))
   tx.guard_rule(

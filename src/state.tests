@@ -161,6 +161,28 @@ test "only an officer takes back a confirmation" {
   expect saving("bo", was, now).contains("only an officer takes one back")
 }
 
+test "a change that unqualifies someone whose word later practice rests on isn't saved" {
+  var was = with_practice([(:watch, "2027-02-15"), (:perform, "2027-02-22")])
+  was.admit("cy", "Cy", leaving("2030-06-15"))
+  was.agree_handover("backup", "cy", "ann", monday)
+  confirmed_by = each("ann", "bo")
+  was.confirm_practice("backup", "cy", Practice { step: :watch, on: monday, confirmed_by }, monday)
+
+  // Bo starts again, and gets as far as his watch.
+  var now = copy was
+  now.remove_member("bo")
+  now.admit("bo", "Bo", leaving("2029-06-15"))
+  now.agree_handover("backup", "bo", "ann", monday)
+  watch = Practice { step: :watch, on: date("2027-02-15"), confirmed_by: "ann" }
+  now.confirm_practice("backup", "bo", watch, monday)
+  broken = saving("ann", was, now)
+  expect if confirmed_by == "bo" {
+    broken.contains("later practice rests on")
+  } else {
+    broken == ""
+  }
+}
+
 // Bo is learning a second duty too. He has watched both, or neither.
 fn learning_two(has_watched: Bool) -> Club {
   var club = if has_watched { watched() } else { with_practice([]) }
