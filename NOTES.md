@@ -2,16 +2,7 @@
 
 ## Open questions
 
-SPEC.md and the tickets leave these open. Each has the answer that the program goes by.
-
-- **What if reopening a done handover would break rule 1 or 3?** Dates and limits may have changed since.
-  The confirmation is still taken back, so that the forecast is true, but the handover is `called_off` if
-  its successor no longer stays longer, or has dropped the duty and has no room for it. A leaver who has no
-  room isn't assigned the duty. The alternative is a 409 until those members change their dates or duties.
-- **What becomes of what a successor did while they were wrongly qualified?** Practice that they confirmed
-  stays, and still counts, until an officer takes each back. A handover that replaces them goes on:
-  finishing it releases them, which calls off their own, and taking that back assigns them the duty, even
-  though they aren't qualified. The alternative is to refuse to unqualify someone until those are undone.
+None.
 
 ## Settled by the owner
 
@@ -43,6 +34,14 @@ SPEC.md and the tickets leave these open. Each has the answer that the program g
   handover just shows as `late`.
 - **How do names sort, in booking them all and in the agenda?** Character by character, so "Zip" comes
   before "apt".
+- **What if reopening a done handover would break rule 1 or 3?** Dates and limits may have changed since.
+  The confirmation is still taken back, so that the forecast is true, but the handover is `called_off` if
+  its successor no longer stays longer, or has dropped the duty and has no room for it. A leaver who has no
+  room isn't assigned the duty.
+- **What becomes of what a successor did while they were wrongly qualified?** Later practice that they
+  confirmed has to be taken back before they can be unqualified. A handover that replaces them goes on:
+  finishing it releases them, which calls off their own, and taking that back assigns them the duty, even
+  though they aren't qualified.
 
 ## Rules that must always hold
 
@@ -63,6 +62,8 @@ SPEC.md and the tickets leave these open. Each has the answer that the program g
 11. A booking qualifies nobody, and the plan never counts on a day that passed unconfirmed.
 12. Only an officer takes back a confirmation, and one request takes back only the one that it names.
 13. Nothing else alters confirmed practice, except removing its successor, its duty or the club.
+14. Taking back never unqualifies someone while later practice rests on their word, and an officer can
+    always undo a chain from its end.
 
 ## Other rules
 

@@ -120,6 +120,10 @@ step is left to do again, and the handover's booking is removed. A handover that
 its successor is no longer qualified, and the person it replaces is assigned the duty, if they're here and
 have room. It's called off instead if its successor no longer stays longer, or has no room for the duty.
 
+A done handover's last practice gets 409 `relied_on` while the duty has later-dated practice that its
+successor confirmed, in a handover of any status. The message names someone whose practice has to be taken
+back first. So a chain of handovers is undone from its end.
+
 **A booking** is shown in its handover, with its `sessions` and a `status`. One is refused with 409 and
 the first of these that applies to any session: `not_open`, `wrong_count`, `in_the_past`,
 `not_a_duty_day`, `too_soon` (not in a later occurrence than the practice before it), `not_qualified`
@@ -150,10 +154,10 @@ NOTES.md has the finer rules and the limits.
   when their handover was first agreed, with the watching before the performing.
 - Each practice is confirmed by the caller, who was listed with the duty or had finished their own
   practice before that day. Its day has come, both people were here then, and it's a day of the duty, in
-  an occurrence that began after the last practice. That's judged only when it's confirmed, so it still
-  counts if its confirmer's own qualification is later taken back.
+  an occurrence that began after the last practice. That's judged only when it's confirmed, so a saved
+  practice still counts if its confirmer has been removed, or was unqualified by an earlier release.
 - Only an officer takes back a confirmation. One request takes back at most one in a club, and only the
-  latest of its handover.
+  latest of its handover. It never unqualifies someone who confirmed later-dated practice of that duty.
 - Apart from that, confirmed practice is never altered, and a qualification or a handover goes only when
   its member, its duty or its club is removed.
 - Only an open handover has a booking. Unless that has lapsed, each session is on a day of the duty, when
@@ -180,8 +184,9 @@ person. The rules about a change are in `State.rules`, which also checks them be
 - **Accepted changes take effect.** Someone who is admitted is an ordinary member. Dropping a duty, or
   calling off its handover, unassigns it and leaves no handover of it open for that member.
 - **Taking back.** A club accepts it exactly when the request names the day of the handover's latest
-  practice, and a refusal changes nothing. It removes the handover's booking and that practice, and no
-  other practice. Each refusal's code, and what becomes of other bookings, are only tested.
+  practice, and that isn't `relied_on`. So a duty's latest practice can always be taken back. A refusal
+  changes nothing. It removes the handover's booking and that practice, and no other practice. Each
+  refusal's code, whom it names, and what becomes of other bookings, are only tested.
 - **Reopening.** After taking back, a handover that was done is open again exactly when its successor
   stays longer and has room. Its leaver is assigned the duty if they're here and have room. That those
   two keep their other duties isn't proved. A handover that was open or called off stays so.

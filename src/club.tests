@@ -1,3 +1,4 @@
+import random
 import ./handover { Handover, Step }
 import ./duty { RequiredPractice }
 import ./helpers { date, leaving, new_club, weekly_duty }
@@ -227,17 +228,52 @@ test "taking back doesn't put the leaver over her limit" {
   expect club.bos_handover().is_open() and club.assignees() == ["bo"]
 }
 
-test "what a successor confirmed stays when he's no longer qualified" {
+test "a successor is unqualified only once what he confirmed is taken back, and confirms no more" {
   var club = handed_over()
   club.admit("cy", "cy", leaving("2030-06-15"))
   club.agree_handover("backup", "cy", "bo", today)
   watch = Practice { step: :watch, on: date("2027-01-18"), confirmed_by: "bo" }
   club.confirm_practice("backup", "cy", watch, today)
+  expect club.take_back("2027-01-11") == "relied_on"
+
+  club.take_back_practice("backup", "cy", watch.on, today)
   cy = club.members["cy"]
   expect club.take_back("2027-01-11") == "" and club.members["cy"] == cy
+  expect refusal(() => club.confirm_practice("backup", "cy", watch, today)) == "not_capable"
+}
 
-  perform = Practice { ..watch, step: :perform, on: date("2027-01-25") }
-  expect refusal(() => club.confirm_practice("backup", "cy", perform, today)) == "not_capable"
+// All of the duty's practice, each with its successor.
+fn Club.practice(self) -> List<(Text, Practice)> {
+  @members.keys().flat_map(id => {
+    @members[id].handovers.values().flat_map(handover => handover.practice.map(it => (id, it)))
+  })
+}
+
+test "all practice has a qualified confirmer, and can be undone latest first" (seed: u64) {
+  var rng = random.new(seed), club = ann_and_bo()
+  for id in ["cy", "di", "ed"] { club.admit(id, id, leaving("2030-06-15")) }
+  ids = club.members.keys()
+  for _ in 0..300 {
+    (id, other) = (ids[rng.below(5)], ids[rng.below(5)])
+    on = date("2027-01-04").plus_days(7 * rng.below(9)) else panic("it's in range")
+    practice = Practice { step: Step.all[rng.below(2)], on, confirmed_by: other }
+    _ = refusal(() => match rng.below(20) {
+      0 => club.call_off_handover("backup", id)
+      1..=3 => club.agree_handover("backup", id, other, today)
+      4..=7 => club.take_back_practice("backup", id, on, today)
+      else => club.confirm_practice("backup", id, practice, today)
+    })
+
+    for (_, it) in club.practice() {
+      expect club.members[it.confirmed_by].is_qualified_on("backup", it.on)
+    }
+  }
+
+  for (id, it) in reverse club.practice().sorted_by(((_, it)) => it.on) {
+    club.take_back_practice("backup", id, it.on, today)
+  }
+
+  expect club.members_who(member => member.is_qualified("backup")) == ["ann"]
 }
 
 test "a club takes members, systems, duties and handovers up to each limit, and no more" {

@@ -235,7 +235,15 @@ fn Club.check_practice(self, duty_id: Str, successor_id: Str, practice: Practice
 // it, the person it replaces gets the duty, as long as they're here and their limit allows.
 pub fn Club.take_back_practice(edit self, duty_id: Str, successor_id: Str, on: Date, today: Date) {
   claim succeeds
-    == ((old @members).get(successor_id)?.handovers.get(duty_id)?.practice.last()?.on == on)
+    == ((old self).is_latest(duty_id, successor_id, on)
+      and not (old self).is_relied_on(duty_id, successor_id))
+
+  // A chain can always be undone from its end.
+  claim if (old self).is_latest(duty_id, successor_id, on)
+      and (old self).has_no_practice_after(duty_id, on) {
+    succeeds
+  }
+
   claim if fails { identical(self, old self) }
   claim if succeeds {
     history.takes_back_only(old self, self, duty_id, successor_id)
@@ -246,6 +254,7 @@ pub fn Club.take_back_practice(edit self, duty_id: Str, successor_id: Str, on: D
   claim if succeeds { @booking(duty_id, successor_id) is none }
 
   @check_latest(duty_id, successor_id, on)
+  @check_not_relied_on(duty_id, successor_id, on)
   handover = @members[successor_id].handovers[duty_id]
   is_staying_longer = @outstays(successor_id, handover.replaces)
   if handover.is_done() and handover.replaces is some(id) {
@@ -270,6 +279,41 @@ fn Club.check_latest(self, duty_id: Str, successor_id: Str, on: Date) {
 
 spec fn Club.is_latest(self, duty_id: Str, successor_id: Str, on: Date) -> Bool {
   @members.get(successor_id)?.handovers.get(duty_id)?.practice.last()?.on == on
+}
+
+spec fn Club.has_no_practice_after(self, duty_id: Str, day: Date) -> Bool {
+  every _, member in @members {
+    if member.handovers.get(duty_id) is some(handover) {
+      every practice in handover.practice { practice.on <= day }
+    }
+  }
+}
+
+fn Club.check_not_relied_on(self, duty_id: Str, successor_id: Str, on: Date) {
+  proved require @is_latest(duty_id, successor_id, on)
+  claim fails == @is_relied_on(duty_id, successor_id)
+
+  if not @members[successor_id].handovers[duty_id].is_done() { return }
+  for _, learner in @members {
+    handover = learner.handovers.get(duty_id) else continue
+    if handover.practice.any(it => it.confirmed_by == successor_id and it.on > on) {
+      fail error.with_sentence(
+        error.conflict("later practice rests on this", code: "relied_on"),
+        `this successor confirmed later practice, so take back that of {learner} first`,
+        [("learner", learner.name)],
+      )
+    }
+  }
+}
+
+// Their handover is done, and they've confirmed practice of that duty from after its last day.
+pub spec fn Club.is_relied_on(self, duty_id: Str, successor_id: Str) -> Bool {
+  own = @members.get(successor_id)?.handovers.get(duty_id) else return false
+  own.is_done() and own.practice.last() is some(last) and any _, learner in @members {
+    learner.handovers.get(duty_id) is some(handover) and any practice in handover.practice {
+      practice.confirmed_by == successor_id and practice.on > last.on
+    }
+  }
 }
 
 fn Club.outstays(self, successor_id: Str, replaces: MemberId?) -> Bool {

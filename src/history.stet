@@ -172,7 +172,7 @@ pub proof fn taking_back_keeps_the_rules(
       }
   }
 
-  require confirmers_stay_qualified(before, after)
+  require not before.is_relied_on(duty_id, successor_id)
   claim takes_back_only(before, after, duty_id, successor_id) and keeps_all_but_one(before, after)
   claim every user_id: Text {
     every today: Date { is_own_word(before, after, user_id, today) }

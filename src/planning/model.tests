@@ -195,7 +195,10 @@ fn corrected_club(seed: u64) -> Club {
   for id, member in busy.members {
     for duty_id, handover in member.handovers {
       latest = handover.practice.last() else continue
-      if rng.below(2) == 0 { club.take_back_practice(duty_id, id, latest.on, today) }
+      if rng.below(2) > 0 { continue }
+      club.take_back_practice(duty_id, id, latest.on, today) catch refusal {
+        expect refusal.client_code() == "relied_on"
+      }
     }
   }
 

@@ -1,4 +1,5 @@
 // The handovers that a club has agreed. Each is found by its duty and its successor.
+import error
 import json { Json }
 import time { Date }
 import server/http { Request, Response, SignedIn }
@@ -18,10 +19,22 @@ pub fn add_routes(edit router: http.Router<Text>) {
   router.write("PUT /clubs/:club_id/duties/:duty_id/handovers/:successor_id", agree)
   router.write("DELETE /clubs/:club_id/duties/:duty_id/handovers/:successor_id", call_off)
   router.write("POST /clubs/:club_id/duties/:duty_id/handovers/:successor_id/practice", confirm)
-  router.write(
-    "DELETE /clubs/:club_id/duties/:duty_id/handovers/:successor_id/practice/:on",
-    take_back,
+  router.with_errors(
+    naming_errors,
+    group => group.write(
+      "DELETE /clubs/:club_id/duties/:duty_id/handovers/:successor_id/practice/:on",
+      take_back,
+    ),
   )
+}
+
+// An error's reason is logged, so one that names a member has that in a sentence for the caller.
+fn naming_errors(_: Request, failure: error.Error) -> Response {
+  (sentence, values) = failure.sentence() else fail failure
+  var message = sentence
+  for (name, value) in values { message = message.replace("\{{name}}", value) }
+  body = json.object().put("error", failure.client_code()).put("message", message).finish()
+  http.json(failure.status, body)
 }
 
 data SessionView { step: Step, on: Date, teacher: MemberId? }
