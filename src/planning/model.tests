@@ -147,6 +147,35 @@ fn random_junior(edit rng: Rng) -> Profile {
   }
 }
 
+// The seniors leave well after the plan's last day, but most juniors have exams from then on, and
+// have to begin early. They have little room, and some of it is agreed already.
+fn hurried_club(seed: u64) -> Club {
+  var rng = random.new(seed)
+  var club = new_club(List.filled_by(3 + rng.below(4), i => {
+    if i < 2 {
+      return (names[i], Profile { leaves_on: in_days(360 + 45 * rng.below(3)), duty_limit: 0 })
+    }
+
+    exams = Period { from: in_days(150), through: in_days(380 + rng.below(150)) }
+    junior = Profile {
+      ..random_junior(edit rng),
+      leaves_on: in_days(45 * (9 + rng.below(8))),
+      duty_limit: DutyLimit(rng.below(3)),
+      exams: List.filled(min(rng.below(3), 1), exams),
+    }
+
+    (names[i], junior)
+  }))
+
+  for i in 0..2 + rng.below(3) {
+    duty = Duty { ..random_duty(edit rng), people_needed: Headcount(1 + rng.below(2)) }
+    club.add_duty("{i}", duty, ["ann", "{names[rng.below(2)]}"])
+    club.agree_handover("{i}", names[rng.below(6)], names[rng.below(3)], today) catch _ {}
+  }
+
+  club
+}
+
 // The members leave roughly in turn, around the plan's last day. The first two know the duties,
 // which are monthly, and some of the others have agreed to take them over.
 fn relay_club(seed: u64) -> Club {
@@ -347,14 +376,31 @@ fn agree_proposals(edit club: Club, planned: Plan) {
   }
 }
 
-test "agreeing a plan's proposals clears none of their duties' flags" (seed: u64) {
-  var club = any_club(seed)
+fn flagged(club: Club) -> Set<Text> {
+  Set.of(plan.make(club, today, until).flags.map(flag => flag.duty_id))
+}
+
+// Agreeing qualifies nobody, so it makes no duty safer.
+fn expect_flags_to_stay(club: Club) {
   planned = plan.make(club, today, until)
-  agree_proposals(edit club, planned)
-  flagged = plan.make(club, today, until).flags.map(flag => flag.duty_id)
-  for handover in planned.handovers {
-    if handover.standing is :proposed { expect flagged.has(handover.duty_id) }
+  before = flagged(club)
+  var with_all = copy club
+  for it in planned.handovers {
+    if it.standing is :agreed { continue }
+    expect before.has(it.duty_id)
+    var with_one = copy club
+    with_one.agree_handover(it.duty_id, it.successor_id, it.replaces, today)
+    with_all.agree_handover(it.duty_id, it.successor_id, it.replaces, today)
+    expect flagged(with_one).has_all(before) and flagged(with_all).has_all(before)
   }
+}
+
+test "agreeing any of a plan's proposals clears no duty's flag" (seed: u64) {
+  expect_flags_to_stay(any_club(seed))
+}
+
+test "nor does it in a club whose successors have to begin early" (seed: u64) {
+  expect_flags_to_stay(hurried_club(seed))
 }
 
 fn could_learn(club: Club, duty_id: Str, member: Member) -> Bool {
