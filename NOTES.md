@@ -2,7 +2,13 @@
 
 ## Open questions
 
-None.
+- **May agreeing one proposal withdraw another duty's, and its flag?** It may, though rule 15 is worded
+  against it. Room is shared out afresh in each plan. So if a club agrees only some of its proposals, a
+  duty that was `awaiting_practice` only because the person chosen for it had to begin early can lose that
+  person. It has no flag while someone else with room could begin after the plan's last day, though another
+  waiting duty may be counting on that room. No worse flag goes this way, and none does once all of the
+  proposals are agreed. The alternative is to flag a duty whenever anyone who could take it has to begin,
+  which would flag many that aren't flagged today.
 
 ## Settled by the owner
 
@@ -64,6 +70,8 @@ None.
 13. Nothing else alters confirmed practice, except removing its successor, its duty or the club.
 14. Taking back never unqualifies someone while later practice rests on their word, and an officer can
     always undo a chain from its end.
+15. Agreeing a proposal never makes a flag vanish while its duty is no safer. The open question above
+    has the one exception that's known.
 
 ## Other rules
 
@@ -107,6 +115,7 @@ None.
   loses a duty sooner within its days for the sake of one that's only short.
 - A place that can wait gets a share of the room that's left over, and is proposed and flagged once the
   person chosen for it has to begin. With nobody to choose, it waits while a newcomer would have time.
+  But if everyone who could take it on time is at their limit, each of them has to have time too.
 - A duty is *running out* if a newcomer who is always free, and begins after the plan's last day, couldn't
   finish its practice, even with every planned successor teaching from the day after their last session.
   It's then `about_to_be_lost`, unless it's `lost`.

@@ -380,22 +380,36 @@ fn flagged(club: Club) -> Set<Text> {
   Set.of(plan.make(club, today, until).flags.map(flag => flag.duty_id))
 }
 
-// Agreeing qualifies nobody, so it makes no duty safer.
+// Someone who has room could do all of the practice for each of its places after the plan's last day.
+fn can_be_left(club: Club, duty_id: Str) -> Bool {
+  deadlines(club, duty_id).all(deadline => {
+    not with_time_from(club, duty_id, afterward, deadline).is_empty()
+      or club.members.any((_, member) => member.handovers.get(duty_id)?.is_open() == true)
+  })
+}
+
 fn expect_flags_to_stay(club: Club) {
   planned = plan.make(club, today, until)
-  before = flagged(club)
   var with_all = copy club
+  agree_proposals(edit with_all, planned)
+  expect flagged(with_all).has_all(flagged(club))
+
   for it in planned.handovers {
     if it.standing is :agreed { continue }
-    expect before.has(it.duty_id)
     var with_one = copy club
     with_one.agree_handover(it.duty_id, it.successor_id, it.replaces, today)
-    with_all.agree_handover(it.duty_id, it.successor_id, it.replaces, today)
-    expect flagged(with_one).has_all(before) and flagged(with_all).has_all(before)
+    still_flagged = flagged(with_one)
+    expect still_flagged.has(it.duty_id)
+
+    // The room is shared out afresh, which may withdraw another proposal that could have waited.
+    for flag in planned.flags {
+      expect still_flagged.has(flag.duty_id)
+        or (flag.risk is :awaiting_practice and can_be_left(with_one, flag.duty_id))
+    }
   }
 }
 
-test "agreeing any of a plan's proposals clears no duty's flag" (seed: u64) {
+test "agreeing proposals clears no flag, unless another that can wait is withdrawn" (seed: u64) {
   expect_flags_to_stay(any_club(seed))
 }
 

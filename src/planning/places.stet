@@ -188,8 +188,8 @@ fn candidates(planner: DutyPlanner, skills: SkillSets, today: Date) -> List<Cand
 }
 
 // Whether the whole of a handover would still fit between `until` and the holder's leaving: for a
-// newcomer, for its agreed successor, and for one of the candidates who have room, if there are
-// any.
+// newcomer, for its agreed successor, and for one of the candidates who have room. If none has, any
+// of them might be the one to make room, so it has to fit for them all.
 fn can_wait(planner: DutyPlanner, place: Place, on_time: [Candidate], until: Date) -> Bool {
   deadline = planner.club.last_day(place.holder else return false)
   if not planner.has_time_between(until, deadline) { return false }
@@ -199,8 +199,11 @@ fn can_wait(planner: DutyPlanner, place: Place, on_time: [Candidate], until: Dat
   }
 
   with_room = on_time.filter(candidate => candidate.has_room)
-  with_room.is_empty()
-    or with_room.any(candidate => can_begin_after(planner, candidate.learner, until, deadline))
+  if with_room.is_empty() {
+    return on_time.all(candidate => can_begin_after(planner, candidate.learner, until, deadline))
+  }
+
+  with_room.any(candidate => can_begin_after(planner, candidate.learner, until, deadline))
 }
 
 fn can_begin_after(planner: DutyPlanner, learner: Learner, until: Date, deadline: Date) -> Bool {
