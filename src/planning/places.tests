@@ -1,6 +1,6 @@
 // Which of a duty's places are due, and which of them its agreed successors fill.
 import /src/duty { Duty, Headcount }
-import /src/helpers { date, leaving, new_club, period, weekly_duty }
+import /src/helpers { book, date, leaving, new_club, period, weekly_duty }
 import /src/profile { Period, Profile }
 import /src/schedule { Interval, Schedule }
 import ./plan
@@ -53,4 +53,53 @@ test "a duty whose successors have no room waits while each of them could begin 
   var club = two_duties([])
   club.agree_handover("certificate", "bo", "ann", today)
   expect summary(club) == ["agreed ann to bo, on_time: 2028-04-10 2029-04-10"]
+}
+
+// Only Ann and Di can do the duty, which needs them both. The people are in the order that they
+// join.
+fn two_person_club(people: [(Str, Str)], first_on: Str, interval: Interval) -> Club {
+  var club = new_club(people.map(((name, last_day)) => (name, leaving(last_day))))
+  club.add_duty("updates", duty_from(first_on, interval, 2), ["ann", "di"])
+  club
+}
+
+// Bo and Cy both replace Di, who leaves a year after Ann.
+fn with_two_for_di() -> Club {
+  people = [("ann", "2027-06-15"), ("di", "2028-06-15"), ("bo", "2029-06-15"), ("cy", "2030-06-15")]
+  var club = two_person_club(people, "2026-12-04", :week)
+  for id in ["bo", "cy"] { club.agree_handover("updates", id, "di", today) }
+  club
+}
+
+test "a spare successor doesn't fill a place that empties long before they're ready" {
+  var club = with_two_for_di()
+  agreed = ["bo", "cy"].map(id => "agreed di to {id}, on_time: 2028-06-02 2028-06-09")
+  expect summary(club) == agreed + ["updates short, ann successors_taken"]
+
+  club.admit("ed", "ed", leaving("2030-06-15"))
+  expect summary(club)
+    == agreed + ["proposed ann to ed, on_time: 2027-06-04 2027-06-11", "updates awaiting_practice"]
+}
+
+test "either of two successors for one leaver covers an earlier leaver, if they're ready in time" {
+  var club = with_two_for_di()
+  club.admit("ed", "ed", leaving("2030-06-15"))
+  book(edit club, "updates", each("bo", "cy"), [("2027-06-04", "di"), ("2027-06-11", "di")], today)
+  expect summary(club)[2..] == ["updates awaiting_practice"]
+}
+
+test "a spare successor who is late fills a place only if nobody could finish sooner" {
+  people = [
+    ("ann", "2027-06-15"),
+    ("di", "2029-06-15"),
+    ("bo", "2031-06-15"),
+    ("cy", "2031-06-15"),
+    ("ed", "2031-06-15"),
+  ]
+  var club = two_person_club(people, "2025-04-10", :year)
+  for id in ["bo", "cy"] { club.agree_handover("updates", id, "di", today) }
+  expect summary(club)[2..] == ["proposed ann to ed, late: 2027-04-10 2028-04-10", "updates short"]
+
+  book(edit club, "updates", each("bo", "cy"), [("2027-04-10", "di"), ("2028-04-10", "di")], today)
+  expect summary(club)[2..] == ["updates short"]
 }
