@@ -234,10 +234,45 @@ fn corrected_club(seed: u64) -> Club {
   club
 }
 
+fn overlapping_junior(edit rng: Rng) -> Profile {
+  duty_limit = DutyLimit(min(rng.below(8), 1))
+  Profile { ..random_profile(edit rng), leaves_on: in_days(45 * (3 + rng.below(12))), duty_limit }
+}
+
+// The seniors know its one duty, and several of the juniors have agreed to replace the same one.
+// Some of those have begun. `order` decides only who joined first.
+fn overlapping_club(seed: u64, order: u64 = 0) -> Club {
+  var rng = random.new(seed), joining = random.new(order)
+  seniors: List<Text> = ["ann", "bo", "cy"]
+  juniors = ["di", "ed", "flo", "gil"]
+  var people = seniors.map(id => (id[..], random_senior(edit rng)))
+    + juniors.map(id => (id, overlapping_junior(edit rng)))
+  joining.shuffle(edit people)
+  var club = new_club(people)
+
+  people_needed = Headcount([1, 2, 2, 3, 3][rng.below(5)])
+  duty = Duty { ..random_duty(edit rng), skills: [], people_needed }
+  club.add_duty("0", duty, seniors[rng.below(2)..])
+  recent = in_days(-60).through(today).filter(on => duty.schedule.occurrence_on(on) is not none)
+  favorite = 1 + rng.below(2)
+  for id in juniors {
+    leaver = seniors.get(if rng.below(2) == 0 { favorite } else { rng.below(4) })
+    {
+      club.agree_handover("0", id, leaver, today)
+      if rng.below(3) == 0 and recent.first() is some(on) {
+        club.confirm_practice("0", id, Practice { step: :watch, on, confirmed_by: "cy" }, today)
+      }
+    } catch _ {}
+  }
+
+  club
+}
+
 fn club_with_handovers(seed: u64) -> Club {
-  var club = match each(0..3) {
+  var club = match each(0..4) {
     0 => quiet_or_busy_club(seed)
     1 => relay_club(seed)
+    2 => overlapping_club(seed)
     else => corrected_club(seed)
   }
 
@@ -380,7 +415,8 @@ fn flagged(club: Club) -> Set<Text> {
   Set.of(plan.make(club, today, until).flags.map(flag => flag.duty_id))
 }
 
-// Someone who has room could do all of the practice for each of its places after the plan's last day.
+// Someone who has room could do all of the practice for each of its places after the plan's last
+// day.
 fn can_be_left(club: Club, duty_id: Str) -> Bool {
   deadlines(club, duty_id).all(deadline => {
     not with_time_from(club, duty_id, afterward, deadline).is_empty()
@@ -480,6 +516,60 @@ fn most_filled(candidates: [List<Text>], taken: [Text]) -> Int {
   }
 
   most
+}
+
+// The soonest that anyone who outstays the deadline could finish, whatever their room.
+fn soonest_finish(club: Club, duty_id: Str, deadline: Date) -> Date? {
+  club.members
+    .filter_map((id, member) => {
+      has_skills = club.duties[duty_id].skills.all(skill => member.profile.skills.has(skill))
+      if member.is_qualified(duty_id) or not has_skills or club.last_day(id) <= deadline {
+        return none
+      }
+
+      best_days(successors_to_teach(club, duty_id, id), club, duty_id, id, none).1.last()
+    })
+    .min()
+}
+
+// Those who are planned to replace someone who leaves then, or who could do so in time, or as soon
+// as anyone.
+fn standing_in(club: Club, planned: Plan, duty_id: Str, deadline: Date) -> List<Text> {
+  in_time = max(deadline, soonest_finish(club, duty_id, deadline) else in_days(9_999))
+  planned.handovers.filter_map(it => {
+    last = try it.sessions.last()
+    is_theirs = it.replaces.map(id => club.last_day(id)) == deadline
+    is_spare = last.on <= in_time and club.last_day(it.successor_id) > deadline
+    if it.duty_id == duty_id and (is_theirs or is_spare) { it.successor_id } else { none }
+  })
+}
+
+// The seniors have all left by then.
+const much_later = in_days(450)
+
+fn expect_each_leaver_answered(club: Club) {
+  planned = plan.make(club, today, much_later)
+  for flag in planned.flags {
+    var leaving = deadlines(club, flag.duty_id).filter(day => today <= day <= much_later)
+    for place in flag.unfilled {
+      if leaving.find(club.last_day(place.holder else continue)) is some(at) {
+        _ = leaving.remove(at)
+      }
+    }
+
+    candidates = leaving.map(deadline => standing_in(club, planned, flag.duty_id, deadline))
+    expect most_filled(candidates, []) == leaving.size
+  }
+}
+
+test "each leaver within the plan's days has someone to stand in, or is unfilled" (seed: u64) {
+  expect_each_leaver_answered(club_with_handovers(seed))
+}
+
+test "so does each in a club with several successors for one leaver" (seed: u64) {
+  var club = overlapping_club(seed)
+  if each(false, true) { book_some(edit club, seed) }
+  expect_each_leaver_answered(club)
 }
 
 test "the places that a plan leaves for later can all wait at once" (seed: u64) {
