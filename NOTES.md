@@ -102,6 +102,10 @@
 - In booking them all, the days are chosen first, with any qualified teacher, and then who teaches. Both
   lists are in the order that the handovers chose in. An `overdue` booking is left alone, and is in neither.
 - The plan replaces only those whose leaving makes a duty short, whoever is assigned to it.
+- An agreed successor is *spare* if the person they replace holds no place, or has another successor. They
+  fill someone else's only if they stay longer, and their sessions end by that person's last day, or as soon
+  as they or any possible successor to that person could finish, whatever that one's room. A successor
+  who can fill an earlier place in this way moves to it, if that frees their own for a spare one.
 - Practice that doesn't fit with qualified teachers alone may also be taught by an agreed successor whose
   own does, from the day after their last session. They teach only on a day when nobody qualified is free.
 - If the last to know a duty that's running out would be an agreed successor, the plan proposes one further

@@ -56,15 +56,18 @@ pub fn assess(
 ) -> List<Place> {
   DutyPlanner { club, calendar, duty_id, .. } = planner
   var places = all_places(planner, today)
+  everyone = candidates(planner, skills, today)
 
   // A successor holds a place before anyone whom they teach does.
-  place_agreed(planner, edit places, agreed.filter(it => it.has_qualified_teachers(club)))
-  place_agreed(planner, edit places, agreed.filter(it => not it.has_qualified_teachers(club)))
+  for has_qualified_teachers in [true, false] {
+    handovers = agreed.filter(it => it.has_qualified_teachers(club) == has_qualified_teachers)
+    place_agreed(planner, edit places, handovers, everyone)
+  }
+
   if runs_out_with(club, calendar, duty_id, agreed, until) is some(id) {
     places.push(Place { holder: id, replaces: places.last()?.holder })
   }
 
-  everyone = candidates(planner, skills, today)
   places.map(place => {
     held_through = place.holder.map(id => club.last_day(id))
     deadline = place.replaces.map(id => club.last_day(id))
@@ -114,25 +117,76 @@ fn all_places(planner: DutyPlanner, today: Date) -> List<Place> {
   List.filled(needed - held.size, Place { holder: none, replaces: none }) + held
 }
 
-// An agreed handover takes the place of the person that it replaces. Failing that, its successor
-// still helps, in the first place whose holder they outstay.
-fn place_agreed(planner: DutyPlanner, edit places: List<Place>, agreed: [DatedHandover]) {
-  var others = List<DatedHandover>()
+// An agreed handover takes the place of the person that it replaces. Failing that it's spare, and
+// may fill another.
+fn place_agreed(
+  planner: DutyPlanner,
+  edit places: List<Place>,
+  agreed: [DatedHandover],
+  everyone: [Candidate],
+) {
+  var spares = List<DatedHandover>()
   for handover in agreed {
     if handover.timing is :stalled { continue }
     own = places.find_where(place => place.handover is none and place.holder == handover.replaces)
-    if own is some(at) { places[at].handover = handover } else { others.push(handover) }
+    if own is some(at) { places[at].handover = handover } else { spares.push(handover) }
   }
 
-  for handover in others.sorted_by(other => planner.club.last_day(other.successor_id)) {
-    last_day = planner.club.last_day(handover.successor_id)
-    free = places.find_where(place => {
-      place.handover is none
-        and place.holder.map(id => planner.club.last_day(id) < last_day) != false
-    })
-
-    if free is some(at) { places[at].handover = handover }
+  for handover in spares.sorted_by(spare => planner.club.last_day(spare.successor_id)) {
+    _ = place_spare(planner, edit places, handover, everyone)
   }
+}
+
+// Gives it the first free place that it can fill, or else one whose successor can move to an
+// earlier one. Returns false if there's none.
+// allow(deep-input): each call has fewer places, and a duty has at most five.
+fn place_spare(
+  planner: DutyPlanner,
+  edit places: [Place],
+  spare: DatedHandover,
+  everyone: [Candidate],
+) -> Bool {
+  decreases places.size
+
+  if places.find_where(it => it.handover is none and can_fill(planner, it, spare, everyone))
+      is some(at) {
+    places[at].handover = spare
+    return true
+  }
+
+  for at in 1..places.size {
+    other = places[at].handover else continue
+    if can_fill(planner, places[at], spare, everyone)
+        and place_spare(planner, edit places[..at], other, everyone) {
+      places[at].handover = spare
+      return true
+    }
+  }
+
+  false
+}
+
+// Whether its successor outstays the holder, and is ready by their last day or as soon as anyone
+// who outstays them could be.
+fn can_fill(
+  planner: DutyPlanner,
+  place: Place,
+  handover: DatedHandover,
+  everyone: [Candidate],
+) -> Bool {
+  held_through = place.holder.map(id => planner.club.last_day(id))
+  last = handover.sessions.last() else panic("a stalled handover has no place")
+  if forecast.reaches(held_through, planner.club.last_day(handover.successor_id)) { return false }
+  if forecast.reaches(held_through, last.on) { return true }
+
+  for candidate in everyone {
+    if forecast.reaches(held_through, candidate.last_day) { continue }
+    if candidate.ready_on is some(day) and day < last.on { return false }
+  }
+
+  // They aren't a candidate themselves if they no longer have the skills.
+  successor = Learner(planner.club, planner.duty_id, handover.successor_id)
+  forecast.reaches(planner.first_days(successor)?.last(), last.on)
 }
 
 // The agreed successor who would be the last to know the duty, if it's running out even with these

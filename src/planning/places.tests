@@ -81,6 +81,12 @@ test "a spare successor doesn't fill a place that empties long before they're re
     == agreed + ["proposed ann to ed, on_time: 2027-06-04 2027-06-11", "updates awaiting_practice"]
 }
 
+test "nor do they once nobody has the duty's skills" {
+  var club = with_two_for_di()
+  club.edit_duty("updates", Duty { ..club.duties["updates"], skills: ["apt"] })
+  expect summary(club)[2..] == ["updates short, ann no_successor"]
+}
+
 test "either of two successors for one leaver covers an earlier leaver, if they're ready in time" {
   var club = with_two_for_di()
   club.admit("ed", "ed", leaving("2030-06-15"))
