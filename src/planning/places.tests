@@ -109,3 +109,28 @@ test "a spare successor who is late fills a place only if nobody could finish so
   book(edit club, "updates", each("bo", "cy"), [("2027-04-10", "di"), ("2028-04-10", "di")], today)
   expect summary(club)[2..] == ["updates short"]
 }
+
+test "a successor who leaves before the next leaver frees nobody to cover her" {
+  bo = ("bo", "2028-12-15")
+  cy = ("cy", "2031-06-15")
+  people = [("ann", "2028-06-15"), ("di", "2029-06-15"), ("ed", "2031-06-15")][..]
+    + each([bo, cy], [cy, bo])
+  var club = two_person_club(people, "2025-04-10", :year)
+  for id in ["bo", "cy"] { club.agree_handover("updates", id, "ann", today) }
+  expect summary(club, days: 730)[2..]
+    == ["proposed di to ed, on_time: 2028-04-10 2029-04-10", "updates awaiting_practice"]
+}
+
+test "a late successor doesn't take a place from one who is on time" {
+  bo = ("bo", "2031-06-15")
+  cy = ("cy", "2031-06-15")
+  people = [("ann", "2028-06-15"), ("di", "2031-01-15")][..] + each([bo, cy], [cy, bo])
+  var club = two_person_club(people, "2026-12-04", :week)
+  club.set_profile("bo", Profile {
+    ..leaving("2031-06-15"),
+    exams: [period("2027-01-01", "2028-12-31")],
+  })
+
+  for id in ["bo", "cy"] { club.agree_handover("updates", id, "ann", today) }
+  expect summary(club)[2..].is_empty()
+}
