@@ -8,10 +8,11 @@ import /src/helpers { date, new_club, weekly_duty }
 import /src/member { Member }
 import /src/profile { DutyLimit, Period, Profile, Skills }
 import /src/schedule { Interval, Schedule }
-import ./dating { DatedHandover, Timing }
+import ./calendar { Calendar }
+import ./dating { DatedHandover, DutyPlanner, Timing }
 import ./diary
 import ./forecast
-import ./places { Obstacle }
+import ./places { assess, Obstacle }
 import ./plan { Plan }
 
 const today = date("2027-03-01")
@@ -570,6 +571,28 @@ test "so does each in a club with several successors for one leaver" (seed: u64)
   var club = overlapping_club(seed)
   if each(false, true) { book_some(edit club, seed) }
   expect_each_leaver_answered(club)
+}
+
+// Each place's holder, the agreed successor who fills it, and whether it's due.
+fn cover_by_agreed(club: Club) -> List<(Text?, Text?, Bool)> {
+  calendar = Calendar(club, today)
+  planner = DutyPlanner(club, calendar, "0")
+  agreed = planner.agreed_handovers()
+  if agreed.is_empty() { return [] }
+  no_skills = club.members.map((_, _) => Set<Text>())
+  assess(planner, agreed, no_skills, today, until)
+    .map(place => (place.holder, place.handover?.successor_id, place.is_due))
+}
+
+test "who joined first never decides whom the agreed successors cover" (seed: u64) {
+  is_booked = each(false, true)
+  covers = List.filled_by(4, order => {
+    var club = overlapping_club(seed, u64(order))
+    if is_booked { book_some(edit club, seed) }
+    cover_by_agreed(club)
+  })
+
+  for cover in covers { expect cover == covers[0] }
 }
 
 test "the places that a plan leaves for later can all wait at once" (seed: u64) {
