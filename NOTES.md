@@ -72,6 +72,7 @@
     always undo a chain from its end.
 15. Agreeing a proposal never makes a flag vanish while its duty is no safer. The open question above
     has the one exception that's known.
+16. Who joined first never decides which leavers our agreed successors cover.
 
 ## Other rules
 
@@ -102,6 +103,10 @@
 - In booking them all, the days are chosen first, with any qualified teacher, and then who teaches. Both
   lists are in the order that the handovers chose in. An `overdue` booking is left alone, and is in neither.
 - The plan replaces only those whose leaving makes a duty short, whoever is assigned to it.
+- Of several agreed successors for one leaver, the place goes to one whom qualified people teach, then to
+  whoever outstays the most of the duty's leavers, then to whoever finishes first, and then by name.
+- Of leavers who go on the same day, a place is held by whoever is assigned the duty, and then by one who
+  has an agreed successor. After that it goes by name, or by who joined last if no handover is open.
 - An agreed successor is *spare* if the person they replace holds no place, or has another successor. They
   fill someone else's only if they stay longer, and their sessions end by that person's last day, or as soon
   as they or any possible successor to that person could finish, whatever that one's room. A successor

@@ -55,16 +55,17 @@ pub fn assess(
   until: Date,
 ) -> List<Place> {
   DutyPlanner { club, calendar, duty_id, .. } = planner
-  var places = all_places(planner, today)
+  var places = all_places(planner, agreed, today)
+  ranked = best_first(club, places, agreed)
   everyone = candidates(planner, skills, today)
 
   // A successor holds a place before anyone whom they teach does.
   for has_qualified_teachers in [true, false] {
-    handovers = agreed.filter(it => it.has_qualified_teachers(club) == has_qualified_teachers)
+    handovers = ranked.filter(it => it.has_qualified_teachers(club) == has_qualified_teachers)
     place_agreed(planner, edit places, handovers, everyone)
   }
 
-  if runs_out_with(club, calendar, duty_id, agreed, until) is some(id) {
+  if runs_out_with(club, calendar, duty_id, ranked, until) is some(id) {
     places.push(Place { holder: id, replaces: places.last()?.holder })
   }
 
@@ -106,15 +107,32 @@ pub fn assess(
   })
 }
 
-fn all_places(planner: DutyPlanner, today: Date) -> List<Place> {
+fn all_places(planner: DutyPlanner, agreed: [DatedHandover], today: Date) -> List<Place> {
   DutyPlanner { club, duty_id, .. } = planner
   var capable = club.members_who(member => member.is_capable(duty_id, today))
 
-  // Of those who leave together, it's whoever looks after the duty that is replaced.
-  capable.sort_by(id => (club.last_day(id), club.members[id].assigned.has(duty_id)))
+  // Of those who leave together, it's whoever looks after the duty that is replaced, and then
+  // whoever has a successor. Who joined first mustn't decide whom the agreed successors cover.
+  if not agreed.is_empty() { capable.sort_by(id => club.members[id].name[..]) }
+  capable.sort_by(id => {
+    has_successor = agreed.any(it => it.replaces == id and it.timing is not :stalled)
+    (club.last_day(id), club.members[id].assigned.has(duty_id), has_successor)
+  })
+
   needed = club.duties[duty_id].people_needed
   held = capable.last_items(needed).map(id => Place { holder: id, replaces: id })
   List.filled(needed - held.size, Place { holder: none, replaces: none }) + held
+}
+
+// Leaves out those that are stalled. A successor who outstays the most holders comes first, so that
+// nobody is spared for a later place while they're still needed to follow someone in their own.
+fn best_first(club: Club, places: [Place], agreed: [DatedHandover]) -> List<DatedHandover> {
+  held_through = places.filter_map(place => place.holder.map(id => club.last_day(id)))
+  agreed.filter(it => it.timing is not :stalled).sorted_by(it => {
+    successor = club.members[it.successor_id]
+    outstayed = held_through.count(day => day < successor.profile.leaves_on)
+    (-outstayed, it.sessions[it.sessions.size - 1].on, successor.name[..])
+  })
 }
 
 // An agreed handover takes the place of the person that it replaces. Failing that it's spare, and
@@ -127,7 +145,6 @@ fn place_agreed(
 ) {
   var spares = List<DatedHandover>()
   for handover in agreed {
-    if handover.timing is :stalled { continue }
     own = places.find_where(place => place.handover is none and place.holder == handover.replaces)
     if own is some(at) { places[at].handover = handover } else { spares.push(handover) }
   }
