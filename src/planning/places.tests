@@ -1,5 +1,6 @@
 // Which of a duty's places are due, and which of them its agreed successors fill.
 import /src/duty { Duty, Headcount }
+import /src/handover { Practice }
 import /src/helpers { book, date, leaving, new_club, period, weekly_duty }
 import /src/profile { Period, Profile }
 import /src/schedule { Interval, Schedule }
@@ -133,4 +134,39 @@ test "a late successor doesn't take a place from one who is on time" {
 
   for id in ["bo", "cy"] { club.agree_handover("updates", id, "ann", today) }
   expect summary(club)[2..].is_empty()
+}
+
+// Bo is to replace Di, and has watched. Cy can't finish before Ann leaves.
+fn with_bo_ahead(dis_last_day: Str) -> Club {
+  people = [("ann", "2028-06-15"), ("di", dis_last_day), ("bo", "2031-06-15"), ("cy", "2031-06-15")]
+  var club = two_person_club(people, "2025-10-01", :year)
+  club.agree_handover("updates", "bo", "di", today)
+  watch = Practice { step: :watch, on: date("2026-10-01"), confirmed_by: "di" }
+  club.confirm_practice("updates", "bo", watch, today)
+  club
+}
+
+const cy_is_late = "ann to cy, late: 2027-10-01 2028-10-01"
+
+test "a late successor doesn't make a duty short while another is ready early" {
+  var club = with_bo_ahead("2028-12-15")
+  expect summary(club)
+    == ["agreed di to bo, on_time: 2028-10-01", "proposed {cy_is_late}", "updates short"]
+
+  book(edit club, "updates", "bo", [("2027-10-01", "di")], today)
+  expect summary(club) == [
+    "agreed di to bo, on_time: 2027-10-01",
+    "proposed {cy_is_late}",
+    "updates awaiting_practice",
+  ]
+
+  club.agree_handover("updates", "cy", "ann", today)
+  expect summary(club)[1..] == ["agreed {cy_is_late}", "updates awaiting_practice"]
+}
+
+test "a late successor counts from the day after their last session" {
+  (dis_last_day, risk) = each(("2028-09-30", "short"), ("2028-10-01", "awaiting_practice"))
+  var club = with_bo_ahead(dis_last_day)
+  book(edit club, "updates", "bo", [("2027-10-01", "di")], today)
+  expect summary(club)[1..] == ["proposed {cy_is_late}", "updates {risk}"]
 }
