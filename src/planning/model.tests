@@ -731,6 +731,62 @@ test "any other is about to be lost only if the last to know it has no successor
   }
 }
 
+// Whether too few would be capable on some day from today through `last_day`.
+fn goes_short_by(club: Club, duty_id: Str, successors: Successors, last_day: Date) -> Bool {
+  today.through(last_day).any(day => {
+    qualified =
+      club.members.count((_, it) => it.is_qualified(duty_id) and day <= it.profile.leaves_on)
+    ready = successors.count(((id, last)) => last < day <= club.last_day(id))
+    qualified + ready < club.duties[duty_id].people_needed
+  })
+}
+
+// Each of those who know its one duty has an agreed successor. Their exams make some of them late,
+// and bookings make some early.
+fn staggered_club(seed: u64) -> Club {
+  var rng = random.new(seed)
+  var club = new_club(List.filled_by(names.size, i => {
+    if i < 3 { return (names[i], random_senior(edit rng)) }
+    exams: List<Period> = [Period { from: today, through: in_days(rng.below(250)) }]
+    (names[i], Profile { leaves_on: in_days(700), duty_limit: 1, exams })
+  }))
+
+  people_needed = Headcount(2 + rng.below(2))
+  duty = Duty { ..random_duty(edit rng), skills: [], people_needed }
+  club.add_duty("0", duty, names[..people_needed].map(id => "{id}"))
+  for i in 0..people_needed { club.agree_handover("0", names[3 + i], names[i], today) }
+  book_some(edit club, seed)
+  club
+}
+
+test "a late handover makes a duty short just if too few are capable before it ends" (seed: u64) {
+  club = staggered_club(seed)
+  planned = plan.make(club, today, until)
+  flag = planned.flags.first() else return
+  if flag.risk is :about_to_be_lost or not flag.unfilled.is_empty() { return }
+
+  // A booking doesn't bring a flag forward, so a gap that it leaves may not be flagged yet.
+  late = planned.handovers.filter(it => it.timing is :late)
+  if late.any(it => it.is_booked and it.replaces.map(id => club.last_day(id) > until) == true) {
+    return
+  }
+
+  last_day = max(successors_in(late, "0").map(((_, last)) => last).max() else afterward, afterward)
+  expect (flag.risk is :short)
+    == goes_short_by(club, "0", successors_in(planned.handovers, "0"), last_day)
+}
+
+test "a duty whose places are filled is short only if too few would be capable" (seed: u64) {
+  club = any_club(seed)
+  planned = plan.make(club, today, until)
+  for flag in planned.flags {
+    if flag.risk is not :short or not flag.unfilled.is_empty() { continue }
+    successors = successors_in(planned.handovers, flag.duty_id)
+    last_session = successors.map(((_, last)) => last).max() else afterward
+    expect goes_short_by(club, flag.duty_id, successors, max(last_session, afterward))
+  }
+}
+
 // The last day of the agreed successor with whom the duty would run out, given these handovers.
 fn runs_out_with_agreed(club: Club, duty_id: Str, handovers: [DatedHandover]) -> Date? {
   successors = successors_in(handovers, duty_id)
