@@ -128,6 +128,7 @@
 - A duty is *running out* if a newcomer who is always free, and begins after the plan's last day, couldn't
   finish its practice, even with every planned successor teaching from the day after their last session.
   It's then `about_to_be_lost`, unless it's `lost`.
+- A late handover makes a duty `short` only if too few would be capable on some day up to its last session.
 - A flag counts a successor from the day after their last session. Someone who leaves on the plan's last
   day counts as leaving within it.
 - The forecast leaves out a system that has no duties, and a system that has some can't be removed.

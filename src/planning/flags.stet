@@ -105,6 +105,7 @@ pub fn flag(
   cover = forecast.cover(club, duty_id, today)
   if due.is_empty() and outlasts(cover.covered_through, until) { return none }
 
+  needed = club.duties[duty_id].people_needed
   stays = planned_stays(club, duty_id, handovers)
   known_through_if_planned = forecast.last_day_with(1, stays.map(stay => stay.last_day), today)
 
@@ -117,8 +118,8 @@ pub fn flag(
       or not keeps_enough(1, stays, today, until)
       or is_running_out(club, calendar, duty_id, handovers, until) {
     :about_to_be_lost
-  } else if not keeps_enough(club.duties[duty_id].people_needed, stays, today, until)
-      or due.any(place => has_gap(club, place)) {
+  } else if not keeps_enough(needed, stays, today, until)
+      or due.any(place => leaves_short(club, place, needed, stays, today)) {
     :short
   } else {
     :awaiting_practice
@@ -242,9 +243,14 @@ spec fn last_to_leave_before(stays: [Stay], day: Date) -> Stay? {
 
 fn outlasts(through: Date?, day: Date) -> Bool { through is some(last) and last > day }
 
-// Whether the place will stand empty for a time.
-fn has_gap(club: Club, place: Place) -> Bool {
+// Whether the place is empty or has no successor, or its successor is late and too few are capable
+// on some day up to their last session.
+fn leaves_short(club: Club, place: Place, needed: Int, stays: [Stay], today: Date) -> Bool {
   holder = place.holder else return true
   last_session = place.handover?.sessions.last() else return true
-  last_session.on > club.last_day(holder)
+  if last_session.on <= club.last_day(holder) { return false }
+
+  // Someone who leaves on the day of that session is still here for it.
+  day_before = last_session.on.plus_days(-1) else panic("it's after the holder's last day")
+  not keeps_enough(needed, stays, today, day_before)
 }
