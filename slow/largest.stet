@@ -1,7 +1,8 @@
 // Fills a club to its limits through the built server, and times the reads, booking it all and
-// taking practice back. It also checks that the club outlasts a kill, and that the server stops
-// cleanly. It takes over a minute. Run it in an empty folder, with the server's path in PROGRAM, a
-// free port in PORT and that port's address in URL.
+// taking practice back. It also checks that thousands of changes don't fill the disk, that the club
+// outlasts a kill, and that the server stops cleanly. It takes about ten minutes. Run it in an
+// empty folder, with the server's path in PROGRAM, a free port in PORT and that port's address in
+// URL.
 import exec
 import json { Json }
 import settings
@@ -11,6 +12,7 @@ import web
 import /src/duty { Duty, RequiredPractice }
 import /src/profile { Period, Profile, Skill, Skills }
 import /src/schedule { Schedule }
+import /test/disk_use
 
 const member_count = 300
 const system_count = 100
@@ -47,8 +49,10 @@ fn in_days(days: Int) -> Date {
   time.date(Clock.now()).plus_days(days) else panic("it's in range")
 }
 
+fn widest(char_count: Int) -> Text { "𠀀".repeat(char_count) }
+
 // allow(slow-guard): these are only thirty short texts.
-fn longest_skills() -> Skills { List.filled_by(30, i => Skill(i.zero_pad(40))) }
+fn longest_skills() -> Skills { List.filled_by(30, i => Skill(widest(38) + i.zero_pad(2))) }
 
 // Most juniors are in exams for their whole stay, so each search for their days runs to the end.
 fn profile(i: Int) -> Profile {
@@ -67,8 +71,8 @@ fn profile(i: Int) -> Profile {
 fn duty_body(system_id: Str, qualified: [Text]) -> Text {
   duty = Duty {
     system_id,
-    name: "n".repeat(80),
-    notes: "n".repeat(1_000),
+    name: widest(80),
+    notes: widest(1_000),
     schedule: Schedule { every: :day, first_on: in_days(-100) },
     skills: longest_skills(),
     people_needed: 5,
@@ -93,10 +97,9 @@ fn fill_club(url: Url, officer: web.Client) -> Text {
     ids.push(id)
   }
 
-  systems = List.filled_by(
-    system_count,
-    _ => officer.post_json<Made>("/clubs/{club}/systems", `{"name":"Mail"}`).id,
-  )
+  system = json.object().put("name", widest(80)).put("notes", widest(1_000)).finish()
+  systems =
+    List.filled_by(system_count, _ => officer.post_json<Made>("/clubs/{club}/systems", system).id)
   duties = List.filled_by(duty_count, i => {
     body = duty_body(systems[i % system_count], ids[i % 5 * 20..][..20])
     officer.post_json<Made>("/clubs/{club}/duties", body).id
@@ -169,11 +172,37 @@ fn finish_and_take_back(officer: web.Client, club: Str, handover: json.Node) {
   Console.print("took back 10 in {Clock.monotonic() - began}")
 }
 
+// Confirms two watches of each handover. The first senior of each twenty knows its duty.
+fn confirm_watches(url: Url, officer: web.Client, club: Str) {
+  members = json.parse(officer.get("/clubs/{club}").body)
+  teachers = Map.of(
+    members.at("members").items().list()[..senior_count].chunks(20).list(),
+    seniors => {
+      (seniors[19].at("id").text(), sign_in(url, "/login", seniors[0].at("name").text()))
+    },
+  )
+
+  handovers = json.parse(officer.get("/clubs/{club}/handovers").body)
+  began = Clock.monotonic()
+  for on in [in_days(-2), in_days(-1)] {
+    for handover in handovers.at("handovers").items() {
+      (duty, successor) = (handover.at("duty_id").text(), handover.at("successor_id").text())
+      _ = teachers[handover.at("replaces").text()].post_json<Handover>(
+        "/clubs/{club}/duties/{duty}/handovers/{successor}/practice",
+        json.object().put("step", "watch").put("on", on).finish(),
+      )
+    }
+  }
+
+  Console.print("confirmed {2 * handover_count} in {Clock.monotonic() - began}")
+}
+
 fn main() {
   url = settings.url("URL") else panic("URL isn't set")
   var server = start()
   officer = sign_in(url, "/join", "officer")
-  club = fill_club(url, officer)
+  disk_use.add_other_clubs(officer)
+  club = disk_use.keeping_under_limit(() => fill_club(url, officer))
 
   _ = exec.stop(server, :kill, 0s)
   server = start()
@@ -184,6 +213,14 @@ fn main() {
   if plan.at("flags").items().count() != duty_count { panic("a duty isn't flagged") }
   book_everyone(url, officer, club)
   finish_and_take_back(officer, club, handovers.at("handovers").item(0))
+  disk_use.keeping_under_limit(() => confirm_watches(url, officer, club))
+
+  _ = exec.stop(server, :kill, 0s)
+  server = start()
+  saved = timed_get(officer, "/clubs/{club}/handovers")
+  if not saved.at("handovers").items().all(it => it.at("practice").items().count() == 2) {
+    panic("a confirmation is lost")
+  }
 
   // On Windows, :term is a kill.
   stopped = exec.stop(server, :term, 10s)
