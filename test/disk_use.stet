@@ -6,7 +6,8 @@ import web
 
 const most_bytes = 500_000_000
 
-data Made is Json { id: Text }
+pub data Made { id: Text }
+pub Made is Json
 
 fn bytes_in_data() -> Int {
   io.list_names("data").sum(name => io.stat("data/{name}")?.size else 0)

@@ -1,0 +1,77 @@
+// Checks that the built server's data stays small through bursts of changes to clubs of over a
+// megabyte, whatever their text and however many are sent at once. Each burst writes over 500 MB.
+import exec
+import json { Json }
+import settings
+import tasks
+import web
+import ./disk_use { Made }
+
+const burst_size = 450
+
+data Joined is Json { token: Text }
+data System { name: Text }
+data Systems is Json { systems: List<System> }
+
+// Starts the server, and waits until it says that it's ready.
+fn start() -> exec.Child {
+  program = settings.program("PROGRAM") else panic("PROGRAM isn't set")
+  options = exec.Start { output: :pipe, error: :discard, overrides: exec.any_environment() }
+  :started(server) = exec.start(program, options) else panic("the server didn't start")
+  if Exec.stream(server, :output)?.next() is none { panic("the server didn't start") }
+  server
+}
+
+data Club { id: Text, systems: List<Text> }
+
+fn found_large_club(officer: web.Client, char: Str) -> Club {
+  (id, systems) = disk_use.found_club(officer, char, 100)
+  duty = json.object()
+    .put("system_id", systems[0])
+    .put("name", "Updates")
+    .put("notes", char.repeat(1_000))
+    .object("schedule", json.object().put("every", "day").put("first_on", "2027-01-01"))
+    .put("qualified", List<Text>())
+    .finish()
+  for _ in 0..200 { _ = officer.post_json<Made>("/clubs/{id}/duties", duty) }
+  Club { id, systems }
+}
+
+// Each sender has a system of their own, and its name says how many changes they've sent.
+fn send_burst(officer: web.Client, club: Club, senders: Int) {
+  _ = tasks.map(club.systems[..senders], system => {
+    for count in 1..=burst_size / senders {
+      body = json.object().put("name", "{count}").finish()
+      request = web.Request { method: "PUT", body: :bytes("application/json", body.bytes) }
+      _ = officer.request("/clubs/{club.id}/systems/{system}", request)
+    }
+  })
+}
+
+fn main() {
+  url = settings.url("URL") else panic("URL isn't set")
+  var officer = web.Client { site: web.site(url) }, server = start()
+  joined = officer.post_json<Joined>("/join", `{"name":"ann","password":"a long password"}`)
+  officer.auth = web.bearer_from_secret(joined.token, url)
+  disk_use.add_other_clubs(officer)
+
+  // A control character takes one byte in memory, and six when it's saved.
+  bursts = [("𠀀", 1), ("\u{1}", 1), ("𠀀", 15)].map(((char, senders)) => {
+    disk_use.keeping_under_limit(() => {
+      club = found_large_club(officer, char)
+      send_burst(officer, club, senders)
+      (club.id, senders)
+    })
+  })
+
+  _ = exec.stop(server, :kill, 0s)
+  server = start()
+  for (club, senders) in bursts {
+    systems = officer.get_json<Systems>("/clubs/{club}/systems").systems
+    if systems.count(it => it.name == "{burst_size / senders}") != senders {
+      panic("a change is lost")
+    }
+  }
+
+  _ = exec.stop(server, :term, 10s)
+}
