@@ -28,7 +28,8 @@
   of several duties on one day. Practice can be booked, done and confirmed at any earlier occurrence.
 - **Does access end on the leaving date?** No. After it, a member isn't capable and can't be given a
   duty, but keeps their role and can confirm earlier practice until they leave the club or are removed.
-- **Is there a rate limit on changing a club?** No.
+- **Is there a rate limit on changing a club?** No, except that a large club's changes are slowed, as README.md
+  says, so that they can't fill the disk.
 - **Does a duty that needs several people get a further successor as well as its other proposals?** Only
   if it would still run out with the agreed successor once those are counted. But when further successors
   take someone whom another such duty was counting on, every duty is judged by its agreed handovers alone.
@@ -73,6 +74,7 @@
 15. Agreeing a proposal never makes a flag vanish while its duty is no safer. The open question above
     has the one exception that's known.
 16. Who joined first never decides which leavers our agreed successors cover.
+17. However fast a full club changes, its data stays under 500 MB, and ordinary clubs aren't held back.
 
 ## Other rules
 

@@ -16,6 +16,13 @@ book earlier days, and each has an agenda of their booked sessions.
 It listens on 127.0.0.1:8080 and keeps its data in data/. Set `HOST`, `PORT` and `DATA` to change
 those, and `HOSTS` to the names that it's reached by.
 
+Each change saves the whole of its club, so large clubs are paced to keep their data under 500 MB. A club is
+large if it could take over 500 KB, counting its text twice. That takes about 200 duties with the longest
+ASCII notes, or 1,000 finished handovers. Large clubs' changes go one at a time, and after each 100 MB of them
+they wait while the store is compacted, which for the fullest club is every six or seven changes. One that
+waits 10 s for its turn, or for that compaction, gets 429 `too_many_changes` with a `Retry-After`, and
+changes nothing. Other clubs are never paced.
+
 ## An example
 
 This needs bash, curl and jq. Only Ann can renew the certificate, which is done each April, and she
@@ -247,7 +254,7 @@ the order, days and teachers in booking them all. Examples test the agenda and t
 Scenes with and without a secret test that no reply shows an applicant a profile, or an ordinary member
 an application. Other tests cover keeping clubs apart, a club's size limits, simultaneous requests,
 crashes and disk faults during a confirmation, taking one back or booking them all, and opening clubs that
-earlier releases saved.
+earlier releases saved. test/bursts.stet tests that bursts of changes to a large club don't fill the disk.
 slow/largest.stet fills a club with as many members, duties and handovers as it may have. Its plan then
 takes about a second, booking all of its handovers about 0.3 s, and another change 25 to 80 ms.
 Skills that are long and not in ASCII can raise a plan to about three seconds.

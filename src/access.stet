@@ -3,6 +3,7 @@ import error
 import server/http { Request, Response, SignedIn }
 import server/private_rows
 import server/saved_state { Tx }
+import ./backlog
 import ./club { Club }
 import ./member { MemberId }
 import ./state { Application, database, State }
@@ -64,12 +65,12 @@ pub fn change_club(
   club_id: Str,
   change: fn(edit Club, edit Tx) -> Response fails error.Error,
 ) -> Response {
-  database.write(request, caller, (state, tx) => {
+  backlog.pace(club_id, caller.id, () => database.write(request, caller, (state, tx) => {
     var club = club_to_change(state, tx, club_id)
     response = change(edit club, edit tx)
     state.save_club(club_id, club)
     response
-  })
+  }))
 }
 
 // Only officers see who has applied.

@@ -3,6 +3,7 @@
 // routes/ has the HTTP API. NOTES.md lists what must always hold.
 
 import cores
+import semaphore
 import settings
 import system
 import server/auth
@@ -12,6 +13,7 @@ import server/members
 import server/private_rows
 import server/saved_state
 import ./access
+import ./backlog { Backlog, LargeChanges }
 import ./club { Club }
 import ./routes/accounts
 import ./routes/bookings
@@ -33,6 +35,9 @@ claim never uses private_rows.read_as except [
 // Only one route takes back a confirmation.
 claim never uses Club.take_back_practice except [handovers.take_back]
 
+// A route that saves a club has to do so inside `backlog.pace`, as these two do.
+claim never uses State.save_club except [access.change_club, roster.admit]
+
 fn add_routes(edit router: http.Router<Text>) {
   accounts.add_routes(edit router)
   clubs.add_routes(edit router)
@@ -42,6 +47,7 @@ fn add_routes(edit router: http.Router<Text>) {
   bookings.add_routes(edit router)
   plans.add_routes(edit router)
   router.health("/healthz", () => true)
+  router.background(backlog.compact_when_full)
 }
 
 fn sign_in(request: http.SignInRequest) -> auth.SignIn<Text> {
@@ -62,7 +68,9 @@ fn main() {
 
   // Check the settings first, since opening the data may upgrade it, and that can't be undone.
   http_config.validate(host)
-  with saved_state.Store = database.open() {
+  with saved_state.Store = database.open(),
+      Backlog = backlog.Tally(),
+      LargeChanges = semaphore.Semaphore.new(1) {
     cores.each(config.core_count(port), _ => {
       http.serve(
         host,

@@ -22,11 +22,12 @@ pub type State {
 
 pub State is store.Tables
 
-pub data ClubIndexes { member: store.Index<Text> }
+pub data ClubIndexes { member: store.Index<Text>, most_bytes: store.Index<Text> }
 
 pub ClubIndexes is store.Indexes<Text, Private<Club>> {
-  fn add_keys(edit self, _id: Text, stored: Private<Club>) {
+  fn add_keys(edit self, club_id: Text, stored: Private<Club>) {
     for id, _ in stored.read_for_index(@member).members { @member.add(id) }
+    @most_bytes.add_amount(club_id, stored.read_for_index(@most_bytes).most_bytes())
   }
 }
 
@@ -45,6 +46,10 @@ pub fn State.save_club(edit self, id: Str, take club: Club) { @clubs.put(id, Pri
 
 pub fn State.clubs_of(self, user_id: Str) -> List<Text> {
   @clubs.all_with_key(it => it.member, user_id).keys()
+}
+
+pub fn State.most_bytes_of(self, club_id: Str) -> Size {
+  @clubs.sum_by(it => it.most_bytes, club_id)
 }
 
 pub const database = saved_state.Database<State>.new()

@@ -24,7 +24,7 @@ fn start() -> exec.Child {
 
 data Club { id: Text, systems: List<Text> }
 
-fn found_large_club(officer: web.Client, char: Str) -> Club {
+fn found_large_club(officer: web.Client, char: Str, duty_count: Int) -> Club {
   (id, systems) = disk_use.found_club(officer, char, 100)
   duty = json.object()
     .put("system_id", systems[0])
@@ -33,7 +33,7 @@ fn found_large_club(officer: web.Client, char: Str) -> Club {
     .object("schedule", json.object().put("every", "day").put("first_on", "2027-01-01"))
     .put("qualified", List<Text>())
     .finish()
-  for _ in 0..200 { _ = officer.post_json<Made>("/clubs/{id}/duties", duty) }
+  for _ in 0..duty_count { _ = officer.post_json<Made>("/clubs/{id}/duties", duty) }
   Club { id, systems }
 }
 
@@ -55,19 +55,13 @@ fn main() {
   officer.auth = web.bearer_from_secret(joined.token, url)
   disk_use.add_other_clubs(officer)
 
-  // A control character takes one byte in memory, and six when it's saved.
-  bursts = [("𠀀", 1), ("\u{1}", 1), ("𠀀", 15)].map(((char, senders)) => {
-    disk_use.keeping_under_limit(() => {
-      club = found_large_club(officer, char)
-      send_burst(officer, club, senders)
-      (club.id, senders)
-    })
-  })
-
-  _ = exec.stop(server, :kill, 0s)
-  server = start()
-  for (club, senders) in bursts {
-    systems = officer.get_json<Systems>("/clubs/{club}/systems").systems
+  // A line break takes one byte in memory, and two when it's saved.
+  (wide, escaped) = (found_large_club(officer, "𠀀", 200), found_large_club(officer, "\n", 450))
+  for (club, senders) in [(escaped, 1), (wide, 1), (wide, 15)] {
+    disk_use.keeping_under_limit(() => send_burst(officer, club, senders))
+    _ = exec.stop(server, :kill, 0s)
+    server = start()
+    systems = officer.get_json<Systems>("/clubs/{club.id}/systems").systems
     if systems.count(it => it.name == "{burst_size / senders}") != senders {
       panic("a change is lost")
     }
