@@ -121,6 +121,20 @@ after their own last session. A plan looks this one step further, and no more: a
 proposed teaches nobody and gets no successor. A duty that's still running out is `about_to_be_lost`,
 unless it's `lost`. The forecast counts only those who are qualified.
 
+When a leaver has more agreed successors than they need, a spare one fills another leaver's place only if
+their sessions end by that person's last day, or as soon as anyone's could. Their dates don't change.
+
+**The plan has three limits** that an officer should know of:
+
+- A further successor's exams don't bring their proposal forward. So a yearly duty can show
+  `awaiting_practice` while their last chance to begin goes by. Ask for a longer plan, such as `days=730`,
+  and agree what it proposes.
+- Nobody is proposed to follow an agreed successor whose leaving would only make a duty short. A plan that
+  reaches that day flags it `short`. Agree another successor who stays longer, to replace the same leaver,
+  and book their days if need be.
+- A `late` handover keeps its place, even from someone who could be on time. Call it off to see who is
+  proposed instead, or agree that person as well.
+
 **Taking back a confirmation** removes a handover's latest practice, whose day is `:on`, and returns the
 handover. It gets 404 if there's no practice on that day, and 409 `not_latest` if there's a later one. The
 step is left to do again, and the handover's booking is removed. A handover that was done is open again:
@@ -214,8 +228,8 @@ person. The rules about a change are in `State.rules`, which also checks them be
 
 The proofs of the forecast and the warnings cover the dates and risks that go into the reply. Working out
 today and the plan's last day, the order of the lists, their other fields and the JSON are only tested.
-No proof or check says that the plan proposes a successor whenever it could. For a duty that needs several
-people it sometimes doesn't, as REVIEWS.md shows.
+No proof or check says that the plan proposes a successor whenever it could. It sometimes doesn't, as its
+three limits show.
 
 ### Checked as it runs
 
@@ -240,12 +254,15 @@ The limits on an account's clubs and a club's applications are checked before ea
 Random clubs are compared with a day-by-day model, to test that plans pass their check, that unbooked
 sessions are the last chances, that a `stalled` handover really doesn't fit, that nobody could fill an
 `unfilled` place, that each `reason` is true, and that a plan can be carried out. They also test
-that the places left for later can all wait at once, that agreeing a handover clears no flag, and that a
-duty that's only short never makes the plan lose a one-person duty sooner within its days. And they test
-just when a duty is `about_to_be_lost`, and when it gets a further successor or has a successor as a
-`leaver`.
-Examples test who is preferred as a successor, how a further one competes for room, and that a flag is no
-more alarming than it should be.
+that the places left for later can all wait at once, and that a duty that's only short never makes the plan
+lose a one-person duty sooner within its days. And they test just when a duty is `about_to_be_lost`, and
+when it gets a further successor or has a successor as a `leaver`.
+
+They test that each leaver within the plan's days has a successor or an `unfilled` place, that who joined
+first doesn't decide whom the agreed successors cover, and that a duty whose places are filled is `short`
+only if too few would be capable. Agreeing all of a plan's proposals is tested to clear no flag. Agreeing
+just one can clear another duty's `awaiting_practice`, in the one case that NOTES.md asks about.
+Examples test who is preferred as a successor, how a further one competes for room, and the three limits.
 
 Random clubs are also booked and changed as days pass, beside a slow model. That tests which bookings are
 accepted and the code of each refusal, that a booking is used up, lapses or goes just when it should, and

@@ -170,3 +170,58 @@ test "a late successor counts from the day after their last session" {
   book(edit club, "updates", "bo", [("2027-10-01", "di")], today)
   expect summary(club)[1..] == ["proposed {cy_is_late}", "updates {risk}"]
 }
+
+// The next three are the limits that README.md gives, each with what an officer can do.
+
+// Ann leaves this June. Bo is her agreed successor, and has only to perform this April.
+fn with_bo_to_perform(bos_last_day: Str, cy: Profile, people_needed: Headcount) -> Club {
+  var club = new_club([("ann", leaving("2027-06-15")), ("bo", leaving(bos_last_day)), ("cy", cy)])
+  var qualified: List<Text> = ["ann"]
+  if people_needed > 1 {
+    club.admit("di", "di", leaving("2031-06-15"))
+    qualified.push("di")
+  }
+
+  club.add_duty("updates", duty_from("2025-04-10", :year, people_needed), qualified)
+  club.agree_handover("updates", "bo", "ann", today)
+  watch = Practice { step: :watch, on: date("2026-04-10"), confirmed_by: "ann" }
+  club.confirm_practice("updates", "bo", watch, today)
+  club
+}
+
+test "a further successor's exams don't bring their proposal forward, but a longer plan has it" {
+  cy = Profile { ..leaving("2031-06-15"), exams: [period("2028-04-01", "2028-04-30")] }
+  club = with_bo_to_perform("2029-06-15", cy, 1)
+  expect summary(club)[1..] == ["updates awaiting_practice"]
+  expect summary(club, days: 730)[1] == "proposed ann to cy, late: 2027-04-10 2029-04-10"
+}
+
+test "nobody is proposed to follow a successor who'd leave a duty short, but one can be agreed" {
+  var club = with_bo_to_perform("2028-06-15", leaving("2031-06-15"), 2)
+  expect summary(club, days: 730)[1..] == ["updates short"]
+  club.agree_handover("updates", "cy", "ann", today)
+  expect summary(club, days: 730)[1..]
+    == ["agreed ann to cy, late: 2027-04-10 2028-04-10", "updates awaiting_practice"]
+}
+
+test "a late handover keeps its place, until it's called off or another is agreed" {
+  people = [("ann", "2027-06-15"), ("di", "2031-06-15"), ("bo", "2031-06-15"), ("ed", "2031-06-15")]
+  var club = two_person_club(people, "2026-12-04", :week)
+  club.agree_handover("updates", "bo", "ann", today)
+  club.set_profile("bo", Profile {
+    ..leaving("2031-06-15"),
+    exams: [period("2027-01-01", "2027-12-31")],
+  })
+
+  expect summary(club)[1..] == ["updates short"]
+
+  if each(true, false) {
+    club.call_off_handover("updates", "bo")
+  } else {
+    club.agree_handover("updates", "ed", "ann", today)
+  }
+
+  [.., eds, flag] = summary(club) else panic("it has a handover and a flag")
+  expect eds.ends_with("ann to ed, on_time: 2027-06-04 2027-06-11")
+    and flag == "updates awaiting_practice"
+}
