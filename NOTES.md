@@ -109,10 +109,11 @@
   whoever outstays the most of the duty's leavers, then to whoever finishes first, and then by name.
 - Of leavers who go on the same day, a place is held by whoever is assigned the duty, and then by one who
   has an agreed successor. After that it goes by name, or by who joined last if no handover is open.
-- An agreed successor is *spare* if the person they replace holds no place, or has another successor. They
-  fill someone else's only if they stay longer, and their sessions end by that person's last day, or as soon
-  as they or any possible successor to that person could finish, whatever that one's room. A successor
-  who can fill an earlier place in this way moves to it, if that frees their own for a spare one.
+- An agreed successor is *spare* if the person they replace holds no place, or has another successor. One
+  whose leaver has left takes an empty place as their own. A spare one fills someone else's only if they
+  stay longer, and their sessions end by that person's last day, or as soon as they or any possible
+  successor to that person could finish, whatever that one's room. A successor who can fill an earlier
+  place in this way moves to it, if that frees their own for a spare one.
 - Practice that doesn't fit with qualified teachers alone may also be taught by an agreed successor whose
   own does, from the day after their last session. They teach only on a day when nobody qualified is free.
 - If the last to know a duty that's running out would be an agreed successor, the plan proposes one further

@@ -135,8 +135,8 @@ fn best_first(club: Club, places: [Place], agreed: [DatedHandover]) -> List<Date
   })
 }
 
-// An agreed handover takes the place of the person that it replaces. Failing that it's spare, and
-// may fill another.
+// An agreed handover takes the place of the person that it replaces, which is an empty one once
+// they've left. Failing that it's spare, and may fill another.
 fn place_agreed(
   planner: DutyPlanner,
   edit places: List<Place>,
@@ -145,7 +145,12 @@ fn place_agreed(
 ) {
   var spares = List<DatedHandover>()
   for handover in agreed {
-    own = places.find_where(place => place.handover is none and place.holder == handover.replaces)
+    is_here = forecast.reaches(
+      handover.replaces.map(id => planner.club.last_day(id)),
+      planner.calendar.today,
+    )
+    holder = if is_here { handover.replaces } else { none }
+    own = places.find_where(place => place.handover is none and place.holder == holder)
     if own is some(at) { places[at].handover = handover } else { spares.push(handover) }
   }
 

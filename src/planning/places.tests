@@ -111,6 +111,19 @@ test "a spare successor who is late fills a place only if nobody could finish so
   expect summary(club)[2..] == ["updates short"]
 }
 
+test "a late successor isn't spare just because their leaver has gone" {
+  people = [("ann", "2027-06-15"), ("di", "2031-06-15"), ("bo", "2031-06-15"), ("ed", "2031-06-15")]
+  var club = two_person_club(people, "2026-12-04", :week)
+  club.agree_handover("updates", "bo", "ann", today)
+  club.set_profile("bo", Profile {
+    ..leaving("2031-06-15"),
+    exams: [period("2027-01-01", "2027-01-31")],
+  })
+
+  club.set_profile("ann", leaving(each("2027-01-08", "2027-01-07")))
+  expect summary(club) == ["agreed ann to bo, late: 2027-02-05 2027-02-12", "updates short"]
+}
+
 test "a successor who leaves before the next leaver frees nobody to cover her" {
   bo = ("bo", "2028-12-15")
   cy = ("cy", "2031-06-15")
