@@ -108,7 +108,7 @@
 - Of several agreed successors for one leaver, the place goes to one whom qualified people teach, then to
   whoever outstays the most of the duty's leavers, then to whoever finishes first, and then by name.
 - Of leavers who go on the same day, a place is held by whoever is assigned the duty, and then by one who
-  has an agreed successor. After that it goes by name, or by who joined last if no handover is open.
+  has an agreed successor. After that it goes by name, or by who joined last if no agreed handover has dates.
 - An agreed successor is *spare* if the person they replace holds no place, or has another successor. One
   whose leaver has left takes an empty place as their own. A spare one fills someone else's only if they
   stay longer, and their sessions end by that person's last day, or as soon as they or any possible

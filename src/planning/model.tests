@@ -578,7 +578,7 @@ fn cover_by_agreed(club: Club) -> List<(Text?, Text?, Bool)> {
   calendar = Calendar(club, today)
   planner = DutyPlanner(club, calendar, "0")
   agreed = planner.agreed_handovers()
-  if agreed.is_empty() { return [] }
+  if agreed.all(it => it.timing is :stalled) { return [] }
   no_skills = club.members.map((_, _) => Set<Text>())
   assess(planner, agreed, no_skills, today, until)
     .map(place => (place.holder, place.handover?.successor_id, place.is_due))

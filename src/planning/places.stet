@@ -55,8 +55,9 @@ pub fn assess(
   until: Date,
 ) -> List<Place> {
   DutyPlanner { club, calendar, duty_id, .. } = planner
-  var places = all_places(planner, agreed, today)
-  ranked = best_first(club, places, agreed)
+  dated = agreed.filter(it => it.timing is not :stalled)
+  var places = all_places(planner, dated, today)
+  ranked = best_first(club, places, dated)
   everyone = candidates(planner, skills, today)
 
   // A successor holds a place before anyone whom they teach does.
@@ -115,7 +116,7 @@ fn all_places(planner: DutyPlanner, agreed: [DatedHandover], today: Date) -> Lis
   // whoever has a successor. Who joined first mustn't decide whom the agreed successors cover.
   if not agreed.is_empty() { capable.sort_by(id => club.members[id].name[..]) }
   capable.sort_by(id => {
-    has_successor = agreed.any(it => it.replaces == id and it.timing is not :stalled)
+    has_successor = agreed.any(it => it.replaces == id)
     (club.last_day(id), club.members[id].assigned.has(duty_id), has_successor)
   })
 
@@ -124,11 +125,11 @@ fn all_places(planner: DutyPlanner, agreed: [DatedHandover], today: Date) -> Lis
   List.filled(needed - held.size, Place { holder: none, replaces: none }) + held
 }
 
-// Leaves out those that are stalled. A successor who outstays the most holders comes first, so that
-// nobody is spared for a later place while they're still needed to follow someone in their own.
+// A successor who outstays the most holders comes first, so that nobody is spared for a later place
+// while they're still needed to follow someone in their own.
 fn best_first(club: Club, places: [Place], agreed: [DatedHandover]) -> List<DatedHandover> {
   held_through = places.filter_map(place => place.holder.map(id => club.last_day(id)))
-  agreed.filter(it => it.timing is not :stalled).sorted_by(it => {
+  agreed.sorted_by(it => {
     successor = club.members[it.successor_id]
     outstayed = held_through.count(day => day < successor.profile.leaves_on)
     (-outstayed, it.sessions[it.sessions.size - 1].on, successor.name[..])
