@@ -127,7 +127,8 @@
   loses a duty sooner within its days for the sake of one that's only short.
 - A place that can wait gets a share of the room that's left over, and is proposed and flagged once the
   person chosen for it has to begin. With nobody to choose, it waits while a newcomer would have time.
-  But if everyone who could take it on time is at their limit, each of them has to have time too.
+  But if everyone who could take it on time is at their limit, each of them has to have time too. Once
+  it has an agreed successor, that's asked only of those who are learning another duty.
 - A duty is *running out* if a newcomer who is always free, and begins after the plan's last day, couldn't
   finish its practice, even with every planned successor teaching from the day after their last session.
   It's then `about_to_be_lost`, unless it's `lost`.

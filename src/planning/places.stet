@@ -41,6 +41,7 @@ data Candidate {
   learner: Learner,
   last_day: Date,
   has_room: Bool,
+  has_open_handover: Bool,  // For any duty.
   is_learning: Bool,
   ready_on: Date?,  // The soonest that they could finish, or none if their practice doesn't fit.
 }
@@ -251,6 +252,7 @@ fn candidates(planner: DutyPlanner, skills: SkillSets, today: Date) -> List<Cand
       learner,
       last_day: member.profile.leaves_on,
       has_room: member.room() > 0,
+      has_open_handover: member.handovers.any((_, handover) => handover.is_open()),
       is_learning: member.handovers.get(duty_id)?.is_open() == true,
       ready_on,
     })
@@ -277,7 +279,9 @@ fn can_wait(planner: DutyPlanner, place: Place, on_time: [Candidate], until: Dat
 
   with_room = on_time.filter(candidate => candidate.has_room)
   if with_room.is_empty() {
-    return on_time.all(candidate => can_begin_after(planner, candidate.learner, until, deadline))
+    // Beside an agreed successor, only those count whose room may have gone to a proposal.
+    counted = on_time.filter(candidate => place.handover is none or candidate.has_open_handover)
+    return counted.all(candidate => can_begin_after(planner, candidate.learner, until, deadline))
   }
 
   with_room.any(candidate => can_begin_after(planner, candidate.learner, until, deadline))

@@ -56,6 +56,23 @@ test "a duty whose successors have no room waits while each of them could begin 
   expect summary(club) == ["agreed ann to bo, on_time: 2028-04-10 2029-04-10"]
 }
 
+test "an agreed handover that can wait keeps its flag when another's room goes to a proposal" {
+  var club = two_duties([period("2029-04-01", "2029-04-30")])
+  club.admit("di", "di", leaving("2031-06-15", duty_limit: 1))
+  club.agree_handover("domain", "di", "ann", today)
+  expect summary(club).has("domain awaiting_practice")
+  club.agree_handover("certificate", "bo", "ann", today)
+  expect summary(club).has("domain awaiting_practice")
+}
+
+test "but it isn't flagged for the exams of someone who takes no duties" {
+  var club = two_duties([])
+  club.agree_handover("certificate", "bo", "ann", today)
+  exams: List<Period> = [period("2029-04-01", "2029-04-30")]
+  club.admit("di", "di", Profile { ..leaving("2031-06-15", duty_limit: 0), exams })
+  expect summary(club)[1..] == ["domain about_to_be_lost, ann successors_taken"]
+}
+
 // Only Ann and Di can do the duty, which needs them both. The people are in the order that they
 // join.
 fn two_person_club(people: [(Str, Str)], first_on: Str, interval: Interval) -> Club {
