@@ -272,6 +272,7 @@ Scenes with and without a secret test that no reply shows an applicant a profile
 an application. Other tests cover keeping clubs apart, a club's size limits, simultaneous requests,
 crashes and disk faults during a confirmation, taking one back or booking them all, and opening clubs that
 earlier releases saved. test/bursts.stet tests that bursts of changes to a large club don't fill the disk.
-slow/largest.stet fills a club with as many members, duties and handovers as it may have. Its plan then
-takes about a second, booking all of its handovers about 0.3 s, and another change 25 to 80 ms.
-Skills that are long and not in ASCII can raise a plan to about three seconds.
+slow/largest.stet fills a club with as many members, duties and handovers as it may have, in the longest
+four-byte text. Its plan then takes up to about three seconds, booking all of its handovers about 0.4 s, and
+another change up to about 0.13 s. Through 2,000 agreements and 4,000 confirmations, its data stayed under
+120 MB.

@@ -1,6 +1,6 @@
 // Fills a club to its limits through the built server, and times the reads, booking it all and
 // taking practice back. It also checks that thousands of changes don't fill the disk, that the club
-// outlasts a kill, and that the server stops cleanly. It takes about ten minutes. Run it in an
+// outlasts a kill, and that the server stops cleanly. It takes over ten minutes. Run it in an
 // empty folder, with the server's path in PROGRAM, a free port in PORT and that port's address in
 // URL.
 import exec
