@@ -2,6 +2,8 @@
 
 ## Open questions
 
+The tickets leave this open. It has the answer that the program goes by.
+
 - **May agreeing one proposal withdraw another duty's, and its flag?** It may, though rule 15 is worded
   against it. Room is shared out afresh in each plan. So if a club agrees only some of its proposals, a
   duty that was `awaiting_practice` only because the person chosen for it had to begin early can lose that
@@ -28,8 +30,8 @@
   of several duties on one day. Practice can be booked, done and confirmed at any earlier occurrence.
 - **Does access end on the leaving date?** No. After it, a member isn't capable and can't be given a
   duty, but keeps their role and can confirm earlier practice until they leave the club or are removed.
-- **Is there a rate limit on changing a club?** No, except that a large club's changes are slowed, as README.md
-  says, so that they can't fill the disk.
+- **Is there a rate limit on changing a club?** No, except that a large club's changes are slowed, as
+  README.md says, so that they can't fill the disk.
 - **Does a duty that needs several people get a further successor as well as its other proposals?** Only
   if it would still run out with the agreed successor once those are counted. But when further successors
   take someone whom another such duty was counting on, every duty is judged by its agreed handovers alone.
