@@ -264,6 +264,7 @@ pub fn Club.take_back_practice(edit self, duty_id: Str, successor_id: Str, on: D
   @members[successor_id].take_back_practice(duty_id, is_staying_longer)
   booking.remove(edit @bookings, HandoverId { duty_id, successor_id })
   booking.review(edit @bookings, @members, @duties)
+  prove @hands_back(old self, duty_id, successor_id, today)
   proof history.taking_back_keeps_the_rules(old self, self, duty_id, successor_id)
 }
 
