@@ -113,18 +113,11 @@ followed, `short` of people for a time, or `awaiting_practice`. Each place that 
 a `reason`: `nobody_to_teach`, `too_few_chances`, `no_successor`, `no_common_days` or
 `successors_taken`.
 
-A duty is *running out* if a newcomer who began after the plan's last day couldn't finish its practice,
-even with every planned successor teaching. If the last to know such a duty would be an agreed successor,
-the plan proposes one further successor who stays longer, or else gives the agreed one as the `leaver` of
-an unfilled place. An agreed successor may teach practice that doesn't fit without them, from the day
-after their own last session. A plan looks this one step further, and no more: a successor who is only
-proposed teaches nobody and gets no successor. A duty that's still running out is `about_to_be_lost`,
-unless it's `lost`. The forecast counts only those who are qualified.
+A duty is *running out* if a newcomer who is always free, and began after the plan's last day, couldn't
+finish its practice, even with every planned successor teaching. It's then `about_to_be_lost`, unless it's
+`lost`. If it would run out with an agreed successor, the plan looks for a *further successor* to follow them.
 
-When a leaver has more agreed successors than they need, a spare one fills another leaver's place only if
-their sessions end by that person's last day, or as soon as anyone's could. Their dates don't change.
-
-**The plan has three limits** that an officer should know of:
+**The plan has four limits** that an officer should know of:
 
 - A further successor's exams don't bring their proposal forward. So a yearly duty can show
   `awaiting_practice` while their last chance to begin goes by. Ask for a longer plan, such as `days=730`,
@@ -134,16 +127,12 @@ their sessions end by that person's last day, or as soon as anyone's could. Thei
   and book their days if need be.
 - A `late` handover keeps its place, even from someone who could be on time. Call it off to see who is
   proposed instead, or agree that person as well.
+- Each plan shares out the members' room afresh. So if you agree only some of its proposals, the next plan
+  may drop another duty's early proposal, along with its `awaiting_practice`. Agree all of one plan's
+  proposals before you ask for the next, or ask for a longer plan.
 
-**Taking back a confirmation** removes a handover's latest practice, whose day is `:on`, and returns the
-handover. It gets 404 if there's no practice on that day, and 409 `not_latest` if there's a later one. The
-step is left to do again, and the handover's booking is removed. A handover that was done is open again:
-its successor is no longer qualified, and the person it replaces is assigned the duty, if they're here and
-have room. It's called off instead if its successor no longer stays longer, or has no room for the duty.
-
-A done handover's last practice gets 409 `relied_on` while the duty has later-dated practice that its
-successor confirmed, in a handover of any status. The message names someone whose practice has to be taken
-back first. So a chain of handovers is undone from its end.
+**Taking back a confirmation** removes a handover's latest practice, whose day is `:on`. NOTES.md says when
+that's refused, and what it does to a handover that was done.
 
 **A booking** is shown in its handover, with its `sessions` and a `status`. One is refused with 409 and
 the first of these that applies to any session: `not_open`, `wrong_count`, `in_the_past`,
@@ -229,7 +218,7 @@ person. The rules about a change are in `State.rules`, which also checks them be
 The proofs of the forecast and the warnings cover the dates and risks that go into the reply. Working out
 today and the plan's last day, the order of the lists, their other fields and the JSON are only tested.
 No proof or check says that the plan proposes a successor whenever it could. It sometimes doesn't, as its
-three limits show.
+four limits show.
 
 ### Checked as it runs
 
@@ -261,8 +250,8 @@ when it gets a further successor or has a successor as a `leaver`.
 They test that each leaver within the plan's days has a successor or an `unfilled` place, that who joined
 first doesn't decide whom the agreed successors cover, and that a duty whose places are filled is `short`
 only if too few would be capable. Agreeing all of a plan's proposals is tested to clear no flag. Agreeing
-just one can clear another duty's `awaiting_practice`, in the one case that NOTES.md asks about.
-Examples test who is preferred as a successor, how a further one competes for room, and the three limits.
+just one can clear another duty's `awaiting_practice`, which is the plan's fourth limit.
+Examples test who is preferred as a successor, how a further one competes for room, and the first three limits.
 
 Random clubs are also booked and changed as days pass, beside a slow model. That tests which bookings are
 accepted and the code of each refusal, that a booking is used up, lapses or goes just when it should, and
