@@ -251,7 +251,7 @@ They test that each leaver within the plan's days has a successor or an `unfille
 first doesn't decide whom the agreed successors cover, and that a duty whose places are filled is `short`
 only if too few would be capable. Agreeing all of a plan's proposals is tested to clear no flag. Agreeing
 just one can clear another duty's `awaiting_practice`, which is the plan's fourth limit.
-Examples test who is preferred as a successor, how a further one competes for room, and the first three limits.
+Examples test who is preferred as a successor, how a further one competes for room, and the four limits.
 
 Random clubs are also booked and changed as days pass, beside a slow model. That tests which bookings are
 accepted and the code of each refusal, that a booking is used up, lapses or goes just when it should, and

@@ -73,6 +73,20 @@ test "but it isn't flagged for the exams of someone who takes no duties" {
   expect summary(club)[1..] == ["domain about_to_be_lost, ann successors_taken"]
 }
 
+test "of two who leave together, whoever is assigned the duty is replaced, or else who joined last" {
+  var club = new_club([
+    ("ann", leaving("2027-06-15")),
+    ("di", leaving("2027-06-15")),
+    ("bo", leaving("2029-06-15")),
+  ])
+  club.add_duty("updates", duty_from("2026-12-04", :week), ["ann", "di"])
+  leaver = each("di", "ann")
+  if leaver == "ann" { club.assign("updates", "ann", today) }
+  expect summary(club)[0] == "proposed {leaver} to bo, on_time: 2027-06-04 2027-06-11"
+  expect plan.make(club, today, date("2028-01-08")).handovers[0].sessions
+    .all(it => it.teacher == leaver)
+}
+
 // Only Ann and Di can do the duty, which needs them both. The people are in the order that they
 // join.
 fn two_person_club(people: [(Str, Str)], first_on: Str, interval: Interval) -> Club {
@@ -201,7 +215,7 @@ test "a late successor counts from the day after their last session" {
   expect summary(club)[1..] == ["proposed {cy_is_late}", "updates {risk}"]
 }
 
-// The next three are the limits that README.md gives, each with what an officer can do.
+// The next four are the limits that README.md gives, each with what an officer can do.
 
 // Ann leaves this June. Bo is her agreed successor, and has only to perform this April.
 fn with_bo_to_perform(bos_last_day: Str, cy: Profile, people_needed: Headcount) -> Club {
@@ -254,4 +268,31 @@ test "a late handover keeps its place, until it's called off or another is agree
   [.., eds, flag] = summary(club) else panic("it has a handover and a flag")
   expect eds.ends_with("ann to ed, on_time: 2027-06-04 2027-06-11")
     and flag == "updates awaiting_practice"
+}
+
+test "agreeing only some proposals can withdraw another duty's, but a longer plan has one" {
+  di = Profile {
+    ..leaving("2030-06-15", duty_limit: 1),
+    exams: [period("2029-04-01", "2029-04-30")],
+  }
+
+  var club = new_club([
+    ("ann", leaving("2029-06-15")),
+    ("bo", leaving("2032-06-15", duty_limit: 1)),
+    ("cy", leaving("2031-06-15", duty_limit: 1)),
+    ("di", di),
+  ])
+  club.add_duty("mail", duty_from("2025-04-10", :year, 2), ["ann"])
+  club.add_duty("web", duty_from("2025-04-10", :year), ["ann"])
+  bo_for_mail = "nobody to bo, late: 2027-04-10 2028-04-10"
+  di_for_ann = "ann to di, on_time: 2027-04-10 2028-04-10"
+  expect summary(club)
+    == ["proposed {bo_for_mail}", "proposed {di_for_ann}", "mail short", "web awaiting_practice"]
+
+  club.agree_handover("mail", "bo", none, today)
+  expect summary(club) == ["agreed {bo_for_mail}", "proposed {di_for_ann}", "mail short"]
+  expect summary(club, days: 730)[1] == "proposed ann to cy, on_time: 2028-04-10 2029-04-10"
+
+  club.agree_handover("web", "di", "ann", today)
+  expect summary(club).has("web awaiting_practice")
 }
