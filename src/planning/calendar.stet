@@ -50,6 +50,8 @@ fn free_days(profile: Profile, today: Date) -> List<Bool> {
 // Someone who can teach a duty. A successor can from the day after their last session.
 pub data Teacher { id: MemberId, last_session: Date? }
 
+pub fn Teacher.is_ready_on(self, day: Date) -> Bool { day > (@last_session else return true) }
+
 pub spec fn Calendar.has_teacher(self, teachers: [Teacher], day: Date) -> Bool {
   any teacher in teachers {
     @is_free(teacher.id, day) and not (teacher.last_session is some(last) and day <= last)

@@ -6,7 +6,6 @@ import /src/duty { DutyId }
 import /src/handover { Step }
 import /src/member { MemberId }
 import ./calendar { Calendar, Chance, Learner, Teacher }
-import ./forecast
 
 pub data Session { step: Step, on: Date, teacher: MemberId }
 
@@ -165,10 +164,8 @@ fn DutyPlanner.are_enough(self, chances: [Chance], is_wanted: fn(Date) -> Bool) 
 // The person being replaced teaches if they're free, and a successor only if nobody qualified is.
 fn DutyPlanner.teacher(self, on: Date, replaces: MemberId?) -> MemberId {
   if replaces is some(id) and @club.members[id].can_teach(@duty_id, on) { return id }
-  for Teacher { id, last_session } in @all_teachers {
-    if not forecast.reaches(last_session, on) and @club.members[id].profile.is_free(on) {
-      return id
-    }
+  for it in @all_teachers {
+    if it.is_ready_on(on) and @club.members[it.id].profile.is_free(on) { return it.id }
   }
 
   panic("every chance has a teacher")

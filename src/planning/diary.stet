@@ -4,9 +4,8 @@ import /src/booking { BookedSession, HandoverId }
 import /src/club { Club }
 import /src/duty { DutyId }
 import /src/member { MemberId }
-import ./calendar { Calendar, Chance, Learner }
+import ./calendar { Calendar, Chance, Learner, Teacher }
 import ./dating
-import ./forecast
 
 // The open handovers whose booking is missing or has lapsed, in the order that they choose in.
 pub fn waiting(club: Club) -> List<HandoverId> {
@@ -86,17 +85,17 @@ fn Diary.hold(edit self, id: HandoverId, sessions: [BookedSession]) {
   }
 }
 
-data TeachersDays { id: MemberId, qualified_on: Date?, entries: [Entry] }
+data TeachersDays { teacher: Teacher, entries: [Entry] }
 
 fn TeachersDays.can_teach(self, chance: Chance, duty: u16) -> Bool {
-  is_open_to(@entries, chance, duty) and not forecast.reaches(@qualified_on, chance.on)
+  is_open_to(@entries, chance, duty) and @teacher.is_ready_on(chance.on)
 }
 
 // The person being replaced comes first.
 fn Diary.teachers(self, duty_id: Str, replaces: MemberId?) -> List<TeachersDays> {
-  dating.teachers(@club, duty_id, []).sorted_by(it => it.id != replaces).map(it => {
-    TeachersDays { id: it.id, qualified_on: it.last_session, entries: @entries[it.id] }
-  })
+  dating.teachers(@club, duty_id, [])
+    .sorted_by(it => it.id != replaces)
+    .map(teacher => { TeachersDays { teacher, entries: @entries[teacher.id] } })
 }
 
 fn Diary.choose(self, id: HandoverId, chances: [Chance], finish_by: Date) -> List<BookedSession>? {
@@ -119,7 +118,7 @@ fn Diary.choose(self, id: HandoverId, chances: [Chance], finish_by: Date) -> Lis
   days = in_time else try @calendar.first_days(usable, learner)
   days.map(on => {
     chance = usable[usable.partition_point(it => it.on < on)]
-    teacher = teachers.first_where(it => it.can_teach(chance, duty)) else panic("it's usable")
-    BookedSession { on, teacher: teacher.id }
+    chosen = teachers.first_where(it => it.can_teach(chance, duty)) else panic("it's usable")
+    BookedSession { on, teacher: chosen.teacher.id }
   })
 }

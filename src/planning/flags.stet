@@ -103,15 +103,14 @@ pub fn flag(
   }
 
   cover = forecast.cover(club, duty_id, today)
-  if due.is_empty() and outlasts(cover.covered_through, until) { return none }
+  if due.is_empty() and cover.has_enough_after(until) { return none }
 
   needed = club.duties[duty_id].people_needed
   stays = planned_stays(club, duty_id, handovers)
   known_through_if_planned = forecast.last_day_with(1, stays.map(stay => stay.last_day), today)
 
   // The last who'd know it is due and has no successor, or leaves by `until`, or too soon after it.
-  goes_with_a_holder =
-    due.any(place => place.holder.map(id => club.last_day(id)) == known_through_if_planned)
+  goes_with_a_holder = due.any(place => place.held_through == known_through_if_planned)
   risk: Risk = if cover.known_through is none {
     :lost
   } else if goes_with_a_holder
@@ -119,7 +118,7 @@ pub fn flag(
       or is_running_out(club, calendar, duty_id, handovers, until) {
     :about_to_be_lost
   } else if not keeps_enough(needed, stays, today, until)
-      or due.any(place => leaves_short(club, place, needed, stays, today)) {
+      or due.any(place => leaves_short(place, needed, stays, today)) {
     :short
   } else {
     :awaiting_practice
@@ -158,11 +157,11 @@ fn is_running_out(
 data Stay { last_session: Date?, last_day: Date }
 
 fn Stay.includes(self, day: Date) -> Bool {
-  not forecast.reaches(@last_session, day) and day <= @last_day
+  day <= @last_day and day > (@last_session else return true)
 }
 
 fn Stay.includes_day_after(self, day: Date) -> Bool {
-  not outlasts(@last_session, day) and day < @last_day
+  day < @last_day and day >= (@last_session else return true)
 }
 
 // Everyone who is qualified, or will be if these handovers are done.
@@ -241,14 +240,12 @@ spec fn last_to_leave_before(stays: [Stay], day: Date) -> Stay? {
   }
 }
 
-fn outlasts(through: Date?, day: Date) -> Bool { through is some(last) and last > day }
-
 // Whether the place is empty or has no successor, or its successor is late and too few are capable
 // on some day up to their last session.
-fn leaves_short(club: Club, place: Place, needed: Int, stays: [Stay], today: Date) -> Bool {
-  holder = place.holder else return true
+fn leaves_short(place: Place, needed: Int, stays: [Stay], today: Date) -> Bool {
+  held_through = place.held_through else return true
   last_session = place.handover?.sessions.last() else return true
-  if last_session.on <= club.last_day(holder) { return false }
+  if last_session.on <= held_through { return false }
 
   // Someone who leaves on the day of that session is still here for it.
   day_before = last_session.on.plus_days(-1) else panic("it's after the holder's last day")

@@ -10,6 +10,10 @@ pub data Cover {
   known_through: Date?,    // It has at least one.
 }
 
+pub fn Cover.has_enough_after(self, day: Date) -> Bool {
+  @covered_through is some(last) and last > day
+}
+
 pub spec fn capable_on(club: Club, duty_id: Str, day: Date) -> Int {
   club.members.values()
     .count(member => member.is_qualified(duty_id) and day <= member.profile.leaves_on)
@@ -54,8 +58,6 @@ pub fn cover(club: Club, duty_id: Str, today: Date) -> Cover {
   }
 }
 
-pub fn reaches(through: Date?, day: Date) -> Bool { through is some(last) and day <= last }
-
 pub fn last_days_of_qualified(club: Club, duty_id: Str) -> List<Date> {
   claim every day: Date {
     result.count(last => day <= last) == capable_on(club, duty_id, day)
@@ -80,7 +82,8 @@ pub fn last_day_with(needed: Headcount, last_days: [Date], today: Date) -> Date?
   claim if result is some(last) { last >= today }
   claim every day: Date {
     if day >= today {
-      reaches(result, day) == (last_days.count(last => day <= last) >= needed)
+      (result is some(through) and day <= through)
+        == (last_days.count(last => day <= last) >= needed)
     }
   }
 

@@ -7,7 +7,6 @@ import /src/member { MemberId }
 import /src/profile
 import ./calendar { Calendar, Learner, Teacher }
 import ./dating { DatedHandover, DutyPlanner }
-import ./forecast
 import ./matching { Person }
 
 // Why a place has no successor.
@@ -18,9 +17,16 @@ pub type Obstacle =
   | no_common_days    // Someone does, but isn't free for enough of the chances.
   | successors_taken  // Someone could, but is at their limit or takes another of the duty's places.
 
+pub type Kind =
+  | ordinary  // Its successor replaces its holder.
+  // Its holder isn't qualified yet, so its successor replaces the qualified member who stays
+  // longest.
+  | further(replaces: MemberId?)
+
 pub data Place {
   holder: MemberId?,    // This is none if the place is already empty.
-  replaces: MemberId?,  // The holder, or in a further place the qualified member who stays longest.
+  held_through: Date?,  // The holder's last day.
+  kind: Kind = :ordinary,
   handover: DatedHandover? = none,
   is_due: Bool = true,  // It can't be left until after the plan's last day.
 
@@ -30,7 +36,24 @@ pub data Place {
   obstacle: Obstacle = :successors_taken,  // This only applies if it ends up with no handover.
 }
 
-pub fn Place.is_further(self) -> Bool { @holder != @replaces }
+fn Place.held_by(club: Club, id: Str, kind: Kind = :ordinary) -> Place {
+  Place { holder: id, held_through: club.last_day(id), kind }
+}
+
+pub fn Place.is_further(self) -> Bool { @kind is :further(_) }
+
+// Whom a handover for this place replaces.
+pub fn Place.leaver(self) -> MemberId? {
+  match @kind {
+    :ordinary => @holder
+    :further(replaces) => replaces
+  }
+}
+
+pub fn Place.is_held_on(self, day: Date) -> Bool { @held_through is some(last) and day <= last }
+
+// Whether someone with this last day stays longer than the holder. Anyone does if it's empty.
+pub fn Place.is_outstayed_by(self, last_day: Date) -> Bool { not @is_held_on(last_day) }
 
 // Each member's skills, in the form that they're compared in.
 pub type SkillSets = List<Set<Text>>
@@ -68,19 +91,17 @@ pub fn assess(
   }
 
   if runs_out_with(club, calendar, duty_id, ranked, until) is some(id) {
-    places.push(Place { holder: id, replaces: places.last()?.holder })
+    places.push(Place.held_by(club, id, :further(places.last()?.holder)))
   }
 
   places.map(place => {
-    held_through = place.holder.map(id => club.last_day(id))
-    deadline = place.replaces.map(id => club.last_day(id))
-    eligible =
-      everyone.filter(candidate => held_through.map(day => candidate.last_day > day) != false)
+    deadline = place.leaver().map(id => club.last_day(id))
+    eligible = everyone.filter(candidate => place.is_outstayed_by(candidate.last_day))
     var on_time = List<Candidate>(), late = List<Person>()
     for candidate in eligible {
       if candidate.is_learning { continue }
       ready_on = candidate.ready_on else continue
-      if forecast.reaches(deadline, ready_on) {
+      if deadline is some(day) and ready_on <= day {
         on_time.push(candidate)
       } else {
         late.push(candidate.person)
@@ -122,14 +143,14 @@ fn all_places(planner: DutyPlanner, agreed: [DatedHandover], today: Date) -> Lis
   })
 
   needed = club.duties[duty_id].people_needed
-  held = capable.last_items(needed).map(id => Place { holder: id, replaces: id })
-  List.filled(needed - held.size, Place { holder: none, replaces: none }) + held
+  held = capable.last_items(needed).map(id => Place.held_by(club, id))
+  List.filled(needed - held.size, Place { holder: none, held_through: none }) + held
 }
 
 // A successor who outstays the most holders comes first, so that nobody is spared for a later place
 // while they're still needed to follow someone in their own.
 fn best_first(club: Club, places: [Place], agreed: [DatedHandover]) -> List<DatedHandover> {
-  held_through = places.filter_map(place => place.holder.map(id => club.last_day(id)))
+  held_through = places.filter_map(place => place.held_through)
   agreed.sorted_by(it => {
     successor = club.members[it.successor_id]
     outstayed = held_through.count(day => day < successor.profile.leaves_on)
@@ -147,10 +168,8 @@ fn place_agreed(
 ) {
   var spares = List<DatedHandover>()
   for handover in agreed {
-    is_here = forecast.reaches(
-      handover.replaces.map(id => planner.club.last_day(id)),
-      planner.calendar.today,
-    )
+    is_here = handover.replaces is some(id)
+      and planner.club.members[id].profile.is_here(planner.calendar.today)
     holder = if is_here { handover.replaces } else { none }
     own = places.find_where(place => place.handover is none and place.holder == holder)
     if own is some(at) { places[at].handover = handover } else { spares.push(handover) }
@@ -198,19 +217,18 @@ fn can_fill(
   handover: DatedHandover,
   everyone: [Candidate],
 ) -> Bool {
-  held_through = place.holder.map(id => planner.club.last_day(id))
   last = handover.sessions.last() else panic("a stalled handover has no place")
-  if forecast.reaches(held_through, planner.club.last_day(handover.successor_id)) { return false }
-  if forecast.reaches(held_through, last.on) { return true }
+  if not place.is_outstayed_by(planner.club.last_day(handover.successor_id)) { return false }
+  if place.is_held_on(last.on) { return true }
 
   for candidate in everyone {
-    if forecast.reaches(held_through, candidate.last_day) { continue }
+    if not place.is_outstayed_by(candidate.last_day) { continue }
     if candidate.ready_on is some(day) and day < last.on { return false }
   }
 
   // They aren't a candidate themselves if they no longer have the skills.
   successor = Learner(planner.club, planner.duty_id, handover.successor_id)
-  forecast.reaches(planner.first_days(successor)?.last(), last.on)
+  planner.first_days(successor)?.last() is some(soonest) and last.on <= soonest
 }
 
 // The agreed successor who would be the last to know the duty, if it's running out even with these
@@ -270,7 +288,7 @@ fn candidates(planner: DutyPlanner, skills: SkillSets, today: Date) -> List<Cand
 // newcomer, for its agreed successor, and for one of the candidates who have room. If none has, any
 // of them might be the one to make room, so it has to fit for them all.
 fn can_wait(planner: DutyPlanner, place: Place, on_time: [Candidate], until: Date) -> Bool {
-  deadline = planner.club.last_day(place.holder else return false)
+  deadline = place.held_through else return false
   if not planner.has_time_between(until, deadline) { return false }
   if place.handover is some(agreed) {
     successor = Learner(planner.club, planner.duty_id, agreed.successor_id)

@@ -174,13 +174,13 @@ fn DutyPlan.round(self, club: Club, at: Int) -> Round {
 // Sorts first the places with which a duty would be lost altogether, and then those that empty
 // soonest.
 fn DutyPlan.priority(self, club: Club, at: Int) -> (Bool, Int) {
-  holder = @places[at].holder else return (true, Int.min_value())
-  (@outlives_holder(club, at), club.last_day(holder).day_number())
+  last_day = @places[at].held_through else return (true, Int.min_value())
+  (@outlives_holder(club, at), last_day.day_number())
 }
 
 // Whether this place can stand empty without the duty being lost for it.
 fn DutyPlan.outlives_holder(self, club: Club, at: Int) -> Bool {
-  last_day = club.last_day(@places[at].holder else return true)
+  last_day = @places[at].held_through else return true
   at + 1 < @places.size
     or @handovers.any(
       agreed => agreed.timing is not :stalled and club.last_day(agreed.successor_id) > last_day
@@ -201,7 +201,7 @@ fn DutyPlan.propose(edit self, club: Club, calendar: Calendar, choices: [Choice]
       @places[at]
     }
 
-    handover = planner.put_dates(successor_id, place.replaces, :proposed)
+    handover = planner.put_dates(successor_id, place.leaver(), :proposed)
     if not place.is_due and handover.sessions[0].on > until { continue }
     place.is_due = true
     place.handover = handover
