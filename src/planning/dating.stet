@@ -134,7 +134,7 @@ fn DutyPlanner.choose_days(self, learner: Learner, replaces: MemberId?) -> (Timi
 }
 
 // These two use a successor's teaching only for practice that doesn't fit without it.
-pub fn DutyPlanner.first_days(self, learner: Learner) -> List<Date>? {
+fn DutyPlanner.first_days(self, learner: Learner) -> List<Date>? {
   // A search that fails is slow, so the wider one comes first.
   with_successors = try @calendar.first_days(@all_chances(), learner)
   @calendar.first_days(@qualified_chances, learner) else with_successors
@@ -145,6 +145,9 @@ pub fn DutyPlanner.last_days(self, learner: Learner, deadline: Date) -> List<Dat
   chances = if needs_successors { @all_chances() } else { @qualified_chances }
   @calendar.last_days(chances, learner, deadline)
 }
+
+// Returns none if their practice doesn't fit.
+pub fn DutyPlanner.soonest_finish(self, learner: Learner) -> Date? { @first_days(learner)?.last() }
 
 // Whether a newcomer who is always free could do all of the practice, with any of the teachers.
 pub fn DutyPlanner.has_enough_chances(self) -> Bool { @are_enough(@all_chances(), _ => true) }
