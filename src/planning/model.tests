@@ -580,7 +580,7 @@ fn cover_by_agreed(club: Club) -> List<(Text?, Text?, Bool)> {
   agreed = planner.agreed_handovers()
   if agreed.all(it => it.timing is :stalled) { return [] }
   no_skills = club.members.map((_, _) => Set<Text>())
-  assess(planner, agreed, no_skills, today, until)
+  assess(planner, agreed, no_skills, until)
     .map(place => (place.holder, place.handover?.successor_id, place.is_due))
 }
 

@@ -3,7 +3,7 @@
 // would run out with an agreed successor has a further place, which that successor holds.
 import time { Date }
 import /src/club { Club }
-import /src/member { MemberId }
+import /src/member { Member, MemberId }
 import ./calendar { Calendar, Learner, Teacher }
 import ./candidates { Candidate, SkillSets }
 import ./dating { DatedHandover, DutyPlanner }
@@ -18,11 +18,9 @@ pub type Obstacle =
   | no_common_days    // Someone does, but isn't free for enough of the chances.
   | successors_taken  // Someone could, but is at their limit or takes another of the duty's places.
 
-pub type Kind =
-  | ordinary  // Its successor replaces its holder.
-  // Its holder isn't qualified yet, so its successor replaces the qualified member who stays
-  // longest.
-  | further(replaces: MemberId?)
+// An ordinary place's successor replaces its holder. A further place's holder isn't qualified yet,
+// so its successor replaces the qualified member who stays longest.
+pub type Kind = ordinary | further(replaces: MemberId?)
 
 pub data Place {
   holder: MemberId?,    // This is none if the place is already empty.
@@ -44,7 +42,7 @@ fn Place.held_by(club: Club, id: Str, kind: Kind = :ordinary) -> Place {
 pub fn Place.is_further(self) -> Bool { @kind is :further(_) }
 
 // Whom a handover for this place replaces.
-pub fn Place.leaver(self) -> MemberId? {
+pub fn Place.replaces(self) -> MemberId? {
   match @kind {
     :ordinary => @holder
     :further(replaces) => replaces
@@ -62,71 +60,55 @@ pub fn assess(
   planner: DutyPlanner,
   agreed: [DatedHandover],
   skills: SkillSets,
-  today: Date,
   until: Date,
 ) -> List<Place> {
   DutyPlanner { club, calendar, duty_id, .. } = planner
   dated = agreed.filter(it => it.timing is not :stalled)
-  var places = all_places(planner, dated, today)
-  ranked = seating.rank(planner, places, dated)
   everyone = candidates.best_first(planner, skills)
-  seating.seat(planner, edit places, ranked, everyone)
 
+  var places = ordinary_places(planner, dated)
+  ranked = seating.rank(planner, places, dated)
+  seating.seat(planner, edit places, ranked, everyone)
   if runs_out_with(club, calendar, duty_id, ranked, until) is some(id) {
     places.push(Place.held_by(club, id, :further(places.last()?.holder)))
   }
 
+  has_teacher = places.any(place => place.holder is not none)
   places.map(place => {
-    deadline = place.leaver().map(id => club.last_day(id))
     eligible = everyone.filter(candidate => place.is_outstayed_by(candidate.last_day))
-    var on_time = List<Candidate>(), late = List<Person>()
-    for candidate in eligible {
-      if candidate.learning is :this_duty { continue }
-      ready_on = candidate.soonest_finish else continue
-      if deadline is some(day) and ready_on <= day {
-        on_time.push(candidate)
-      } else {
-        late.push(candidate.person)
-      }
-    }
-
-    obstacle: Obstacle = if places.all(each_place => each_place.holder is none) {
-      :nobody_to_teach
-    } else if eligible.any(candidate => candidate.soonest_finish is not none) {
-      :successors_taken
-    } else if not planner.has_enough_chances() {
-      :too_few_chances
-    } else if eligible.is_empty() {
-      :no_successor
-    } else {
-      :no_common_days
-    }
-
+    Shortlist { on_time, late } = shortlist(club, place, eligible)
     Place {
       ..place,
       is_due: not can_wait(planner, place, on_time, until),
       on_time: on_time.map(candidate => candidate.person),
       late,
-      obstacle,
+      obstacle: obstacle(planner, has_teacher, eligible),
     }
   })
 }
 
-fn all_places(planner: DutyPlanner, agreed: [DatedHandover], today: Date) -> List<Place> {
-  DutyPlanner { club, duty_id, .. } = planner
-  var capable = club.members_who(member => member.is_capable(duty_id, today))
+fn ordinary_places(planner: DutyPlanner, dated: [DatedHandover]) -> List<Place> {
+  DutyPlanner { club, calendar, duty_id, .. } = planner
+  needed = club.duties[duty_id].people_needed
+  var capable = club.members_who(member => member.is_capable(duty_id, calendar.today))
 
   // Of those who leave together, it's whoever looks after the duty that is replaced, and then
-  // whoever has a successor. Who joined first mustn't decide whom the agreed successors cover.
-  if not agreed.is_empty() { capable.sort_by(id => club.members[id].name[..]) }
+  // whoever has a successor.
   capable.sort_by(id => {
-    has_successor = agreed.any(it => it.replaces == id)
-    (club.last_day(id), club.members[id].assigned.has(duty_id), has_successor)
+    member = club.members[id]
+    is_assigned = member.assigned.has(duty_id)
+    has_successor = dated.any(it => it.replaces == id)
+    (member.profile.leaves_on, is_assigned, has_successor, tie_break(member, dated))
   })
 
-  needed = club.duties[duty_id].people_needed
   held = capable.last_items(needed).map(id => Place.held_by(club, id))
   List.filled(needed - held.size, Place { holder: none, held_through: none }) + held
+}
+
+// Who joined first mustn't decide whom the agreed successors cover, so it goes by name if there are
+// any. Otherwise the members tie, and stay in the order that they joined.
+fn tie_break(member: Member, dated: [DatedHandover]) -> Str {
+  if dated.is_empty() { "" } else { member.name }
 }
 
 // The agreed successor who would be the last to know the duty, if it's running out even with these
@@ -151,9 +133,35 @@ pub fn runs_out_with(
   last.successor_id
 }
 
+// Those who could be proposed for a place, by whether they could finish in time.
+data Shortlist { on_time: List<Candidate> = [], late: List<Person> = [] }
+
+fn shortlist(club: Club, place: Place, eligible: [Candidate]) -> Shortlist {
+  deadline = place.replaces().map(id => club.last_day(id))
+  var found = Shortlist {}
+  for candidate in eligible {
+    if candidate.learning is :this_duty { continue }
+    finish = candidate.soonest_finish else continue
+    if deadline is some(last_day) and finish <= last_day {
+      found.on_time.push(candidate)
+    } else {
+      found.late.push(candidate.person)
+    }
+  }
+
+  found
+}
+
+// `eligible` is the candidates who outstay the place's holder.
+fn obstacle(planner: DutyPlanner, has_teacher: Bool, eligible: [Candidate]) -> Obstacle {
+  if not has_teacher { return :nobody_to_teach }
+  if eligible.any(candidate => candidate.soonest_finish is not none) { return :successors_taken }
+  if not planner.has_enough_chances() { return :too_few_chances }
+  if eligible.is_empty() { :no_successor } else { :no_common_days }
+}
+
 // Whether the whole of a handover would still fit between `until` and the holder's leaving: for a
-// newcomer, for its agreed successor, and for one of the candidates who have room. If none has, any
-// of them might be the one to make room, so it has to fit for them all.
+// newcomer, for its agreed successor, and for the candidates.
 fn can_wait(planner: DutyPlanner, place: Place, on_time: [Candidate], until: Date) -> Bool {
   deadline = place.held_through else return false
   if not planner.has_time_between(until, deadline) { return false }
@@ -162,16 +170,22 @@ fn can_wait(planner: DutyPlanner, place: Place, on_time: [Candidate], until: Dat
     if not can_begin_after(planner, successor, until, deadline) { return false }
   }
 
-  with_room = on_time.filter(candidate => candidate.has_room)
-  if with_room.is_empty() {
-    // Beside an agreed successor, only those count whose room may have gone to a proposal.
-    counted = on_time.filter(
-      candidate => place.handover is none or candidate.learning is :only_other_duties
-    )
-    return counted.all(candidate => can_begin_after(planner, candidate.learner, until, deadline))
-  }
+  candidates_can_wait(place, on_time, learner => can_begin_after(planner, learner, until, deadline))
+}
 
-  with_room.any(candidate => can_begin_after(planner, candidate.learner, until, deadline))
+// One who has room and time is enough. If none has room, everyone who might make some needs time.
+fn candidates_can_wait(place: Place, on_time: [Candidate], has_time: fn(Learner) -> Bool) -> Bool {
+  if on_time.any(it => it.has_room) {
+    on_time.any(it => it.has_room and has_time(it.learner))
+  } else {
+    on_time.all(it => not might_make_room(it, place) or has_time(it.learner))
+  }
+}
+
+// Anyone might for a place that has no successor. For one that has, only those count whose room may
+// have gone to a proposal, so that agreeing that proposal doesn't clear this duty's flag.
+fn might_make_room(candidate: Candidate, place: Place) -> Bool {
+  place.handover is none or candidate.learning is :only_other_duties
 }
 
 fn can_begin_after(planner: DutyPlanner, learner: Learner, until: Date, deadline: Date) -> Bool {

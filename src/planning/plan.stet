@@ -38,7 +38,7 @@ pub fn make(club: Club, today: Date, until: Date) -> Plan {
   assessed = club.duties.map((id, _) => {
     planner = DutyPlanner(club, calendar, id)
     agreed = planner.agreed_handovers()
-    DutyPlan { id, handovers: agreed, places: places.assess(planner, agreed, skills, today, until) }
+    DutyPlan { id, handovers: agreed, places: places.assess(planner, agreed, skills, until) }
   })
 
   duties = with_proposals(club, calendar, assessed, until)
@@ -201,7 +201,7 @@ fn DutyPlan.propose(edit self, club: Club, calendar: Calendar, choices: [Choice]
       @places[at]
     }
 
-    handover = planner.put_dates(successor_id, place.leaver(), :proposed)
+    handover = planner.put_dates(successor_id, place.replaces(), :proposed)
     if not place.is_due and handover.sessions[0].on > until { continue }
     place.is_due = true
     place.handover = handover
