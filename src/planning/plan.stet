@@ -10,7 +10,7 @@ import ./calendar { Calendar }
 import ./dating { DatedHandover, DutyPlanner }
 import ./flags { Flag }
 import ./forecast
-import ./matching { Matching }
+import ./matching { Group, Matching }
 import ./places { Place }
 import ./soundness
 
@@ -119,7 +119,35 @@ fn propose_all(
 // no two of them count on the same room.
 type Round = would_be_lost | would_be_short | not_due
 
-data Choice { at: Int, successor_id: MemberId }
+// Whether this round may swap someone who is already chosen for another, given their last days.
+fn Round.may_swap(self, chosen_leaves_on: Date, other_leaves_on: Date, until: Date) -> Bool {
+  match self {
+    :would_be_lost => true
+    :would_be_short => other_leaves_on >= chosen_leaves_on or other_leaves_on > until
+    :not_due => false
+  }
+}
+
+// A place that has no successor, by its duty's position in the plan and its own in that duty.
+data Vacancy { duty_at: Int, place_at: Int }
+
+// In the order that they ask for room.
+fn vacancies(club: Club, duties: [DutyPlan], looking_further: Set<DutyId>) -> List<Vacancy> {
+  var found = List<Vacancy>()
+  for duty_at, duty in duties {
+    for place_at, place in duty.places {
+      if place.is_further() and not looking_further.has(duty.id) { continue }
+      if place.handover is none { found.push(Vacancy { duty_at, place_at }) }
+    }
+  }
+
+  found.sorted_by(it => duties[it.duty_at].priority(club, it.place_at))
+}
+
+// A vacancy that has a slot in the matching. Who holds that slot may change until all are filled.
+data Filled { vacancy: Vacancy, slot: Int }
+
+data Choice { place_at: Int, successor_id: MemberId }
 
 // Shares out the members' room. Returns each duty's new successors, in the order of its places.
 fn choose_successors(
@@ -128,42 +156,33 @@ fn choose_successors(
   looking_further: Set<DutyId>,
   until: Date,
 ) -> List<List<Choice>> {
-  var wanted = List<(Int, Int)>()
-  for i, duty in duties {
-    for at, place in duty.places {
-      if place.is_further() and not looking_further.has(duty.id) { continue }
-      if place.handover is none { wanted.push((i, at)) }
-    }
-  }
-
-  wanted.sort_by(((i, at)) => duties[i].priority(club, at))
+  waiting = vacancies(club, duties, looking_further)
   last_days = club.members.map((_, member) => member.profile.leaves_on)
-  var matching = Matching(club.members.map((_, member) => member.room()))
-  var slots = List<(Int, Int, Int)>()
+  var matching = Matching(club.members.map((_, member) => member.room())), filled = List<Filled>()
   for round in Round.all {
-    // What this round may cost the earlier ones.
-    matching.restrict((chosen, other) => match round {
-      :would_be_lost => true
-      :would_be_short => last_days[other] >= last_days[chosen] or last_days[other] > until
-      :not_due => false
-    })
-
-    for (i, at) in wanted.filter(((i, at)) => duties[i].round(club, at) == round) {
-      place = duties[i].places[at]
-
-      // A late further successor leaves no gap, so that place may always pass to one.
-      var slot = if place.is_further() { none } else { matching.fill(i, place.on_time) }
-      if slot is none and place.is_due { slot = matching.fill(i, place.on_time + place.late) }
-      if slot is some(filled) { slots.push((i, at, filled)) }
+    matching.restrict((chosen, other) => round.may_swap(last_days[chosen], last_days[other], until))
+    for vacancy in waiting {
+      duty = duties[vacancy.duty_at]
+      if duty.round(club, vacancy.place_at) != round { continue }
+      slot = find_slot(edit matching, vacancy.duty_at, duty.places[vacancy.place_at]) else continue
+      filled.push(Filled { vacancy, slot })
     }
   }
 
   var choices = List.filled(duties.size, List<Choice>())
-  for (i, at, slot) in slots.sorted() {
-    choices[i].push(Choice { at, successor_id: club.members.key_at(matching.holder(slot)) })
+  for Filled { vacancy, slot } in filled.sorted_by(it => it.vacancy.place_at) {
+    successor_id = club.members.key_at(matching.holder(slot))
+    choices[vacancy.duty_at].push(Choice { place_at: vacancy.place_at, successor_id })
   }
 
   choices
+}
+
+// Someone who can finish on time is preferred, and only a place that's due takes anyone else.
+fn find_slot(edit matching: Matching, duty: Group, place: Place) -> Int? {
+  // A late further successor leaves no gap, so that place may always pass to one.
+  if not place.is_further() and matching.fill(duty, place.on_time) is some(slot) { return slot }
+  if place.is_due { matching.fill(duty, place.on_time + place.late) } else { none }
 }
 
 fn DutyPlan.round(self, club: Club, at: Int) -> Round {
@@ -193,12 +212,12 @@ fn DutyPlan.outlives_holder(self, club: Club, at: Int) -> Bool {
 fn DutyPlan.propose(edit self, club: Club, calendar: Calendar, choices: [Choice], until: Date) {
   if choices.is_empty() { return }
   planner = DutyPlanner(club, calendar, @id)
-  for Choice { at, successor_id } in choices {
-    edit place = if @places[at].is_due {
+  for Choice { place_at, successor_id } in choices {
+    edit place = if @places[place_at].is_due {
       @places.first_where(it => it.is_due and it.handover is none)
         else panic("each was chosen for a place")
     } else {
-      @places[at]
+      @places[place_at]
     }
 
     handover = planner.put_dates(successor_id, place.replaces(), :proposed)
