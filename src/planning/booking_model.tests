@@ -10,8 +10,9 @@ import /src/helpers { date, new_club }
 import /src/profile { Profile }
 import /src/schedule { Interval }
 import ./diary
-import ./model { is_free, names, random_duty, random_profile, sessions_needed }
+import ./model { is_free, sessions_needed }
 import ./plan
+import ./random_clubs { names, random_duty, random_profile }
 
 // `bookings` is the model's own, and `seen` is what has happened so far.
 data World { club: Club, today: Date, bookings: Bookings = Map(), seen: Set<Text> = Set() }
