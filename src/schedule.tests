@@ -23,7 +23,7 @@ test "the first and last days of the calendar are handled" (schedule: Schedule) 
 
 type DayInFourYears = Int where 0 <= it < 1_461
 
-test "it agrees with listing each occurrence's days" (
+test "a schedule agrees with listing each occurrence's days" (
   interval: Interval,
   offset: DayInFourYears,
   window: u16,

@@ -65,7 +65,7 @@ test "an agreed handover that can wait keeps its flag when another's room goes t
   expect summary(club).has("domain awaiting_practice")
 }
 
-test "but it isn't flagged for the exams of someone who takes no duties" {
+test "an agreed handover that can wait isn't flagged for the exams of someone who takes no duties" {
   var club = two_duties([])
   club.agree_handover("certificate", "bo", "ann", today)
   exams: List<Period> = [period("2029-04-01", "2029-04-30")]
@@ -113,7 +113,7 @@ test "a spare successor doesn't fill a place that empties long before they're re
     == agreed + ["proposed ann to ed, on_time: 2027-06-04 2027-06-11", "updates awaiting_practice"]
 }
 
-test "nor do they once nobody has the duty's skills" {
+test "a spare successor doesn't fill a place that empties sooner, even once nobody has the skills" {
   var club = with_two_for_di()
   club.edit_duty("updates", Duty { ..club.duties["updates"], skills: ["apt"] })
   expect summary(club)[2..] == ["updates short, ann no_successor"]

@@ -3,7 +3,6 @@ import /src/handover { Practice, Step }
 import /src/helpers { date, leaving, new_club, period, weekly_duty }
 import /src/profile { Profile, Skills }
 import /src/schedule { Schedule }
-import ./dating { Session }
 
 const today = date("2027-03-01")
 const in_a_year = date("2028-03-01")
@@ -88,21 +87,6 @@ test "someone who finished their handover today teaches from tomorrow" {
   club.admit("cy", "cy", leaving("2030-06-15"))
   club.agree_handover("backup", "cy", "bo", today)
   expect first_handover(club) == expected
-}
-
-test "the check refuses a session in an exam, off schedule, repeated or without a teacher" {
-  bo = in_exams("2029-06-15", "2027-05-24", "2027-05-31")
-  club = ann_to_bo(weekly_duty(), leaving("2027-06-15"), bo)
-  var handover = make(club, today, in_a_year).handovers[0]
-  (on, teacher) = each(
-    ("2027-05-24", "ann"),
-    ("2027-06-08", "ann"),
-    ("2027-06-14", "ann"),
-    ("2027-02-22", "ann"),
-    ("2027-06-07", "bo"),
-  )
-  handover.sessions[0] = Session { step: :watch, on: date(on), teacher }
-  expect not soundness.is_sound(club, today, [handover])
 }
 
 // Each is like "backup: ann to bo".
@@ -221,14 +205,6 @@ test "a stalled handover doesn't keep another successor from being proposed" {
   )
   club.admit("cy", "cy", leaving("2029-06-15"))
   expect proposals(club) == ["backup: ann to cy"]
-}
-
-test "the check refuses a successor who is over their limit, or doesn't stay longer" {
-  var club = new_club([("ann", leaving("2027-06-15")), ("bo", leaving("2029-06-15"))])
-  club.add_duty("backup", weekly_duty(), ["ann"])
-  handovers = make(club, today, in_a_year).handovers
-  club.set_profile("bo", each(leaving("2029-06-15", duty_limit: 0), leaving("2027-06-15")))
-  expect not soundness.is_sound(club, today, handovers)
 }
 
 // Only Ann can do the duty. Returns its risk and its obstacles, or "" if it has no flag.

@@ -106,7 +106,7 @@ test "each leaver within the plan's days has someone to stand in, or is unfilled
   expect_each_leaver_answered(club_with_handovers(seed))
 }
 
-test "so does each in a club with several successors for one leaver" (seed: u64) {
+test "each leaver has a stand-in or is unfilled, though one has several successors" (seed: u64) {
   var club = overlapping_club(seed)
   if each(false, true) { book_some(edit club, seed) }
   expect_each_leaver_answered(club)
@@ -263,7 +263,7 @@ test "a duty that's running out is flagged as lost or about to be" (seed: u64) {
   }
 }
 
-test "any other is about to be lost only if the last to know it has no successor" (seed: u64) {
+test "a duty not running out is about to be lost just if its last place is unfilled" (seed: u64) {
   var club = any_club(seed)
   if each(false, true) { agree_proposals(edit club, plan.make(club, today, until)) }
   planned = plan.make(club, today, until)
@@ -333,6 +333,6 @@ test "agreeing proposals clears no flag, unless another that can wait is withdra
   expect_flags_to_stay(any_club(seed))
 }
 
-test "nor does it in a club whose successors have to begin early" (seed: u64) {
+test "agreeing a hurried club's proposals clears no flag but one that can wait" (seed: u64) {
   expect_flags_to_stay(hurried_club(seed))
 }

@@ -4,6 +4,7 @@ import /src/handover { Practice }
 import /src/helpers { book, date, leaving, new_club, period, weekly_duty }
 import /src/profile { Profile }
 import ./dating { Session, Standing }
+import ./plan
 
 const today = date("2027-03-01")
 
@@ -37,6 +38,36 @@ fn passes(standing: Standing, spoil: fn(edit DatedHandover)) -> Bool {
   var handover = ann_to_bo(standing)
   spoil(edit handover)
   is_sound(club_with(standing), today, [handover])
+}
+
+// Only Ann can do the duty, and Bo is to replace her.
+fn planned_for(bo: Profile, standing: Standing) -> (Club, List<DatedHandover>) {
+  var club = new_club([("ann", leaving("2027-06-15")), ("bo", bo)])
+  club.add_duty("backup", weekly_duty(), ["ann"])
+  if standing is :agreed { club.agree_handover("backup", "bo", "ann", today) }
+  handovers = plan.make(club, today, date("2028-03-01")).handovers
+  (club, handovers)
+}
+
+test "the check refuses a session in an exam, off schedule, repeated or without a teacher" {
+  bo = Profile { ..leaving("2029-06-15"), exams: [period("2027-05-24", "2027-05-31")] }
+  (club, handovers) = planned_for(bo, :agreed)
+  (on, teacher) = each(
+    ("2027-05-24", "ann"),
+    ("2027-06-08", "ann"),
+    ("2027-06-14", "ann"),
+    ("2027-02-22", "ann"),
+    ("2027-06-07", "bo"),
+  )
+  var handover = handovers[0]
+  handover.sessions[0] = Session { step: :watch, on: date(on), teacher }
+  expect not is_sound(club, today, [handover])
+}
+
+test "the check refuses a successor who is over their limit, or doesn't stay longer" {
+  var (club, handovers) = planned_for(leaving("2029-06-15"), :proposed)
+  club.set_profile("bo", each(leaving("2029-06-15", duty_limit: 0), leaving("2027-06-15")))
+  expect not is_sound(club, today, handovers)
 }
 
 test "a handover has just the practice that's required, with the watching first" {
