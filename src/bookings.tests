@@ -2,13 +2,12 @@
 // without a year is in 2027.
 import json
 import tasks
-import server/scenarios { Reply, TestClient, anonymous, as_user, day, kill, move_clock, start }
+import server/scenarios { day, kill, move_clock, start }
 import ./duty { Duty }
-import ./helpers { date, leaving, period }
-import ./main
+import ./helpers { leaving, period }
+import ./people { booking_path, Person, sessions_body, sign_up }
 import ./profile { Profile }
-import ./scenes { booking_path, day_of, new_scene, Person, recruit, Scene, sessions_body, sign_up }
-import ./schedule { Interval, Schedule }
+import ./scenes { day_of, new_scene, on_friday, Scene }
 
 fn anns_profile() -> Profile {
   Profile { ..leaving("2027-06-15"), exams: [period("2027-05-10", "2027-06-04")] }
@@ -17,16 +16,17 @@ fn anns_profile() -> Profile {
 // Ann is the officer, and only she can do the daily Backups and Friday's Updates. Bo is her agreed
 // successor for both.
 fn with_club(play: fn(edit Scene)) {
-  scenarios.run(main.main, autostart: false, () => {
-    move_clock(-52 * day)
-    start([])
+  on_friday(() => {
     var scene = new_scene(anns_profile())
-    scene.backups = scene.add_duty("Backups", :day, [scene.ann])
-    scene.updates = scene.add_duty("Updates", :week, [scene.ann])
-    for duty in [scene.backups, scene.updates] { _ = scene.agree(duty, scene.bo) }
+    Scene { club, ann, bo, .. } = scene
+    scene.backups = ann.add_duty(club, scene.duty("Backups", "2027-01-01", :day), [ann])
+    scene.updates = ann.add_duty(club, scene.updates_from("2027-01-01"), [ann])
+    for duty in [scene.backups, scene.updates] { _ = ann.agree(duty, bo) }
     play(edit scene)
   })
 }
+
+fn Scene.updates_from(self, first_on: Str) -> Duty { @duty("Updates", first_on, :week) }
 
 // A login lasts only a month.
 fn Scene.pass_days(edit self, days: Int) {
@@ -34,23 +34,6 @@ fn Scene.pass_days(edit self, days: Int) {
   @ann.log_in()
   @bo.log_in()
   @cy.log_in()
-}
-
-fn Scene.duty_body(self, name: Str, every: Interval, first_on: Str = "01-01") -> Text {
-  schedule = Schedule { every, first_on: date("2027-{first_on}") }
-  json.encode(Duty { system_id: @system_id, name, schedule })
-}
-
-fn Scene.add_duty(self, name: Str, every: Interval, qualified: [Person]) -> Text {
-  ids = json.encode(qualified.map(person => person.id))
-  body = "{@duty_body(name, every).trim_suffix("}")},\"qualified\":{ids}}"
-  "{@club}/duties/{@ann.client.post("{@club}/duties", body).text_at("id")}"
-}
-
-// Ann confirms Bo's practice of Updates.
-fn Scene.confirm(self, step: Str, on: Str) -> Reply {
-  body = json.object().put("step", step).put("on", "2027-{on}").finish()
-  @ann.client.post("{@updates}/handovers/{@bo.id}/practice", body)
 }
 
 fn with_updates_booked(play: fn(edit Scene)) {
@@ -81,12 +64,12 @@ test "a successor or an officer books a handover, and that outlasts a crash" wit
     kill()
     start([])
     later = sessions_body([("03-05", ann), ("03-12", ann)])
-    expect cy.client.put(booking_path(updates, bo), later).status() == 403
-    expect cy.client.put(booking_path(updates, cy), later).status() == 404
+    expect cy.put(booking_path(updates, bo), later).status() == 403
+    expect cy.put(booking_path(updates, cy), later).status() == 404
     expect scene.booking() == as_booked
     expect scene.handovers().json_at("handovers.0.booking") == "null"
 
-    replaced = ann.client.put(booking_path(updates, bo), later)
+    replaced = ann.put(booking_path(updates, bo), later)
     expect replaced.text_at("booking.sessions.1.teacher") == ann.id
     expect scene.booking() == "booked: watch 03-05, perform 03-12"
   })
@@ -113,7 +96,7 @@ test "a booking is refused for the first rule that any session breaks" with scen
     expect scene.handovers().body == saved
 
     expect scene.book(backups, ["01-08", "01-09"]) == "booked"
-    expect bo.client.delete("{backups}/handovers/{bo.id}").status() == 204
+    expect bo.delete("{backups}/handovers/{bo.id}").status() == 204
     expect scene.book(backups, []) == "not_open"
   })
 }
@@ -121,7 +104,7 @@ test "a booking is refused for the first rule that any session breaks" with scen
 test "successors may share a teacher's day only for one duty" with scenarios {
   with_updates_booked(scene => {
     Scene { ann, cy, updates, backups, .. } = scene
-    for duty in [backups, updates] { _ = scene.agree(duty, cy) }
+    for duty in [backups, updates] { _ = ann.agree(duty, cy) }
     expect cy.book(backups, [("02-05", ann), ("02-12", ann)]) == "double_booked"
     expect cy.book(updates, [("02-05", ann), ("02-12", ann)]) == "booked"
   })
@@ -145,11 +128,12 @@ test "an overdue booking holds its days, and each confirmation uses up a session
     expect scene.booking() == "overdue: watch 02-05, perform 02-12"
     expect scene.book(scene.backups, ["02-11", "02-12"]) == "double_booked"
 
-    expect scene.confirm("watch", "02-05").text_at("booking.status") == "booked"
+    watched = scene.ann.confirm(scene.updates, scene.bo, "watch", "2027-02-05")
+    expect watched.text_at("booking.status") == "booked"
     expect scene.booking() == "booked: perform 02-12"
 
     scene.pass_days(6)
-    done = scene.confirm("perform", "02-12")
+    done = scene.ann.confirm(scene.updates, scene.bo, "perform", "2027-02-12")
     expect done.text_at("status") == "done" and done.json_at("booking") == "null"
   })
 }
@@ -158,17 +142,17 @@ test "a handover that's called off, by any means, loses its booking" with scenar
   means = each(0..4)
   with_updates_booked(scene => {
     Scene { ann, bo, updates, .. } = scene
-    expect scene.agree(updates, bo).text_at("booking.status") == "booked"
+    expect ann.agree(updates, bo).text_at("booking.status") == "booked"
     match means {
-      0 => expect ann.client.delete("{updates}/handovers/{bo.id}").status() == 204
-      1 => expect bo.client.delete("{updates}/assigned/{bo.id}").status() == 204
+      0 => expect ann.delete("{updates}/handovers/{bo.id}").status() == 204
+      1 => expect bo.delete("{updates}/assigned/{bo.id}").status() == 204
       2 => scene.set_profile(bo, leaving("2027-06-15"))
       else => scene.set_profile(ann, leaving("2029-06-15"))
     }
 
     expect scene.booking() == "null"
     scene.set_profile(bo, leaving("2030-06-15"))
-    expect scene.agree(updates, bo).json_at("booking") == "null"
+    expect ann.agree(updates, bo).json_at("booking") == "null"
   })
 }
 
@@ -177,8 +161,8 @@ test "a booking's days are freed when its duty or its successor is removed" with
   with_updates_booked(scene => {
     Scene { club, ann, bo, cy, updates, backups, .. } = scene
     removed = if is_the_duty { updates } else { "{club}/members/{bo.id}" }
-    expect ann.client.delete(removed).status() == 204
-    _ = scene.agree(backups, cy)
+    expect ann.delete(removed).status() == 204
+    _ = ann.agree(backups, cy)
     expect cy.book(backups, [("02-05", ann), ("02-12", ann)]) == "booked"
   })
 }
@@ -209,11 +193,11 @@ test "a successor's exam, a teacher's leaving or a new schedule lapses a booking
   change = each(0..3)
   with_updates_booked(scene => {
     Scene { ann, bo, updates, .. } = scene
-    on_saturdays = scene.duty_body("Updates", :week, first_on: "01-02")
+    on_saturdays = json.encode(scene.updates_from("2027-01-02"))
     match change {
       0 => scene.set_profile(bo, with_exam(leaving("2029-06-15"), "02-05"))
       1 => scene.set_profile(ann, leaving("2027-02-11"))
-      else => expect ann.client.put(updates, on_saturdays).status() == 200
+      else => expect ann.put(updates, on_saturdays).status() == 200
     }
 
     expect scene.booking() == as_lapsed
@@ -223,17 +207,17 @@ test "a successor's exam, a teacher's leaving or a new schedule lapses a booking
 test "practice that's confirmed too late for the next session lapses a booking" with scenarios {
   with_updates_booked(scene => {
     scene.pass_days(35)
-    expect scene.confirm("watch", "02-12").status() == 201
+    expect scene.ann.confirm(scene.updates, scene.bo, "watch", "2027-02-12").status() == 201
     expect scene.booking() == "lapsed: perform 02-12"
   })
 }
 
 // Lists Updates again with Di as qualified too, and has her teach Bo's last session.
 fn Scene.book_with_di(edit self) -> Person {
-  di = recruit(@ann, @club, "di", "2028-06-15")
-  expect @ann.client.delete(@updates).status() == 204
-  @updates = @add_duty("Updates", :week, [@ann, di])
-  _ = @agree(@updates, @bo)
+  di = @ann.recruit(@club, "di", leaving("2028-06-15"))
+  expect @ann.delete(@updates).status() == 204
+  @updates = @ann.add_duty(@club, @updates_from("2027-01-01"), [@ann, di])
+  _ = @ann.agree(@updates, @bo)
   expect @bo.book(@updates, [("06-11", @ann), ("06-18", di)]) == "booked"
   di
 }
@@ -244,17 +228,17 @@ test "a removed teacher is null in a lapsed booking, even if she joins again" wi
     di = scene.book_with_di()
     Scene { club, ann, bo, updates, .. } = scene
     if had_lapsed { scene.set_profile(di, leaving("2027-06-17")) }
-    expect ann.client.delete("{club}/members/{di.id}").status() == 204
-    expect di.client.put("{club}/application", json.encode(leaving("2028-06-15"))).status() == 200
-    expect ann.client.post("{club}/applications/{di.id}/admit", "").status() == 204
+    expect ann.delete("{club}/members/{di.id}").status() == 204
+    di.apply(club, leaving("2028-06-15"))
+    expect ann.admit(club, di).status() == 204
     expect scene.booking() == "lapsed: watch 06-11, perform 06-18"
     expect scene.handovers().text_at("handovers.1.booking.sessions.0.teacher") == ann.id
     expect scene.handovers().json_at("handovers.1.booking.sessions.1.teacher") == "null"
     expect scene.agenda(bo)[1] == "06-18 perform lapsed: Updates, bo with null"
     expect scene.agenda(di).is_empty()
 
-    expect ann.client.delete("{updates}/handovers/{bo.id}").status() == 204
-    expect scene.agree(updates, bo).json_at("booking") == "null"
+    expect ann.delete("{updates}/handovers/{bo.id}").status() == 204
+    expect ann.agree(updates, bo).json_at("booking") == "null"
   })
 }
 
@@ -263,16 +247,16 @@ test "an officer, the successor or one of its teachers deletes a booking" with s
     di = scene.book_with_di()
     Scene { ann, bo, cy, updates, .. } = scene
     path = booking_path(updates, bo)
-    expect cy.client.delete(path).status() == 403
+    expect cy.delete(path).status() == 403
     for person in [di, bo, ann] {
-      expect person.client.delete(path).status() == 204
-      expect scene.booking() == "null" and bo.client.delete(path).status() == 404
+      expect person.delete(path).status() == 204
+      expect scene.booking() == "null" and bo.delete(path).status() == 404
       expect bo.book(updates, [("06-11", di), ("06-18", di)]) == "booked"
     }
 
-    expect di.client.put(path, sessions_body([("02-05", di), ("02-12", di)])).status() == 403
+    expect di.put(path, sessions_body([("02-05", di), ("02-12", di)])).status() == 403
     expect scene.book(updates, ["02-05", "02-12"]) == "booked"
-    expect di.client.delete(path).status() == 403
+    expect di.delete(path).status() == 403
   })
 }
 
@@ -281,16 +265,16 @@ const last_chances = "unbooked on_time: 05-07 ann, 06-11 ann"
 test "the plan shows a booking's days until it lapses, and it qualifies nobody" with scenarios {
   with_club(scene => {
     Scene { club, ann, updates, .. } = scene
-    forecast = ann.client.get("{club}/forecast").body
+    forecast = ann.get("{club}/forecast").body
     expect scene.planned("bo") == last_chances
     expect scene.book(updates, ["02-05", "02-12"]) == "booked"
     for _ in 0..2 {
       expect scene.planned("bo") == "booked on_time: 02-05 ann, 02-12 ann"
-      plan = ann.client.get("{club}/plan")
+      plan = ann.get("{club}/plan")
       expect plan.text_at("flags.1.duty.name") == "Updates"
       expect plan.text_at("flags.1.risk") == "awaiting_practice"
       expect plan.text_at("flags.1.known_through") == "2027-06-15"
-      expect ann.client.get("{club}/forecast").body == forecast
+      expect ann.get("{club}/forecast").body == forecast
       kill()
       start([])
     }
@@ -304,7 +288,7 @@ test "the plan doesn't count on a day that passed unconfirmed" with scenarios {
   with_updates_booked(scene => {
     scene.pass_days(29)
     expect scene.planned("bo") == last_chances
-    expect scene.confirm("watch", "02-05").status() == 201
+    expect scene.ann.confirm(scene.updates, scene.bo, "watch", "2027-02-05").status() == 201
     expect scene.planned("bo") == "booked on_time: 02-12 ann"
   })
 }
@@ -320,7 +304,7 @@ test "a successor teaches in the plan after his booked days, but can't be booked
 
     cys_profile = Profile { ..leaving("2030-06-15"), exams: [period("2027-01-08", "2027-02-28")] }
     scene.set_profile(cy, cys_profile)
-    _ = scene.agree(updates, cy)
+    _ = ann.agree(updates, cy)
     expect scene.planned("cy") == "unbooked late: 06-11 ann, 06-18 bo"
 
     expect scene.book(updates, ["02-05", "02-12"]) == "booked"
@@ -335,11 +319,11 @@ test "a booking that ends after the leaver has gone is late, and can leave a gap
     Scene { club, ann, bo, updates, .. } = scene
     expect scene.planned("bo") == "booked late: 06-11 ann, 06-18 di"
 
-    for_two = scene.duty_body("Updates", :week).replace(`"people_needed":1`, `"people_needed":2`)
-    expect ann.client.put(updates, for_two).int_at("people_needed") == 2
-    expect ann.client.get("{club}/plan").text_at("flags.0.risk") == "short"
-    expect bo.client.delete(booking_path(updates, bo)).status() == 204
-    expect ann.client.get("{club}/plan").text_at("flags.0.risk") == "awaiting_practice"
+    for_two = json.encode(Duty { ..scene.updates_from("2027-01-01"), people_needed: 2 })
+    expect ann.put(updates, for_two).int_at("people_needed") == 2
+    expect ann.get("{club}/plan").text_at("flags.0.risk") == "short"
+    expect bo.delete(booking_path(updates, bo)).status() == 204
+    expect ann.get("{club}/plan").text_at("flags.0.risk") == "awaiting_practice"
   })
 }
 
@@ -353,7 +337,7 @@ fn Scene.expect_agendas(self, status: Str) {
 
 test "an agenda has the sessions that one learns or teaches, in any status" with scenarios {
   with_updates_booked(scene => {
-    expect sign_up("zed").client.get("{scene.club}/agenda").status() == 404
+    expect sign_up("zed").get("{scene.club}/agenda").status() == 404
     scene.expect_agendas("booked")
     kill()
     start([])
@@ -376,9 +360,9 @@ test "an agenda goes by day, then the duty's name, then the successor's" with sc
   with_updates_booked(scene => {
     Scene { club, ann, cy, backups, .. } = scene
     scene.set_profile(scene.bo, with_exam(leaving("2029-06-15"), "02-05"))
-    al = recruit(ann, club, "al", "2030-06-15")
+    al = ann.recruit(club, "al", leaving("2030-06-15"))
     for person in [cy, al] {
-      _ = scene.agree(backups, person)
+      _ = ann.agree(backups, person)
       expect person.book(backups, [("02-05", ann), ("02-06", ann)]) == "booked"
     }
 
@@ -393,13 +377,9 @@ test "an agenda goes by day, then the duty's name, then the successor's" with sc
   })
 }
 
-fn Scene.post_bookings(self, person: Person, finish_by: Str) -> Reply {
-  person.client.post("{@club}/bookings", json.object().put("finish_by", finish_by).finish())
-}
-
 // Returns the bookings of the reply's two lists, like "booked: watch 02-05, perform 02-12 / null".
 fn Scene.book_all(self, finish_by: Str) -> Text {
-  reply = @post_bookings(@ann, finish_by)
+  reply = @ann.post_bookings(@club, finish_by)
   expect reply.status() == 200
   lists = json.parse(reply.body)
   ["booked", "unbooked"]
@@ -409,7 +389,7 @@ fn Scene.book_all(self, finish_by: Str) -> Text {
 
 test "an officer books them all, and the rarer duty chooses first" with scenarios {
   with_club(scene => {
-    expect scene.post_bookings(scene.bo, "2027-04-30").status() == 403
+    expect scene.bo.post_bookings(scene.club, "2027-04-30").status() == 403
     expect scene.book_all("2027-04-30")
       == "booked: watch 04-23, perform 04-30; booked: watch 04-28, perform 04-29 / "
     expect scene.book_all("2027-04-30") == " / "
@@ -438,8 +418,8 @@ test "booking them all replaces a lapsed booking if it can, and else leaves it" 
     expect scene.book_all("2027-01-10") == " / {as_lapsed}"
     expect scene.book_all("2027-04-30") == "booked: watch 04-23, perform 04-30 / "
 
-    on_saturdays = scene.duty_body("Updates", :week, first_on: "01-02")
-    expect ann.client.put(updates, on_saturdays).status() == 200
+    on_saturdays = json.encode(scene.updates_from("2027-01-02"))
+    expect ann.put(updates, on_saturdays).status() == 200
     expect scene.booking() == "lapsed: watch 04-23, perform 04-30"
   })
 }
@@ -454,7 +434,7 @@ test "booking them all leaves an overdue booking, and keeps off its days" with s
 
 test "whatever fails, they're all booked or none is" with scenarios {
   with_club(scene => {
-    reply = simulate(() => scene.post_bookings(scene.ann, "2027-04-30"))
+    reply = simulate(() => scene.ann.post_bookings(scene.club, "2027-04-30"))
     count = scene.agenda(scene.bo).size
     expect count == 4 or (count == 0 and reply.end is not :status(200))
   })

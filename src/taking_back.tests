@@ -1,67 +1,44 @@
 // Taking back a confirmation through the real server. Each scene is on Friday 2027-01-08.
 import json
 import tasks
-import server/scenarios {
-  Reply, anonymous, as_user, day, hour, kill, move_clock, start, write_file,
-}
+import server/scenarios { Reply, as_user, kill, start }
 import ./duty { Duty, RequiredPractice }
-import ./helpers { date, leaving }
-import ./main
-import ./scenes { new_scene, Person, Scene, sign_up }
-import ./schedule { Schedule }
+import ./helpers { leaving }
+import ./people { Person, sign_up }
+import ./scenes { new_scene, on_friday, Scene }
 
-fn Scene.updates_duty(self) -> Duty {
-  schedule = Schedule { every: :week, first_on: date("2026-12-04") }
-  Duty { system_id: @system_id, name: "Updates", schedule }
-}
-
-// Returns its path.
-fn Scene.list_duty(self, duty: Duty, qualified: [Person]) -> Text {
-  ids = json.encode(qualified.map(it => it.id))
-  body = "{json.encode(duty).trim_suffix("}")},\"qualified\":{ids}}"
-  "{@club}/duties/{@ann.client.post("{@club}/duties", body).text_at("id")}"
-}
+fn Scene.weekly(self, name: Str) -> Duty { @duty(name, "2026-12-04", :week) }
 
 // Ann looks after Friday's Updates, which only she can do. Bo is to replace her.
 fn with_handover(play: fn(Scene)) {
-  scenarios.run(main.main, autostart: false, () => {
-    move_clock(-52 * day)
-    start([])
+  on_friday(() => {
     var scene = new_scene(leaving("2027-06-15"))
-    Scene { ann, bo, .. } = scene
-    scene.updates = scene.list_duty(scene.updates_duty(), [ann])
-    expect ann.client.put("{scene.updates}/assigned/{ann.id}", "").status() == 200
-    _ = scene.agree(scene.updates, bo)
+    Scene { club, ann, bo, .. } = scene
+    scene.updates = ann.add_duty(club, scene.weekly("Updates"), [ann])
+    expect ann.assign(scene.updates, ann).status() == 200
+    _ = ann.agree(scene.updates, bo)
     play(scene)
   })
 }
 
 fn with_watch(play: fn(Scene)) {
   with_handover(scene => {
-    expect scene.confirm(scene.ann, scene.bo, "watch", "2026-12-18") == "open"
+    Scene { ann, bo, updates, .. } = scene
+    expect ann.confirm(updates, bo, "watch", "2026-12-18").text_at("status") == "open"
     play(scene)
   })
-}
-
-// Returns the handover's status.
-fn Scene.confirm(self, teacher: Person, successor: Person, step: Str, on: Str) -> Text {
-  body = json.object().put("step", step).put("on", on).finish()
-  teacher.client.post("{@updates}/handovers/{successor.id}/practice", body).text_at("status")
 }
 
 fn with_handover_done(play: fn(Scene)) {
   with_watch(scene => {
-    expect scene.confirm(scene.ann, scene.bo, "perform", "2027-01-01") == "done"
+    Scene { ann, bo, updates, .. } = scene
+    expect ann.confirm(updates, bo, "perform", "2027-01-01").text_at("status") == "done"
     play(scene)
   })
 }
 
-fn Scene.delete_practice(self, caller: Person, successor: Person, on: Str) -> Reply {
-  caller.client.delete("{@updates}/handovers/{successor.id}/practice/{on}")
-}
-
 // Ann takes back Bo's practice.
-fn Scene.take_back(self, on: Str) -> Reply { @delete_practice(@ann, @bo, on) }
+fn Scene.take_back(self, on: Str) -> Reply { @ann.delete_practice(@updates, @bo, on) }
 
 // The handover in a reply, like "open, watch 2026-12-18".
 fn describe(reply: Reply) -> Text {
@@ -75,24 +52,21 @@ fn describe(reply: Reply) -> Text {
 
 // The names of those who are "qualified" for Updates, or "assigned" it.
 fn Scene.who_is(self, field: Str) -> Text {
-  ids = @cy.client.get("{@club}/duties").json_at("duties.0.{field}")
+  ids = @cy.get("{@club}/duties").json_at("duties.0.{field}")
   [@ann, @bo, @cy].filter(it => ids.contains(it.id)).map(it => it.client.name).join(" ")
 }
 
 fn Scene.known_through(self) -> Text {
-  @cy.client.get("{@club}/forecast").text_at("systems.0.duties.0.known_through")
+  @cy.get("{@club}/forecast").text_at("systems.0.duties.0.known_through")
 }
 
-fn Scene.risk(self) -> Text { @cy.client.get("{@club}/plan").text_at("flags.0.risk") }
-
-fn Scene.appoint(self, person: Person) {
-  expect @ann.client.put("{@club}/members/{person.id}/role", `{"role":"officer"}`).status() == 204
-}
+fn Scene.risk(self) -> Text { @cy.get("{@club}/plan").text_at("flags.0.risk") }
 
 const both_steps = "unbooked on_time: 06-04 ann, 06-11 ann"
 
 test "a step that's taken back is planned again, and can be confirmed again" with scenarios {
   with_watch(scene => {
+    Scene { ann, bo, updates, .. } = scene
     expect scene.planned("bo") == "unbooked on_time: 06-11 ann"
     expect describe(scene.take_back("2026-12-18")) == "open"
     expect scene.planned("bo") == both_steps
@@ -101,23 +75,23 @@ test "a step that's taken back is planned again, and can be confirmed again" wit
     expect scene.planned("bo") == both_steps
     expect scene.take_back("2026-12-18").status() == 404
 
-    expect scene.confirm(scene.ann, scene.bo, "watch", "2026-12-11") == "open"
-    expect scene.confirm(scene.ann, scene.bo, "perform", "2026-12-18") == "done"
+    expect ann.confirm(updates, bo, "watch", "2026-12-11").text_at("status") == "open"
+    expect ann.confirm(updates, bo, "perform", "2026-12-18").text_at("status") == "done"
   })
 }
 
 test "only an officer takes back practice, and only by its successor and its day" with scenarios {
   with_watch(scene => {
-    Scene { ann, bo, cy, .. } = scene
+    Scene { ann, bo, cy, updates, .. } = scene
     saved = scene.handovers().body
     for member in [bo, cy] {
-      expect scene.delete_practice(member, bo, "2026-12-18").status() == 403
+      expect member.delete_practice(updates, bo, "2026-12-18").status() == 403
     }
 
-    expect scene.delete_practice(bo, bo, "2026-12-11").status() == 403
-    expect scene.delete_practice(sign_up("zed"), bo, "2026-12-18").status() == 404
+    expect bo.delete_practice(updates, bo, "2026-12-11").status() == 403
+    expect sign_up("zed").delete_practice(updates, bo, "2026-12-18").status() == 404
     for on in ["2026-12-11", "2026-02-30", "latest"] { expect scene.take_back(on).status() == 404 }
-    expect scene.delete_practice(ann, cy, "2026-12-18").status() == 404
+    expect ann.delete_practice(updates, cy, "2026-12-18").status() == 404
     expect scene.handovers().body == saved
   })
 }
@@ -139,8 +113,8 @@ test "a handover that was done is open again, and its leaver has the duty" with 
 }
 
 // The last release without this route saved these, just after Ann confirmed Bo's performance.
-const old_files = embed "../test/before_taking_back/"
-const old_replies: [u8] = embed "../test/before_taking_back_replies.json"
+const done_files = embed "../test/before_taking_back/"
+const done_replies: [u8] = embed "../test/before_taking_back_replies.json"
 
 // A scene can't check a password that the real server hashed, so this uses their saved session.
 fn saved_person(replies: json.Doc, name: Str) -> Person {
@@ -151,26 +125,23 @@ fn saved_person(replies: json.Doc, name: Str) -> Person {
   }
 }
 
-// Starts the server on the files that it has been given.
+// The scene in the files that the server was started on.
 fn saved_scene(replies: json.Doc) -> Scene {
-  start([])
   (ann, bo, cy) =
     (saved_person(replies, "ann"), saved_person(replies, "bo"), saved_person(replies, "cy"))
-  club = "/clubs/{ann.client.get("/clubs").text_at("clubs.0.id")}"
-  duties = ann.client.get("{club}/duties")
+  club = "/clubs/{ann.get("/clubs").text_at("clubs.0.id")}"
+  duties = ann.get("{club}/duties")
   updates = "{club}/duties/{duties.text_at("duties.0.id")}"
   Scene { club, system_id: duties.text_at("duties.0.system_id"), ann, bo, cy, updates }
 }
 
 test "a club that was already saved opens as it was, and its practice can be taken back"
     with scenarios {
-  scenarios.run(main.main, autostart: false, () => {
-    for (name, contents) in old_files { write_file("data/{name}", contents) }
-    move_clock(-52 * day + 3 * hour)
-    replies = json.parse(old_replies)
+  on_friday(done_files, () => {
+    replies = json.parse(done_replies)
     scene = saved_scene(replies)
     for name in ["forecast", "plan"] {
-      expect scene.ann.client.get("{scene.club}/{name}").body == replies.at(name).json()
+      expect scene.ann.get("{scene.club}/{name}").body == replies.at(name).json()
     }
 
     scene.expect_to_reopen()
@@ -181,10 +152,9 @@ test "a club that was already saved opens as it was, and its practice can be tak
 fn with_bo_to_hand_on(play: fn(Scene)) {
   with_handover(scene => {
     Scene { ann, bo, cy, updates, .. } = scene
-    expect scene.confirm(ann, bo, "watch", "2026-12-04") == "open"
-    expect scene.confirm(ann, bo, "perform", "2026-12-11") == "done"
-    body = json.object().put("replaces", bo.id).finish()
-    expect ann.client.put("{updates}/handovers/{cy.id}", body).status() == 200
+    expect ann.confirm(updates, bo, "watch", "2026-12-04").text_at("status") == "open"
+    expect ann.confirm(updates, bo, "perform", "2026-12-11").text_at("status") == "done"
+    _ = ann.agree(updates, cy, leaver: bo)
     play(scene)
   })
 }
@@ -192,7 +162,7 @@ fn with_bo_to_hand_on(play: fn(Scene)) {
 // Ann is refused the successor's practice of that day, because of the learner's.
 fn Scene.expect_relied_on(self, successor: Person, on: Str, learner: Person) {
   saved = @handovers().body
-  refused = @delete_practice(@ann, successor, on)
+  refused = @ann.delete_practice(@updates, successor, on)
   expect refused.status() == 409 and refused.text_at("error") == "relied_on"
   expect refused.text_at("message").words().has(learner.client.name)
   expect @handovers().body == saved
@@ -201,17 +171,17 @@ fn Scene.expect_relied_on(self, successor: Person, on: Str, learner: Person) {
 test "a qualification is taken back only after the practice that rests on it" with scenarios {
   with_bo_to_hand_on(scene => {
     Scene { ann, bo, cy, updates, .. } = scene
-    expect scene.confirm(bo, cy, "watch", "2026-12-18") == "open"
-    expect scene.confirm(bo, cy, "perform", "2026-12-25") == "done"
+    expect bo.confirm(updates, cy, "watch", "2026-12-18").text_at("status") == "open"
+    expect bo.confirm(updates, cy, "perform", "2026-12-25").text_at("status") == "done"
     scene.expect_relied_on(bo, "2026-12-11", cy)
     expect scene.take_back("2026-12-04").text_at("error") == "not_latest"
-    expect scene.delete_practice(bo, bo, "2026-12-11").status() == 403
+    expect bo.delete_practice(updates, bo, "2026-12-11").status() == 403
 
-    expect scene.delete_practice(ann, cy, "2026-12-25").status() == 200
-    expect ann.client.delete("{updates}/handovers/{cy.id}").status() == 204
+    expect ann.delete_practice(updates, cy, "2026-12-25").status() == 200
+    expect ann.delete("{updates}/handovers/{cy.id}").status() == 204
     scene.expect_relied_on(bo, "2026-12-11", cy)
 
-    expect scene.delete_practice(ann, cy, "2026-12-18").status() == 200
+    expect ann.delete_practice(updates, cy, "2026-12-18").status() == 200
     expect scene.take_back("2026-12-11").status() == 200
     expect scene.who_is("qualified") == "ann" and scene.known_through() == "2027-06-15"
   })
@@ -219,13 +189,12 @@ test "a qualification is taken back only after the practice that rests on it" wi
 
 test "practice that another confirmed, or of another duty, doesn't rest on it" with scenarios {
   with_bo_to_hand_on(scene => {
-    Scene { ann, bo, cy, .. } = scene
-    expect scene.confirm(ann, cy, "watch", "2026-12-18") == "open"
-    expect scene.confirm(ann, cy, "perform", "2026-12-25") == "done"
-    backups = scene.list_duty(Duty { ..scene.updates_duty(), name: "Backups" }, [ann, bo])
-    _ = scene.agree(backups, cy)
-    watch = `{"step":"watch","on":"2026-12-18"}`
-    expect bo.client.post("{backups}/handovers/{cy.id}/practice", watch).status() == 201
+    Scene { ann, bo, cy, updates, .. } = scene
+    expect ann.confirm(updates, cy, "watch", "2026-12-18").text_at("status") == "open"
+    expect ann.confirm(updates, cy, "perform", "2026-12-25").text_at("status") == "done"
+    backups = ann.add_duty(scene.club, scene.weekly("Backups"), [ann, bo])
+    _ = ann.agree(backups, cy)
+    expect bo.confirm(backups, cy, "watch", "2026-12-18").status() == 201
 
     expect scene.take_back("2026-12-11").status() == 200
     expect scene.who_is("qualified") == "ann cy"
@@ -238,15 +207,13 @@ const circle_files = embed "../test/before_relied_on/"
 const circle_replies: [u8] = embed "../test/before_relied_on_replies.json"
 
 test "a saved club in which two vouch for each other is undone from its end" with scenarios {
-  scenarios.run(main.main, autostart: false, () => {
-    for (name, contents) in circle_files { write_file("data/{name}", contents) }
-    move_clock(-52 * day + 5 * hour)
+  on_friday(circle_files, () => {
     scene = saved_scene(json.parse(circle_replies))
-    Scene { ann, bo, cy, .. } = scene
+    Scene { ann, bo, cy, updates, .. } = scene
     expect scene.who_is("qualified") == "ann bo cy"
     scene.expect_relied_on(cy, "2026-12-25", bo)
     expect scene.take_back("2027-01-01").status() == 200
-    expect scene.delete_practice(ann, cy, "2026-12-25").status() == 200
+    expect ann.delete_practice(updates, cy, "2026-12-25").status() == 200
   })
 }
 
@@ -262,9 +229,9 @@ test "taking back removes the handover's booking" with scenarios {
 
 test "a booking lapses when its teacher's qualification is taken back" with scenarios {
   with_handover_done(scene => {
-    Scene { bo, cy, updates, .. } = scene
-    _ = scene.agree(updates, cy)
-    expect cy.book(updates, [("02-05", scene.ann), ("02-12", bo)]) == "booked"
+    Scene { ann, bo, cy, updates, .. } = scene
+    _ = ann.agree(updates, cy)
+    expect cy.book(updates, [("02-05", ann), ("02-12", bo)]) == "booked"
     expect scene.take_back("2027-01-01").status() == 200
     expect scene.agenda(bo) == ["02-12 perform lapsed: Updates, cy with bo"]
     expect scene.planned("cy") == both_steps
@@ -274,23 +241,23 @@ test "a booking lapses when its teacher's qualification is taken back" with scen
 test "a handover that's called off stays so, and keeps the practice it requires" with scenarios {
   with_watch(scene => {
     Scene { ann, bo, updates, .. } = scene
-    expect ann.client.delete("{updates}/handovers/{bo.id}").status() == 204
-    demanding = Duty { ..scene.updates_duty(), practice: RequiredPractice { watches: 2 } }
-    expect ann.client.put(updates, json.encode(demanding)).status() == 200
+    expect ann.delete("{updates}/handovers/{bo.id}").status() == 204
+    demanding = Duty { ..scene.weekly("Updates"), practice: RequiredPractice { watches: 2 } }
+    expect ann.put(updates, json.encode(demanding)).status() == 200
 
     expect describe(scene.take_back("2026-12-18")) == "called_off"
     expect scene.who_is("assigned") == "ann"
-    expect scene.agree(updates, bo).json_at("required") == `{"watches":1,"performs":1}`
+    expect ann.agree(updates, bo).json_at("required") == `{"watches":1,"performs":1}`
     expect scene.planned("bo") == both_steps
   })
 }
 
 test "another officer takes back the confirmation of someone who was removed" with scenarios {
   with_handover_done(scene => {
-    Scene { club, ann, bo, cy, .. } = scene
-    scene.appoint(cy)
-    expect cy.client.delete("{club}/members/{ann.id}").status() == 204
-    reply = scene.delete_practice(cy, bo, "2027-01-01")
+    Scene { club, ann, bo, cy, updates, .. } = scene
+    expect ann.set_role(scene.club, cy, "officer").status() == 204
+    expect cy.delete("{club}/members/{ann.id}").status() == 204
+    reply = cy.delete_practice(updates, bo, "2027-01-01")
     expect describe(reply) == "open, watch 2026-12-18" and reply.json_at("replaces") == "null"
     expect scene.who_is("qualified") == "" and scene.who_is("assigned") == "bo"
     expect scene.planned("bo") == "unbooked stalled: " and scene.risk() == "lost"
@@ -301,18 +268,17 @@ test "someone who gets a duty back without being qualified can be proposed to le
     with scenarios {
   with_handover_done(scene => {
     Scene { ann, bo, cy, updates, .. } = scene
-    cys = "{updates}/handovers/{cy.id}"
-    expect ann.client.put(cys, json.object().put("replaces", bo.id).finish()).status() == 200
+    _ = ann.agree(updates, cy, leaver: bo)
     expect scene.take_back("2027-01-01").status() == 200
 
     // Finishing Cy's handover releases Bo, which calls off his own.
-    expect scene.confirm(ann, cy, "watch", "2026-12-18") == "open"
-    expect scene.confirm(ann, cy, "perform", "2027-01-01") == "done"
-    expect scene.delete_practice(ann, cy, "2027-01-01").status() == 200
-    expect ann.client.delete("{scene.club}/members/{cy.id}").status() == 204
+    expect ann.confirm(updates, cy, "watch", "2026-12-18").text_at("status") == "open"
+    expect ann.confirm(updates, cy, "perform", "2027-01-01").text_at("status") == "done"
+    expect ann.delete_practice(updates, cy, "2027-01-01").status() == 200
+    expect ann.delete("{scene.club}/members/{cy.id}").status() == 204
 
-    expect ann.client.get("{scene.club}/duties").text_at("duties.0.assigned.1") == bo.id
-    plan = ann.client.get("{scene.club}/plan")
+    expect ann.get("{scene.club}/duties").text_at("duties.0.assigned.1") == bo.id
+    plan = ann.get("{scene.club}/plan")
     expect plan.text_at("handovers.0.standing") == "proposed"
     expect plan.text_at("handovers.0.successor.name") == "bo"
   })
@@ -320,10 +286,10 @@ test "someone who gets a duty back without being qualified can be proposed to le
 
 test "of several requests at once for one day, only one takes anything back" with scenarios {
   with_handover_done(scene => {
-    Scene { ann, bo, cy, .. } = scene
-    scene.appoint(cy)
+    Scene { ann, bo, cy, updates, .. } = scene
+    expect ann.set_role(scene.club, cy, "officer").status() == 204
     statuses = simulate(only: [], () => {
-      tasks.map([ann, bo, cy], caller => scene.delete_practice(caller, bo, "2027-01-01").status())
+      tasks.map([ann, bo, cy], caller => caller.delete_practice(updates, bo, "2027-01-01").status())
     })
 
     expect statuses.sorted() == [200, 403, 404]
