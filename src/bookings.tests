@@ -397,6 +397,25 @@ test "an officer books them all, and the rarer duty chooses first" with scenario
   })
 }
 
+test "in booking them all, a name with a capital letter chooses first" with scenarios {
+  on_friday(() => {
+    scene = new_scene(leaving("2027-06-15"))
+    Scene { club, ann, bo, .. } = scene
+    for name in ["apt", "Zip"] {
+      _ = ann.agree(ann.add_duty(club, scene.duty(name, "2026-12-04", :week), [ann]), bo)
+    }
+
+    expect scene.book_all("2027-04-30")
+      == "booked: watch 04-23, perform 04-30; booked: watch 04-09, perform 04-16 / "
+    expect scene.agenda(bo) == [
+      "04-09 watch booked: apt, bo with ann",
+      "04-16 perform booked: apt, bo with ann",
+      "04-23 watch booked: Zip, bo with ann",
+      "04-30 perform booked: Zip, bo with ann",
+    ]
+  })
+}
+
 test "booking them all keeps to the date, and to the leaver's last day" with scenarios {
   by_june = "booked: watch 05-07, perform 06-11; booked: watch 06-14, perform 06-15 / "
   (finish_by, expected) = each(

@@ -33,6 +33,18 @@ test "a club survives a crash, and only its members see it" with scenarios {
   })
 }
 
+test "logging out ends only that session, and the health check needs none" with scenarios {
+  with_server(() => {
+    first = sign_up("ann")
+    club = first.found_club()
+    var second = copy first
+    second.log_in()
+    expect first.post("/logout", "").status() == 204
+    expect first.get(club).status() == 401 and second.get(club).status() == 200
+    expect anonymous().get("/healthz").status() == 200
+  })
+}
+
 test "a member states their skills, exams, limit and leaving date" with scenarios {
   with_server(() => {
     ann = sign_up("ann")
