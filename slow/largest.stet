@@ -4,14 +4,14 @@
 // empty folder, with the server's path in PROGRAM, a free port in PORT and that port's address in
 // URL.
 import exec
+import format { Flat }
 import json { Json }
-import settings
 import time { Date }
-import unix
 import web
 import /src/duty { Duty, RequiredPractice }
 import /src/profile { Period, Profile, Skill, Skills }
 import /src/schedule { Schedule }
+import /test/built_server { log_in, Made, put, sign_up }
 import /test/disk_use
 
 const member_count = 300
@@ -21,29 +21,6 @@ const handover_count = 2_000
 
 // The first members are qualified, and leave in nine years. The others stay for ten.
 const senior_count = 100
-
-data Joined is Json { token: Text }
-data Made is Json { id: Text }
-
-// Starts the server, and waits until it says that it's ready.
-fn start() -> exec.Child {
-  program = settings.program("PROGRAM") else panic("PROGRAM isn't set")
-  options = exec.Start { output: :pipe, error: :discard, overrides: exec.any_environment() }
-  :started(server) = exec.start(program, options) else panic("the server didn't start")
-  if Exec.stream(server, :output)?.next() is none { panic("the server didn't start") }
-  server
-}
-
-fn sign_in(url: Url, route: Url, name: Str) -> web.Client {
-  var api = web.Client { site: web.site(url) }
-  login = json.object().put("name", name).put("password", "a long password").finish()
-  api.auth = web.bearer_from_secret(api.post_json<Joined>(route, login).token, url)
-  api
-}
-
-fn put(api: web.Client, path: Url, body: Str) -> web.Response {
-  api.request(path, web.Request { method: "PUT", body: :bytes("application/json", body.bytes) })
-}
 
 fn in_days(days: Int) -> Date {
   time.date(Clock.now()).plus_days(days) else panic("it's in range")
@@ -68,6 +45,8 @@ fn profile(i: Int) -> Profile {
   }
 }
 
+data NewDuty is Json { duty: Flat<Duty>, qualified: List<Text> }
+
 fn duty_body(system_id: Str, qualified: [Text]) -> Text {
   duty = Duty {
     system_id,
@@ -79,19 +58,18 @@ fn duty_body(system_id: Str, qualified: [Text]) -> Text {
     practice: RequiredPractice { watches: 5, performs: 5 },
   }
 
-  json.encode(duty).trim_suffix("}") + ",\"qualified\":{json.encode(qualified)}}"
+  json.encode(NewDuty { duty: Flat(duty), qualified })
 }
 
 // Returns the club's id.
-fn fill_club(url: Url, officer: web.Client) -> Text {
+fn fill_club(officer: web.Client) -> Text {
   new_club = json.object().put("name", "Hackers").put("profile", profile(0)).finish()
   club = officer.post_json<Made>("/clubs", new_club).id
   var ids: List<Text> = [
     json.parse(officer.get("/clubs/{club}").body).at("members").item(0).at("id").text(),
   ]
   for i in 1..member_count {
-    reply =
-      put(sign_in(url, "/join", "member{i}"), "/clubs/{club}/application", json.encode(profile(i)))
+    reply = put(sign_up("member{i}"), "/clubs/{club}/application", json.encode(profile(i)))
     id = json.decode<Made>(reply.body).id
     _ = officer.request("/clubs/{club}/applications/{id}/admit", web.Request { method: "POST" })
     ids.push(id)
@@ -133,11 +111,11 @@ fn timed_book_all(officer: web.Client, club: Str) -> Int {
 }
 
 // Most of the handovers fit only once their successors have no exams.
-fn book_everyone(url: Url, officer: web.Client, club: Str) {
+fn book_everyone(officer: web.Client, club: Str) {
   at_first = timed_book_all(officer, club)
   for i in senior_count..member_count {
     no_exams = json.encode(Profile { ..profile(i), exams: [] })
-    _ = put(sign_in(url, "/login", "member{i}"), "/clubs/{club}/profile", no_exams)
+    _ = put(log_in("member{i}"), "/clubs/{club}/profile", no_exams)
   }
 
   if at_first + timed_book_all(officer, club) != handover_count { panic("a handover isn't booked") }
@@ -173,12 +151,12 @@ fn finish_and_take_back(officer: web.Client, club: Str, handover: json.Node) {
 }
 
 // Confirms two watches of each handover. The first senior of each twenty knows its duty.
-fn confirm_watches(url: Url, officer: web.Client, club: Str) {
+fn confirm_watches(officer: web.Client, club: Str) {
   members = json.parse(officer.get("/clubs/{club}").body)
   teachers = Map.of(
     members.at("members").items().list()[..senior_count].chunks(20).list(),
     seniors => {
-      (seniors[19].at("id").text(), sign_in(url, "/login", seniors[0].at("name").text()))
+      (seniors[19].at("id").text(), log_in(seniors[0].at("name").text()))
     },
   )
 
@@ -198,33 +176,28 @@ fn confirm_watches(url: Url, officer: web.Client, club: Str) {
 }
 
 fn main() {
-  url = settings.url("URL") else panic("URL isn't set")
-  var server = start()
-  officer = sign_in(url, "/join", "officer")
+  var server = built_server.start(shows_log: false)
+  officer = sign_up("officer")
   disk_use.add_other_clubs(officer)
-  club = disk_use.keeping_under_limit(() => fill_club(url, officer))
+  club = disk_use.keeping_under_limit(() => fill_club(officer))
 
   _ = exec.stop(server, :kill, 0s)
-  server = start()
+  server = built_server.start(shows_log: false)
   for list in ["systems", "duties", "forecast"] { _ = timed_get(officer, "/clubs/{club}/{list}") }
   handovers = timed_get(officer, "/clubs/{club}/handovers")
   if handovers.at("handovers").items().count() != handover_count { panic("a handover is lost") }
   plan = timed_get(officer, "/clubs/{club}/plan?days=3653")
   if plan.at("flags").items().count() != duty_count { panic("a duty isn't flagged") }
-  book_everyone(url, officer, club)
+  book_everyone(officer, club)
   finish_and_take_back(officer, club, handovers.at("handovers").item(0))
-  disk_use.keeping_under_limit(() => confirm_watches(url, officer, club))
+  disk_use.keeping_under_limit(() => confirm_watches(officer, club))
 
   _ = exec.stop(server, :kill, 0s)
-  server = start()
+  server = built_server.start(shows_log: false)
   saved = timed_get(officer, "/clubs/{club}/handovers")
   if not saved.at("handovers").items().all(it => it.at("practice").items().count() == 2) {
     panic("a confirmation is lost")
   }
 
-  // On Windows, :term is a kill.
-  stopped = exec.stop(server, :term, 10s)
-  if stopped is not :exited(0) and Process.system() is not :windows {
-    panic("the server didn't stop cleanly")
-  }
+  built_server.stop_cleanly(server)
 }

@@ -2,25 +2,15 @@
 // megabyte, whatever their text and however many are sent at once. Each burst writes over 500 MB.
 import exec
 import json { Json }
-import settings
 import tasks
 import web
-import ./disk_use { Made }
+import ./built_server { Made }
+import ./disk_use
 
 const burst_size = 450
 
-data Joined is Json { token: Text }
 data System { name: Text }
 data Systems is Json { systems: List<System> }
-
-// Starts the server, and waits until it says that it's ready.
-fn start() -> exec.Child {
-  program = settings.program("PROGRAM") else panic("PROGRAM isn't set")
-  options = exec.Start { output: :pipe, error: :discard, overrides: exec.any_environment() }
-  :started(server) = exec.start(program, options) else panic("the server didn't start")
-  if Exec.stream(server, :output)?.next() is none { panic("the server didn't start") }
-  server
-}
 
 data Club { id: Text, systems: List<Text> }
 
@@ -42,17 +32,14 @@ fn send_burst(officer: web.Client, club: Club, senders: Int) {
   _ = tasks.map(club.systems[..senders], system => {
     for count in 1..=burst_size / senders {
       body = json.object().put("name", "{count}").finish()
-      request = web.Request { method: "PUT", body: :bytes("application/json", body.bytes) }
-      _ = officer.request("/clubs/{club.id}/systems/{system}", request)
+      _ = built_server.put(officer, "/clubs/{club.id}/systems/{system}", body)
     }
   })
 }
 
 fn main() {
-  url = settings.url("URL") else panic("URL isn't set")
-  var officer = web.Client { site: web.site(url) }, server = start()
-  joined = officer.post_json<Joined>("/join", `{"name":"ann","password":"a long password"}`)
-  officer.auth = web.bearer_from_secret(joined.token, url)
+  var server = built_server.start(shows_log: false)
+  officer = built_server.sign_up("ann")
   disk_use.add_other_clubs(officer)
 
   // A line break takes one byte in memory, and two when it's saved.
@@ -60,12 +47,12 @@ fn main() {
   for (club, senders) in [(escaped, 1), (wide, 1), (wide, 15)] {
     disk_use.keeping_under_limit(() => send_burst(officer, club, senders))
     _ = exec.stop(server, :kill, 0s)
-    server = start()
+    server = built_server.start(shows_log: false)
     systems = officer.get_json<Systems>("/clubs/{club.id}/systems").systems
     if systems.count(it => it.name == "{burst_size / senders}") != senders {
       panic("a change is lost")
     }
   }
 
-  _ = exec.stop(server, :term, 10s)
+  built_server.stop_cleanly(server)
 }

@@ -1,13 +1,11 @@
 // For scripts that check how much the built server keeps in data/.
 import io
-import json { Json }
+import json
 import tasks
 import web
+import ./built_server { Made }
 
 const most_bytes = 500_000_000
-
-pub data Made { id: Text }
-pub Made is Json
 
 fn bytes_in_data() -> Int {
   io.list_names("data").sum(name => io.stat("data/{name}")?.size else 0)

@@ -1,39 +1,18 @@
 // Checks that the built server keeps a club on a real disk, and stops cleanly.
 import exec
 import json { Json }
-import settings
-import unix
-import web
+import ./built_server
 
-data Login is Json { name: Text, password: Text }
-data Joined is Json { token: Text }
 data Club is Json { id: Text, name: Text }
 
-// Starts the server, and waits until it says that it's ready.
-fn start() -> exec.Child {
-  program = settings.program("PROGRAM") else panic("PROGRAM isn't set")
-  options = exec.Start { output: :pipe, error: :inherit, overrides: exec.any_environment() }
-  :started(server) = exec.start(program, options) else panic("the server didn't start")
-  if Exec.stream(server, :output)?.next() is none { panic("the server didn't start") }
-  server
-}
-
 fn main() {
-  url = settings.url("URL") else panic("URL isn't set")
-  var api = web.Client { site: web.site(url) }, server = start()
-  login = Login { name: "ann", password: "a long password" }
-  token = api.post_json<Joined>("/join", json.encode(login)).token
-  api.auth = web.bearer_from_secret(copy token, url)
+  var server = built_server.start()
+  api = built_server.sign_up("ann")
   new_club = `{"name":"Hackers","profile":{"leaves_on":"2027-06-15","duty_limit":3}}`
   club = api.post_json<Club>("/clubs", new_club)
 
   _ = exec.stop(server, :kill, 0s)
-  server = start()
+  server = built_server.start()
   if api.get_json<Club>("/clubs/{club.id}") != club { panic("the club is lost") }
-
-  // On Windows, :term is a kill.
-  stopped = exec.stop(server, :term, 10s)
-  if stopped is not :exited(0) and Process.system() is not :windows {
-    panic("the server didn't stop cleanly")
-  }
+  built_server.stop_cleanly(server)
 }
