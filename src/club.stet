@@ -1,6 +1,6 @@
 // A club and all that it knows. Only this module can change one, and state.stet proves from its
 // methods' claims that every route keeps the rules.
-part club_bookings, club_duties, club_handovers
+part club_bookings, club_duties, club_handovers, club_taking_back
 
 import error
 import time { Date }

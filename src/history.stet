@@ -21,38 +21,6 @@ pub fn only_teachers_add_practice(before: Club, after: Club) -> Bool {
   }))
 }
 
-// One handover loses its latest practice. All other practice, and how much is required, is as it
-// was.
-pub fn takes_back_one(before: Club, after: Club) -> Bool {
-  after.members.any((id, member) => member.handovers.any((duty_id, handover) => {
-    before.members.get(id)?.handovers.get(duty_id) is some(was)
-      and handover.practice.size < was.practice.size
-      and takes_back_only(before, after, duty_id, id)
-  }))
-}
-
-pub fn takes_back_only(before: Club, after: Club, duty_id: Str, successor_id: Str) -> Bool {
-  after.members.all((id, member) => member.handovers.all((learned_id, handover) => {
-    was = before.members.get(id)?.handovers.get(learned_id) else return false
-    handover.required == was.required
-      and if id == successor_id and learned_id == duty_id {
-        not was.practice.is_empty() and handover.practice == was.practice[..was.practice.size - 1]
-      } else {
-        handover.practice == was.practice
-      }
-  }))
-}
-
-// No practice is left resting on the word of a member who is no longer qualified to give it.
-pub fn confirmers_stay_qualified(before: Club, after: Club) -> Bool {
-  after.members.all((_, member) => member.handovers.all((duty_id, handover) => {
-    handover.practice.all(it => {
-      before.members.get(it.confirmed_by)?.is_qualified_on(duty_id, it.on) != true
-        or after.members.get(it.confirmed_by)?.is_qualified_on(duty_id, it.on) != false
-    })
-  }))
-}
-
 // Once a duty has been listed, nobody else is qualified for it without a handover.
 pub fn only_new_duties_are_known(before: Club, after: Club) -> Bool {
   after.members.all((id, member) => member.knew.all(duty_id => {
@@ -93,14 +61,6 @@ pub fn only_own_valid_practice(before: Club, after: Club, user_id: Str, today: D
 pub spec fn keeps_records(before: Club, after: Club) -> Bool {
   opaque
   only_teachers_add_practice(before, after)
-    and only_new_duties_are_known(before, after)
-    and nothing_is_forgotten(before, after)
-}
-
-pub spec fn keeps_all_but_one(before: Club, after: Club) -> Bool {
-  opaque
-  takes_back_one(before, after)
-    and confirmers_stay_qualified(before, after)
     and only_new_duties_are_known(before, after)
     and nothing_is_forgotten(before, after)
 }
@@ -156,6 +116,55 @@ pub proof fn valid_practice_keeps_the_rules(
   prove only_own_valid_practice(before, after, practice.confirmed_by, today)
 }
 
+// The rest is about taking back, the one change that `keeps_records` doesn't hold of.
+
+// This handover loses its latest practice. All other practice, and how much is required, is as it
+// was.
+pub fn takes_back_from_this_handover(
+  before: Club,
+  after: Club,
+  duty_id: Str,
+  successor_id: Str,
+) -> Bool {
+  after.members.all((id, member) => member.handovers.all((learned_id, handover) => {
+    was = before.members.get(id)?.handovers.get(learned_id) else return false
+    handover.required == was.required
+      and if id == successor_id and learned_id == duty_id {
+        not was.practice.is_empty() and handover.practice == was.practice[..was.practice.size - 1]
+      } else {
+        handover.practice == was.practice
+      }
+  }))
+}
+
+// `State.rules` isn't told which handover a request named, so it asks this.
+pub fn takes_back_from_some_handover(before: Club, after: Club) -> Bool {
+  after.members.any((id, member) => member.handovers.any((duty_id, handover) => {
+    before.members.get(id)?.handovers.get(duty_id) is some(was)
+      and handover.practice.size < was.practice.size
+      and takes_back_from_this_handover(before, after, duty_id, id)
+  }))
+}
+
+// No practice is left resting on the word of a member who is no longer qualified to give it.
+pub fn confirmers_stay_qualified(before: Club, after: Club) -> Bool {
+  after.members.all((_, member) => member.handovers.all((duty_id, handover) => {
+    handover.practice.all(it => {
+      before.members.get(it.confirmed_by)?.is_qualified_on(duty_id, it.on) != true
+        or after.members.get(it.confirmed_by)?.is_qualified_on(duty_id, it.on) != false
+    })
+  }))
+}
+
+// What `State.rules` asks of an officer's change in place of `keeps_records`.
+pub spec fn keeps_records_apart_from_taking_back(before: Club, after: Club) -> Bool {
+  opaque
+  takes_back_from_some_handover(before, after)
+    and confirmers_stay_qualified(before, after)
+    and only_new_duties_are_known(before, after)
+    and nothing_is_forgotten(before, after)
+}
+
 pub proof fn taking_back_keeps_the_rules(
   before: Club,
   after: Club,
@@ -166,14 +175,15 @@ pub proof fn taking_back_keeps_the_rules(
   require every id, member in after.members {
     before.members.get(id) is some(was)
       and if id == successor_id {
-        member.only_takes_back(was, duty_id)
+        member.differs_only_by_losing_last_practice(was, duty_id)
       } else {
         member.has_same_facts_as(was)
       }
   }
 
   require not before.is_relied_on(duty_id, successor_id)
-  claim takes_back_only(before, after, duty_id, successor_id) and keeps_all_but_one(before, after)
+  claim takes_back_from_this_handover(before, after, duty_id, successor_id)
+    and keeps_records_apart_from_taking_back(before, after)
   claim every user_id: Text {
     every today: Date { is_own_word(before, after, user_id, today) }
   }

@@ -161,7 +161,8 @@ pub spec fn Member.only_adds(self, before: Member, duty_id: Str, practice: Pract
 // then called off, since refusing would leave them qualified.
 pub fn Member.take_back_practice(edit self, duty_id: Str, is_staying_longer: Bool) {
   proved require @handovers.get(duty_id)?.practice.is_empty() == false
-  claim @only_takes_back(old self, duty_id) and @resumes(old self, duty_id, is_staying_longer)
+  claim @differs_only_by_losing_last_practice(old self, duty_id)
+    and @resumes(old self, duty_id, is_staying_longer)
 
   can_resume = is_staying_longer and (@assigned.has(duty_id) or @room() > 0)
   edit handover = @handovers[duty_id]
@@ -173,7 +174,13 @@ pub fn Member.take_back_practice(edit self, duty_id: Str, is_staying_longer: Boo
   handover.remove_last_practice()
 }
 
-pub spec fn Member.only_takes_back(self, before: Member, duty_id: Str) -> Bool {
+// That duty's handover has lost its last practice. Only its status and what they're assigned may
+// have changed with that, as `resumes` says.
+pub spec fn Member.differs_only_by_losing_last_practice(
+  self,
+  before: Member,
+  duty_id: Str,
+) -> Bool {
   @role == before.role
     and identical(@profile, before.profile)
     and identical(@knew, before.knew)

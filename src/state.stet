@@ -116,7 +116,7 @@ spec fn is_fair_change(before: State, after: State, id: Str, user_id: Str, today
     and (was.has_officer(user_id) or roles.is_open_to(was, now, user_id))
     and (history.admits_nobody(was, now) or before.all_asked_to_join(id, now, user_id))
     and (history.keeps_records(was, now)
-      or (was.has_officer(user_id) and history.keeps_all_but_one(was, now)))
+      or (was.has_officer(user_id) and history.keeps_records_apart_from_taking_back(was, now)))
     and history.is_own_word(was, now, user_id, today)
 }
 
@@ -155,7 +155,7 @@ fn guard_edit(was: Club, now: Club, edit tx: Tx) {
   only_adds = history.only_teachers_add_practice(was, now)
   tx.guard_rule(
     "only confirmed practice qualifies anyone for a listed duty, and only an officer takes one back",
-    (only_adds or (was.has_officer(tx.user_id) and history.takes_back_one(was, now)))
+    (only_adds or (was.has_officer(tx.user_id) and history.takes_back_from_some_handover(was, now)))
       and history.only_new_duties_are_known(was, now),
   )
   tx.guard_rule(
