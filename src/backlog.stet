@@ -8,10 +8,10 @@ import server/http { Response }
 import ./state { database }
 
 // The store keeps up with a club of this many bytes by itself.
-const small_club = 500_000
+const small_club_bytes = 500_000
 
 // The data can grow by twice this, since a compaction copies what's saved while it runs.
-const most_bytes = 100_000_000
+const bytes_between_compactions = 100_000_000
 
 const longest_wait = 10s
 const changed = tasks.Notify.new()
@@ -26,7 +26,7 @@ pub locked port LargeChanges = semaphore.Semaphore
 
 pub fn Tally.new() -> Tally { Tally {} }
 
-fn Tally.is_full(self) -> Bool { @bytes >= most_bytes }
+fn Tally.is_full(self) -> Bool { @bytes >= bytes_between_compactions }
 
 fn Tally.add(edit self, bytes: Size) {
   @bytes += bytes
@@ -41,8 +41,8 @@ fn Tally.clear(edit self) {
 // Runs a write that saves the club. An outsider never waits, since theirs is refused.
 pub fn pace(club_id: Str, user_id: Str, write: fn() -> Response fails error.Error) -> Response {
   state = database.state()
-  bytes = state.most_bytes_of(club_id)
-  is_large = bytes > small_club and state.clubs_of(user_id).has(club_id)
+  bytes = state.saved_size_of(club_id)
+  is_large = bytes > small_club_bytes and state.clubs_of(user_id).has(club_id)
   if is_large { in_turn(bytes, write) } else { write() }
 }
 

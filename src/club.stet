@@ -81,29 +81,6 @@ pub fn Club.has_officer(self, id: Str) -> Bool { @members.get(id)?.role == :offi
 
 pub fn Club.last_day(self, id: Str) -> Date { @members[id].profile.leaves_on }
 
-// No less than it takes when it's saved. Its text counts twice, since a line break is escaped.
-pub fn Club.most_bytes(self) -> Size {
-  var text = @name.size, other = 100
-  for _, system in @systems {
-    text += system.name.size + system.notes.size
-    other += 100
-  }
-
-  for _, duty in @duties {
-    text += duty.name.size + duty.notes.size + duty.skills.sum(skill => skill.size + 1)
-    other += 200
-  }
-
-  for _, member in @members {
-    text += member.name.size + member.profile.skills.sum(skill => skill.size + 1)
-    other += 200 + 50 * (member.profile.exams.size + member.knew.size + member.assigned.size)
-    for _, handover in member.handovers { other += 200 + 100 * handover.practice.size }
-  }
-
-  for _, booked in @bookings { other += 200 + 100 * booked.sessions.size }
-  2 * text + other
-}
-
 const max_members = 300
 
 pub fn Club.admit(edit self, id: Str, name: Str, profile: Profile) {

@@ -7,6 +7,7 @@ import ./club { Club }
 import ./history
 import ./profile { Profile }
 import ./roles
+import ./saved_size
 
 pub data Application { name: Text, profile: Profile }
 
@@ -22,12 +23,12 @@ pub type State {
 
 pub State is store.Tables
 
-pub data ClubIndexes { member: store.Index<Text>, most_bytes: store.Index<Text> }
+pub data ClubIndexes { member: store.Index<Text>, saved_size: store.Index<Text> }
 
 pub ClubIndexes is store.Indexes<Text, Private<Club>> {
   fn add_keys(edit self, club_id: Text, stored: Private<Club>) {
     for id, _ in stored.read_for_index(@member).members { @member.add(id) }
-    @most_bytes.add_amount(club_id, stored.read_for_index(@most_bytes).most_bytes())
+    @saved_size.add_amount(club_id, saved_size.estimate(stored.read_for_index(@saved_size)))
   }
 }
 
@@ -48,8 +49,8 @@ pub fn State.clubs_of(self, user_id: Str) -> List<Text> {
   @clubs.all_with_key(it => it.member, user_id).keys()
 }
 
-pub fn State.most_bytes_of(self, club_id: Str) -> Size {
-  @clubs.sum_by(it => it.most_bytes, club_id)
+pub fn State.saved_size_of(self, club_id: Str) -> Size {
+  @clubs.sum_by(it => it.saved_size, club_id)
 }
 
 pub const database = saved_state.Database<State>.new()

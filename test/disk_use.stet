@@ -5,7 +5,7 @@ import tasks
 import web
 import ./built_server { Made }
 
-const most_bytes = 500_000_000
+const disk_limit_bytes = 500_000_000
 
 fn bytes_in_data() -> Int {
   io.list_names("data").sum(name => io.stat("data/{name}")?.size else 0)
@@ -20,7 +20,7 @@ pub fn keeping_under_limit<R: Owned, E>(work: concurrent fn() -> R fails E) -> R
         if tasks.is_canceled() { break } else { panic("data/ can't be read") }
       })
 
-      if peak > most_bytes { panic("the data has passed 500 MB") }
+      if peak > disk_limit_bytes { panic("the data has passed 500 MB") }
     }
 
     Console.print("the data took at most {peak / 1_000_000} MB")
