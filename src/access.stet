@@ -65,9 +65,21 @@ pub fn change_club(
   club_id: Str,
   change: fn(edit Club, edit Tx) -> Response fails error.Error,
 ) -> Response {
+  change_club_and_state(caller, request, club_id, (_, club, _, tx) => change(edit club, edit tx))
+}
+
+// The same, for a change that edits other rows too. Every edit of a club is paced and saved here.
+// `change` is passed the club's id, since the proof of `State.rules` can't tell that one which it
+// captured is the same.
+pub fn change_club_and_state(
+  caller: SignedIn<Text>,
+  request: Request,
+  club_id: Str,
+  change: fn(Str, edit Club, edit State, edit Tx) -> Response fails error.Error,
+) -> Response {
   backlog.pace(club_id, caller.id, () => database.write(request, caller, (state, tx) => {
     var club = club_to_change(state, tx, club_id)
-    response = change(edit club, edit tx)
+    response = change(club_id, edit club, edit state, edit tx)
     state.save_club(club_id, club)
     response
   }))

@@ -35,8 +35,8 @@ claim never uses private_rows.read_as except [
 // Only one route takes back a confirmation.
 claim never uses Club.take_back_practice except [handovers.take_back]
 
-// A route that saves a club has to do so inside `backlog.pace`, as these two do.
-claim never uses State.save_club except [access.change_club, roster.admit]
+// A club is saved only where that's paced.
+claim never uses State.save_club except [access.change_club_and_state]
 
 fn add_routes(edit router: http.Router<Text>) {
   accounts.add_routes(edit router)

@@ -7,7 +7,6 @@ import server/http { Request, Response, SignedIn }
 import server/private_rows { Private }
 import server/verbs { Verbs }
 import /src/access
-import /src/backlog
 import /src/member { Role }
 import /src/profile { Profile }
 import /src/state { Application, database }
@@ -52,14 +51,12 @@ fn list_applications(caller: SignedIn<Text>, request: Request, club_id: Str) -> 
 }
 
 fn admit(caller: SignedIn<Text>, request: Request, club_id: Str, applicant_id: Str) -> Response {
-  backlog.pace(club_id, caller.id, () => database.write(request, caller, (state, tx) => {
-    application = access.application_to_admit(state, tx, club_id, applicant_id)
-    var club = access.club_to_change(state, tx, club_id)
+  access.change_club_and_state(caller, request, club_id, (id, club, state, tx) => {
+    application = access.application_to_admit(state, tx, id, applicant_id)
     club.admit(applicant_id, application.name, application.profile)
-    state.save_club(club_id, club)
-    state.applications.remove((club_id, applicant_id))
+    state.applications.remove((id, applicant_id))
     http.empty(204)
-  }))
+  })
 }
 
 fn drop_application(
