@@ -16,9 +16,11 @@ import ./access
 import ./backlog { Backlog, LargeChanges }
 import ./club { Club }
 import ./routes/accounts
+import ./routes/agendas
 import ./routes/bookings
 import ./routes/clubs
 import ./routes/duties
+import ./routes/forecasts
 import ./routes/handovers
 import ./routes/plans
 import ./routes/roster
@@ -45,6 +47,8 @@ fn add_routes(edit router: http.Router<Text>) {
   duties.add_routes(edit router)
   handovers.add_routes(edit router)
   bookings.add_routes(edit router)
+  forecasts.add_routes(edit router)
+  agendas.add_routes(edit router)
   plans.add_routes(edit router)
   router.health("/healthz", () => true)
   router.background(backlog.compact_when_full)

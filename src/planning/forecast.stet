@@ -14,6 +14,9 @@ pub fn Cover.has_enough_after(self, day: Date) -> Bool {
   @covered_through is some(last) and last > day
 }
 
+// A key that sorts what has already ended first, and then what ends soonest.
+pub fn urgency(through: Date?) -> Int { through?.day_number() else Int.min_value() }
+
 pub spec fn capable_on(club: Club, duty_id: Str, day: Date) -> Int {
   club.members.values()
     .count(member => member.is_qualified(duty_id) and day <= member.profile.leaves_on)
