@@ -1,7 +1,9 @@
 // The days that are set aside for a handover's practice, and the rules that they have to keep.
+import json { Json }
 import time { Date }
 import ./club { Club }
 import ./duty { Duty, DutyId }
+import ./handover { Handover, Step }
 import ./member { Member, MemberId }
 import ./schedule { Schedule }
 
@@ -27,6 +29,17 @@ pub type BookingStatus = booked | overdue | lapsed
 pub fn Booking.status(self, today: Date) -> BookingStatus {
   if @is_lapsed { return :lapsed }
   if @sessions.first() is some(first) and first.on < today { :overdue } else { :booked }
+}
+
+// A booked session, with the step that it's for.
+pub data BookedStep { step: Step, on: Date, teacher: MemberId? }
+pub BookedStep is Json { writes_null = true }
+
+pub fn Booking.steps(self, handover: Handover) -> List<BookedStep> {
+  steps = handover.steps_left()
+  List.filled_by(steps.size, i => {
+    BookedStep { step: steps[i], on: @sessions[i].on, teacher: @sessions[i].teacher }
+  })
 }
 
 pub fn Booking.has_teacher(self, id: Str) -> Bool {

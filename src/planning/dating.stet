@@ -1,6 +1,5 @@
 // Puts dates on one duty's handovers.
 import time { Date }
-import /src/booking { BookedSession }
 import /src/club { Club }
 import /src/duty { DutyId }
 import /src/handover { Step }
@@ -92,8 +91,7 @@ pub fn DutyPlanner.put_dates(
   replaces: MemberId?,
   standing: Standing,
 ) -> DatedHandover {
-  learner = Learner(@club, @duty_id, successor_id)
-  if @booked_sessions(learner) is some(sessions) {
+  if @booked_sessions(successor_id) is some(sessions) {
     is_on_time = replaces is some(id) and sessions.all(it => it.on <= @club.last_day(id))
     return DatedHandover {
       duty_id: @duty_id,
@@ -106,6 +104,7 @@ pub fn DutyPlanner.put_dates(
     }
   }
 
+  learner = Learner(@club, @duty_id, successor_id)
   (timing, days) = @choose_days(learner, replaces)
   var sessions = List<Session>()
   for i, on in days {
@@ -116,12 +115,11 @@ pub fn DutyPlanner.put_dates(
 }
 
 // The plan doesn't count on a booking that's overdue or has lapsed.
-fn DutyPlanner.booked_sessions(self, learner: Learner) -> List<Session>? {
-  booking = try @club.booking(@duty_id, learner.id)
+fn DutyPlanner.booked_sessions(self, successor_id: Str) -> List<Session>? {
+  booking = try @club.booking(@duty_id, successor_id)
   if booking.status(@calendar.today) is not :booked { return none }
-  List.filled_by(learner.steps.size, i => {
-    BookedSession { on, teacher } = booking.sessions[i]
-    Session { step: learner.steps[i], on, teacher: teacher else panic("it would have lapsed") }
+  booking.steps(@club.members[successor_id].handovers[@duty_id]).map(it => {
+    Session { step: it.step, on: it.on, teacher: it.teacher else panic("it would have lapsed") }
   })
 }
 

@@ -35,12 +35,13 @@ fn show_agenda(caller: SignedIn<Text>, request: Request, club_id: Str) -> Agenda
 fn agenda(club: Club, member_id: Str, today: Date) -> Agenda {
   var sessions = List<AgendaSession>()
   for id, booking in club.bookings {
-    steps = club.members[id.successor_id].handovers[id.duty_id].steps_left()
-    for i, session in booking.sessions {
-      if id.successor_id != member_id and session.teacher != member_id { continue }
+    is_learner = id.successor_id == member_id
+    if not is_learner and not booking.has_teacher(member_id) { continue }
+    for session in booking.steps(club.members[id.successor_id].handovers[id.duty_id]) {
+      if not is_learner and session.teacher != member_id { continue }
       sessions.push(AgendaSession {
         on: session.on,
-        step: steps[i],
+        step: session.step,
         status: booking.status(today),
         duty: duty_name(club, id.duty_id),
         successor: person(club, id.successor_id),

@@ -5,7 +5,7 @@ import time { Date }
 import server/http { Request, Response, SignedIn }
 import server/verbs { Verbs }
 import /src/access
-import /src/booking { Booking, BookingStatus }
+import /src/booking { BookedStep, Booking, BookingStatus }
 import /src/club { Club }
 import /src/duty { DutyId, RequiredPractice }
 import /src/handover { Handover, Practice, Status, Step }
@@ -37,18 +37,10 @@ fn naming_errors(_: Request, failure: error.Error) -> Response {
   http.json(failure.status, body)
 }
 
-data SessionView { step: Step, on: Date, teacher: MemberId? }
-SessionView is Json { writes_null = true }
-
-data BookingView { status: BookingStatus, sessions: List<SessionView> }
+data BookingView { status: BookingStatus, sessions: List<BookedStep> }
 
 fn booking_view(booking: Booking, handover: Handover, today: Date) -> BookingView {
-  steps = handover.steps_left()
-  sessions = List.filled_by(steps.size, i => {
-    SessionView { step: steps[i], on: booking.sessions[i].on, teacher: booking.sessions[i].teacher }
-  })
-
-  BookingView { status: booking.status(today), sessions }
+  BookingView { status: booking.status(today), sessions: booking.steps(handover) }
 }
 
 pub data HandoverView {
