@@ -84,20 +84,31 @@ README.md explains the terms that are used here. No question about the spec is o
 
 ### Bookings
 
-- A teacher who isn't a member gets 409 `not_qualified`, in that rule's turn. A teacher who is removed stays
-  null in a booking, even if they join again.
+- A booking is refused with 409 and the first of these that applies to any session: `not_open`, `wrong_count`,
+  `in_the_past`, `not_a_duty_day`, `too_soon` (not in a later occurrence than the practice before it),
+  `not_qualified` (the teacher isn't a member, or wasn't qualified before that day), `not_free` (exams, or
+  having left) and `double_booked` (either person, for another of the club's duties).
 - Several successors may be booked for one duty on one day, even with the same teacher.
-- A confirmation uses up the first session whatever its day or teacher, and even if the booking has lapsed.
+- A booking never blocks a change. It goes when its handover is done or called off. Agreeing a handover that's
+  already open keeps its booking, even if it then replaces someone else.
+- Each confirmation uses up the first session, whatever its day or teacher, and even if the booking has lapsed.
   Someone who taught only that session can then no longer delete the booking.
-- A session whose day has passed still has to keep the other rules, so an exam added on it lapses its booking.
-- Agreeing a handover that's already open keeps its booking, even if it then replaces someone else.
-- In booking them all, the days are chosen first, with any qualified teacher, and then who teaches. Both
-  lists are in the order that the handovers chose in. An `overdue` booking is left alone, and is in neither.
+- An `overdue` booking still holds its days, and a session whose day has passed still has to keep the other
+  rules. So an exam that's added on that day lapses the booking.
+- A `lapsed` booking holds no days, and stays so until it's replaced or deleted. A teacher who is removed stays
+  null in it, even if they join again.
+- In booking them all, the rarest duties choose first, and then it goes by the duty's name and the successor's.
+  Both lists are in that order. An `overdue` booking is left alone, and is in neither.
+- In booking them all, each handover takes its last chances by both `finish_by` and the leaver's last day, or
+  else its first chances if they end by `finish_by`. The days are chosen first, with any qualified teacher,
+  and the leaver then teaches when they can.
 - In booking them all and in the agenda, names sort character by character, so "Zip" comes before "apt".
 
 ### The plan's dates
 
-- The last chances leave no slack, and one person may have unbooked sessions of several duties on one day.
+- A handover that's `booked` keeps its days, and is `on_time` if they end by the leaver's last day. The others
+  are dated without regard to who is booked when, and one person may have sessions of several on one day.
+- The last chances leave no slack, but practice can be done and confirmed at any earlier occurrence.
 - Practice that doesn't fit with qualified teachers alone may also be taught by an agreed successor whose
   own does, from the day after their last session. They teach only on a day when nobody qualified is free.
   A successor who is only proposed teaches nobody.
@@ -145,6 +156,14 @@ README.md explains the terms that are used here. No question about the spec is o
   only if too few would be capable on some day up to that session.
 - A gap that a late booking leaves after the plan's last day is flagged only once its place can't wait.
   Until then the handover just shows as `late`.
+
+### Pacing
+
+- A club is large if it could take over 500 KB, counting its text twice. That takes about 200 duties with the
+  longest ASCII notes, or 1,000 finished handovers. No other club's changes are slowed or limited in rate.
+- Large clubs' changes go one at a time, and after each 100 MB of them they wait while the store is compacted,
+  which for the fullest club is every six or seven changes. One that waits 10 s for its turn, or for that
+  compaction, gets its 429 with a `Retry-After`, and changes nothing.
 
 ### Sizes
 
